@@ -1,0 +1,33 @@
+// The routes for the catalog of operations, which maintainers keep.
+import error
+import json { Json }
+import server/db { Page, Tx }
+import server/http { SignedIn, Staff }
+import server/owned
+import server/verbs { Verbs }
+import ./access
+import ./operation { Arity, Blend, Cost, Name, Operation, Stage }
+
+pub fn add_routes(edit router: http.Router<Text>) {
+  router.read("GET /operations", list)
+  router.change("PUT /operations/:name", record)
+}
+
+fn list(_: SignedIn<Text>, paging: owned.Wanted<100>) -> Page<Operation> {
+  db.page<Operation>(access.operations(), "name", paging.page())
+}
+
+data Declaration is Json { arity: Arity, cost: Cost, blend: Blend, earliest: Stage = :object }
+
+// The arity can't change, since that would break every network that uses the operation.
+fn record(maintainer: Staff<Text>, edit tx: Tx, name: Name, new: Declaration) {
+  _ = tx.execute_one<Text>("""
+    insert into {access.operations_for_staff(maintainer)} (name, arity, cost, blend, earliest)
+    values ({name}, {new.arity}, {new.cost}, {new.blend}, {new.earliest})
+    on conflict (name) do update
+      set cost = excluded.cost, blend = excluded.blend, earliest = excluded.earliest
+      where operation.arity = excluded.arity
+    returning name
+    """)
+    else fail error.conflict("An operation's arity can't change.", code: "arity_is_fixed")
+}
