@@ -1,0 +1,80 @@
+// A shader as one flat list of values, with its groups expanded and its repeats merged.
+import ./operation { Name, Operation, Stage }
+
+pub type Kind = input(Name) | calculation(Operation)
+
+// One value. `inputs` are the positions of the nodes that it reads, and `written` is the stage that
+// its author gave it. The same operation on the same inputs is another value in another stage,
+// since blending a sine isn't taking the sine of a blend.
+pub data Node { kind: Kind, inputs: List<Size> = [], written: Stage }
+
+// What it costs to run once. An input is supplied, so it's free.
+pub fn Node.cost(self) -> operation.Cost {
+  match @kind {
+    :input(_) => 0
+    :calculation(applied) => applied.cost
+  }
+}
+
+// A result of the shader. Every one is read at each pixel.
+pub data Output { name: Name, node: Size }
+
+pub type Network {
+  pub readonly nodes: List<Node> = [],
+  pub readonly names: List<List<Text>> = [],  // For each node, every name that it was added under.
+  pub readonly outputs: List<Output> = [],
+}
+  claim @names.size == @nodes.size
+  claim every output in @outputs { output.node < @nodes.size }
+
+  // A node comes after its inputs, both in the list and in the stage that it's written in.
+  claim every at, node in @nodes {
+    every input in node.inputs {
+      input < at and Int(@nodes[input].written) <= Int(node.written)
+    }
+  }
+
+  // A shared calculation is there once.
+  claim every at, node in @nodes {
+    every before in 0..at { @nodes[before] != node }
+  }
+
+pub fn Network.new() -> Network { Network {} }
+
+// Returns the node's position. If the network has it already, it only gains another name.
+pub fn Network.add(edit self, name: Str, take node: Node) -> Size {
+  require node.inputs.all(
+    input => input < @nodes.size and Int(@nodes[input].written) <= Int(node.written)
+  )
+  claim result < @nodes.size and @nodes[result] == old node
+  claim @nodes == if (old @nodes).has(old node) { old @nodes } else { old @nodes + [old node] }
+
+  if @nodes.find(node) is some(at) {
+    @names[at].push(name)
+    return at
+  }
+
+  @nodes.push(node)
+  @names.push([name])
+  @nodes.size - 1
+}
+
+pub fn Network.add_output(edit self, name: Name, node: Size) {
+  require node < @nodes.size
+
+  @outputs.push(Output { name, node })
+}
+
+// For each node, the positions of the shader's inputs that it depends on, in order.
+pub fn Network.sources(self) -> List<List<Size>> {
+  var sources = List<List<Size>>()
+  for at, node in @nodes {
+    var found: List<Size> = if node.kind is :input(_) { [at] } else { [] }
+    for input in node.inputs { found.extend(sources[input]) }
+    found.sort()
+    found.dedup()
+    sources.push(found)
+  }
+
+  sources
+}

@@ -1,0 +1,28 @@
+import ./samples { add, apply, input, mul, square }
+
+test "a repeated calculation is one node, with both names" {
+  var shader = Network()
+  uv = input(edit shader, "uv", :corner)
+  node = Node { kind: :calculation(square), inputs: [uv], written: :pixel }
+  expect shader.add("first", node) == 1 and shader.add("second", node) == 1
+  expect shader.nodes.size == 2 and shader.names[1] == ["first", "second"]
+}
+
+test "another operation, order of inputs or stage makes another node" {
+  var shader = Network()
+  (a, b) = (input(edit shader, "a", :corner), input(edit shader, "b", :corner))
+  _ = apply(edit shader, add, [a, b])
+  _ = apply(edit shader, mul, [a, b])
+  _ = apply(edit shader, add, [b, a])
+  _ = apply(edit shader, add, [a, b], :corner)
+  expect shader.nodes.size == 6
+}
+
+test "a node depends on each input that it can reach, once" {
+  var shader = Network()
+  (time, uv) = (input(edit shader, "time", :object), input(edit shader, "uv", :corner))
+  wave = apply(edit shader, square, [time])
+  moved = apply(edit shader, add, [uv, wave])
+  _ = apply(edit shader, mul, [moved, wave])
+  expect shader.sources() == [[time], [uv], [time], [time, uv], [time, uv]]
+}
