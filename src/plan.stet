@@ -1,0 +1,142 @@
+// The rules of placement. The search only proposes stages: to be reported they have to become a
+// Plan, and only this module can make one.
+import json { Json }
+import ./network { Network, Node }
+import ./operation { Stage }
+
+// Why a node can't be moved to an earlier stage.
+pub type Obstacle = is_supplied | reads_later_value | stage_lacks_operation | unsafe_to_blend
+pub Obstacle is Json
+
+// What keeps a node from moving up to `stage`, given the stages of the nodes before it.
+pub fn obstacle(node: Node, stage: Stage, stages: [Stage]) -> Obstacle? {
+  :calculation(applied) = node.kind else return :is_supplied
+  if node.inputs.any(input => Int(stages[input]) > Int(stage)) { return :reads_later_value }
+  if Int(stage) < Int(applied.earliest) { return :stage_lacks_operation }
+  if stage != :corner { return none }
+
+  survives = match applied.blend {
+    :safe => true
+    :safe_if_one_varies => node.inputs.count(input => stages[input] != :object) <= 1
+    :unsafe => false
+  }
+
+  if survives { none } else { :unsafe_to_blend }
+}
+
+// Whether a node may be placed in `stage`. It can always stay where it's written.
+pub fn allows(node: Node, stage: Stage, stages: [Stage]) -> Bool {
+  stage == node.written
+    or (Int(stage) < Int(node.written) and obstacle(node, stage, stages) is none)
+}
+
+spec fn is_declared_safe(node: Node, stages: [Stage]) -> Bool {
+  :calculation(applied) = node.kind else return false
+  varying = node.inputs.count(input => stages.get(input) != some(Stage.object))
+  applied.blend == :safe or (applied.blend == :safe_if_one_varies and varying <= 1)
+}
+
+// Whether a value is read in a later stage than its own, by a calculation or as an output.
+spec fn is_passed(shader: Network, stages: [Stage], value: Int) -> Bool {
+  stages.size == shader.nodes.size
+    and 0 <= value < stages.size
+    and ((stages[value] != :pixel and any output in shader.outputs { output.node == value })
+      or any reader in 0..stages.size {
+        Int(stages[reader]) > Int(stages[value]) and shader.nodes[reader].inputs.has(value)
+      })
+}
+
+// The values that take a slot, in order.
+pub fn passed_values(shader: Network, stages: [Stage]) -> List<Size> {
+  require stages.size == shader.nodes.size
+  claim every value in result { is_passed(shader, stages, value) }
+  claim every value in 0..stages.size {
+    if is_passed(shader, stages, value) { result.has(value) }
+  }
+
+  claim every at in 1..result.size { result[at - 1] < result[at] }
+
+  var passed = List<Size>()
+  for value, stage in stages {
+    if is_read_after(shader, stages, value, stage) { passed.push(value) }
+  }
+
+  passed
+}
+
+fn is_read_after(shader: Network, stages: [Stage], value: Size, stage: Stage) -> Bool {
+  if stage == :pixel { return false }
+  if shader.outputs.any(output => output.node == value) { return true }
+  for reader, node in shader.nodes {
+    if Int(stages[reader]) > Int(stage) and node.inputs.has(value) { return true }
+  }
+
+  false
+}
+
+pub type Plan {
+  pub readonly shader: Network,
+  pub readonly slot_limit: Size,
+  pub readonly stages: List<Stage>,  // One for each of the shader's nodes.
+  pub readonly passed: List<Size>,
+}
+  claim @stages.size == @shader.nodes.size
+
+  // No calculation is placed earlier than any of its inputs.
+  claim every at, node in @shader.nodes {
+    every input in node.inputs { Int(@stages[input]) <= Int(@stages[at]) }
+  }
+
+  // Work moves from pixels to corners only when it's declared safe to blend.
+  claim every at, node in @shader.nodes {
+    if node.written == :pixel and @stages[at] == :corner { is_declared_safe(node, @stages) }
+  }
+
+  // The values passed between stages never exceed the slot limit.
+  claim @passed.size <= @slot_limit
+  claim every value in 0..@stages.size { is_passed(@shader, @stages, value) == @passed.has(value) }
+
+  // Inputs stay where they're supplied. Work never moves later, or to a stage that can't run it.
+  claim every at, node in @shader.nodes {
+    @stages[at] == node.written
+      or (node.kind is :calculation(applied)
+        and Int(applied.earliest) <= Int(@stages[at]) < Int(node.written))
+  }
+
+// Returns none if the stages break a rule.
+pub fn Plan.checked(shader: Network, slot_limit: Size, stages: [Stage]) -> Plan? {
+  require stages.size == shader.nodes.size
+  claim if result is some(made) {
+    identical(made.shader, shader) and made.slot_limit == slot_limit and made.stages == stages
+  }
+
+  for at, node in shader.nodes {
+    if not allows(node, stages[at], stages) { return none }
+  }
+
+  passed = passed_values(shader, stages)
+  if passed.size > slot_limit { return none }
+  Plan { shader, slot_limit, stages, passed }
+}
+
+// Each node in the first stage that allows it, however many slots that takes.
+pub fn earliest_stages(shader: Network) -> List<Stage> {
+  claim result.size == shader.nodes.size
+
+  var stages = List<Stage>()
+  for node in shader.nodes {
+    stage: Stage = if allows(node, :object, stages) {
+      :object
+    } else if allows(node, :corner, stages) {
+      :corner
+    } else {
+      node.written
+    }
+
+    stages.push(stage)
+  }
+
+  stages
+}
+
+pub fn written_stages(shader: Network) -> List<Stage> { shader.nodes.map(node => node.written) }

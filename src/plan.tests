@@ -1,0 +1,53 @@
+import ./operation { Operation }
+import ./samples { add, apply, input, mul, slope, square }
+
+// Its nodes are time, uv and normal, and then the operation, which is the output.
+fn applying(applied: Operation, inputs: [Size], written: Stage = :pixel) -> Network {
+  var shader = Network()
+  _ = input(edit shader, "time", :object)
+  _ = input(edit shader, "uv", :corner)
+  _ = input(edit shader, "normal", :corner)
+  shader.add_output("color", apply(edit shader, applied, inputs, written))
+  shader
+}
+
+fn accepts(shader: Network, stage: Stage, slot_limit: Size = 9) -> Bool {
+  Plan.checked(shader, slot_limit, [:object, :corner, :corner, stage]) is not none
+}
+
+test "a calculation can't go before its input" {
+  expect accepts(applying(add, [0, 1]), :corner) and not accepts(applying(add, [0, 1]), :object)
+}
+
+test "only what's declared safe moves to corners" {
+  expect accepts(applying(add, [1, 2]), :corner)
+  expect not accepts(applying(square, [1]), :corner)
+  expect accepts(applying(mul, [0, 1]), :corner)
+  expect not accepts(applying(mul, [1, 2]), :corner) and not accepts(applying(mul, [1, 1]), :corner)
+}
+
+test "unsafe work can move to the object, or stay at corners if it's written there" {
+  expect accepts(applying(square, [0]), :object) and not accepts(applying(square, [0]), :corner)
+  expect accepts(applying(square, [1], :corner), :corner)
+}
+
+test "nothing moves later, or before its operation exists, and inputs don't move" {
+  expect not accepts(applying(add, [1, 2], :corner), :pixel)
+  expect not accepts(applying(slope, [0]), each(Stage.object, Stage.corner))
+  expect Plan.checked(applying(add, [0, 1]), 9, [:object, :object, :corner, :pixel]) is none
+}
+
+test "a value takes one slot if any later stage reads it" {
+  shader = applying(add, [0, 1])
+  expect passed_values(shader, [:object, :corner, :corner, :pixel]) == [0, 1]
+  expect passed_values(shader, [:object, :corner, :corner, :corner]) == [0, 3]
+  expect accepts(shader, :pixel, 2) and not accepts(shader, :pixel, 1)
+  expect accepts(applying(mul, [1, 1]), :pixel, 1)
+}
+
+test "the earliest stages follow the inputs and the declarations" {
+  expect earliest_stages(applying(square, [0]))[3] == :object
+  expect earliest_stages(applying(mul, [0, 1]))[3] == :corner
+  expect earliest_stages(applying(mul, [1, 2]))[3] == :pixel
+  expect earliest_stages(applying(slope, [0]))[3] == :pixel
+}
