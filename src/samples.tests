@@ -1,4 +1,5 @@
 // Operations and networks that several files' tests use.
+import random
 import ./network { Network, Node }
 import ./operation { Operation, Stage }
 
@@ -19,4 +20,37 @@ pub fn apply(
   written: Stage = :pixel,
 ) -> Size {
   shader.add(applied.name, Node { kind: :calculation(applied), inputs, written })
+}
+
+const operations: List<Operation> = [add, add, mul, square, swizzle, slope]
+
+// A shader with four inputs and up to `size` calculations, most of them written at pixels. Each
+// reads from the `reach` values before it, or from an input. What nothing reads is an output.
+pub fn random_shader(edit rng: random.Rng, size: Int, reach: Int = 6) -> Network {
+  var shader = Network()
+  for at, stage in [Stage.pixel, :object, :corner, :corner] {
+    _ = input(edit shader, "in{at}", stage)
+  }
+
+  for _ in 0..size {
+    applied = operations[rng.below(if rng.below(4) == 0 { 6 } else { 3 })]
+    var inputs = List<Size>()
+    var written: Stage = if rng.below(4) == 0 { Stage.all[rng.below(3)] } else { :pixel }
+    if Int(written) < Int(applied.earliest) { written = applied.earliest }
+    for _ in 0..applied.arity {
+      count = shader.nodes.size
+      from = if rng.below(2) == 0 { 1 + rng.below(3) } else { count - 1 - rng.below(min(reach, count)) }
+      if Int(shader.nodes[from].written) > Int(written) { written = shader.nodes[from].written }
+      inputs.push(from)
+    }
+
+    _ = apply(edit shader, Operation { ..copy applied, cost: rng.below(20) }, inputs, written)
+  }
+
+  for at in 4..shader.nodes.size {
+    is_read = shader.nodes.any(node => node.inputs.has(at))
+    if not is_read or rng.below(20) == 0 { shader.add_output("out{at}", at) }
+  }
+
+  shader
 }

@@ -1,0 +1,57 @@
+// A slow, plain model of placement, from the words of SPEC.md and NOTES.md. It calls none of the
+// code that it checks.
+import ./estimate { Workload }
+import ./network { Network }
+import ./operation { Stage }
+
+pub fn is_legal(shader: Network, stages: [Stage], slot_limit: Int) -> Bool {
+  var passed = Set<Int>()
+  for output in shader.outputs {
+    if stages[output.node] != :pixel { passed.add(output.node) }
+  }
+
+  for at, node in shader.nodes {
+    stage = stages[at]
+    for input in node.inputs {
+      if Int(stages[input]) > Int(stage) { return false }
+      if stages[input] != stage { passed.add(input) }
+    }
+
+    if stage == node.written { continue }
+    :calculation(applied) = node.kind else return false
+    if Int(stage) > Int(node.written) or Int(stage) < Int(applied.earliest) { return false }
+    if stage == :corner and applied.blend != :safe {
+      varying = node.inputs.count(input => stages[input] == :corner)
+      if applied.blend == :unsafe or varying > 1 { return false }
+    }
+  }
+
+  passed.size <= slot_limit
+}
+
+pub fn cost(shader: Network, stages: [Stage], workload: Workload) -> Int {
+  runs = [workload.objects, workload.corners, workload.pixels]
+  var total = 0
+  for at, node in shader.nodes {
+    if node.kind is :calculation(applied) { total += applied.cost * runs[Int(stages[at])] }
+  }
+
+  total
+}
+
+// Tries every stage for every calculation. Returns none if no placement is legal.
+pub fn lowest_cost(shader: Network, slot_limit: Int, workload: Workload) -> Int? {
+  var costs = List<Int>()
+  for number in 0..3.pow(shader.nodes.count(node => node.kind is :calculation(_))) {
+    var stages = shader.nodes.map(node => node.written), digits = number
+    for at, node in shader.nodes {
+      if node.kind is :input(_) { continue }
+      stages[at] = Stage.all[digits % 3]
+      digits /= 3
+    }
+
+    if is_legal(shader, stages, slot_limit) { costs.push(cost(shader, stages, workload)) }
+  }
+
+  costs.min()
+}

@@ -1,0 +1,197 @@
+// Looks for the cheapest stages that fit the slots.
+//
+// Moving a node pays off only together with its inputs, and may take or free slots, so this is a
+// knapsack problem on a graph. The search starts from the shader as it's written, and decides each
+// node that can move in turn, trying every allowed stage on every candidate. Candidates that the
+// remaining nodes can't tell apart are merged, which leaves few in a typical shader, and the answer
+// is then exact. If too many are left, it keeps the cheapest for each number of slots.
+import ./estimate { Workload }
+import ./network { Network, Node }
+import ./operation { Stage }
+import ./plan
+
+pub data Outcome {
+  stages: List<Stage>?,  // None if nothing was found that fits.
+  is_exact: Bool,        // Whether there's known to be nothing better.
+}
+
+// How many candidates are looked at in all, which bounds the time that a request takes.
+const default_effort = 500_000
+
+// A whole placement, in which the nodes that haven't been decided are where they're written.
+data Candidate {
+  stages: List<Stage>,
+  is_passed: List<Bool>,  // For each node, whether a reader that can no longer move is later.
+  sure_slots: Int,        // How many of those are true.
+  slots: Int,             // Those, and the slots that undecided readers could still free.
+  cost: Int,
+}
+
+// Who reads a value.
+data Readers {
+  last_fixed: Stage = :object,  // The last stage in which an output or an unmovable node does.
+  movable: List<Size> = [],     // The other nodes that do, in order.
+}
+
+// A value whose need of a slot a decision can change. The stages are the last in which an undecided
+// node reads it, before and after that decision.
+data Affected { value: Size, read_before: Stage, read_after: Stage }
+
+pub fn cheapest(
+  shader: Network,
+  slot_limit: Size,
+  workload: Workload,
+  effort: Size = default_effort,
+) -> Outcome {
+  earliest = plan.earliest_stages(shader)
+  is_earlier_cheaper = workload.objects <= workload.corners <= workload.pixels
+  if is_earlier_cheaper and plan.passed_values(shader, earliest).size <= slot_limit {
+    return Outcome { stages: earliest, is_exact: true }
+  }
+
+  can_move = List.filled_by(earliest.size, at => earliest[at] != shader.nodes[at].written)
+  readers = readers_of(shader, can_move)
+  width = effort / max(can_move.count(it => it), 1)
+
+  var candidates: List<Candidate> = [as_written(shader, readers, workload)]
+  var frontier = List<Size>()  // The values that both a decided and an undecided node depend on.
+  var is_exact = true
+  for at, node in shader.nodes {
+    if not can_move[at] { continue }
+
+    affected = affected_by(shader, readers, at)
+    var next = List<Candidate>()
+    for candidate in candidates {
+      for stage in reverse Stage.all {
+        if not plan.allows(node, stage, candidate.stages) { continue }
+        var tried = copy candidate
+        tried.place(at, stage, readers[at].last_fixed, affected)
+        tried.cost += node.cost() * (workload.runs(stage) - workload.runs(node.written))
+        if tried.sure_slots <= slot_limit { next.push(tried) }
+      }
+    }
+
+    for each in affected { frontier.push_unique(each.value) }
+    frontier.retain(value => readers[value].movable.last() is some(last) and last > at)
+
+    candidates = without_dominated(next, frontier)
+    if candidates.size > width {
+      is_exact = false
+      candidates = thinned(candidates, width)
+    }
+  }
+
+  candidates.retain(candidate => candidate.slots <= slot_limit)
+  best = candidates.min_by(candidate => (candidate.cost, candidate.slots))
+    else return Outcome { stages: none, is_exact }
+  Outcome { stages: best.stages, is_exact }
+}
+
+fn later(a: Stage, b: Stage) -> Stage {
+  if Int(a) > Int(b) { a } else { b }
+}
+
+fn readers_of(shader: Network, can_move: [Bool]) -> List<Readers> {
+  var readers = List.filled(shader.nodes.size, Readers {})
+  for output in shader.outputs { readers[output.node].last_fixed = :pixel }
+  for at, node in shader.nodes {
+    for input in node.inputs {
+      edit found = readers[input]
+      if can_move[at] {
+        found.movable.push(at)
+      } else {
+        found.last_fixed = later(found.last_fixed, node.written)
+      }
+    }
+  }
+
+  readers
+}
+
+fn as_written(shader: Network, readers: [Readers], workload: Workload) -> Candidate {
+  stages = plan.written_stages(shader)
+  is_passed = List.filled_by(stages.size, at => Int(readers[at].last_fixed) > Int(stages[at]))
+  Candidate {
+    sure_slots: is_passed.count(it => it),
+    slots: plan.passed_values(shader, stages).size,
+    cost: estimate.estimate(shader, stages, workload).total,
+    stages,
+    is_passed,
+  }
+}
+
+// The node itself and each of its inputs, once.
+fn affected_by(shader: Network, readers: [Readers], at: Size) -> List<Affected> {
+  var values: List<Size> = [at]
+  for input in shader.nodes[at].inputs { values.push_unique(input) }
+  values.map(value => Affected {
+    value,
+    read_before: last_read(shader, readers[value], from: at),
+    read_after: last_read(shader, readers[value], from: at + 1),
+  })
+}
+
+// The last stage that a movable reader is written in, of those from a position on.
+fn last_read(shader: Network, readers: Readers, from: Int) -> Stage {
+  var last = Stage.object
+  for reader in readers.movable {
+    if reader >= from { last = later(last, shader.nodes[reader].written) }
+  }
+
+  last
+}
+
+fn Candidate.place(edit self, at: Size, stage: Stage, last_fixed: Stage, affected: [Affected]) {
+  @slots -= affected.count(each => @takes_slot(each.value, each.read_before))
+  @stages[at] = stage
+  for each in affected {
+    read_in = if each.value == at { last_fixed } else { stage }
+    if Int(read_in) > Int(@stages[each.value]) and not @is_passed[each.value] {
+      @is_passed[each.value] = true
+      @sure_slots += 1
+    }
+  }
+
+  @slots += affected.count(each => @takes_slot(each.value, each.read_after))
+}
+
+fn Candidate.takes_slot(self, value: Size, undecided_read: Stage) -> Bool {
+  @is_passed[value] or Int(undecided_read) > Int(@stages[value])
+}
+
+// Two candidates that agree on the frontier have the same moves left, at the same prices. So one is
+// dropped if the other is no dearer and takes no more slots. The result is by slots, and then cost.
+fn without_dominated(take candidates: List<Candidate>, frontier: [Size]) -> List<Candidate> {
+  candidates.sort_by(candidate => (candidate.slots, candidate.cost, candidate.sure_slots))
+
+  var kept = List<Candidate>(), lowest_cost = Map<List<u8>, Int>()
+  for candidate in take candidates {
+    key = frontier.map(value => {
+      u8(Int(candidate.stages[value]) * 2 + if candidate.is_passed[value] { 1 } else { 0 })
+    })
+
+    if lowest_cost.get(key) is some(cost) and cost <= candidate.cost { continue }
+    lowest_cost[key] = candidate.cost
+    kept.push(candidate)
+  }
+
+  kept
+}
+
+// Keeps the cheapest candidate for each number of slots, and then the next cheapest for each, until
+// there are `width`. Keeping just the cheapest of all would spend every slot on the first nodes.
+fn thinned(take candidates: List<Candidate>, width: Int) -> List<Candidate> {
+  var ranked = List<(Int, Candidate)>(), seen = Map<Int, Int>()
+  for candidate in take candidates {
+    edit rank = seen.get_or_insert(candidate.slots, 0)
+    ranked.push((rank, candidate))
+    rank += 1
+  }
+
+  ranked.sort_by_int(((rank, _)) => rank)
+  ranked.truncate(max(width, seen.size))
+
+  var kept = List<Candidate>()
+  for (_, candidate) in take ranked { kept.push(candidate) }
+  kept
+}

@@ -1,0 +1,72 @@
+import random
+import ./model
+import ./operation { Operation }
+import ./samples { add, apply, input, random_shader, square }
+
+const frame = Workload { objects: 1, corners: 100, pixels: 10_000 }
+
+test "the last slot goes to the work that saves most" {
+  var shader = Network()
+  time = input(edit shader, "time", :object)
+  shader.add_output("raw", time)
+  for cost in [5, 9, 7] {
+    shader.add_output("out", apply(edit shader, Operation { ..copy square, cost }, [time]))
+  }
+
+  expect cheapest(shader, 2, frame).stages == [:object, :pixel, :object, :pixel]
+  expect cheapest(shader, 0, frame) == Outcome { stages: none, is_exact: true }
+}
+
+test "moves that only fit together are found" {
+  var shader = Network()
+  time = input(edit shader, "time", :object)
+  (wave, doubled) = (apply(edit shader, square, [time]), apply(edit shader, add, [time, time]))
+  sum = apply(edit shader, add, [wave, doubled])
+  shader.add_output("a", apply(edit shader, square, [sum]))
+  shader.add_output("b", apply(edit shader, add, [sum, sum]))
+  expect cheapest(shader, 1, frame).stages == [:object, :object, :object, :object, :pixel, :pixel]
+}
+
+test "work stays at pixels if a mesh has more corners than pixels" {
+  var shader = Network()
+  uv = input(edit shader, "uv", :corner)
+  shader.add_output("color", apply(edit shader, add, [uv, uv]))
+  expect cheapest(shader, 8, Workload { ..frame, corners: 20_000 }).stages == [:corner, :pixel]
+}
+
+test "the search finds what trying every placement does" {
+  var rng = random.new(each(0..8))
+  for _ in 0..100 {
+    shader = random_shader(edit rng, rng.below(8))
+    slot_limit = rng.below(6)
+    workload = if rng.below(3) > 0 {
+      frame
+    } else {
+      Workload { objects: 1 + rng.below(5), corners: 1 + rng.below(5), pixels: 1 + rng.below(5) }
+    }
+
+    found = cheapest(shader, slot_limit, workload)
+    expect found.is_exact
+    expect found.stages.map(stages => model.cost(shader, stages, workload))
+      == model.lowest_cost(shader, slot_limit, workload)
+    if found.stages is some(stages) { expect model.is_legal(shader, stages, slot_limit) }
+  }
+}
+
+test "a search that's cut short says so, and its answer is still legal" {
+  var rng = random.new(1), inexact = 0
+  for _ in 0..100 {
+    shader = random_shader(edit rng, 30)
+    slot_limit = plan.passed_values(shader, plan.written_stages(shader)).size + rng.below(3)
+    hurried = cheapest(shader, slot_limit, frame, effort: 60)
+    stages = hurried.stages else panic("it fits as it's written")
+    expect model.is_legal(shader, stages, slot_limit)
+    if hurried.is_exact {
+      expect hurried == cheapest(shader, slot_limit, frame)
+    } else {
+      inexact += 1
+    }
+  }
+
+  expect inexact > 20
+}
