@@ -1,0 +1,91 @@
+import random
+import ./model
+import ./operation { Stage }
+import ./samples { add, apply, input, random_shader, swizzle }
+
+const frame = Workload { objects: 1, corners: 100, pixels: 10_000 }
+
+fn sum_of_two_corner_inputs() -> Network {
+  var shader = Network()
+  (a, b) = (input(edit shader, "a", :corner), input(edit shader, "b", :corner))
+  shader.add_output("color", apply(edit shader, add, [a, b]))
+  shader
+}
+
+test "the savings are what the frame cost, less what it will" {
+  proposed = propose(sum_of_two_corner_inputs(), 2, frame)
+  expect (proposed.before.total, proposed.after.total, proposed.savings) == (10_000, 100, 9_900)
+  expect proposed.is_optimal
+}
+
+test "a shader that takes too many slots is made to fit, even at a loss" {
+  dense = Workload { ..frame, corners: 15_000 }
+  expect propose(sum_of_two_corner_inputs(), 2, dense).savings == 0
+  expect propose(sum_of_two_corner_inputs(), 1, dense).savings == -5_000
+  expect propose(sum_of_two_corner_inputs(), 0, dense) fails NoFit {
+    slots_as_written: 2,
+    is_certain: true,
+  }
+}
+
+test "a shader is left alone if moving its work saves nothing" {
+  var shader = Network()
+  shader.add_output("color", apply(edit shader, swizzle, [input(edit shader, "uv", :corner)]))
+  expect propose(shader, 8, frame).plan.stages == [:corner, :pixel]
+}
+
+// ## Drawing
+// The arithmetic is modulo a prime, so that blending is exact and two pictures can be compared.
+
+const prime = 1_000_003
+const weights = [7, 11, prime - 17]  // One pixel's share of each corner. They add up to 1.
+
+// Works out the shader's outputs at one pixel. Each node gets its value at the three corners, and
+// then at the pixel.
+fn draw(shader: Network, stages: [Stage]) -> List<Int> {
+  var values = List<List<Int>>()
+  for at, node in shader.nodes {
+    in_place = List.filled_by(4, place => {
+      from = if stages[at] == :object { 0 } else { place }
+      arguments = node.inputs.map(input => values[input][from])
+      :calculation(applied) = node.kind else return (at + 2) * (from + 3).pow(at + 2)
+      match applied.name {
+        "add" => (arguments[0] + arguments[1]) % prime
+        "mul" => arguments[0] * arguments[1] % prime
+        "square" => arguments[0] * arguments[0] % prime
+        "swizzle" => arguments[0]
+        "slope" => if stages[at] == :pixel { arguments[0] } else { 0 }
+        else => panic("an unknown operation")
+      }
+    })
+
+    blended = [0, 1, 2].sum(corner => in_place[corner] * weights[corner]) % prime
+    values.push(if stages[at] == :corner { in_place[..3] + [blended] } else { in_place })
+  }
+
+  shader.outputs.map(output => values[output.node][3])
+}
+
+test "drawing notices an unsafe move" {
+  var shader = Network()
+  uv = input(edit shader, "uv", :corner)
+  shader.add_output("color", apply(edit shader, samples.mul, [uv, uv]))
+  expect draw(shader, [:corner, :corner]) != draw(shader, [:corner, :pixel])
+}
+
+test "a plan never changes the picture" {
+  var rng = random.new(2), improved = 0
+  for _ in 0..300 {
+    shader = random_shader(edit rng, rng.below(40))
+    written = plan.written_stages(shader)
+    slot_limit = plan.passed_values(shader, written).size + rng.below(8)
+    proposed = propose(shader, slot_limit, frame)
+    expect draw(shader, proposed.plan.stages) == draw(shader, written)
+    expect model.is_legal(shader, proposed.plan.stages, slot_limit)
+    expect proposed.savings
+      == model.cost(shader, written, frame) - model.cost(shader, proposed.plan.stages, frame)
+    if proposed.savings > 0 { improved += 1 }
+  }
+
+  expect improved > 200
+}
