@@ -1,0 +1,32 @@
+// Shaders and groups as engineers write them.
+import json { Json }
+import ./operation { Name, Stage }
+
+// The most nodes in a shader, counting those in each use of a group.
+pub const max_nodes = 2_000
+
+// An input's name, an operation node's name, or `node.output` for a node that uses a group.
+pub type Reference = Text where 1 <= it.size <= 81
+
+// A node applies an operation or uses a group. Nodes may be listed in any order.
+pub data Step {
+  name: Name,
+  operation: Name? = none,
+  group: Int? = none,
+  inputs: List<Reference> = [],
+  stage: Stage? = none,  // By default, the stage that its group is used in, or else pixels.
+} where (operation is none) != (group is none), "needs either an operation or a group"
+
+pub data Input { name: Name, stage: Stage }
+pub data Output { name: Name, from: Reference }
+
+pub type Steps = List<Step> where it.size <= max_nodes, "can't have more than 2,000 nodes"
+pub type Outputs = List<Output> where 1 <= it.size <= 32, "must have 1 to 32 outputs"
+pub type Inputs = List<Input> where it.size <= 128, "can't have more than 128 inputs"
+pub type Parameters = List<Name> where it.size <= 32, "can't have more than 32 inputs"
+
+pub data Shader { name: Name, inputs: Inputs, nodes: Steps, outputs: Outputs }
+pub Shader is Json { is_saved = true }
+
+pub data Group { name: Name, inputs: Parameters, nodes: Steps, outputs: Outputs }
+pub Group is Json { is_saved = true }
