@@ -5,8 +5,9 @@ import json { Json }
 import keys
 import sql { Row }
 import server/auth
-import server/http { Staff }
+import server/http { SignedIn, Staff }
 import server/tables
+import ./definition { Group }
 import ./operation { Operation }
 
 // ## Callers
@@ -61,4 +62,20 @@ pub fn operations() -> sql.Rows<Operation> { Operations.readable() }
 
 pub fn operations_for_staff(staff: Staff<Text>) -> sql.Writable<Operations, sql.Everyone> {
   Operations.whole().for_staff(staff)
+}
+
+pub type Groups {}
+
+Groups is tables.OfMember {
+  name = "node_group"
+  member_column = "author_id"
+}
+
+pub data SharedGroup is Row { id: Int, author_id: Int, name: Text, definition: json.AsText<Group> }
+
+// Everyone may read and use every group.
+pub fn groups() -> sql.Rows<SharedGroup> { Groups.whole().any_owner_read<SharedGroup>("true") }
+
+pub fn own_groups(engineer: SignedIn<Text>) -> sql.Writable<Groups> {
+  Groups.writable(engineer.owner())
 }

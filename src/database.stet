@@ -34,5 +34,16 @@ pub Migrations is db.Schema {
           earliest text not null check (earliest in ('object', 'corner', 'pixel')))
         """,
     ),
+    db.step(
+      "create_node_group",
+      """
+        create table node_group (
+          id bigserial primary key,
+          author_id bigint not null references account,
+          name text not null,
+          definition jsonb not null);
+        create index node_group_by_author on node_group (author_id)
+        """,
+    ),
   ]
 }

@@ -13,10 +13,12 @@ import ./access { Role }
 import ./accounts
 import ./catalog
 import ./database
+import ./groups
 
 fn add_routes(edit router: http.Router<Text>) {
   accounts.add_routes(edit router)
   catalog.add_routes(edit router)
+  groups.add_routes(edit router)
   router.health("/healthz", () => true)
 }
 

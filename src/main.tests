@@ -70,3 +70,62 @@ test "when two maintainers add an operation at once with different arities, one 
     expect statuses.has(204) and statuses.has(409)
   })
 }
+
+fn record_operations() {
+  for (name, body) in [
+    ("sin", copy sine),
+    ("add", `{"arity":2,"cost":1,"blend":"safe"}`),
+    ("mul", `{"arity":2,"cost":2,"blend":"safe_if_one_varies"}`),
+    ("sample", `{"arity":1,"cost":20,"blend":"unsafe","earliest":"pixel"}`),
+  ] {
+    expect admin().put("/operations/{name}", body).status() == 204
+  }
+}
+
+const sway: Str = `{"name":"sway","inputs":["t","at"],"nodes":[`
+  + `{"name":"wave","operation":"sin","inputs":["t"]},`
+  + `{"name":"moved","operation":"add","inputs":["at","wave"]}],`
+  + `"outputs":[{"name":"at","from":"moved"}]}`
+
+// A group with the same inputs and output as the one that it uses.
+fn wrapper_of(group: Int) -> Text {
+  `{"name":"wrapper","inputs":["t","at"],"nodes":[{"name":"inner","group":ID,"inputs":["t","at"]}],`.replace(
+    "ID",
+    "{group}",
+  ) + `"outputs":[{"name":"at","from":"inner.at"}]}`
+}
+
+test "one engineer's group can be read and used by another" {
+  with_server(() => {
+    record_operations()
+    (ann, bo) = (add_account("ann"), add_account("bo"))
+    id = ann.post("/groups", sway).int_at("id")
+    expect bo.get("/groups/{id}").body == sway and bo.get("/groups/99").status() == 404
+    expect bo.post("/groups", wrapper_of(id)).status() == 201
+    expect ann.get("/groups").json_at("items")
+      == `[{"id":1,"name":"sway","author_id":2},{"id":2,"name":"wrapper","author_id":3}]`
+  })
+}
+
+test "a faulty group is refused, and isn't saved" {
+  with_server(() => {
+    record_operations()
+    refused = admin().post("/groups", sway.replace("sin", "cos"))
+    expect refused.status() == 422 and refused.text_at("code") == "unknown_operation"
+    expect refused.text_at("field") == "wave"
+    expect admin().post("/groups", wrapper_of(1)).text_at("code") == "unknown_group"
+    expect admin().post("/groups", sway.replace(`"sin"`, `"sin","group":1`)).status() == 400
+    expect admin().get("/groups").int_at("items.size") == 0
+  })
+}
+
+// This runs many times, and loses a different reply inside `simulate` each time.
+test "a retry doesn't add a group twice, even if a reply is lost" {
+  with_server(() => {
+    record_operations()
+    ann = add_account("ann").with_header("idempotency-key", "k")
+    _ = simulate(only: [:lost_reply], () => ann.post("/groups", sway))
+    expect ann.post("/groups", sway).status() == 201
+    expect ann.get("/groups").int_at("items.size") == 1
+  })
+}

@@ -39,7 +39,12 @@ pub fn random_shader(edit rng: random.Rng, size: Int, reach: Int = 6) -> Network
     if Int(written) < Int(applied.earliest) { written = applied.earliest }
     for _ in 0..applied.arity {
       count = shader.nodes.size
-      from = if rng.below(2) == 0 { 1 + rng.below(3) } else { count - 1 - rng.below(min(reach, count)) }
+      from = if rng.below(2) == 0 {
+        1 + rng.below(3)
+      } else {
+        count - 1 - rng.below(min(reach, count))
+      }
+
       if Int(shader.nodes[from].written) > Int(written) { written = shader.nodes[from].written }
       inputs.push(from)
     }
