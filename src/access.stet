@@ -79,3 +79,14 @@ pub fn groups() -> sql.Rows<SharedGroup> { Groups.whole().any_owner_read<SharedG
 pub fn own_groups(engineer: SignedIn<Text>) -> sql.Writable<Groups> {
   Groups.writable(engineer.owner())
 }
+
+pub type Shaders {}
+
+Shaders is tables.OfMember {
+  name = "shader"
+  member_column = "owner_id"
+}
+
+pub fn own_shaders(engineer: SignedIn<Text>) -> sql.Writable<Shaders> {
+  Shaders.writable(engineer.owner())
+}

@@ -45,5 +45,16 @@ pub Migrations is db.Schema {
         create index node_group_by_author on node_group (author_id)
         """,
     ),
+    db.step(
+      "create_shader",
+      """
+        create table shader (
+          id bigserial primary key,
+          owner_id bigint not null references account,
+          name text not null,
+          definition jsonb not null);
+        create index shader_by_owner on shader (owner_id, id)
+        """,
+    ),
   ]
 }

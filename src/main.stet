@@ -14,11 +14,13 @@ import ./accounts
 import ./catalog
 import ./database
 import ./groups
+import ./shaders
 
 fn add_routes(edit router: http.Router<Text>) {
   accounts.add_routes(edit router)
   catalog.add_routes(edit router)
   groups.add_routes(edit router)
+  shaders.add_routes(edit router)
   router.health("/healthz", () => true)
 }
 

@@ -1,9 +1,11 @@
 // These tests run the real server beside an empty database, on a simulated network and clock.
 import json
 import keys { FakeKeys }
+import sql
 import tasks
+import server/access_test { Customer }
 import server/db { Schema }
-import server/scenarios { TestClient, anonymous, as_user }
+import server/scenarios { TestClient, anonymous, as_user, kill, start }
 import server/test_db
 
 with scenarios
@@ -128,4 +130,88 @@ test "a retry doesn't add a group twice, even if a reply is lost" {
     expect ann.post("/groups", sway).status() == 201
     expect ann.get("/groups").int_at("items.size") == 1
   })
+}
+
+// It uses group 1 twice on the same inputs, so both uses are one calculation.
+const water: Str = `{"name":"water",`
+  + `"inputs":[{"name":"time","stage":"object"},{"name":"uv","stage":"corner"},`
+  + `{"name":"depth","stage":"pixel"}],"nodes":[`
+  + `{"name":"a","group":1,"inputs":["time","uv"]},`
+  + `{"name":"b","group":1,"inputs":["time","uv"]},`
+  + `{"name":"texel","operation":"sample","inputs":["a.at"]},`
+  + `{"name":"glow","operation":"mul","inputs":["b.at","uv"]}],`
+  + `"outputs":[{"name":"color","from":"texel"},{"name":"glow","from":"glow"}]}`
+
+// Returns the engineer who submitted it, as shader 1.
+fn submit_water() -> TestClient {
+  record_operations()
+  ann = add_account("ann")
+  expect ann.post("/groups", sway).int_at("id") == 1
+  expect ann.post("/shaders", water).int_at("id") == 1
+  ann
+}
+
+test "a shader outlasts a kill, and only its engineer can see or delete it" {
+  with_server(() => {
+    ann = submit_water()
+    kill()
+    start([])
+    for other in [add_account("bo"), admin()] {
+      expect other.get("/shaders").int_at("items.size") == 0
+      expect other.get("/shaders/1").status() == 404 and other.delete("/shaders/1").status() == 404
+    }
+
+    expect ann.get("/shaders/1").body == water
+    expect ann.get("/shaders").json_at("items") == `[{"id":1,"name":"water"}]`
+    expect ann.delete("/shaders/1").status() == 204 and ann.get("/shaders/1").status() == 404
+  })
+}
+
+test "a faulty shader is refused, and isn't saved" {
+  with_server(() => {
+    ann = submit_water()
+    refused = ann.post("/shaders", water.replace(`["time","uv"]`, `["texel","uv"]`))
+    expect refused.status() == 422 and refused.text_at("code") == "cycle"
+    expect ann.post("/shaders", `{"name":"x","inputs":[],"nodes":[],"outputs":[]}`).status() == 400
+    expect ann.get("/shaders").int_at("items.size") == 1
+  })
+}
+
+test "when two requests race for an account's last place, one is over quota" {
+  inserts: [Sql] = [
+    "insert into node_group (author_id, name, definition) select 1, 'x', 'null' from generate_series(1, 9999)",
+    "insert into shader (owner_id, name, definition) select 1, 'x', 'null' from generate_series(1, 9999)",
+  ]
+  rest = `"nodes":[],"outputs":[{"name":"y","from":"x"}]}`
+  test_db.run(main, database.Migrations.steps, inserts: inserts, () => {
+    for (path, inputs) in [("/groups", `["x"]`), ("/shaders", `[{"name":"x","stage":"pixel"}]`)] {
+      body = `{"name":"last","inputs":` + inputs + "," + rest
+      statuses = tasks.map_index(2, _ => admin().post(path, body).status())
+      expect statuses.has(201) and statuses.has(409)
+      expect admin().post(path, body).text_at("code") == "over_quota"
+    }
+  })
+}
+
+fn set_up_engineer(name: Str) -> Customer {
+  record_operations()
+  engineer = add_account(name)
+  _ = engineer.post("/groups", sway)
+  for _ in 0..2 { _ = engineer.post("/shaders", water.replace("water", name)) }
+  _ = engineer.get("/shaders?after={engineer.get("/shaders?limit=1").text_at("next")}")
+  Customer {
+    people: [engineer],
+    staff: [admin()],
+    staff_only: ["/accounts/*", "PUT /operations/:name"],
+  }
+}
+
+// This finds each route by itself, and fails if one engineer can see or change another's data.
+test "each route keeps engineers apart" {
+  set_time_limit(5m)
+  access_test.run(with_server, set_up_engineer, [
+    :shared("GET /operations"),
+    :shared("/groups/*"),
+    :shared_input("POST /shaders", "group"),
+  ])
 }

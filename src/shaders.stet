@@ -1,0 +1,68 @@
+// The routes for shaders, which only the engineer who submitted them can reach.
+import error
+import json { Json }
+import sql { Row }
+import server/db { Page, Tx }
+import server/http { Created, SignedIn }
+import server/owned
+import server/row
+import server/verbs { Verbs }
+import ./access
+import ./definition { Shader }
+import ./expand { Expanded, Invalid, Library }
+import ./library
+
+const max_shaders_per_account = 10_000
+
+pub fn add_routes(edit router: http.Router<Text>) {
+  router.read("GET /shaders", list)
+  router.query("GET /shaders/:id", find)
+  router.change("DELETE /shaders/:id", delete)
+  router.with(http.Options { max_body: definition.max_bytes }, large => {
+    large.change("POST /shaders", add)
+  })
+}
+
+data Listed is Json, Row { id: Int, name: Text }
+
+fn list(engineer: SignedIn<Text>, paging: owned.Wanted<100>) -> Page<Listed> {
+  db.page<Listed>(access.own_shaders(engineer), "id", paging.page())
+}
+
+// Someone else's shader gets 404, as if it didn't exist.
+fn find(engineer: SignedIn<Text>, edit tx: Tx, id: Int) -> Shader {
+  error.found(
+    tx.one<json.AsText<Shader>>(
+      "select definition from {access.own_shaders(engineer)} where id = {id}"
+    )
+  ).value
+}
+
+data Added is Json, Row { id: Int }
+
+fn add(engineer: SignedIn<Text>, edit tx: Tx, new: Shader) -> Created<Added> {
+  own = access.own_shaders(engineer)
+  if row.required(tx.one<Int>("select count(*) from {own}")) >= max_shaders_per_account {
+    fail error.conflict(
+      "An account can keep {max_shaders_per_account} shaders.",
+      code: "over_quota",
+    )
+  }
+
+  _ = expand_or_refuse(new, library.load(edit tx, new.nodes))
+  Created(
+    row.required(
+      tx.execute_one<Added>(
+        "insert into {own} (name, definition) values ({new.name}, {json.AsText(new)}) returning id"
+      )
+    )
+  )
+}
+
+fn expand_or_refuse(shader: Shader, used: Library) -> Expanded {
+  expand.shader(shader, used) catch Invalid(invalid) { fail library.refusal(invalid) }
+}
+
+fn delete(engineer: SignedIn<Text>, edit tx: Tx, id: Int) {
+  tx.must_change("delete from {access.own_shaders(engineer)} where id = {id}")
+}
