@@ -177,6 +177,22 @@ test "a faulty shader is refused, and isn't saved" {
   })
 }
 
+test "a trace says what each result depends on, and what holds it back" {
+  with_server(() => {
+    traced = submit_water().get("/shaders/1/trace")
+    expect traced.json_at("outputs.0") == `{"name":"color","node":4,"depends_on":["time","uv"]}`
+    expect traced.json_at("nodes.2")
+      == `{"id":2,"names":["a/wave","b/wave"],"operation":"sin","inputs":[0],`
+        + `"depends_on":["time"],"written":"pixel","earliest":"object"}`
+    expect [1, 3, 4, 5].map(id => traced.text_at("nodes.{id}.earliest"))
+      == ["corner", "corner", "pixel", "pixel"]
+    expect [1, 3, 4, 5].map(id => traced.text_at("nodes.{id}.held_by"))
+      == ["is_supplied", "reads_later_value", "stage_lacks_operation", "unsafe_to_blend"]
+    expect traced.json_at("unused") == `["depth"]`
+    expect add_account("bo").get("/shaders/1/trace").status() == 404
+  })
+}
+
 test "when two requests race for an account's last place, one is over quota" {
   inserts: [Sql] = [
     "insert into node_group (author_id, name, definition) select 1, 'x', 'null' from generate_series(1, 9999)",

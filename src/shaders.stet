@@ -11,12 +11,14 @@ import ./access
 import ./definition { Shader }
 import ./expand { Expanded, Invalid, Library }
 import ./library
+import ./report { Trace }
 
 const max_shaders_per_account = 10_000
 
 pub fn add_routes(edit router: http.Router<Text>) {
   router.read("GET /shaders", list)
   router.query("GET /shaders/:id", find)
+  router.read("GET /shaders/:id/trace", show_trace)
   router.change("DELETE /shaders/:id", delete)
   router.with(http.Options { max_body: definition.max_bytes }, large => {
     large.change("POST /shaders", add)
@@ -65,4 +67,19 @@ fn expand_or_refuse(shader: Shader, used: Library) -> Expanded {
 
 fn delete(engineer: SignedIn<Text>, edit tx: Tx, id: Int) {
   tx.must_change("delete from {access.own_shaders(engineer)} where id = {id}")
+}
+
+fn show_trace(engineer: SignedIn<Text>, request: http.Request, id: Int) -> Trace {
+  (shader, used) = load(engineer, id)
+  request.compute(() => report.trace(expand_or_refuse(shader, used)))
+}
+
+// A shader and all that it uses, as they are at one moment. Reports aren't saved, so none can rest
+// on a declaration that a maintainer has since withdrawn.
+fn load(engineer: SignedIn<Text>, id: Int) -> (Shader, Library) {
+  db.snapshot(tx => {
+    shader = find(engineer, edit tx, id)
+    used = library.load(edit tx, shader.nodes)
+    (shader, used)
+  })
 }
