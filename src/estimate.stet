@@ -7,7 +7,6 @@ pub type Runs = Int where 1 <= it <= 1_000_000_000
 
 // How many times each stage runs in a frame.
 pub data Workload { objects: Runs, corners: Runs, pixels: Runs }
-pub Workload is Json
 
 pub fn Workload.runs(self, stage: Stage) -> Runs {
   match stage {

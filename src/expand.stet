@@ -125,6 +125,7 @@ fn Expansion.add_body(
     step = steps[at]
     arguments = step.inputs.map(reference => scope.look_up(reference, step.name))
     if step.group is some(id) {
+      // allow(may-not-terminate): use_group stops at max_nesting.
       for (name, node) in @use_group(library, scope, step, id, arguments) {
         scope.values["{step.name}.{name}"] = node
       }

@@ -5,7 +5,7 @@ import sql
 import tasks
 import server/access_test { Customer }
 import server/db { Schema }
-import server/scenarios { TestClient, anonymous, as_user, kill, start }
+import server/scenarios { Reply, TestClient, anonymous, as_user, kill, start }
 import server/test_db
 
 with scenarios
@@ -193,6 +193,51 @@ test "a trace says what each result depends on, and what holds it back" {
   })
 }
 
+fn plan_for(engineer: TestClient, slot_limit: Int, id: Int = 1) -> Reply {
+  engineer.get("/shaders/{id}/plan?slot_limit={slot_limit}&corners=100&pixels=10000")
+}
+
+// The stages of wave, moved, texel and glow.
+fn placed(planned: Reply) -> List<Text> {
+  [2, 3, 4, 5].map(id => planned.text_at("nodes.{id}.placed"))
+}
+
+test "a plan moves what the slots have room for, and reports the savings" {
+  with_server(() => {
+    ann = submit_water()
+    roomy = plan_for(ann, 3)
+    expect placed(roomy) == ["object", "corner", "pixel", "pixel"]
+    expect roomy.json_at("passed") == "[1,2,3]" and roomy.json_at("is_optimal") == "true"
+    expect roomy.json_at("before")
+      == `{"per_object":0,"per_corner":0,"per_pixel":31,"total":310000}`
+    expect roomy.json_at("after") == `{"per_object":8,"per_corner":1,"per_pixel":22,"total":220108}`
+    expect roomy.int_at("savings") == 89_892
+
+    tight = plan_for(ann, 2)
+    expect placed(tight) == ["object", "pixel", "pixel", "pixel"]
+    expect tight.json_at("passed") == "[1,2]" and tight.int_at("savings") == 79_992
+
+    expect plan_for(ann, 1).status() == 422 and plan_for(ann, 1).text_at("code") == "too_few_slots"
+    expect plan_for(ann, -1).status() == 400
+    expect ann.get("/shaders/1/plan?slot_limit=3&corners=0&pixels=1").status() == 400
+    expect plan_for(add_account("bo"), 3).status() == 404
+  })
+}
+
+test "a plan follows the catalog as it is now" {
+  with_server(() => {
+    ann = submit_water()
+    expect placed(plan_for(ann, 8))[1] == "corner"
+    _ = admin().put("/operations/add", `{"arity":2,"cost":5,"blend":"unsafe"}`)
+    expect placed(plan_for(ann, 8))[1] == "pixel"
+    expect plan_for(ann, 8).int_at("after.per_pixel") == 27
+
+    id = ann.post("/shaders", water.replace(`"group":1`, `"group":1,"stage":"corner"`)).int_at("id")
+    _ = admin().put("/operations/add", `{"arity":2,"cost":5,"blend":"safe","earliest":"pixel"}`)
+    expect plan_for(ann, 8, id).text_at("code") == "stage_lacks_operation"
+  })
+}
+
 test "when two requests race for an account's last place, one is over quota" {
   inserts: [Sql] = [
     "insert into node_group (author_id, name, definition) select 1, 'x', 'null' from generate_series(1, 9999)",
@@ -213,8 +258,12 @@ fn set_up_engineer(name: Str) -> Customer {
   record_operations()
   engineer = add_account(name)
   _ = engineer.post("/groups", sway)
-  for _ in 0..2 { _ = engineer.post("/shaders", water.replace("water", name)) }
+
+  // A leak is recognized by the name, so reports need it too.
+  shader = water.replace("water", name).replace("texel", name)
+  for _ in 0..2 { _ = engineer.post("/shaders", shader) }
   _ = engineer.get("/shaders?after={engineer.get("/shaders?limit=1").text_at("next")}")
+  _ = plan_for(engineer, 8, engineer.get("/shaders").int_at("items.0.id"))
   Customer {
     people: [engineer],
     staff: [admin()],

@@ -1,9 +1,11 @@
 // What an engineer is told about a shader. A node's `id` is its position in the report's `nodes`.
 import json { Json }
+import ./estimate { Estimate }
 import ./expand { Expanded }
 import ./network { Node }
 import ./operation { Name, Stage }
 import ./plan { Obstacle }
+import ./proposal { Proposal }
 
 pub data Trace { outputs: List<TracedOutput>, nodes: List<TracedNode>, unused: List<Text> }
 pub Trace is Json
@@ -47,6 +49,64 @@ pub fn trace(expanded: Expanded) -> Trace {
       }
     }),
     unused: expanded.unused,
+  }
+}
+
+pub data Placement {
+  savings: Int,
+  before: Estimate,
+  after: Estimate,
+  is_optimal: Bool,
+  slot_limit: Size,
+  passed: List<Size>,  // The nodes whose values take a slot.
+  nodes: List<PlacedNode>,
+}
+
+pub Placement is Json
+
+pub data PlacedNode {
+  id: Size,
+  names: List<Text>,
+  operation: Name?,
+  inputs: List<Size>,
+  written: Stage,
+  placed: Stage,
+}
+
+pub fn placement(proposed: Proposal) -> Placement {
+  // What's sent is the plan that was checked.
+  claim result.passed == proposed.plan.passed and result.slot_limit == proposed.plan.slot_limit
+  claim result.nodes.size == proposed.plan.stages.size
+  claim every id, node in result.nodes {
+    node.id == id
+      and node.placed == proposed.plan.stages[id]
+      and node.written == proposed.plan.shader.nodes[id].written
+      and node.inputs == proposed.plan.shader.nodes[id].inputs
+  }
+
+  claim result.savings == proposed.savings
+    and result.before == proposed.before
+    and result.after == proposed.after
+
+  shader = proposed.plan.shader
+  Placement {
+    savings: proposed.savings,
+    before: proposed.before,
+    after: proposed.after,
+    is_optimal: proposed.is_optimal,
+    slot_limit: proposed.plan.slot_limit,
+    passed: proposed.plan.passed,
+    nodes: List.filled_by(shader.nodes.size, id => {
+      node = shader.nodes[id]
+      PlacedNode {
+        id,
+        names: shader.names[id],
+        operation: operation_of(node),
+        inputs: node.inputs,
+        written: node.written,
+        placed: proposed.plan.stages[id],
+      }
+    }),
   }
 }
 

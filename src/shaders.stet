@@ -9,9 +9,11 @@ import server/row
 import server/verbs { Verbs }
 import ./access
 import ./definition { Shader }
+import ./estimate { Runs, Workload }
 import ./expand { Expanded, Invalid, Library }
 import ./library
-import ./report { Trace }
+import ./proposal { NoFit }
+import ./report { Placement, Trace }
 
 const max_shaders_per_account = 10_000
 
@@ -19,6 +21,7 @@ pub fn add_routes(edit router: http.Router<Text>) {
   router.read("GET /shaders", list)
   router.query("GET /shaders/:id", find)
   router.read("GET /shaders/:id/trace", show_trace)
+  router.read("GET /shaders/:id/plan", show_plan)
   router.change("DELETE /shaders/:id", delete)
   router.with(http.Options { max_body: definition.max_bytes }, large => {
     large.change("POST /shaders", add)
@@ -72,6 +75,35 @@ fn delete(engineer: SignedIn<Text>, edit tx: Tx, id: Int) {
 fn show_trace(engineer: SignedIn<Text>, request: http.Request, id: Int) -> Trace {
   (shader, used) = load(engineer, id)
   request.compute(() => report.trace(expand_or_refuse(shader, used)))
+}
+
+data Target is http.Query { slot_limit: Size, objects: Runs = 1, corners: Runs, pixels: Runs }
+
+fn show_plan(
+  engineer: SignedIn<Text>,
+  request: http.Request,
+  id: Int,
+  target: Target,
+) -> Placement {
+  (shader, used) = load(engineer, id)
+  workload = Workload { objects: target.objects, corners: target.corners, pixels: target.pixels }
+  request.compute(() => {
+    expanded = expand_or_refuse(shader, used)
+    proposed = proposal.propose(expanded.network, target.slot_limit, workload) catch e {
+      fail no_fit_error(e)
+    }
+
+    report.placement(proposed)
+  })
+}
+
+fn no_fit_error(no_fit: NoFit) -> error.Error {
+  written: error.Sentence = "As it's written, the shader takes {no_fit.slots_as_written}."
+  if no_fit.is_certain {
+    error.new(422, "No placement fits these slots. {written}", code: "too_few_slots")
+  } else {
+    error.new(422, "No placement was found that fits these slots. {written}", code: "no_fit_found")
+  }
 }
 
 // A shader and all that it uses, as they are at one moment. Reports aren't saved, so none can rest
