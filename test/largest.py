@@ -1,0 +1,148 @@
+#!/usr/bin/env python3
+"""Sends the largest shaders through the built server, and checks each plan against the rules."""
+import json
+import os
+import random
+import subprocess
+import time
+import urllib.error
+import urllib.request
+from concurrent.futures import ThreadPoolExecutor
+
+TOKEN = "the admin's token for this script".replace(" ", "-")
+STAGES = ["object", "corner", "pixel"]
+RUNS = {"object": 10**3, "corner": 10**6, "pixel": 10**9}
+OPERATIONS = {
+    "add": {"arity": 2, "cost": 999_983, "blend": "safe"},
+    "mul": {"arity": 2, "cost": 1_000_000, "blend": "safe_if_one_varies"},
+    "sin": {"arity": 1, "cost": 700_001, "blend": "unsafe"},
+    "sum": {"arity": 8, "cost": 500_009, "blend": "safe"},
+    "sample": {"arity": 8, "cost": 1_000_000, "blend": "unsafe", "earliest": "pixel"},
+}
+
+
+def call(method, path, body=None):
+    headers = {"authorization": f"Bearer {TOKEN}", "content-type": "application/json"}
+    data = None if body is None else json.dumps(body).encode()
+    began = time.monotonic()
+    try:
+        reply = urllib.request.urlopen(urllib.request.Request(os.environ["URL"] + path, data, headers, method=method))
+    except urllib.error.HTTPError as refusal:
+        reply = refusal
+    text = reply.read()
+    if time.monotonic() - began > 0.3:
+        print(f"{method} {path}: {reply.status}, {len(text)} bytes in {time.monotonic() - began:.1f} s", flush=True)
+    return reply.status, json.loads(text or "null")
+
+
+def add(path, body):
+    status, reply = call("POST", path, body)
+    assert status == 201, reply
+    return reply["id"]
+
+
+def name(number):
+    return f"n{number}".ljust(40, "_")
+
+
+def tangle(seed, size, input_count, operations, stages=("object", "corner")):
+    """A shader whose nodes read from anywhere before them, and are nearly all needed."""
+    rng = random.Random(seed)
+    inputs = [{"name": name(at), "stage": stages[at % len(stages)]} for at in range(input_count)]
+    unread, nodes = [each["name"] for each in inputs], []
+    for at in range(input_count, input_count + size):
+        operation = rng.choice(operations)
+        reads = [name(rng.randrange(at)) for _ in range(OPERATIONS[operation]["arity"])]
+        if len(unread) >= size + input_count - at:
+            operation, reads = "sum", (unread + [name(0)] * 8)[:8]
+        unread = [each for each in unread if each not in reads] + [name(at)]
+        nodes.append({"name": name(at), "operation": operation, "inputs": reads})
+    outputs = [{"name": name(at), "from": each} for at, each in enumerate(unread[-32:])]
+    return {"name": "tangle", "inputs": inputs, "nodes": nodes, "outputs": outputs}
+
+
+def nested():
+    """The longest names and the most dependencies, 16 groups deep."""
+    inner = tangle(1, 1984, 32, ["sum"])
+    parameters = [each["name"] for each in inner["inputs"]]
+    group = add("/groups", {**inner, "inputs": parameters})
+    outputs = [{"name": each["name"], "from": f"{name(99)}.{each['name']}"} for each in inner["outputs"]]
+    for _ in range(15):
+        use = {"name": name(99), "group": group, "inputs": parameters}
+        group = add("/groups", {"name": "wrapper", "inputs": parameters, "nodes": [use], "outputs": outputs})
+    assert call("GET", f"/groups/{group}")[0] == 200
+    return {**inner, "nodes": [{"name": name(99), "group": group, "inputs": parameters}], "outputs": outputs}
+
+
+def many_groups():
+    """A chain of 1,000 different groups, each of which has to be read."""
+    group = {
+        "name": "twice",
+        "inputs": ["x"],
+        "nodes": [{"name": "y", "operation": "add", "inputs": ["x", "x"]}],
+        "outputs": [{"name": "y", "from": "y"}],
+    }
+    nodes = [
+        {"name": f"n{at}", "group": add("/groups", group), "inputs": [f"n{at - 1}.y" if at else "uv"]}
+        for at in range(1000)
+    ]
+    inputs, outputs = [{"name": "uv", "stage": "corner"}], [{"name": "color", "from": "n999.y"}]
+    return {"name": "chain", "inputs": inputs, "nodes": nodes, "outputs": outputs}
+
+
+def check_plan(shader_id, outputs, slot_limit):
+    query = f"slot_limit={slot_limit}&" + "&".join(f"{stage}s={runs}" for stage, runs in RUNS.items())
+    status, plan = call("GET", f"/shaders/{shader_id}/plan?{query}")
+    assert status == 200, plan
+    nodes = plan["nodes"]
+    passed = {each["node"] for each in outputs if nodes[each["node"]]["placed"] != "pixel"}
+    savings = 0
+    for node in nodes:
+        read = [nodes[at]["placed"] for at in node["inputs"]]
+        assert all(STAGES.index(stage) <= STAGES.index(node["placed"]) for stage in read)
+        passed |= {at for at in node["inputs"] if nodes[at]["placed"] != node["placed"]}
+        if node["placed"] != node["written"]:
+            operation = OPERATIONS[node["operation"]]
+            savings += operation["cost"] * (RUNS[node["written"]] - RUNS[node["placed"]])
+            if node["placed"] == "corner" and operation["blend"] != "safe":
+                assert operation["blend"] == "safe_if_one_varies" and read.count("corner") <= 1
+    assert sorted(passed) == plan["passed"] and len(passed) <= slot_limit
+    assert savings == plan["savings"] > 0
+
+
+def check_shader(shader, slot_limits):
+    shader_id = add("/shaders", shader)
+    assert call("GET", f"/shaders/{shader_id}") == (200, shader)
+    status, trace = call("GET", f"/shaders/{shader_id}/trace")
+    assert status == 200 and len(trace["nodes"]) > 1000, trace
+    with ThreadPoolExecutor() as pool:
+        list(pool.map(lambda limit: check_plan(shader_id, trace["outputs"], limit), slot_limits))
+    return shader_id
+
+
+def wait_until_ready():
+    for _ in range(600):
+        try:
+            return urllib.request.urlopen(os.environ["URL"] + "/healthz")
+        except OSError:
+            time.sleep(0.1)
+    raise SystemExit("the server didn't start")
+
+
+with open("server.log", "w") as log:
+    server = subprocess.Popen([os.environ["PROGRAM"]], env={**os.environ, "ADMIN_TOKEN": TOKEN}, stderr=log)
+try:
+    wait_until_ready()
+    for operation, declaration in OPERATIONS.items():
+        assert call("PUT", f"/operations/{operation}", declaration)[0] == 204
+
+    check_shader(tangle(2, 2000, 8, ["add", "add", "mul", "sin"]), [16, 32, 256])
+    check_shader(tangle(3, 2000, 128, ["sum"] * 99 + ["sample"]), [200, 256])
+    check_shader(tangle(4, 2000, 128, ["add"] * 9 + ["sample"], ["object"]), [256, 600])
+    check_shader(nested(), [32])
+    check_shader(many_groups(), [1])
+
+    assert call("POST", "/shaders", tangle(5, 2001, 8, ["add"]))[0] == 400
+finally:
+    server.terminate()
+    server.wait()
