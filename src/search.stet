@@ -77,7 +77,7 @@ pub fn cheapest(
     candidates = without_dominated(next, frontier)
     if candidates.size > width {
       is_exact = false
-      candidates = thinned(candidates, width)
+      candidates = thinned(candidates, slot_limit, width)
     }
   }
 
@@ -160,7 +160,7 @@ fn Candidate.takes_slot(self, value: Size, undecided_read: Stage) -> Bool {
 }
 
 // Two candidates that agree on the frontier have the same moves left, at the same prices. So one is
-// dropped if the other is no dearer and takes no more slots. The result is by slots, and then cost.
+// dropped if the other is no dearer and takes no more slots.
 fn without_dominated(take candidates: List<Candidate>, frontier: [Size]) -> List<Candidate> {
   candidates.sort_by(candidate => (candidate.slots, candidate.cost, candidate.sure_slots))
 
@@ -180,18 +180,40 @@ fn without_dominated(take candidates: List<Candidate>, frontier: [Size]) -> List
 
 // Keeps the cheapest candidate for each number of slots, and then the next cheapest for each, until
 // there are `width`. Keeping just the cheapest of all would spend every slot on the first nodes.
-fn thinned(take candidates: List<Candidate>, width: Int) -> List<Candidate> {
-  var ranked = List<(Int, Candidate)>(), seen = Map<Int, Int>()
-  for candidate in take candidates {
-    edit rank = seen.get_or_insert(candidate.slots, 0)
-    ranked.push((rank, candidate))
-    rank += 1
+// Slots are counted both ways, so that a candidate halfway through moves that free them survives.
+fn thinned(take candidates: List<Candidate>, slot_limit: Size, width: Int) -> List<Candidate> {
+  candidates.sort_by_int(candidate => candidate.cost)
+  bands = max(width / 2, 1)
+  by_slots = ranks(candidates.map(candidate => slot_limit - candidate.slots), bands)
+  by_sure_slots = ranks(candidates.map(candidate => slot_limit - candidate.sure_slots), bands)
+
+  var ranked = List<(Int, Candidate)>()
+  for at, candidate in take candidates {
+    ranked.push((min(by_slots[at], by_sure_slots[at]), candidate))
   }
 
   ranked.sort_by_int(((rank, _)) => rank)
-  ranked.truncate(max(width, seen.size))
+  ranked.truncate(max(width, ranked.count(((rank, _)) => rank == 0)))
 
   var kept = List<Candidate>()
   for (_, candidate) in take ranked { kept.push(candidate) }
   kept
+}
+
+// For each number of spare slots, how many before it are in the same band. A band is one number, or
+// more if it would otherwise take too many bands. None has both candidates that fit and ones that
+// don't, so the cheapest that fits is always first in its band.
+fn ranks(spare_slots: [Int], bands: Int) -> List<Int> {
+  lowest = spare_slots.min() else return []
+  highest = spare_slots.max() else return []
+  band_size = (highest - lowest + 1).ceil_div(bands)
+
+  var found = List<Int>(), seen = Map<Int, Int>()
+  for spare in spare_slots {
+    edit count = seen.get_or_insert(spare.floor_div(band_size), 0)
+    found.push(count)
+    count += 1
+  }
+
+  found
 }

@@ -70,3 +70,29 @@ test "a search that's cut short says so, and its answer is still legal" {
 
   expect inexact > 20
 }
+
+// Each cluster has to move whole, so that its eight inputs give up their slots for one. Its two
+// last calculations could move too, but there's no slot for that.
+test "a hurried search finds a fit that takes long runs of moves" {
+  var rng = random.new(3), shader = Network()
+  for cluster in 0..8 {
+    var values = List.filled_by(8, at => input(edit shader, "in{cluster}_{at}", :object))
+    for _ in 0..40 {
+      inputs = List.filled_by(2, _ => values[rng.below(values.size)])
+      values.push(apply(edit shader, Operation { ..copy add, cost: 1 + rng.below(20) }, inputs))
+    }
+
+    var sum = values[0]
+    for value in values[1..] { sum = apply(edit shader, add, [sum, value]) }
+    shader.add_output("a", apply(edit shader, square, [sum]))
+    shader.add_output("b", apply(edit shader, add, [sum, sum]))
+  }
+
+  stages = cheapest(shader, 8, frame, effort: 50_000).stages else panic("eight slots fit it")
+  expect model.is_legal(shader, stages, 8) and stages.count(stage => stage == :pixel) == 16
+}
+
+test "thinning bounds its bands, and keeps what fits apart from what doesn't" {
+  expect ranks([-2, -1, 0, 1, 0], 9) == [0, 0, 0, 0, 1]
+  expect ranks([-2, -1, 0, 1, 0], 2) == [0, 1, 0, 1, 2]
+}

@@ -9,9 +9,10 @@ import urllib.error
 import urllib.request
 from concurrent.futures import ThreadPoolExecutor
 
-TOKEN = "the admin's token for this script".replace(" ", "-")
+TOKEN = "the-admin-token-for-this-script"
 STAGES = ["object", "corner", "pixel"]
-RUNS = {"object": 10**3, "corner": 10**6, "pixel": 10**9}
+FRAME = {"object": 10**3, "corner": 10**6, "pixel": 10**9}
+DENSE_MESH = {"object": 10**3, "corner": 10**9, "pixel": 10**8}
 OPERATIONS = {
     "add": {"arity": 2, "cost": 999_983, "blend": "safe"},
     "mul": {"arity": 2, "cost": 1_000_000, "blend": "safe_if_one_varies"},
@@ -61,6 +62,23 @@ def tangle(seed, size, input_count, operations, stages=("object", "corner")):
     return {"name": "tangle", "inputs": inputs, "nodes": nodes, "outputs": outputs}
 
 
+def wide():
+    """Thousands of values that are all waiting to be read at once, which is the slowest to search."""
+    inputs = [{"name": f"i{at}", "stage": "object"} for at in range(128)]
+    leaves = [
+        {"name": f"a{at}", "operation": ["add", "mul"][at % 2], "inputs": [f"i{at % 128}", f"i{at // 128}"]}
+        for at in range(1500)
+    ]
+    sums = []
+    for order in (leaves, leaves[::-1]):
+        for at in range(0, len(order), 7):
+            last = sums[-1]["name"] if sums else "i0"
+            reads = [last] + [each["name"] for each in order[at : at + 7]] + ["i0"] * 7
+            sums.append({"name": f"s{len(sums)}", "operation": "sum", "inputs": reads[:8]})
+    outputs = [{"name": "color", "from": sums[-1]["name"]}]
+    return {"name": "wide", "inputs": inputs, "nodes": leaves + sums, "outputs": outputs}
+
+
 def nested():
     """The longest names and the most dependencies, 16 groups deep."""
     inner = tangle(1, 1984, 32, ["sum"])
@@ -90,8 +108,8 @@ def many_groups():
     return {"name": "chain", "inputs": inputs, "nodes": nodes, "outputs": outputs}
 
 
-def check_plan(shader_id, outputs, slot_limit):
-    query = f"slot_limit={slot_limit}&" + "&".join(f"{stage}s={runs}" for stage, runs in RUNS.items())
+def check_plan(shader_id, outputs, slot_limit, runs):
+    query = f"slot_limit={slot_limit}&" + "&".join(f"{stage}s={runs[stage]}" for stage in STAGES)
     status, plan = call("GET", f"/shaders/{shader_id}/plan?{query}")
     assert status == 200, plan
     nodes = plan["nodes"]
@@ -103,21 +121,20 @@ def check_plan(shader_id, outputs, slot_limit):
         passed |= {at for at in node["inputs"] if nodes[at]["placed"] != node["placed"]}
         if node["placed"] != node["written"]:
             operation = OPERATIONS[node["operation"]]
-            savings += operation["cost"] * (RUNS[node["written"]] - RUNS[node["placed"]])
+            savings += operation["cost"] * (runs[node["written"]] - runs[node["placed"]])
             if node["placed"] == "corner" and operation["blend"] != "safe":
                 assert operation["blend"] == "safe_if_one_varies" and read.count("corner") <= 1
     assert sorted(passed) == plan["passed"] and len(passed) <= slot_limit
     assert savings == plan["savings"] > 0
 
 
-def check_shader(shader, slot_limits):
+def check_shader(shader, slot_limits, runs=FRAME):
     shader_id = add("/shaders", shader)
     assert call("GET", f"/shaders/{shader_id}") == (200, shader)
     status, trace = call("GET", f"/shaders/{shader_id}/trace")
     assert status == 200 and len(trace["nodes"]) > 1000, trace
     with ThreadPoolExecutor() as pool:
-        list(pool.map(lambda limit: check_plan(shader_id, trace["outputs"], limit), slot_limits))
-    return shader_id
+        list(pool.map(lambda limit: check_plan(shader_id, trace["outputs"], limit, runs), slot_limits))
 
 
 def wait_until_ready():
@@ -139,6 +156,7 @@ try:
     check_shader(tangle(2, 2000, 8, ["add", "add", "mul", "sin"]), [16, 32, 256])
     check_shader(tangle(3, 2000, 128, ["sum"] * 99 + ["sample"]), [200, 256])
     check_shader(tangle(4, 2000, 128, ["add"] * 9 + ["sample"], ["object"]), [256, 600])
+    check_shader(wide(), [200, 1500], DENSE_MESH)
     check_shader(nested(), [32])
     check_shader(many_groups(), [1])
 
