@@ -173,27 +173,30 @@ fn Expansion.use_group(
   @add_body(library, inner, inputs, group.nodes, group.outputs)
 }
 
-// Builds the network from the nodes that the outputs need.
+// Builds the network from the nodes that the outputs need. They go in depth first from the outputs,
+// however the author listed them, so that a value is near its readers. The fewer values are waiting
+// to be read at once, the likelier the search is to be exact.
 fn Expansion.finish(self, outputs: [Binding]) -> Expanded {
   reads = graph.Graph.of(@nodes, (edges, node) => {
     for input in node.inputs { edges.add(input) }
   })
 
+  var built = Network(), positions = Map<Size, Size>()
+
   // allow(slow-guard): it's one pass over the outputs.
-  is_needed = reads.reached(outputs.map(((_, node)) => Int(node)))
+  for at in reads.postorder(outputs.map(((_, node)) => Int(node))) {
+    inputs = @nodes[at].inputs.map(input => positions[input])
 
-  var built = Network(), unused = List<Text>(), positions = Map<Size, Size>()
-  for at, node in @nodes {
-    if is_needed[at] {
-      inputs = node.inputs.map(input => positions[input])
-
-      // allow(slow-guard): a node has at most eight inputs.
-      positions[at] = built.add(@paths[at], Node { ..copy node, inputs })
-    } else {
-      unused.push(@paths[at])
-    }
+    // allow(slow-guard): a node has at most eight inputs.
+    positions[at] = built.add(@paths[at], Node { ..copy @nodes[at], inputs })
   }
 
   for (name, node) in outputs { built.add_output(name, positions[node]) }
+
+  var unused = List<Text>()
+  for at, path in @paths {
+    if not positions.has(at) { unused.push(path) }
+  }
+
   Expanded { network: built, unused }
 }

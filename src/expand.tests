@@ -40,10 +40,17 @@ fn expanded(nodes: [Step], from: definition.Reference, known: Library = library(
   shader(Shader { name: "test", inputs, nodes, outputs: [Output { name: "color", from }] }, known)
 }
 
-test "nodes may be listed in any order" {
-  found = expanded([calculate("b", "add", ["a", "uv"]), calculate("a", "square", ["time"])], "b")
-  expect found.network.names == [["time"], ["uv"], ["a"], ["b"]]
-  expect found.network.nodes[3].inputs == [2, 1] and found.network.outputs[0].node == 3
+test "the network is depth first, however the nodes are listed" {
+  nodes = [
+    calculate("a", "square", ["time"]),
+    calculate("b", "square", ["uv"]),
+    calculate("c", "square", ["a"]),
+    calculate("d", "add", ["c", "b"]),
+  ]
+  found = expanded(nodes, "d").network
+  expect found.names == [["time"], ["a"], ["c"], ["uv"], ["b"], ["d"]]
+  expect found.nodes[5].inputs == [2, 4] and found.outputs[0].node == 5
+  expect expanded(nodes.reversed(), "d").network.names == found.names
 }
 
 test "a calculation that's repeated inside and outside groups is merged" {
@@ -53,8 +60,8 @@ test "a calculation that's repeated inside and outside groups is merged" {
     calculate("c", "square", ["time"]),
     calculate("d", "add", ["b.sum", "c"]),
   ]
-  expect expanded(nodes, "d").network.names[2..]
-    == [["a/bent", "b/inner/bent", "c"], ["a/sum"], ["b/inner/sum"], ["d"]]
+  expect expanded(nodes, "d").network.names
+    == [["time"], ["b/inner/bent", "a/bent", "c"], ["uv"], ["a/sum"], ["b/inner/sum"], ["d"]]
 }
 
 test "what no output needs is left out" {

@@ -180,13 +180,13 @@ test "a faulty shader is refused, and isn't saved" {
 test "a trace says what each result depends on, and what holds it back" {
   with_server(() => {
     traced = submit_water().get("/shaders/1/trace")
-    expect traced.json_at("outputs.0") == `{"name":"color","node":4,"depends_on":["time","uv"]}`
+    expect traced.json_at("outputs.0") == `{"name":"color","node":4,"depends_on":["uv","time"]}`
     expect traced.json_at("nodes.2")
-      == `{"id":2,"names":["a/wave","b/wave"],"operation":"sin","inputs":[0],`
+      == `{"id":2,"names":["a/wave","b/wave"],"operation":"sin","inputs":[1],`
         + `"depends_on":["time"],"written":"pixel","earliest":"object"}`
-    expect [1, 3, 4, 5].map(id => traced.text_at("nodes.{id}.earliest"))
+    expect [0, 3, 4, 5].map(id => traced.text_at("nodes.{id}.earliest"))
       == ["corner", "corner", "pixel", "pixel"]
-    expect [1, 3, 4, 5].map(id => traced.text_at("nodes.{id}.held_by"))
+    expect [0, 3, 4, 5].map(id => traced.text_at("nodes.{id}.held_by"))
       == ["is_supplied", "reads_later_value", "stage_lacks_operation", "unsafe_to_blend"]
     expect traced.json_at("unused") == `["depth"]`
     expect add_account("bo").get("/shaders/1/trace").status() == 404
@@ -207,7 +207,7 @@ test "a plan moves what the slots have room for, and reports the savings" {
     ann = submit_water()
     roomy = plan_for(ann, 3)
     expect placed(roomy) == ["object", "corner", "pixel", "pixel"]
-    expect roomy.json_at("passed") == "[1,2,3]" and roomy.json_at("is_optimal") == "true"
+    expect roomy.json_at("passed") == "[0,2,3]" and roomy.json_at("is_optimal") == "true"
     expect roomy.json_at("before")
       == `{"per_object":0,"per_corner":0,"per_pixel":31,"total":310000}`
     expect roomy.json_at("after") == `{"per_object":8,"per_corner":1,"per_pixel":22,"total":220108}`
@@ -215,7 +215,7 @@ test "a plan moves what the slots have room for, and reports the savings" {
 
     tight = plan_for(ann, 2)
     expect placed(tight) == ["object", "pixel", "pixel", "pixel"]
-    expect tight.json_at("passed") == "[1,2]" and tight.int_at("savings") == 79_992
+    expect tight.json_at("passed") == "[0,2]" and tight.int_at("savings") == 79_992
 
     expect plan_for(ann, 1).status() == 422 and plan_for(ann, 1).text_at("code") == "too_few_slots"
     expect plan_for(ann, -1).status() == 400
