@@ -45,9 +45,8 @@ pub fn cheapest(
 ) -> Outcome {
   earliest = plan.earliest_stages(shader)
   is_earlier_cheaper = workload.objects <= workload.corners <= workload.pixels
-  if is_earlier_cheaper and plan.passed_values(shader, earliest).size <= slot_limit {
-    return Outcome { stages: earliest, is_exact: true }
-  }
+  earliest_fits = plan.passed_values(shader, earliest).size <= slot_limit
+  if is_earlier_cheaper and earliest_fits { return Outcome { stages: earliest, is_exact: true } }
 
   can_move = List.filled_by(earliest.size, at => earliest[at] != shader.nodes[at].written)
   readers = readers_of(shader, can_move)
@@ -82,9 +81,12 @@ pub fn cheapest(
   }
 
   candidates.retain(candidate => candidate.slots <= slot_limit)
-  best = candidates.min_by(candidate => (candidate.cost, candidate.slots))
-    else return Outcome { stages: none, is_exact }
-  Outcome { stages: best.stages, is_exact }
+  if candidates.min_by(candidate => (candidate.cost, candidate.slots)) is some(best) {
+    return Outcome { stages: best.stages, is_exact }
+  }
+
+  // Thinning may have dropped everything that fits.
+  Outcome { stages: if earliest_fits { earliest } else { none }, is_exact }
 }
 
 fn later(a: Stage, b: Stage) -> Stage {

@@ -96,3 +96,21 @@ test "thinning bounds its bands, and keeps what fits apart from what doesn't" {
   expect ranks([-2, -1, 0, 1, 0], 9) == [0, 0, 0, 0, 1]
   expect ranks([-2, -1, 0, 1, 0], 2) == [0, 1, 0, 1, 2]
 }
+
+test "if the earliest stages fit, even the most hurried search finds a fit" {
+  var rng = random.new(4)
+  dense = Workload { objects: 30_000, corners: 20_000, pixels: 10_000 }
+  for _ in 0..300 {
+    var shader = Network()
+    var values = List.filled_by(6, at => input(edit shader, "in{at}", :object))
+    for _ in 0..12 {
+      values.push(apply(edit shader, add, List.filled_by(2, _ => values[rng.below(values.size)])))
+    }
+
+    var sum = values[0]
+    for value in values[1..] { sum = apply(edit shader, add, [sum, value]) }
+    shader.add_output("color", sum)
+    stages = cheapest(shader, 1, dense, effort: 0).stages else panic("one slot fits it")
+    expect model.is_legal(shader, stages, 1)
+  }
+}
