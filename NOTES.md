@@ -17,5 +17,30 @@
 3. The values passed between stages never exceed the slot limit.
 4. A shared calculation is costed once, however many results or groups use it.
 5. If my shader already fits the slots, I'm never offered a plan that costs more.
-6. Only maintainers change what an operation costs or whether it blends, and nobody else sees or
+6. Only maintainers change what an operation costs or whether it blends, and no other account sees or
    deletes my shaders.
+
+## Other rules
+- Two calculations are the same if they have the same operation, the same inputs in the same order,
+  and the same written stage. They're merged before anything is costed, so merging isn't counted as
+  a saving. Nor is leaving out what no output needs, which a trace lists as `unused`.
+- Moving work to the object needs no declaration about blending, since nothing is blended.
+- Under `safe_if_one_varies`, each input that the plan doesn't place per object counts as varying,
+  so a product of a per-corner value with itself stays at pixels.
+- Every output is read at pixels, so one that's placed earlier takes a slot. A constant is a
+  per-object input, and takes one too.
+- A shader that takes too many slots as it's written is made to fit, even if its savings are then
+  negative.
+- Traces and plans aren't saved. Each uses the catalog as it is then, so a shader gets 422 if it's
+  written in a stage that one of its operations has since lost.
+- An operation's arity never changes, and an operation is never deleted.
+- A group never changes and is never deleted. To revise one, add another, which may have the same
+  name. It has to be valid when it's used at pixels on per-object inputs.
+- A use of a group can't read its own outputs, even through an input that they don't depend on.
+- A maintainer can do all that an engineer can. They can't read others' shaders as themselves, but
+  they can issue any account's token.
+- A shader has up to 2,000 nodes once its groups are expanded, 128 inputs and 32 outputs. A group has
+  up to 32 inputs and 32 outputs, and groups nest 16 deep. An account can have 10,000 of each.
+- A name is 1 to 40 ASCII letters, digits or underscores. An operation has up to 8 inputs and costs 0
+  to 1,000,000, and a stage runs 1 to 1,000,000,000 times a frame. Totals are exact, and can be too
+  large for a JavaScript number.
