@@ -18,6 +18,9 @@ pub data Outcome {
 // How many candidates are looked at in all, which bounds the time that a request takes.
 const default_effort = 500_000
 
+// How many are kept at once, which bounds its memory, since each holds a stage for every node.
+const max_width = 4_000
+
 // A whole placement, in which the nodes that haven't been decided are where they're written.
 data Candidate {
   stages: List<Stage>,
@@ -50,7 +53,7 @@ pub fn cheapest(
 
   can_move = List.filled_by(earliest.size, at => earliest[at] != shader.nodes[at].written)
   readers = readers_of(shader, can_move)
-  width = effort / max(can_move.count(it => it), 1)
+  width = min(effort / max(can_move.count(it => it), 1), max_width)
 
   var candidates: List<Candidate> = [as_written(shader, readers, workload)]
   var frontier = List<Size>()  // The values that both a decided and an undecided node depend on.

@@ -79,6 +79,19 @@ def wide():
     return {"name": "wide", "inputs": inputs, "nodes": leaves + sums, "outputs": outputs}
 
 
+def mostly_fixed():
+    """Few nodes can move, so the search can afford many candidates, and each of them is large."""
+    inputs = [{"name": f"i{at}", "stage": "object"} for at in range(16)]
+    nodes = [{"name": f"a{at}", "operation": "add", "inputs": [f"i{at}"] * 2} for at in range(16)]
+    for half in (0, 8):
+        nodes.append({"name": f"s{half}", "operation": "sum", "inputs": [f"a{half + at}" for at in range(8)]})
+    nodes.append({"name": "t0", "operation": "add", "inputs": ["s0", "s8"]})
+    for at in range(1, 1980):
+        nodes.append({"name": f"t{at}", "operation": "sample", "inputs": [f"t{at - 1}"] * 8})
+    outputs = [{"name": f"o{at}", "from": f"a{at}"} for at in range(16)] + [{"name": "color", "from": "t1979"}]
+    return {"name": "fixed", "inputs": inputs, "nodes": nodes, "outputs": outputs}
+
+
 def nested():
     """The longest names and the most dependencies, 16 groups deep."""
     inner = tangle(1, 1984, 32, ["sum"])
@@ -157,6 +170,7 @@ try:
     check_shader(tangle(3, 2000, 128, ["sum"] * 99 + ["sample"]), [200, 256])
     check_shader(tangle(4, 2000, 128, ["add"] * 9 + ["sample"], ["object"]), [256, 600])
     check_shader(wide(), [200, 1500], DENSE_MESH)
+    check_shader(mostly_fixed(), [100], DENSE_MESH)
     check_shader(nested(), [32])
     check_shader(many_groups(), [1])
 
