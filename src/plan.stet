@@ -139,4 +139,9 @@ pub fn earliest_stages(shader: Network) -> List<Stage> {
   stages
 }
 
-pub fn written_stages(shader: Network) -> List<Stage> { shader.nodes.map(node => node.written) }
+pub fn written_stages(shader: Network) -> List<Stage> {
+  claim result.size == shader.nodes.size
+  claim every at, node in shader.nodes { result[at] == node.written }
+
+  shader.nodes.map(node => node.written)
+}
