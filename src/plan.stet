@@ -26,18 +26,45 @@ pub fn obstacle(node: Node, stage: Stage, stages: [Stage]) -> Obstacle? {
 
 // Whether a node may be placed in `stage`. It can always stay where it's written.
 pub fn allows(node: Node, stage: Stage, stages: [Stage]) -> Bool {
+  claim result == (stage == node.written or may_move(node, stage, stages))
+
   stage == node.written
     or (Int(stage) < Int(node.written) and obstacle(node, stage, stages) is none)
 }
 
-spec fn is_declared_safe(node: Node, stages: [Stage]) -> Bool {
+pub spec fn is_declared_safe(node: Node, stages: [Stage]) -> Bool {
   :calculation(applied) = node.kind else return false
   varying = node.inputs.count(input => stages.get(input) != some(Stage.object))
   applied.blend == :safe or (applied.blend == :safe_if_one_varies and varying <= 1)
 }
 
+// Only a calculation moves, and only to an earlier stage that can run it, that has all its inputs,
+// and that's safe if it's the corners.
+pub spec fn may_move(node: Node, stage: Stage, stages: [Stage]) -> Bool {
+  node.kind is :calculation(applied)
+    and Int(applied.earliest) <= Int(stage) < Int(node.written)
+    and (every input in node.inputs { input < stages.size and Int(stages[input]) <= Int(stage) })
+    and (stage != :corner or is_declared_safe(node, stages))
+}
+
+// Whether a placement keeps every rule but the slot limit.
+pub spec fn is_allowed(shader: Network, stages: [Stage]) -> Bool {
+  stages.size == shader.nodes.size and every at, node in shader.nodes {
+    stages[at] == node.written or may_move(node, stages[at], stages)
+  }
+}
+
+// Whether a placement keeps every rule.
+pub spec fn is_legal(shader: Network, slot_limit: Int, stages: [Stage]) -> Bool {
+  is_allowed(shader, stages) and slots_taken(shader, stages) <= slot_limit
+}
+
+pub spec fn slots_taken(shader: Network, stages: [Stage]) -> Int {
+  range_list(0, shader.nodes.size).count(value => is_passed(shader, stages, value))
+}
+
 // Whether a value is read in a later stage than its own, by a calculation or as an output.
-spec fn is_passed(shader: Network, stages: [Stage], value: Int) -> Bool {
+pub spec fn is_passed(shader: Network, stages: [Stage], value: Int) -> Bool {
   stages.size == shader.nodes.size
     and 0 <= value < stages.size
     and ((stages[value] != :pixel and any output in shader.outputs { output.node == value })
@@ -55,6 +82,7 @@ pub fn passed_values(shader: Network, stages: [Stage]) -> List<Size> {
   }
 
   claim every at in 1..result.size { result[at - 1] < result[at] }
+  claim result.size == slots_taken(shader, stages)
 
   var passed = List<Size>()
   for value, stage in stages {
@@ -110,6 +138,8 @@ pub fn Plan.checked(shader: Network, slot_limit: Size, stages: [Stage]) -> Plan?
     identical(made.shader, shader) and made.slot_limit == slot_limit and made.stages == stages
   }
 
+  claim (result is not none) == is_legal(shader, slot_limit, stages)
+
   for at, node in shader.nodes {
     if not allows(node, stages[at], stages) { return none }
   }
@@ -122,9 +152,19 @@ pub fn Plan.checked(shader: Network, slot_limit: Size, stages: [Stage]) -> Plan?
 // Each node in the first stage that allows it, however many slots that takes.
 pub fn earliest_stages(shader: Network) -> List<Stage> {
   claim result.size == shader.nodes.size
+  claim is_allowed(shader, result)
+  claim every at, node in shader.nodes { is_first_stage(node, result[at], result) }
 
   var stages = List<Stage>()
-  for node in shader.nodes {
+  for at, node in shader.nodes {
+    invariant stages.size == at
+    invariant every done in 0..at {
+      stages[done] == shader.nodes[done].written
+        or may_move(shader.nodes[done], stages[done], stages)
+    }
+
+    invariant every done in 0..at { is_first_stage(shader.nodes[done], stages[done], stages) }
+
     stage: Stage = if allows(node, :object, stages) {
       :object
     } else if allows(node, :corner, stages) {
@@ -133,10 +173,39 @@ pub fn earliest_stages(shader: Network) -> List<Stage> {
       node.written
     }
 
+    prove every done in 0..at + 1 {
+      every tried: Stage {
+        may_move(shader.nodes[done], tried, stages)
+          == may_move(shader.nodes[done], tried, stages + [stage])
+      }
+    } by {
+      only_inputs_matter(shader.nodes[done], stages, stages + [stage])
+    }
+
     stages.push(stage)
   }
 
   stages
+}
+
+// Whether a node can't move to any stage before this one.
+pub spec fn is_first_stage(node: Node, stage: Stage, stages: [Stage]) -> Bool {
+  (stage == :object or not may_move(node, :object, stages))
+    and (stage != :pixel or not may_move(node, :corner, stages))
+}
+
+pub proof fn only_inputs_matter(node: Node, stages: [Stage], other: [Stage]) {
+  require every input in node.inputs { stages.get(input) == other.get(input) }
+  claim every stage: Stage {
+    may_move(node, stage, stages) == may_move(node, stage, other)
+  }
+}
+
+// No placement that keeps the rules has any node before its earliest stage.
+pub proof fn nothing_is_earlier(shader: Network, earliest: [Stage], other: [Stage]) {
+  require is_allowed(shader, earliest), is_allowed(shader, other)
+  require every at, node in shader.nodes { is_first_stage(node, earliest[at], earliest) }
+  claim every at in 0..shader.nodes.size { Int(earliest[at]) <= Int(other[at]) }
 }
 
 pub fn written_stages(shader: Network) -> List<Stage> {
