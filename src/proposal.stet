@@ -48,6 +48,9 @@ pub fn propose(shader: Network, slot_limit: Size, workload: Workload) -> Proposa
     fail NoFit { slots_as_written, is_certain: found.is_exact }
   }
 
+  // So the check below never refuses them.
+  prove plan.is_legal(shader, slot_limit, stages)
+
   after = estimate.estimate(shader, stages, workload)
   Proposal {
     plan: Plan.checked(shader, slot_limit, stages) else panic("the search keeps the rules"),

@@ -5,6 +5,8 @@
 // node that can move in turn, trying every allowed stage on every candidate. Candidates that the
 // remaining nodes can't tell apart are merged, which leaves few in a typical shader, and the answer
 // is then exact. If too many are left, it keeps the cheapest for each number of slots.
+part proofs/search_rules
+
 import ./estimate { Workload }
 import ./network { Network, Node }
 import ./operation { Stage }
@@ -20,6 +22,16 @@ const default_effort = 500_000
 
 // How many are kept at once, which bounds its memory, since each holds a stage for every node.
 const max_width = 4_000
+
+// What's asked, and what's worked out about the shader before the search starts.
+type Problem {
+  shader: read Network,
+  slot_limit: Size,
+  workload: Workload,
+  can_move: [Bool],
+  readers: [Readers],
+}
+  claim are_readers(@shader, @can_move, @readers)
 
 // A whole placement, in which the nodes that haven't been decided are where they're written.
 data Candidate {
@@ -46,6 +58,8 @@ pub fn cheapest(
   workload: Workload,
   effort: Size = default_effort,
 ) -> Outcome {
+  claim if result.stages is some(found) { plan.is_legal(shader, slot_limit, found) }
+
   earliest = plan.earliest_stages(shader)
   is_earlier_cheaper = workload.objects <= workload.corners <= workload.pixels
   earliest_fits = plan.passed_values(shader, earliest).size <= slot_limit
@@ -55,24 +69,20 @@ pub fn cheapest(
   readers = readers_of(shader, can_move)
   width = min(effort / max(can_move.count(it => it), 1), max_width)
 
-  var candidates: List<Candidate> = [as_written(shader, readers, workload)]
+  problem = Problem { shader, slot_limit, workload, can_move, readers }
+  var candidates: List<Candidate> = [problem.as_written()]
   var frontier = List<Size>()  // The values that both a decided and an undecided node depend on.
   var is_exact = true
-  for at, node in shader.nodes {
-    if not can_move[at] { continue }
+  for at in 0..shader.nodes.size {
+    invariant problem.are_sound(candidates, at)
 
-    affected = affected_by(shader, readers, at)
-    var next = List<Candidate>()
-    for candidate in candidates {
-      for stage in reverse Stage.all {
-        if not plan.allows(node, stage, candidate.stages) { continue }
-        var tried = copy candidate
-        tried.place(at, stage, readers[at].last_fixed, affected)
-        tried.cost += node.cost() * (workload.runs(stage) - workload.runs(node.written))
-        if tried.sure_slots <= slot_limit { next.push(tried) }
-      }
+    if not can_move[at] {
+      proof skipping_is_sound(problem, candidates, at)
+      continue
     }
 
+    affected = affected_by(shader, readers, at)
+    next = problem.branches(candidates, at, affected)
     for each in affected { frontier.push_unique(each.value) }
     frontier.retain(value => readers[value].movable.last() is some(last) and last > at)
 
@@ -97,10 +107,29 @@ fn later(a: Stage, b: Stage) -> Stage {
 }
 
 fn readers_of(shader: Network, can_move: [Bool]) -> List<Readers> {
+  proved require can_move.size == shader.nodes.size
+  claim are_readers(shader, can_move, result)
+
   var readers = List.filled(shader.nodes.size, Readers {})
   for output in shader.outputs { readers[output.node].last_fixed = :pixel }
   for at, node in shader.nodes {
-    for input in node.inputs {
+    invariant readers.size == shader.nodes.size
+    invariant every value, found in readers {
+      are_readers_before(at, found, shader, can_move, value)
+    }
+
+    for done, input in node.inputs {
+      invariant readers.size == shader.nodes.size
+      invariant every value, found in readers {
+        are_readers_before(
+          if node.inputs[..done].has(value) { at + 1 } else { at },
+          found,
+          shader,
+          can_move,
+          value,
+        )
+      }
+
       edit found = readers[input]
       if can_move[at] {
         found.movable.push(at)
@@ -113,22 +142,68 @@ fn readers_of(shader: Network, can_move: [Bool]) -> List<Readers> {
   readers
 }
 
-fn as_written(shader: Network, readers: [Readers], workload: Workload) -> Candidate {
-  stages = plan.written_stages(shader)
-  is_passed = List.filled_by(stages.size, at => Int(readers[at].last_fixed) > Int(stages[at]))
+fn Problem.as_written(self) -> Candidate {
+  claim @is_sound(result, 0)
+
+  stages = plan.written_stages(@shader)
+  is_passed = List.filled_by(stages.size, at => Int(@readers[at].last_fixed) > Int(stages[at]))
   Candidate {
     sure_slots: is_passed.count(it => it),
-    slots: plan.passed_values(shader, stages).size,
-    cost: estimate.estimate(shader, stages, workload).total,
+    slots: plan.passed_values(@shader, stages).size,
+    cost: estimate.estimate(@shader, stages, @workload).total,
     stages,
     is_passed,
   }
 }
 
+// Each candidate with the node `at` in each stage that allows it, if it could still fit.
+fn Problem.branches(
+  self,
+  candidates: [Candidate],
+  at: Size,
+  affected: [Affected],
+) -> List<Candidate> {
+  proved require @are_sound(candidates, at)
+    and are_affected(affected, @shader, @readers, at)
+    and @can_move[at]
+  claim @are_sound(result, at + 1)
+
+  node = @shader.nodes[at]
+  var next = List<Candidate>()
+  for candidate in candidates {
+    invariant @are_sound(next, at + 1)
+
+    for stage in reverse Stage.all {
+      invariant @are_sound(next, at + 1)
+
+      if not plan.allows(node, stage, candidate.stages) { continue }
+      var tried = copy candidate
+      tried.place(at, stage, @readers[at].last_fixed, affected)
+      tried.cost += node.cost() * (@workload.runs(stage) - @workload.runs(node.written))
+      proof placing_is_sound(self, candidate, tried, at, stage, affected)
+      if tried.sure_slots <= @slot_limit { next.push(tried) }
+    }
+  }
+
+  next
+}
+
 // The node itself and each of its inputs, once.
 fn affected_by(shader: Network, readers: [Readers], at: Size) -> List<Affected> {
+  claim are_affected(result, shader, readers, at)
+
   var values: List<Size> = [at]
-  for input in shader.nodes[at].inputs { values.push_unique(input) }
+  for done, input in shader.nodes[at].inputs {
+    invariant every i, value in values {
+      every j in 0..i { values[j] != value }
+    }
+
+    invariant every value in values { value == at or shader.nodes[at].inputs.has(value) }
+    invariant values.has(at) and every j in 0..done { values.has(shader.nodes[at].inputs[j]) }
+
+    values.push_unique(input)
+  }
+
   values.map(value => Affected {
     value,
     read_before: last_read(shader, readers[value], from: at),
@@ -138,6 +213,8 @@ fn affected_by(shader: Network, readers: [Readers], at: Size) -> List<Affected> 
 
 // The last stage that a movable reader is written in, of those from a position on.
 fn last_read(shader: Network, readers: Readers, from: Int) -> Stage {
+  claim is_last_read(result, shader, readers, from)
+
   var last = Stage.object
   for reader in readers.movable {
     if reader >= from { last = later(last, shader.nodes[reader].written) }
@@ -147,9 +224,20 @@ fn last_read(shader: Network, readers: Readers, from: Int) -> Stage {
 }
 
 fn Candidate.place(edit self, at: Size, stage: Stage, last_fixed: Stage, affected: [Affected]) {
+  claim is_placed(old self, self, at, stage, last_fixed, affected)
+  claim @cost == old @cost
+
   @slots -= affected.count(each => @takes_slot(each.value, each.read_before))
   @stages[at] = stage
-  for each in affected {
+  for done, each in affected {
+    invariant @is_passed.size == (old @is_passed).size
+    invariant every value in 0..min(@stages.size, @is_passed.size) {
+      @is_passed[value]
+        == ((old @is_passed)[value]
+          or (affects(affected[..done], value)
+            and Int(if value == at { last_fixed } else { stage }) > Int(@stages[value])))
+    }
+
     read_in = if each.value == at { last_fixed } else { stage }
     if Int(read_in) > Int(@stages[each.value]) and not @is_passed[each.value] {
       @is_passed[each.value] = true
@@ -167,6 +255,8 @@ fn Candidate.takes_slot(self, value: Size, undecided_read: Stage) -> Bool {
 // Two candidates that agree on the frontier have the same moves left, at the same prices. So one is
 // dropped if the other is no dearer and takes no more slots.
 fn without_dominated(take candidates: List<Candidate>, frontier: [Size]) -> List<Candidate> {
+  claim every kept in result { (old candidates).has(kept) }
+
   candidates.sort_by(candidate => (candidate.slots, candidate.cost, candidate.sure_slots))
 
   var kept = List<Candidate>(), lowest_cost = Map<List<u8>, Int>()
@@ -187,6 +277,8 @@ fn without_dominated(take candidates: List<Candidate>, frontier: [Size]) -> List
 // there are `width`. Keeping just the cheapest of all would spend every slot on the first nodes.
 // Slots are counted both ways, so that a candidate halfway through moves that free them survives.
 fn thinned(take candidates: List<Candidate>, slot_limit: Size, width: Int) -> List<Candidate> {
+  claim every kept in result { (old candidates).has(kept) }
+
   candidates.sort_by_int(candidate => candidate.cost)
   bands = max(width / 2, 1)
   by_slots = ranks(candidates.map(candidate => slot_limit - candidate.slots), bands)
