@@ -33,9 +33,15 @@ pub fn estimate(shader: Network, stages: [Stage], workload: Workload) -> Estimat
     == result.per_object * workload.objects
       + result.per_corner * workload.corners
       + result.per_pixel * workload.pixels
+  claim result.total == frame_cost(shader, stages, workload)
 
   var per_object = 0, per_corner = 0, per_pixel = 0
   for at, node in shader.nodes {
+    invariant per_object * workload.objects
+        + per_corner * workload.corners
+        + per_pixel * workload.pixels
+      == range_list(0, at).sum(done => node_cost(shader, stages, workload, done))
+
     match stages[at] {
       :object => per_object += node.cost()
       :corner => per_corner += node.cost()
@@ -58,4 +64,15 @@ spec fn cost_in(shader: Network, stages: [Stage], stage: Stage) -> Int {
       0
     }
   })
+}
+
+// Each node's cost, times how often its stage runs.
+pub spec fn frame_cost(shader: Network, stages: [Stage], workload: Workload) -> Int {
+  range_list(0, shader.nodes.size).sum(at => node_cost(shader, stages, workload, at))
+}
+
+pub spec fn node_cost(shader: Network, stages: [Stage], workload: Workload, at: Int) -> Int {
+  node = shader.nodes.get(at) else return 0
+  stage = stages.get(at) else return 0
+  node.cost() * workload.runs(stage)
 }

@@ -5,7 +5,7 @@
 // node that can move in turn, trying every allowed stage on every candidate. Candidates that the
 // remaining nodes can't tell apart are merged, which leaves few in a typical shader, and the answer
 // is then exact. If too many are left, it keeps the cheapest for each number of slots.
-part proofs/search_rules
+part proofs/search_rules, proofs/search_totals
 
 import ./estimate { Workload }
 import ./network { Network, Node }
@@ -75,6 +75,7 @@ pub fn cheapest(
   var is_exact = true
   for at in 0..shader.nodes.size {
     invariant problem.are_sound(candidates, at)
+    invariant every candidate in candidates { problem.adds_up(candidate) }
 
     if not can_move[at] {
       proof skipping_is_sound(problem, candidates, at)
@@ -143,7 +144,7 @@ fn readers_of(shader: Network, can_move: [Bool]) -> List<Readers> {
 }
 
 fn Problem.as_written(self) -> Candidate {
-  claim @is_sound(result, 0)
+  claim @is_sound(result, 0) and @adds_up(result)
 
   stages = plan.written_stages(@shader)
   is_passed = List.filled_by(stages.size, at => Int(@readers[at].last_fixed) > Int(stages[at]))
@@ -166,21 +167,26 @@ fn Problem.branches(
   proved require @are_sound(candidates, at)
     and are_affected(affected, @shader, @readers, at)
     and @can_move[at]
+  proved require every candidate in candidates { @adds_up(candidate) }
   claim @are_sound(result, at + 1)
+  claim every tried in result { @adds_up(tried) }
 
   node = @shader.nodes[at]
   var next = List<Candidate>()
   for candidate in candidates {
     invariant @are_sound(next, at + 1)
+    invariant every tried in next { @adds_up(tried) }
 
     for stage in reverse Stage.all {
       invariant @are_sound(next, at + 1)
+      invariant every tried in next { @adds_up(tried) }
 
       if not plan.allows(node, stage, candidate.stages) { continue }
       var tried = copy candidate
       tried.place(at, stage, @readers[at].last_fixed, affected)
       tried.cost += node.cost() * (@workload.runs(stage) - @workload.runs(node.written))
       proof placing_is_sound(self, candidate, tried, at, stage, affected)
+      proof cost_of_one_move(self, candidate.stages, at, stage)
       if tried.sure_slots <= @slot_limit { next.push(tried) }
     }
   }
@@ -226,6 +232,8 @@ fn last_read(shader: Network, readers: Readers, from: Int) -> Stage {
 fn Candidate.place(edit self, at: Size, stage: Stage, last_fixed: Stage, affected: [Affected]) {
   claim is_placed(old self, self, at, stage, last_fixed, affected)
   claim @cost == old @cost
+  claim @sure_slots - @is_passed.count(it => it)
+    == old @sure_slots - (old @is_passed).count(it => it)
 
   @slots -= affected.count(each => @takes_slot(each.value, each.read_before))
   @stages[at] = stage
