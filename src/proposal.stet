@@ -1,6 +1,7 @@
 // Turns the search's answer into a checked plan, with its savings.
 import ./estimate { Estimate, Workload }
 import ./network { Network }
+import ./operation { Stage }
 import ./plan { Plan }
 import ./search
 
@@ -32,6 +33,21 @@ pub fn propose(shader: Network, slot_limit: Size, workload: Workload) -> Proposa
       and result.savings >= 0
       and (result.savings > 0 or result.plan.stages == plan.written_stages(shader))
   }
+
+  // If a plan is called optimal, no legal placement is cheaper. If a refusal is called certain, no
+  // placement is legal.
+  claim every rival: List<Stage> {
+    if succeeds and result.is_optimal and plan.is_legal(shader, slot_limit, rival) {
+      result.after.total <= estimate.frame_cost(shader, rival, workload)
+    }
+  }
+
+  claim every rival: List<Stage> {
+    if fails NoFit { is_certain: true, .. } { not plan.is_legal(shader, slot_limit, rival) }
+  }
+
+  // A shader always gets a plan if it fits with every node at its earliest stage.
+  claim if plan.slots_taken(shader, plan.earliest_stages(shader)) <= slot_limit { succeeds }
 
   written = plan.written_stages(shader)
   before = estimate.estimate(shader, written, workload)

@@ -87,6 +87,7 @@ pub fn placement(proposed: Proposal) -> Placement {
   claim result.savings == proposed.savings
     and result.before == proposed.before
     and result.after == proposed.after
+    and result.is_optimal == proposed.is_optimal
 
   shader = proposed.plan.shader
   Placement {

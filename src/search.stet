@@ -5,7 +5,7 @@
 // node that can move in turn, trying every allowed stage on every candidate. Candidates that the
 // remaining nodes can't tell apart are merged, which leaves few in a typical shader, and the answer
 // is then exact. If too many are left, it keeps the cheapest for each number of slots.
-part proofs/search_rules, proofs/search_totals
+part proofs/search_rules, proofs/search_totals, proofs/search_exact
 
 import ./estimate { Workload }
 import ./network { Network, Node }
@@ -32,6 +32,7 @@ type Problem {
   readers: [Readers],
 }
   claim are_readers(@shader, @can_move, @readers)
+  claim only_these_move(@shader, @can_move)
 
 // A whole placement, in which the nodes that haven't been decided are where they're written.
 data Candidate {
@@ -60,12 +61,30 @@ pub fn cheapest(
 ) -> Outcome {
   claim if result.stages is some(found) { plan.is_legal(shader, slot_limit, found) }
 
+  // An exact search has found a placement if there is one, and no other is cheaper.
+  claim every rival: List<Stage> {
+    if result.is_exact and plan.is_legal(shader, slot_limit, rival) {
+      result.stages is some(found)
+        and estimate.frame_cost(shader, found, workload)
+          <= estimate.frame_cost(shader, rival, workload)
+    }
+  }
+
+  // Even one that's cut short finds a placement if the earliest stages fit.
+  claim if plan.slots_taken(shader, plan.earliest_stages(shader)) <= slot_limit {
+    result.stages is not none
+  }
+
   earliest = plan.earliest_stages(shader)
   is_earlier_cheaper = workload.objects <= workload.corners <= workload.pixels
   earliest_fits = plan.passed_values(shader, earliest).size <= slot_limit
-  if is_earlier_cheaper and earliest_fits { return Outcome { stages: earliest, is_exact: true } }
+  if is_earlier_cheaper and earliest_fits {
+    proof earliest_is_cheapest(shader, workload, earliest)
+    return Outcome { stages: earliest, is_exact: true }
+  }
 
   can_move = List.filled_by(earliest.size, at => earliest[at] != shader.nodes[at].written)
+  proof nothing_else_moves(shader, earliest, can_move)
   readers = readers_of(shader, can_move)
   width = min(effort / max(can_move.count(it => it), 1), max_width)
 
@@ -73,27 +92,34 @@ pub fn cheapest(
   var candidates: List<Candidate> = [problem.as_written()]
   var frontier = List<Size>()  // The values that both a decided and an undecided node depend on.
   var is_exact = true
+  proof start_misses_nothing(problem, candidates)
   for at in 0..shader.nodes.size {
     invariant problem.are_sound(candidates, at)
     invariant every candidate in candidates { problem.adds_up(candidate) }
+    invariant problem.is_frontier(frontier, at)
+    invariant if is_exact { problem.misses_nothing(candidates, at) }
 
     if not can_move[at] {
       proof skipping_is_sound(problem, candidates, at)
+      proof skipping_misses_nothing(problem, candidates, frontier, at)
       continue
     }
 
     affected = affected_by(shader, readers, at)
     next = problem.branches(candidates, at, affected)
-    for each in affected { frontier.push_unique(each.value) }
-    frontier.retain(value => readers[value].movable.last() is some(last) and last > at)
+    proof branching_misses_nothing(problem, candidates, next, at)
+    problem.advance(edit frontier, at, affected)
 
+    spec branched = next
     candidates = without_dominated(next, frontier)
+    proof dominance_misses_nothing(problem, branched, candidates, frontier, at + 1)
     if candidates.size > width {
       is_exact = false
       candidates = thinned(candidates, slot_limit, width)
     }
   }
 
+  proof the_end_has_the_cheapest(problem, candidates)
   candidates.retain(candidate => candidate.slots <= slot_limit)
   if candidates.min_by(candidate => (candidate.cost, candidate.slots)) is some(best) {
     return Outcome { stages: best.stages, is_exact }
@@ -170,15 +196,30 @@ fn Problem.branches(
   proved require every candidate in candidates { @adds_up(candidate) }
   claim @are_sound(result, at + 1)
   claim every tried in result { @adds_up(tried) }
+  claim every candidate in candidates {
+    every stage: Stage { @has_branch(result, candidate, at, stage) }
+  }
 
   node = @shader.nodes[at]
   var next = List<Candidate>()
-  for candidate in candidates {
+  for done, candidate in candidates {
     invariant @are_sound(next, at + 1)
+    invariant every other in candidates[..done] {
+      every stage: Stage { @has_branch(next, other, at, stage) }
+    }
+
     invariant every tried in next { @adds_up(tried) }
 
-    for stage in reverse Stage.all {
+    for position, stage in reverse Stage.all {
       invariant @are_sound(next, at + 1)
+      invariant every other in candidates[..done] {
+        every other_stage: Stage { @has_branch(next, other, at, other_stage) }
+      }
+
+      invariant every other_stage: Stage {
+        if Int(other_stage) >= position { @has_branch(next, candidate, at, other_stage) }
+      }
+
       invariant every tried in next { @adds_up(tried) }
 
       if not plan.allows(node, stage, candidate.stages) { continue }
@@ -187,11 +228,28 @@ fn Problem.branches(
       tried.cost += node.cost() * (@workload.runs(stage) - @workload.runs(node.written))
       proof placing_is_sound(self, candidate, tried, at, stage, affected)
       proof cost_of_one_move(self, candidate.stages, at, stage)
+      proof sure_slots_are_counted(self, tried, at + 1)
       if tried.sure_slots <= @slot_limit { next.push(tried) }
     }
   }
 
   next
+}
+
+// Moves the frontier past the node `at`.
+fn Problem.advance(self, edit frontier: List<Size>, at: Size, affected: [Affected]) {
+  proved require @is_frontier(frontier, at) and are_affected(affected, @shader, @readers, at)
+  claim @is_frontier(frontier, at + 1)
+
+  for done, each in affected {
+    invariant every value in old frontier { frontier.has(value) }
+    invariant every other in affected[..done] { frontier.has(other.value) }
+    invariant every value in frontier { value < @readers.size }
+
+    frontier.push_unique(each.value)
+  }
+
+  frontier.retain(value => @readers[value].movable.last() is some(last) and last > at)
 }
 
 // The node itself and each of its inputs, once.
@@ -264,14 +322,35 @@ fn Candidate.takes_slot(self, value: Size, undecided_read: Stage) -> Bool {
 // dropped if the other is no dearer and takes no more slots.
 fn without_dominated(take candidates: List<Candidate>, frontier: [Size]) -> List<Candidate> {
   claim every kept in result { (old candidates).has(kept) }
+  claim every dropped in old candidates {
+    any kept in result { dominates(kept, dropped, frontier) }
+  }
 
   candidates.sort_by(candidate => (candidate.slots, candidate.cost, candidate.sure_slots))
+  spec sorted = candidates
 
   var kept = List<Candidate>(), lowest_cost = Map<List<u8>, Int>()
-  for candidate in take candidates {
+  for done, candidate in take candidates {
+    invariant every one in kept { sorted[..done].has(one) }
+    invariant every dropped in sorted[..done] {
+      any one in kept { dominates(one, dropped, frontier) }
+    }
+
+    invariant every key, cost in lowest_cost {
+      any one in kept { one.cost == cost and is_key(key, one, frontier) }
+    }
+
     key = frontier.map(value => {
       u8(Int(candidate.stages[value]) * 2 + if candidate.is_passed[value] { 1 } else { 0 })
     })
+
+    prove is_key(key, candidate, frontier)
+    prove every one in kept { one.slots <= candidate.slots }
+    prove every one in kept {
+      if is_key(key, one, frontier) { agree(one, candidate, frontier) }
+    } by {
+      keys_agree(key, one, candidate, frontier)
+    }
 
     if lowest_cost.get(key) is some(cost) and cost <= candidate.cost { continue }
     lowest_cost[key] = candidate.cost

@@ -24,6 +24,7 @@ spec fn are_readers_before(
     and (every reader in found.movable {
       reader < end and can_move[reader] and shader.nodes[reader].inputs.has(value)
     })
+    and (every reader in found.movable { reader <= found.movable[found.movable.size - 1] })
     and (every reader in 0..end {
       if shader.nodes[reader].inputs.has(value) {
         if can_move[reader] {
