@@ -20,8 +20,13 @@ pub fn Workload.runs(self, stage: Stage) -> Runs {
 pub data Estimate { per_object: Int, per_corner: Int, per_pixel: Int, total: Int }
 pub Estimate is Json
 
+// The most nodes whose total is sure to fit in an Int.
+pub const max_costed_nodes = 4_000
+
 pub fn estimate(shader: Network, stages: [Stage], workload: Workload) -> Estimate {
   require stages.size == shader.nodes.size
+  require shader.nodes.size <= max_costed_nodes
+  claim never panics
 
   // Each node is costed once, in its own stage, however many read it.
   claim result.per_object == cost_in(shader, stages, :object)
@@ -49,6 +54,8 @@ pub fn estimate(shader: Network, stages: [Stage], workload: Workload) -> Estimat
     }
   }
 
+  prove per_object * workload.objects + per_corner * workload.corners + per_pixel * workload.pixels
+    == frame_cost(shader, stages, workload)
   total =
     per_object * workload.objects + per_corner * workload.corners + per_pixel * workload.pixels
   Estimate { per_object, per_corner, per_pixel, total }
@@ -68,11 +75,27 @@ spec fn cost_in(shader: Network, stages: [Stage], stage: Stage) -> Int {
 
 // Each node's cost, times how often its stage runs.
 pub spec fn frame_cost(shader: Network, stages: [Stage], workload: Workload) -> Int {
+  claim 0 <= result <= shader.nodes.size * 1_000_000 * 1_000_000_000 by {
+    sum_bounds(
+      range_list(0, shader.nodes.size),
+      at => node_cost(shader, stages, workload, at),
+      0,
+      1_000_000 * 1_000_000_000,
+    )
+  }
+
   range_list(0, shader.nodes.size).sum(at => node_cost(shader, stages, workload, at))
 }
 
 pub spec fn node_cost(shader: Network, stages: [Stage], workload: Workload, at: Int) -> Int {
+  claim 0 <= result <= 1_000_000 * 1_000_000_000
+
   node = shader.nodes.get(at) else return 0
+  :calculation(applied) = node.kind else return 0
   stage = stages.get(at) else return 0
-  node.cost() * workload.runs(stage)
+  match stage {
+    :object => applied.cost * workload.objects
+    :corner => applied.cost * workload.corners
+    :pixel => applied.cost * workload.pixels
+  }
 }

@@ -138,9 +138,11 @@ pub fn Plan.checked(shader: Network, slot_limit: Size, stages: [Stage]) -> Plan?
     identical(made.shader, shader) and made.slot_limit == slot_limit and made.stages == stages
   }
 
+  claim never panics
   claim (result is not none) == is_legal(shader, slot_limit, stages)
 
   for at, node in shader.nodes {
+    prove every input in node.inputs { input < stages.size }
     if not allows(node, stages[at], stages) { return none }
   }
 

@@ -17,6 +17,9 @@ pub data Proposal {
 pub data NoFit { slots_as_written: Size, is_certain: Bool }
 
 pub fn propose(shader: Network, slot_limit: Size, workload: Workload) -> Proposal {
+  require shader.nodes.size <= estimate.max_costed_nodes
+  claim never panics
+
   claim if succeeds {
     identical(result.plan.shader, shader) and result.plan.slot_limit == slot_limit
   }

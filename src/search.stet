@@ -33,6 +33,7 @@ type Problem {
 }
   claim are_readers(@shader, @can_move, @readers)
   claim only_these_move(@shader, @can_move)
+  claim @shader.nodes.size <= estimate.max_costed_nodes
 
 // A whole placement, in which the nodes that haven't been decided are where they're written.
 data Candidate {
@@ -59,6 +60,8 @@ pub fn cheapest(
   workload: Workload,
   effort: Size = default_effort,
 ) -> Outcome {
+  require shader.nodes.size <= estimate.max_costed_nodes
+  claim never panics
   claim if result.stages is some(found) { plan.is_legal(shader, slot_limit, found) }
 
   // An exact search has found a placement if there is one, and no other is cheaper.
@@ -194,6 +197,7 @@ fn Problem.branches(
     and are_affected(affected, @shader, @readers, at)
     and @can_move[at]
   proved require every candidate in candidates { @adds_up(candidate) }
+  claim never panics
   claim @are_sound(result, at + 1)
   claim every tried in result { @adds_up(tried) }
   claim every candidate in candidates {
@@ -254,6 +258,12 @@ fn Problem.advance(self, edit frontier: List<Size>, at: Size, affected: [Affecte
 
 // The node itself and each of its inputs, once.
 fn affected_by(shader: Network, readers: [Readers], at: Size) -> List<Affected> {
+  proved require at < shader.nodes.size == readers.size
+  proved require every found in readers {
+    every reader in found.movable { reader < shader.nodes.size }
+  }
+
+  claim never panics
   claim are_affected(result, shader, readers, at)
 
   var values: List<Size> = [at]
@@ -288,6 +298,10 @@ fn last_read(shader: Network, readers: Readers, from: Int) -> Stage {
 }
 
 fn Candidate.place(edit self, at: Size, stage: Stage, last_fixed: Stage, affected: [Affected]) {
+  proved require at < @stages.size == @is_passed.size
+    and every each in affected { each.value < @stages.size }
+  proved require 0 <= @slots <= @stages.size and @sure_slots == @is_passed.count(it => it)
+  claim never panics
   claim is_placed(old self, self, at, stage, last_fixed, affected)
   claim @cost == old @cost
   claim @sure_slots - @is_passed.count(it => it)
@@ -321,6 +335,11 @@ fn Candidate.takes_slot(self, value: Size, undecided_read: Stage) -> Bool {
 // Two candidates that agree on the frontier have the same moves left, at the same prices. So one is
 // dropped if the other is no dearer and takes no more slots.
 fn without_dominated(take candidates: List<Candidate>, frontier: [Size]) -> List<Candidate> {
+  proved require every candidate in candidates {
+    every value in frontier { value < candidate.stages.size == candidate.is_passed.size }
+  }
+
+  claim never panics
   claim every kept in result { (old candidates).has(kept) }
   claim every dropped in old candidates {
     any kept in result { dominates(kept, dropped, frontier) }
@@ -364,9 +383,19 @@ fn without_dominated(take candidates: List<Candidate>, frontier: [Size]) -> List
 // there are `width`. Keeping just the cheapest of all would spend every slot on the first nodes.
 // Slots are counted both ways, so that a candidate halfway through moves that free them survives.
 fn thinned(take candidates: List<Candidate>, slot_limit: Size, width: Int) -> List<Candidate> {
+  proved require every candidate in candidates {
+    0 <= candidate.slots <= candidate.stages.size
+      and 0 <= candidate.sure_slots <= candidate.is_passed.size
+  }
+
+  claim never panics
   claim every kept in result { (old candidates).has(kept) }
 
   candidates.sort_by_int(candidate => candidate.cost)
+  prove every candidate in candidates {
+    0 <= candidate.slots <= 1 << 48 and 0 <= candidate.sure_slots <= 1 << 48
+  }
+
   bands = max(width / 2, 1)
   by_slots = ranks(candidates.map(candidate => slot_limit - candidate.slots), bands)
   by_sure_slots = ranks(candidates.map(candidate => slot_limit - candidate.sure_slots), bands)
@@ -388,12 +417,18 @@ fn thinned(take candidates: List<Candidate>, slot_limit: Size, width: Int) -> Li
 // more if it would otherwise take too many bands. None has both candidates that fit and ones that
 // don't, so the cheapest that fits is always first in its band.
 fn ranks(spare_slots: [Int], bands: Int) -> List<Int> {
+  proved require bands > 0 and every spare in spare_slots { spare.abs() <= 1 << 56 }
+  claim never panics
+  claim result.size == spare_slots.size
+
   lowest = spare_slots.min() else return []
   highest = spare_slots.max() else return []
   band_size = (highest - lowest + 1).ceil_div(bands)
 
   var found = List<Int>(), seen = Map<Int, Int>()
-  for spare in spare_slots {
+  for done, spare in spare_slots {
+    invariant every _, count in seen { count <= done }
+
     edit count = seen.get_or_insert(spare.floor_div(band_size), 0)
     found.push(count)
     count += 1
