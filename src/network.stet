@@ -67,14 +67,48 @@ pub fn Network.add_output(edit self, name: Name, node: Size) {
 
 // For each node, the positions of the shader's inputs that it depends on, in order.
 pub fn Network.sources(self) -> List<List<Size>> {
+  claim never panics
+  claim result.size == @nodes.size
+  claim every at, found in result { @are_sources(found, at) }
+
   var sources = List<List<Size>>()
   for at, node in @nodes {
+    invariant sources.size == at and every before, found in sources { @are_sources(found, before) }
+
     var found: List<Size> = if node.kind is :input(_) { [at] } else { [] }
-    for input in node.inputs { found.extend(sources[input]) }
+    for done, input in node.inputs {
+      invariant every source: Size {
+        found.has(source)
+          == ((source == at and node.kind is :input(_))
+            or any other in node.inputs[..done] { @depends_on(other, source) })
+      }
+
+      found.extend(sources[input])
+    }
+
     found.sort()
     found.dedup()
     sources.push(found)
   }
 
   sources
+}
+
+// Whether `source` is one of the shader's inputs, and a chain of reads leads to it from `at`.
+pub spec fn Network.depends_on(self, at: Int, source: Int) -> Bool {
+  claim if result {
+    0 <= source <= at < @nodes.size and @nodes[source].kind is :input(_)
+  }
+
+  decreases max(at, 0)
+
+  node = @nodes.get(at) else return false
+  (at == source and node.kind is :input(_))
+    or any input in node.inputs { @depends_on(input, source) }
+}
+
+// Whether these are just the inputs that a node depends on, each of them once.
+pub spec fn Network.are_sources(self, found: [Size], at: Int) -> Bool {
+  (every source: Size { found.has(source) == @depends_on(at, source) })
+    and every next in 1..found.size { found[next - 1] < found[next] }
 }

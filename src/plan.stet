@@ -10,6 +10,8 @@ pub Obstacle is Json
 
 // What keeps a node from moving up to `stage`, given the stages of the nodes before it.
 pub fn obstacle(node: Node, stage: Stage, stages: [Stage]) -> Obstacle? {
+  claim if result is some(reason) { stands_in_the_way(reason, node, stage, stages) }
+
   :calculation(applied) = node.kind else return :is_supplied
   if node.inputs.any(input => Int(stages[input]) > Int(stage)) { return :reads_later_value }
   if Int(stage) < Int(applied.earliest) { return :stage_lacks_operation }
@@ -22,6 +24,18 @@ pub fn obstacle(node: Node, stage: Stage, stages: [Stage]) -> Obstacle? {
   }
 
   if survives { none } else { :unsafe_to_blend }
+}
+
+pub spec fn stands_in_the_way(reason: Obstacle, node: Node, stage: Stage, stages: [Stage]) -> Bool {
+  :calculation(applied) = node.kind else return reason == :is_supplied
+  match reason {
+    :is_supplied => false
+    :reads_later_value => any input in node.inputs {
+      input < stages.size and Int(stages[input]) > Int(stage)
+    }
+    :stage_lacks_operation => Int(applied.earliest) > Int(stage)
+    :unsafe_to_blend => stage == :corner and not is_declared_safe(node, stages)
+  }
 }
 
 // Whether a node may be placed in `stage`. It can always stay where it's written.
@@ -153,6 +167,7 @@ pub fn Plan.checked(shader: Network, slot_limit: Size, stages: [Stage]) -> Plan?
 
 // Each node in the first stage that allows it, however many slots that takes.
 pub fn earliest_stages(shader: Network) -> List<Stage> {
+  claim never panics
   claim result.size == shader.nodes.size
   claim is_allowed(shader, result)
   claim every at, node in shader.nodes { is_first_stage(node, result[at], result) }
@@ -208,6 +223,22 @@ pub proof fn nothing_is_earlier(shader: Network, earliest: [Stage], other: [Stag
   require is_allowed(shader, earliest), is_allowed(shader, other)
   require every at, node in shader.nodes { is_first_stage(node, earliest[at], earliest) }
   claim every at in 0..shader.nodes.size { Int(earliest[at]) <= Int(other[at]) }
+}
+
+// Nothing runs before an input that it depends on is supplied, however many nodes lie between.
+pub proof fn nothing_runs_before_its_sources(
+  shader: Network,
+  stages: [Stage],
+  at: Int,
+  source: Int,
+) {
+  require is_allowed(shader, stages), shader.depends_on(at, source)
+  claim Int(shader.nodes[source].written) <= Int(stages[at])
+  decreases max(at, 0)
+
+  if shader.nodes[at].inputs.first_where(input => shader.depends_on(input, source)) is some(input) {
+    nothing_runs_before_its_sources(shader, stages, input, source)
+  }
 }
 
 pub fn written_stages(shader: Network) -> List<Stage> {

@@ -2,7 +2,7 @@
 import json { Json }
 import ./estimate { Estimate }
 import ./expand { Expanded }
-import ./network { Node }
+import ./network { Network, Node }
 import ./operation { Name, Stage }
 import ./plan { Obstacle }
 import ./proposal { Proposal }
@@ -24,9 +24,62 @@ pub data TracedNode {
 }
 
 pub fn trace(expanded: Expanded) -> Trace {
+  spec network = expanded.network
+  spec stages = result.nodes.map(node => node.earliest)
+  claim never panics
+  claim result.nodes.size == network.nodes.size and result.outputs.size == network.outputs.size
+  claim result.unused == expanded.unused
+  claim every id, node in result.nodes {
+    node.id == id
+      and node.names == network.names[id]
+      and is_operation_of(node.operation, network.nodes[id])
+      and node.inputs == network.nodes[id].inputs
+      and node.written == network.nodes[id].written
+  }
+
+  // `depends_on` names the inputs that a node or an output can reach, and no others.
+  claim every id, node in result.nodes { names_sources(node.depends_on, network, id) }
+  claim every at, output in result.outputs {
+    output.name == network.outputs[at].name
+      and output.node == network.outputs[at].node
+      and names_sources(output.depends_on, network, output.node)
+  }
+
+  // Given slots enough, all the nodes could be at their `earliest` at once, and none could ever be
+  // earlier.
+  claim plan.is_allowed(network, stages)
+  claim every rival: List<Stage> {
+    if plan.is_allowed(network, rival) {
+      every id, node in result.nodes { Int(node.earliest) <= Int(rival[id]) }
+    }
+  }
+
+  // Each node that can't run per object has a reason, which is true of the stage before its own.
+  claim every id, node in result.nodes {
+    if node.held_by is some(reason) {
+      node.earliest != :object
+        and plan.stands_in_the_way(
+          reason,
+          network.nodes[id],
+          if node.earliest == :pixel { :corner } else { :object },
+          stages,
+        )
+    } else {
+      node.earliest == :object
+    }
+  }
+
   shader = expanded.network
   earliest = plan.earliest_stages(shader)
-  depends_on = shader.sources().map(sources => sources.map(input => copy shader.names[input][0]))
+  prove every rival: List<Stage> {
+    if plan.is_allowed(shader, rival) {
+      every id, stage in earliest { Int(stage) <= Int(rival[id]) }
+    }
+  } by {
+    plan.nothing_is_earlier(shader, earliest, rival)
+  }
+
+  depends_on = shader.sources().map(sources => sources.map(input => name_of(shader.nodes[input])))
   Trace {
     outputs: shader.outputs.map(output => {
       TracedOutput { name: output.name, node: output.node, depends_on: depends_on[output.node] }
@@ -74,11 +127,15 @@ pub data PlacedNode {
 }
 
 pub fn placement(proposed: Proposal) -> Placement {
+  claim never panics
+
   // What's sent is the plan that was checked.
   claim result.passed == proposed.plan.passed and result.slot_limit == proposed.plan.slot_limit
   claim result.nodes.size == proposed.plan.stages.size
   claim every id, node in result.nodes {
     node.id == id
+      and node.names == proposed.plan.shader.names[id]
+      and is_operation_of(node.operation, proposed.plan.shader.nodes[id])
       and node.placed == proposed.plan.stages[id]
       and node.written == proposed.plan.shader.nodes[id].written
       and node.inputs == proposed.plan.shader.nodes[id].inputs
@@ -116,4 +173,24 @@ fn operation_of(node: Node) -> Name? {
     :input(_) => none
     :calculation(applied) => applied.name
   }
+}
+
+fn name_of(input: Node) -> Text {
+  :input(name) = input.kind else panic("a source is an input")
+  name
+}
+
+spec fn is_operation_of(name: Name?, node: Node) -> Bool {
+  if node.kind is :calculation(applied) { name == some(applied.name) } else { name is none }
+}
+
+spec fn names_sources(names: [Text], shader: Network, at: Int) -> Bool {
+  (every name in names {
+    any source, node in shader.nodes {
+      shader.depends_on(at, source) and node.kind is :input(given) and given == name
+    }
+  })
+    and every source, node in shader.nodes {
+      if shader.depends_on(at, source) and node.kind is :input(given) { names.has(given) }
+    }
 }
