@@ -1,4 +1,9 @@
 import json
+import random
+import ./drawn
+import ./estimate { Workload }
+import ./plan
+import ./reading { Reading }
 import ./samples { add, slope, square }
 
 // Group 1 squares x, and also adds y to that. Group 2 uses group 1, and passes y through.
@@ -144,4 +149,103 @@ test "a group that no shader could use is refused" {
   check_group(deep.groups[15], deep)
   expect check_group(deep.groups[16], deep) fails Invalid { fault: :too_deep, .. }
   expect check_group(wide.groups[0], wide) fails Invalid { fault: :too_large, .. }
+}
+
+// ## Drawn shaders
+
+fn expect_as_written(found: Expanded, defined: Shader, wanted: Reading) {
+  built = found.network
+  needed = wanted.needed_by(wanted.outputs)
+  expect built.names.flat_map(names => copy names).sorted() == needed.keys().sorted()
+  expect found.unused.sorted() == wanted.values.keys().filter(path => not needed.has(path)).sorted()
+
+  for at, node in built.nodes {
+    for path in built.names[at] {
+      value = wanted.values[path]
+      kind: network.Kind = if value.applied is some(applied) {
+        :calculation(applied)
+      } else {
+        :input(path)
+      }
+
+      expect node.kind == kind and node.written == value.stage
+      expect node.inputs == value.reads.map(other => position(built, other))
+    }
+  }
+
+  expect built.outputs.map(output => copy output.name)
+    == defined.outputs.map(output => copy output.name)
+  expect built.outputs.map(output => output.node)
+    == wanted.outputs.map(path => position(built, path))
+
+  cost = estimate.estimate(built, plan.written_stages(built), Workload {
+    objects: 1,
+    corners: 1,
+    pixels: 1,
+  })
+
+  expect [cost.per_object, cost.per_corner, cost.per_pixel]
+    == [Stage.object, :corner, :pixel].map(stage => wanted.cost_in(stage))
+}
+
+fn position(built: Network, path: Str) -> Size {
+  built.names.find_where(names => names.any(name => name == path)) else panic("it's needed")
+}
+
+// Expands twenty drawn shaders, and returns the networks of those that are valid.
+fn expand_drawn(seed: u32) -> List<Network> {
+  var rng = random.new(seed), networks = List<Network>()
+  known = drawn.library(edit rng)
+  for _ in 0..20 {
+    defined = drawn.shader(edit rng, known)
+    wanted = reading.of(defined, known)
+    found = shader(defined, known) catch invalid {
+      expect wanted.faults().has((invalid.fault, invalid.path))
+      continue
+    }
+
+    expect wanted.faults().is_empty()
+    expect_as_written(found, defined, wanted)
+    networks.push(found.network)
+  }
+
+  networks
+}
+
+test "nested groups expand to what was written, with each repeat costed once" (seed: u32) {
+  _ = expand_drawn(seed)
+}
+
+test "the drawn shaders have deep groups, repeats across groups, inherited stages and faults" {
+  networks = List.filled_by(50, seed => u32(seed)).flat_map(seed => expand_drawn(seed))
+  expect 500 < networks.size < 900
+
+  var deep = 0, merged = 0, inherited = 0
+  for built in networks {
+    for at, names in built.names {
+      depths = names.map(path => path.count("/"))
+      if depths[0] >= 3 { deep += 1 }
+      if depths.min() != depths.max() { merged += 1 }
+      if depths[0] >= 2 and built.nodes[at].written != :pixel { inherited += 1 }
+    }
+  }
+
+  expect deep > 100 and merged > 30 and inherited > 30
+}
+
+test "a drawn group is refused just if it can't be used at pixels on per-object inputs" (
+  seed: u32,
+) {
+  var rng = random.new(seed)
+  known = drawn.library(edit rng)
+  for _ in 0..20 {
+    defined = drawn.group(edit rng, known)
+    faults = drawn.faults_of_group(defined, known)
+    check_group(defined, known) catch invalid {
+      expect faults.has((invalid.fault, invalid.path))
+      continue
+    }
+
+    expect faults.is_empty()
+  }
 }
