@@ -5,6 +5,11 @@ import ./network { Network }
 import ./operation { Stage }
 
 pub fn is_legal(shader: Network, stages: [Stage], slot_limit: Int) -> Bool {
+  slots(shader, stages) is some(taken) and taken <= slot_limit
+}
+
+// How many slots a placement takes. Returns none if it breaks any other rule.
+pub fn slots(shader: Network, stages: [Stage]) -> Int? {
   var passed = Set<Int>()
   for output in shader.outputs {
     if stages[output.node] != :pixel { passed.add(output.node) }
@@ -13,20 +18,20 @@ pub fn is_legal(shader: Network, stages: [Stage], slot_limit: Int) -> Bool {
   for at, node in shader.nodes {
     stage = stages[at]
     for input in node.inputs {
-      if Int(stages[input]) > Int(stage) { return false }
+      if Int(stages[input]) > Int(stage) { return none }
       if stages[input] != stage { passed.add(input) }
     }
 
     if stage == node.written { continue }
-    :calculation(applied) = node.kind else return false
-    if Int(stage) > Int(node.written) or Int(stage) < Int(applied.earliest) { return false }
+    :calculation(applied) = node.kind else return none
+    if Int(stage) > Int(node.written) or Int(stage) < Int(applied.earliest) { return none }
     if stage == :corner and applied.blend != :safe {
       varying = node.inputs.count(input => stages[input] == :corner)
-      if applied.blend == :unsafe or varying > 1 { return false }
+      if applied.blend == :unsafe or varying > 1 { return none }
     }
   }
 
-  passed.size <= slot_limit
+  passed.size
 }
 
 pub fn cost(shader: Network, stages: [Stage], workload: Workload) -> Int {
@@ -54,4 +59,21 @@ pub fn lowest_cost(shader: Network, slot_limit: Int, workload: Workload) -> Int?
   }
 
   costs.min()
+}
+
+// Every placement that's legal given slots enough. It moves one node at a time, and leaves the rest
+// where they're written, so it never tries to build on an illegal move.
+pub fn placements(shader: Network) -> List<List<Stage>> {
+  var found: List<List<Stage>> = [shader.nodes.map(node => node.written)]
+  for at, node in shader.nodes {
+    for before in 0..found.size {
+      for stage in Stage.all {
+        var moved = copy found[before]
+        moved[at] = stage
+        if stage != node.written and slots(shader, moved) is not none { found.push(moved) }
+      }
+    }
+  }
+
+  found
 }

@@ -1,4 +1,5 @@
 import random
+import ./definition
 import ./model
 import ./operation { Stage }
 import ./samples { add, apply, input, random_shader, swizzle }
@@ -33,6 +34,9 @@ test "a shader is left alone if moving its work saves nothing" {
   shader.add_output("color", apply(edit shader, swizzle, [input(edit shader, "uv", :corner)]))
   expect propose(shader, 8, frame).plan.stages == [:corner, :pixel]
 }
+
+// So no shader that's accepted is too large to plan. It can have 128 inputs beside its nodes.
+expect definition.max_nodes + 128 <= estimate.max_costed_nodes
 
 // ## Drawing
 // The arithmetic is modulo a prime, so that blending is exact and two pictures can be compared.

@@ -53,6 +53,36 @@ test "the search finds what trying every placement does" {
   }
 }
 
+// The claims would hold of a search that never called itself exact, so this also expects that it
+// is.
+test "on larger shaders, an exact search is the cheapest for every slot limit" (seed: u32) {
+  var rng = random.new(seed)
+  shader = random_shader(edit rng, 8 + rng.below(23), reach: 2 + rng.below(12))
+  placements = model.placements(shader)
+  slots = placements.map(stages => model.slots(shader, stages) else panic("it's legal"))
+  for workload in [
+    frame,
+    Workload { objects: 1 + rng.below(9), corners: 1 + rng.below(9), pixels: 1 + rng.below(9) },
+  ] {
+    costs = placements.map(stages => model.cost(shader, stages, workload))
+    for slot_limit in 0..=(slots.max() else 0) {
+      lowest = List
+        .filled_by(costs.size, at => at)
+        .filter(at => slots[at] <= slot_limit)
+        .map(at => costs[at])
+        .min()
+      full = cheapest(shader, slot_limit, workload)
+      expect full.is_exact
+      for found in [full, cheapest(shader, slot_limit, workload, effort: rng.below(100))] {
+        if found.stages is some(stages) { expect model.is_legal(shader, stages, slot_limit) }
+        if found.is_exact {
+          expect found.stages.map(stages => model.cost(shader, stages, workload)) == lowest
+        }
+      }
+    }
+  }
+}
+
 test "a search that's cut short says so, and its answer is still legal" {
   var rng = random.new(1), inexact = 0
   for _ in 0..100 {
