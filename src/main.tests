@@ -254,29 +254,67 @@ test "when two requests race for an account's last place, one is over quota" {
   })
 }
 
+// The access test copies the inputs and outputs of the first group and shader that it sees, and
+// makes up one node, which reads nothing. So their outputs need no node, and there's an operation
+// and a group that take no inputs.
+fn submit_for_made_up_nodes(engineer: TestClient, name: Str) {
+  expect admin().put("/operations/one", `{"arity":0,"cost":1,"blend":"safe"}`).status() == 204
+  for (path, body) in [
+    ("/groups", with_one_node(`"x"`, `"operation":"one"`, "x")),
+    ("/groups", with_one_node("", `"operation":"one"`, "spare")),
+    ("/groups", with_one_node(`"x"`, `"group":2`, "x")),
+    ("/shaders", with_one_node(`{"name":"NAME_uv","stage":"object"}`, `"group":2`, "NAME_uv")),
+  ] {
+    expect engineer.post(path, body.replace("NAME", name)).status() == 201
+  }
+}
+
+fn with_one_node(inputs: Str, node: Str, from: Str) -> Text {
+  `{"name":"NAME","inputs":[`
+    + inputs
+    + `],"nodes":[{"name":"spare",`
+    + node
+    + `}],`
+    + `"outputs":[{"name":"color","from":"`
+    + from
+    + `"}]}`
+}
+
 fn set_up_engineer(name: Str) -> Customer {
   record_operations()
   engineer = add_account(name)
-  _ = engineer.post("/groups", sway)
+  submit_for_made_up_nodes(engineer, name)
+  group = engineer.post("/groups", sway).int_at("id")
 
   // A leak is recognized by the name, so reports need it too.
-  shader = water.replace("water", name).replace("texel", name)
-  for _ in 0..2 { _ = engineer.post("/shaders", shader) }
+  shader =
+    water.replace("water", name).replace("texel", name).replace(`"group":1`, "\"group\":{group}")
+  for _ in 0..2 { expect engineer.post("/shaders", shader).status() == 201 }
   _ = engineer.get("/shaders?after={engineer.get("/shaders?limit=1").text_at("next")}")
   _ = plan_for(engineer, 8, engineer.get("/shaders").int_at("items.0.id"))
   Customer {
     people: [engineer],
     staff: [admin()],
     staff_only: ["/accounts/*", "PUT /operations/:name"],
+    never_changes: [
+      ([engineer], "select * from operation"),
+      ([engineer], "select id, name, role, token_hash::text from account"),
+      ([engineer], "select * from node_group where id <= 4"),
+      ([admin()], "select * from shader where owner_id <> 1"),
+    ],
+    never_sees: [([admin()], "select name || '_uv' from account where id <> 1")],
   }
 }
 
 // This finds each route by itself, and fails if one engineer can see or change another's data.
+// It notes that no request worked with a node's `inputs` or `stage`. It only tries those in a node
+// that has neither an operation nor a group, which is always refused.
 test "each route keeps engineers apart" {
   set_time_limit(5m)
-  access_test.run(with_server, set_up_engineer, [
-    :shared("GET /operations"),
-    :shared("/groups/*"),
-    :shared_input("POST /shaders", "group"),
-  ])
+  access_test.run(
+    with_server,
+    set_up_engineer,
+    [:shared("GET /operations"), :shared("/groups/*"), :shared_input("POST /shaders", "group")],
+    read_rows: test_db.rows,
+  )
 }
