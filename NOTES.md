@@ -39,6 +39,8 @@
 - A use of a group can't read its own outputs, even through an input that they don't depend on.
 - A maintainer can do all that an engineer can. They can't read others' shaders as themselves, but
   they can issue any account's token.
+- Shaders are numbered from one counter, so a new shader's id shows how many all accounts have
+  submitted. It shows nothing else about them.
 - A shader has up to 2,000 nodes once its groups are expanded, 128 inputs and 32 outputs. A group has
   up to 32 inputs and 32 outputs, and groups nest 16 deep. An account can have 10,000 of each.
 - A name is 1 to 40 ASCII letters, digits or underscores. An operation has up to 8 inputs and costs 0

@@ -7,6 +7,7 @@ import server/access_test { Customer }
 import server/db { Schema }
 import server/scenarios { Reply, TestClient, anonymous, as_user, kill, start }
 import server/test_db
+import server/two_worlds
 
 with scenarios
 
@@ -317,4 +318,65 @@ test "each route keeps engineers apart" {
     [:shared("GET /operations"), :shared("/groups/*"), :shared_input("POST /shaders", "group")],
     read_rows: test_db.rows,
   )
+}
+
+// Nobody else can read Ann's values by naming them, or repeat her request by its key.
+fn pry(outsider: TestClient) {
+  for node in [
+    `"operation":"sin","inputs":["texel"]`,
+    `"group":1,"inputs":["uv","a.at"],"stage":"corner"`,
+  ] {
+    _ = outsider.post("/shaders", with_one_node(`{"name":"uv","stage":"corner"}`, node, "uv"))
+  }
+
+  _ = outsider.with_header("idempotency-key", "k").post("/shaders", water.replace("sample", "none"))
+}
+
+// An id comes from one counter, so a new shader's shows how many there have been (NOTES.md).
+test "no reply to another account depends on whether Ann has a shader, except for a new id" {
+  set_time_limit(5m)
+  two_worlds.run(
+    with_server,
+    worlds => {
+      record_operations()
+      (ann, bo, mo) = (add_account("ann"), add_account("bo"), add_account("mo", "maintainer"))
+      expect ann.post("/groups", sway).status() == 201
+      expect bo.post("/shaders", water.replace("water", "pond")).status() == 201
+      _ = worlds.secretly(owner: ann, outsiders: [bo, mo, admin(), anonymous()], () => {
+        ann.with_header("idempotency-key", "k").post("/shaders", water)
+      })
+
+      for outsider in [bo, mo] { pry(outsider) }
+      worlds.also_get(["/shaders?limit=1", "/shaders/2/plan?slot_limit=3&corners=100&pixels=10000"])
+    },
+    except: ["POST /shaders"],
+  )
+}
+
+test "no reply to another account depends on what's in Ann's shader" {
+  set_time_limit(5m)
+  two_worlds.run(with_server, worlds => {
+    record_operations()
+    (ann, bo, mo) = (add_account("ann"), add_account("bo"), add_account("mo", "maintainer"))
+    expect ann.post("/groups", sway).status() == 201
+    keyed = ann.with_header("idempotency-key", "k")
+    _ = worlds.secretly_either(
+      owner: ann,
+      outsiders: [bo, mo],
+      () => keyed.post("/shaders", water),
+      () => keyed.post(
+        "/shaders",
+        with_one_node(`{"name":"n","stage":"pixel"}`, `"operation":"sin","inputs":["n"]`, "spare"),
+      ),
+    )
+
+    for outsider in [bo, mo] {
+      pry(outsider)
+      expect outsider.post("/shaders", water).status() == 201
+    }
+
+    // A maintainer's change is accepted whether or not it breaks someone's shader.
+    _ = mo.put("/operations/mul", `{"arity":2,"cost":2,"blend":"unsafe","earliest":"pixel"}`)
+    worlds.also_get(["/shaders?limit=1", "/shaders/1/plan?slot_limit=1&corners=100&pixels=10000"])
+  })
 }
