@@ -7,4 +7,6 @@ limits src/main.stet
 
   // One file says which rows a statement can reach. Plain SQL can reach any (stet doc POSTGRES).
   only src/access may use server/tables
+  only src/access may use owned.Whole.any_owner_read, auth.by_hash, auth.by_proof_lookup
   nobody may use db.unchecked
+  nobody may use other opt-outs

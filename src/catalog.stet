@@ -9,6 +9,8 @@ import ./access
 import ./operation { Arity, Blend, Cost, Name, Operation, Stage }
 
 pub fn add_routes(edit router: http.Router<Text>) {
+  claim before http.Router.adds(_, route, _) { route.entry is :staff or not route.writes }
+
   router.read("GET /operations", list)
   router.change("PUT /operations/:name", record)
 }

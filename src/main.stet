@@ -9,12 +9,37 @@ import system
 import server/config
 import server/db { Db, Tx }
 import server/http
+import server/tables
 import ./access { Role }
 import ./accounts
 import ./catalog
 import ./database
 import ./groups
 import ./shaders
+
+// Only these handlers write to the database.
+claim never uses Db.write except [
+  accounts.add_account,
+  accounts.replace_token,
+  catalog.record,
+  groups.add,
+  shaders.add,
+  shaders.delete,
+]
+
+// A maintainer is the library's `Staff`, and an engineer isn't.
+claim before http.serve(_, _, given, _, _, _) {
+  Int(Role.engineer) < given.staff_role <= Int(Role.maintainer)
+}
+
+// Only these reach past the caller's own rows, and none of them is about shaders.
+claim never uses http.owner_for
+
+claim never uses tables.OfMember.whole except [
+  access.sign_in,
+  access.accounts_for_staff,
+  access.groups,
+]
 
 fn add_routes(edit router: http.Router<Text>) {
   accounts.add_routes(edit router)
