@@ -1,13 +1,25 @@
 // These tests run the real server beside an empty database, on a simulated network and clock.
 import json
 import keys { FakeKeys }
+import random
 import sql
 import tasks
 import server/access_test { Customer }
 import server/db { Schema }
+import server/request_search
 import server/scenarios { Reply, TestClient, anonymous, as_user, kill, start }
 import server/test_db
 import server/two_worlds
+import ./drawn
+import ./estimate { Workload }
+import ./expand { Library }
+import ./model
+import ./operation { Blend, Operation, Stage }
+import ./plan
+import ./proposal
+import ./reading
+import ./report
+import ./definition
 
 with scenarios
 
@@ -239,6 +251,102 @@ test "a plan follows the catalog as it is now" {
   })
 }
 
+fn record(applied: Operation) {
+  body = json.object()
+    .put("arity", applied.arity)
+    .put("cost", applied.cost)
+    .text("blend", applied.blend.name)
+    .text("earliest", applied.earliest.name)
+  expect admin().put("/operations/{applied.name}", body.finish()).status() == 204
+}
+
+// Whether a reply is a 422 for one of these faults.
+fn refuses(reply: Reply, faults: [(expand.Fault, Text)]) -> Bool {
+  reply.status() == 422
+    and faults.any(
+      ((fault, path)) => reply.text_at("code") == fault.name and reply.text_at("field") == path
+    )
+}
+
+// Compares a saved shader's reports with what the test's own copy of the library gives.
+fn expect_reports(
+  edit rng: random.Rng,
+  engineer: TestClient,
+  id: Int,
+  shader: definition.Shader,
+  known: Library,
+) {
+  frame = Workload {
+    objects: 1 + rng.below(9),
+    corners: 1 + rng.below(99),
+    pixels: 1 + rng.below(999),
+  }
+
+  slot_limit = rng.below(6)
+  traced = engineer.get("/shaders/{id}/trace")
+  planned = engineer.get(
+    "/shaders/{id}/plan?slot_limit={slot_limit}&objects={frame.objects}&corners={frame.corners}&pixels={frame.pixels}"
+  )
+  faults = reading.of(shader, known).faults()
+  if not faults.is_empty() {
+    expect refuses(traced, faults) and refuses(planned, faults)
+    return
+  }
+
+  expanded = expand.shader(shader, known)
+  expect traced.body == json.encode(report.trace(expanded))
+
+  built = expanded.network
+  if planned.status() != 200 {
+    expect planned.status() == 422 and planned.text_at("code") == "too_few_slots"
+    expect model.slots(built, plan.written_stages(built)) is some(taken) and taken > slot_limit
+    expect proposal.propose(built, slot_limit, frame) fails proposal.NoFit { .. }
+    return
+  }
+
+  expect planned.body == json.encode(report.placement(proposal.propose(built, slot_limit, frame)))
+
+  stages = json.decode<report.Placement>(planned.body).nodes.map(node => node.placed)
+  expect model.is_legal(built, stages, slot_limit)
+  expect planned.int_at("savings")
+    == model.cost(built, built.nodes.map(node => node.written), frame)
+      - model.cost(built, stages, frame)
+}
+
+test "drawn groups and shaders come through the database unchanged, and follow the catalog" (
+  seed: u32,
+) {
+  with_server(() => {
+    var rng = random.new(seed), ann = add_account("ann")
+    var known = drawn.library(edit rng)
+    for _, applied in known.operations { record(applied) }
+    for id, group in known.groups {
+      expect ann.post("/groups", json.encode(group)).int_at("id") == id
+    }
+
+    for _ in 0..6 {
+      shader = drawn.shader(edit rng, known)
+      faults = reading.of(shader, known).faults()
+      added = ann.post("/shaders", json.encode(shader))
+      if not faults.is_empty() {
+        expect refuses(added, faults)
+        continue
+      }
+
+      expect_reports(edit rng, ann, added.int_at("id"), shader, known)
+
+      for _, edit applied in known.operations {
+        applied.cost = rng.below(20)
+        applied.blend = Blend.all[rng.below(3)]
+        applied.earliest = if rng.below(4) == 0 { Stage.all[rng.below(3)] } else { :object }
+        record(applied)
+      }
+
+      expect_reports(edit rng, ann, added.int_at("id"), shader, known)
+    }
+  })
+}
+
 test "when two requests race for an account's last place, one is over quota" {
   inserts: [Sql] = [
     "insert into node_group (author_id, name, definition) select 1, 'x', 'null' from generate_series(1, 9999)",
@@ -379,4 +487,9 @@ test "no reply to another account depends on what's in Ann's shader" {
     _ = mo.put("/operations/mul", `{"arity":2,"cost":2,"blend":"unsafe","earliest":"pixel"}`)
     worlds.also_get(["/shaders?limit=1", "/shaders/1/plan?slot_limit=1&corners=100&pixels=10000"])
   })
+}
+
+test "no request gets a 500" (seed: request_search.Seed) {
+  set_time_limit(5m)
+  request_search.run(with_server, seed, set_up_engineer)
 }

@@ -85,6 +85,14 @@ fn show_plan(
   id: Int,
   target: Target,
 ) -> Placement {
+  // The plan is made for the slots and the frame that were asked for.
+  claim before proposal.propose(_, slot_limit, frame) {
+    slot_limit == target.slot_limit
+      and frame.objects == target.objects
+      and frame.corners == target.corners
+      and frame.pixels == target.pixels
+  }
+
   (shader, used) = load(engineer, id)
   workload = Workload { objects: target.objects, corners: target.corners, pixels: target.pixels }
   request.compute(() => {
