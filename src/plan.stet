@@ -156,7 +156,6 @@ pub fn Plan.checked(shader: Network, slot_limit: Size, stages: [Stage]) -> Plan?
   claim (result is not none) == is_legal(shader, slot_limit, stages)
 
   for at, node in shader.nodes {
-    prove every input in node.inputs { input < stages.size }
     if not allows(node, stages[at], stages) { return none }
   }
 
@@ -173,30 +172,13 @@ pub fn earliest_stages(shader: Network) -> List<Stage> {
   claim every at, node in shader.nodes { is_first_stage(node, result[at], result) }
 
   var stages = List<Stage>()
-  for at, node in shader.nodes {
-    invariant stages.size == at
-    invariant every done in 0..at {
-      stages[done] == shader.nodes[done].written
-        or may_move(shader.nodes[done], stages[done], stages)
-    }
-
-    invariant every done in 0..at { is_first_stage(shader.nodes[done], stages[done], stages) }
-
+  for node in shader.nodes {
     stage: Stage = if allows(node, :object, stages) {
       :object
     } else if allows(node, :corner, stages) {
       :corner
     } else {
       node.written
-    }
-
-    prove every done in 0..at + 1 {
-      every tried: Stage {
-        may_move(shader.nodes[done], tried, stages)
-          == may_move(shader.nodes[done], tried, stages + [stage])
-      }
-    } by {
-      only_inputs_matter(shader.nodes[done], stages, stages + [stage])
     }
 
     stages.push(stage)

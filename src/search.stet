@@ -97,9 +97,14 @@ pub fn cheapest(
   var is_exact = true
   proof start_misses_nothing(problem, candidates)
   for at in 0..shader.nodes.size {
+    // Each candidate keeps the rules, and has the true slots and cost.
     invariant problem.are_sound(candidates, at)
-    invariant every candidate in candidates { problem.adds_up(candidate) }
+
+    // Those totals and the frontier are what candidates are compared by.
     invariant problem.is_frontier(frontier, at)
+      and every candidate in candidates { problem.adds_up(candidate) }
+
+    // Until they're thinned, one of them can still become the cheapest placement.
     invariant if is_exact { problem.misses_nothing(candidates, at) }
 
     if not can_move[at] {
@@ -143,13 +148,7 @@ fn readers_of(shader: Network, can_move: [Bool]) -> List<Readers> {
   var readers = List.filled(shader.nodes.size, Readers {})
   for output in shader.outputs { readers[output.node].last_fixed = :pixel }
   for at, node in shader.nodes {
-    invariant readers.size == shader.nodes.size
-    invariant every value, found in readers {
-      are_readers_before(at, found, shader, can_move, value)
-    }
-
     for done, input in node.inputs {
-      invariant readers.size == shader.nodes.size
       invariant every value, found in readers {
         are_readers_before(
           if node.inputs[..done].has(value) { at + 1 } else { at },
@@ -310,7 +309,6 @@ fn Candidate.place(edit self, at: Size, stage: Stage, last_fixed: Stage, affecte
   @slots -= affected.count(each => @takes_slot(each.value, each.read_before))
   @stages[at] = stage
   for done, each in affected {
-    invariant @is_passed.size == (old @is_passed).size
     invariant every value in 0..min(@stages.size, @is_passed.size) {
       @is_passed[value]
         == ((old @is_passed)[value]
@@ -363,14 +361,8 @@ fn without_dominated(take candidates: List<Candidate>, frontier: [Size]) -> List
       u8(Int(candidate.stages[value]) * 2 + if candidate.is_passed[value] { 1 } else { 0 })
     })
 
-    prove is_key(key, candidate, frontier)
+    // They're sorted by slots, so only their costs are left to compare.
     prove every one in kept { one.slots <= candidate.slots }
-    prove every one in kept {
-      if is_key(key, one, frontier) { agree(one, candidate, frontier) }
-    } by {
-      keys_agree(key, one, candidate, frontier)
-    }
-
     if lowest_cost.get(key) is some(cost) and cost <= candidate.cost { continue }
     lowest_cost[key] = candidate.cost
     kept.push(candidate)
@@ -402,6 +394,9 @@ fn thinned(take candidates: List<Candidate>, slot_limit: Size, width: Int) -> Li
 
   var ranked = List<(Int, Candidate)>()
   for at, candidate in take candidates {
+    // This makes the proof quick.
+    invariant every pair in ranked { (old candidates).has(pair.1) }
+
     ranked.push((min(by_slots[at], by_sure_slots[at]), candidate))
   }
 

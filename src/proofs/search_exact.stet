@@ -48,11 +48,6 @@ proof fn earliest_is_cheapest(shader: Network, workload: Workload, earliest: [St
     }
   } by {
     plan.nothing_is_earlier(shader, earliest, rival)
-    sum_le(
-      range_list(0, shader.nodes.size),
-      at => estimate.node_cost(shader, earliest, workload, at),
-      at => estimate.node_cost(shader, rival, workload, at),
-    )
   }
 }
 
@@ -88,8 +83,6 @@ proof fn nothing_else_moves(shader: Network, earliest: [Stage], can_move: [Bool]
 proof fn start_misses_nothing(problem: Problem, candidates: [Candidate]) {
   require candidates.size > 0
   claim problem.misses_nothing(candidates, 0)
-
-  prove every rival: List<Stage> { finished(candidates[0].stages, 0, rival) == rival }
 }
 
 proof fn skipping_misses_nothing(
@@ -110,8 +103,6 @@ proof fn skipping_misses_nothing(
         finished(candidate.stages, at + 1, rival) == finished(candidate.stages, at, rival)
       }
     }
-  } by {
-    prove rival[at] == problem.shader.nodes[at].written
   }
 }
 
@@ -122,9 +113,6 @@ spec fn Problem.sure_slots(self, stages: [Stage], at: Int) -> Int {
 proof fn sure_slots_are_counted(problem: Problem, candidate: Candidate, at: Int) {
   require problem.is_sound(candidate, at)
   claim candidate.is_passed.count(it => it) == problem.sure_slots(candidate.stages, at)
-
-  prove candidate.is_passed == range_list(0, problem.shader.nodes.size)
-    .map(value => is_sure(problem.readers, candidate.stages, at, value))
 }
 
 // Whether `next` has the candidate with the node `at` in this stage, if that's allowed and could
@@ -159,9 +147,7 @@ proof fn a_branch_can_match(
 
   (whole, moved) =
     (finished(candidate.stages, at, rival), candidate.stages.with_item_at(at, rival[at]))
-  prove finished(moved, at + 1, rival) == whole
   plan.only_inputs_matter(problem.shader.nodes[at], whole, candidate.stages)
-  prove whole[at] == rival[at]
   sure_slots_are_taken(problem, moved, whole, at + 1)
 }
 
@@ -173,12 +159,6 @@ proof fn sure_slots_are_taken(problem: Problem, stages: [Stage], whole: [Stage],
   }
 
   claim problem.sure_slots(stages, at) <= plan.slots_taken(problem.shader, whole)
-
-  prove every value in 0..whole.size {
-    if is_sure(problem.readers, stages, at, value) { plan.is_passed(problem.shader, whole, value) }
-  } by {
-    passed_is_sure(problem, whole, value)
-  }
 }
 
 proof fn branching_misses_nothing(
@@ -235,11 +215,6 @@ spec fn is_key(key: [u8], candidate: Candidate, frontier: [Size]) -> Bool {
   }
 }
 
-proof fn keys_agree(key: [u8], a: Candidate, b: Candidate, frontier: [Size]) {
-  require is_key(key, a, frontier), is_key(key, b, frontier)
-  claim agree(a, b, frontier)
-}
-
 // Finishing two candidates that agree on the frontier does the same to a value's need of a slot.
 proof fn finishing_is_alike(
   problem: Problem,
@@ -266,7 +241,6 @@ proof fn finishing_is_alike(
   if value >= at or any reader in readers[value].movable { reader >= at } {
     open_values_agree(problem, a, b, frontier, at, value)
     prove is_sure(readers, a.stages, size, value) == is_sure(readers, b.stages, size, value)
-    prove is_sure(readers, whole_a, size, value) == is_sure(readers, whole_b, size, value)
   } else {
     prove is_sure(readers, a.stages, size, value) == is_sure(readers, whole_a, size, value)
     prove is_sure(readers, b.stages, size, value) == is_sure(readers, whole_b, size, value)
@@ -373,10 +347,6 @@ proof fn the_end_has_the_cheapest(problem: Problem, candidates: [Candidate]) {
       any candidate in candidates {
         candidate.slots <= problem.slot_limit and candidate.cost <= problem.cost(rival)
       }
-    }
-  } by {
-    prove every candidate in candidates {
-      finished(candidate.stages, rival.size, rival) == candidate.stages
     }
   }
 }

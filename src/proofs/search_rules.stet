@@ -167,8 +167,6 @@ proof fn only_affected_differ(affected: [Affected], a: [Bool], b: [Bool]) {
       a.with_item_at(last.value, b[last.value]),
       b,
     )
-  } else {
-    prove a == b
   }
 }
 
