@@ -10,6 +10,9 @@
   every corner. So beside `safe` and `unsafe`, a maintainer can declare `safe_if_one_varies`.
 - **What if the shader can't fit the slots?** No plan is given. Work is never moved to a later stage
   than it was written in, even to free a slot, since that can change the picture.
+- **Is a calculation shared if it's written in two stages?** It's taken as two, since their values
+  can differ. So if a plan moves both to the object, where they're equal, it still costs both and may
+  give each a slot. `is_optimal` and `too_few_slots` don't consider merging them.
 
 ## Rules that must always hold
 1. No calculation is placed earlier than any of its inputs.
@@ -19,6 +22,7 @@
 5. If my shader already fits the slots, I'm never offered a plan that costs more.
 6. Only maintainers change what an operation costs or whether it blends, and no other account sees or
    deletes my shaders.
+7. A plan is only called optimal if none is cheaper, and I'm only told `too_few_slots` if none fits.
 
 ## Other rules
 - Two calculations are the same if they have the same operation, the same inputs in the same order,

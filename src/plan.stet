@@ -1,5 +1,5 @@
-// The rules of placement. The search only proposes stages: to be reported they have to become a
-// Plan, and only this module can make one.
+// The rules of placement. The search is proved to keep them, as `is_legal` states them. To be
+// reported, its stages still have to become a Plan, and only this module can make one.
 import json { Json }
 import ./network { Network, Node }
 import ./operation { Stage }
