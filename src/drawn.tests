@@ -53,7 +53,9 @@ pub fn group(edit rng: random.Rng, known: Library) -> Group {
 pub fn faults_of_group(defined: Group, known: Library) -> List<(expand.Fault, Text)> {
   inputs = defined.inputs.map(name => Input { name, stage: :object })
   alone = Shader { name: defined.name, inputs, nodes: defined.nodes, outputs: defined.outputs }
-  reading.of(alone, known).faults()
+  var used = reading.of(alone, known)
+  used.size += 1  // For the node that uses it.
+  used.faults()
 }
 
 fn body(

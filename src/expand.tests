@@ -236,6 +236,13 @@ test "the drawn shaders have deep groups, repeats across groups, inherited stage
 test "a drawn group is refused just if it can't be used at pixels on per-object inputs" (
   seed: u32,
 ) {
+  check_drawn_groups(seed)
+}
+
+// One of these expands to more than 2,000 nodes.
+expect check_drawn_groups(2_201_615_608) succeeds
+
+fn check_drawn_groups(seed: u32) {
   var rng = random.new(seed)
   known = drawn.library(edit rng)
   for _ in 0..20 {

@@ -10,11 +10,12 @@ pub data Value { applied: Operation?, reads: List<Text> = [], stage: Stage }
 pub data Reading {
   values: Map<Text, Value>,  // By path.
   outputs: List<Text>,       // The path of each.
+  size: Int,                 // How many nodes there are, counting those in each use of a group.
 }
 
 // Every name has to exist, and nothing may depend on itself.
 pub fn of(shader: Shader, library: Library) -> Reading {
-  var values = Map<Text, Value>()
+  var values = Map<Text, Value>(), size = 0
   for input in shader.inputs {
     values[input.name] = Value { applied: none, stage: input.stage }
   }
@@ -23,6 +24,7 @@ pub fn of(shader: Shader, library: Library) -> Reading {
   var waiting: List<List<Step>> = [[]]
   while waiting.pop() is some(uses) {
     for step in steps_in(shader, library, uses) {
+      size += 1
       chain = uses + [copy step]
       if step.operation is some(name) {
         values[path(chain)] = Value {
@@ -38,6 +40,7 @@ pub fn of(shader: Shader, library: Library) -> Reading {
 
   Reading {
     values,
+    size,
     outputs: shader.outputs.map(output => origin(shader, library, [], output.from)),
   }
 }
@@ -67,9 +70,10 @@ fn origin(shader: Shader, library: Library, uses: [Step], reference: Str) -> Tex
   origin(shader, library, uses[..uses.size - 1], outer.inputs[at else panic("it's an input")])
 }
 
-// Each value that's written in a stage where it can't be worked out, and why.
+// Each value that's written in a stage where it can't be worked out, and any excess of nodes.
 pub fn Reading.faults(self) -> List<(Fault, Text)> {
   var faults = List<(Fault, Text)>()
+  if @size > 2_000 { faults.push((:too_large, "nodes")) }
   for at, value in @values {
     applied = value.applied else continue
     if Int(applied.earliest) > Int(value.stage) { faults.push((:stage_lacks_operation, at)) }
