@@ -237,6 +237,30 @@ test "a plan moves what the slots have room for, and reports the savings" {
   })
 }
 
+// It sways the mesh at the corners and the texture at pixels, so sin(time) is written in both.
+const flag: Str = `{"name":"flag",`
+  + `"inputs":[{"name":"time","stage":"object"},{"name":"position","stage":"corner"},`
+  + `{"name":"uv","stage":"corner"}],"nodes":[`
+  + `{"name":"mesh","group":1,"inputs":["time","position"],"stage":"corner"},`
+  + `{"name":"cloth","group":1,"inputs":["time","uv"]},`
+  + `{"name":"texel","operation":"sample","inputs":["cloth.at"]}],`
+  + `"outputs":[{"name":"position","from":"mesh.at"},{"name":"color","from":"texel"}]}`
+
+test "a calculation that's written in two stages and placed in one is costed and passed once" {
+  with_server(() => {
+    ann = submit_water()
+    id = ann.post("/shaders", flag).int_at("id")
+    for slot_limit in [8, 3] {
+      planned = plan_for(ann, slot_limit, id)
+      expect planned.json_at("after")
+        == `{"per_object":8,"per_corner":2,"per_pixel":20,"total":200208}`
+      expect planned.int_at("passed.size") == 3 and planned.json_at("is_optimal") == "true"
+    }
+
+    expect plan_for(ann, 2, id).text_at("code") == "too_few_slots"
+  })
+}
+
 test "a plan follows the catalog as it is now" {
   with_server(() => {
     ann = submit_water()
