@@ -1,11 +1,23 @@
 // A slow, plain model of placement, from the words of SPEC.md and NOTES.md. It calls none of the
 // code that it checks.
 import ./estimate { Workload }
-import ./network { Network }
+import ./network { Kind, Network }
 import ./operation { Stage }
 
 pub fn is_legal(shader: Network, stages: [Stage], slot_limit: Int) -> Bool {
   slots(shader, stages) is some(taken) and taken <= slot_limit
+}
+
+// For each node, a number that stands for the work it does. Two nodes do the same work if they
+// apply one operation to the same values in one stage, wherever they were written.
+pub fn work(shader: Network, stages: [Stage]) -> List<Int> {
+  var numbers = Map<(Kind, Stage, List<Int>), Int>(), found = List<Int>()
+  for at, node in shader.nodes {
+    reads = node.inputs.map(input => found[input])
+    found.push(numbers.get_or_insert((node.kind, stages[at], reads), at))
+  }
+
+  found
 }
 
 // How many slots a placement takes. Returns none if it breaks any other rule.
@@ -31,17 +43,20 @@ pub fn slots(shader: Network, stages: [Stage]) -> Int? {
     }
   }
 
-  passed.size
+  numbers = work(shader, stages)
+  Set.of(passed.map(at => numbers[at])).size
 }
 
 pub fn cost(shader: Network, stages: [Stage], workload: Workload) -> Int {
   runs = [workload.objects, workload.corners, workload.pixels]
-  var total = 0
-  for at, node in shader.nodes {
-    if node.kind is :calculation(applied) { total += applied.cost * runs[Int(stages[at])] }
+  var costs = Map<Int, Int>()
+  for at, number in work(shader, stages) {
+    if shader.nodes[at].kind is :calculation(applied) {
+      costs[number] = applied.cost * runs[Int(stages[at])]
+    }
   }
 
-  total
+  costs.values().sum()
 }
 
 // Tries every stage for every calculation. Returns none if no placement is legal.

@@ -2,7 +2,7 @@ import random
 import ./definition
 import ./model
 import ./operation { Stage }
-import ./samples { add, apply, input, random_shader, swizzle }
+import ./samples { add, apply, input, random_shader, repetitive_shader, swizzle }
 
 const frame = Workload { objects: 1, corners: 100, pixels: 10_000 }
 
@@ -33,6 +33,46 @@ test "a shader is left alone if moving its work saves nothing" {
   var shader = Network()
   shader.add_output("color", apply(edit shader, swizzle, [input(edit shader, "uv", :corner)]))
   expect propose(shader, 8, frame).plan.stages == [:corner, :pixel]
+}
+
+test "work that several nodes come to share is paid for once, and takes one slot" (seed: u32) {
+  var rng = random.new(seed)
+  shader = repetitive_shader(edit rng, 1 + rng.below(5), uses: 2 + rng.below(2))
+  workload = if rng.below(3) > 0 {
+    frame
+  } else {
+    Workload { objects: 1 + rng.below(9), corners: 1 + rng.below(9), pixels: 1 + rng.below(9) }
+  }
+
+  rivals = model.placements(shader).map(stages => {
+    (model.slots(shader, stages) else panic("it's legal"), model.cost(shader, stages, workload))
+  })
+
+  for slot_limit in 0..=shader.nodes.size {
+    lowest = rivals.filter(((slots, _)) => slots <= slot_limit).map(((_, cost)) => cost).min()
+    proposed = propose(shader, slot_limit, workload) catch no_fit {
+      expect no_fit.is_certain and lowest is none
+      continue
+    }
+
+    stages = proposed.plan.stages
+    expect proposed.after.total == model.cost(shader, stages, workload)
+    expect proposed.plan.passed.size == model.slots(shader, stages)
+    expect proposed.is_optimal and proposed.after.total == lowest
+    expect draw(shader, stages) == draw(shader, plan.written_stages(shader))
+  }
+}
+
+test "the repetitive shaders often have work to share" {
+  var rng = random.new(1), sharing = 0
+  for _ in 0..100 {
+    shader = repetitive_shader(edit rng, 4, uses: 2)
+    if Set.of(model.work(shader, plan.earliest_stages(shader))).size < shader.nodes.size {
+      sharing += 1
+    }
+  }
+
+  expect sharing > 30
 }
 
 // So no shader that's accepted is too large to plan. It can have 128 inputs beside its nodes.

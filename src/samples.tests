@@ -52,10 +52,47 @@ pub fn random_shader(edit rng: random.Rng, size: Int, reach: Int = 6) -> Network
     _ = apply(edit shader, Operation { ..copy applied, cost: rng.below(20) }, inputs, written)
   }
 
+  add_outputs(edit rng, edit shader)
+  shader
+}
+
+// A random shader with its calculations written `uses` times over, as if they were a group that's
+// used in several stages. A few read from an earlier use, or read another value altogether.
+pub fn repetitive_shader(edit rng: random.Rng, size: Int, uses: Int) -> Network {
+  group = random_shader(edit rng, size)
+  var shader = Network(), copies = List.filled(group.nodes.size, List<Size>())
+  for use in 0..uses {
+    used_in = [Stage.pixel, :corner, :object][(use + rng.below(2)) % 3]
+    for at, node in group.nodes {
+      :calculation(applied) = node.kind else {
+        copies[at].push(shader.add("in{at}", node))
+        continue
+      }
+
+      var inputs = List<Size>()
+      var written = Stage.all[max(Int(used_in), Int(applied.earliest))]
+      for input in node.inputs {
+        from = match rng.below(12) {
+          0 => rng.below(shader.nodes.size)
+          1 | 2 => copies[input][rng.below(use + 1)]
+          else => copies[input][use]
+        }
+
+        if Int(shader.nodes[from].written) > Int(written) { written = shader.nodes[from].written }
+        inputs.push(from)
+      }
+
+      copies[at].push(apply(edit shader, applied, inputs, written))
+    }
+  }
+
+  add_outputs(edit rng, edit shader)
+  shader
+}
+
+fn add_outputs(edit rng: random.Rng, edit shader: Network) {
   for at in 4..shader.nodes.size {
     is_read = shader.nodes.any(node => node.inputs.has(at))
     if not is_read or rng.below(20) == 0 { shader.add_output("out{at}", at) }
   }
-
-  shader
 }
