@@ -255,6 +255,10 @@ test "a calculation that's written in two stages and placed in one is costed and
       expect planned.json_at("after")
         == `{"per_object":8,"per_corner":2,"per_pixel":20,"total":200208}`
       expect planned.int_at("passed.size") == 3 and planned.json_at("is_optimal") == "true"
+
+      nodes = json.decode<report.Placement>(planned.body).nodes
+      repeats = nodes.filter_map(node => (copy node.names, copy nodes[try node.same_as].names))
+      expect repeats == [(["cloth/wave"], ["mesh/wave"])]
     }
 
     expect plan_for(ann, 2, id).text_at("code") == "too_few_slots"

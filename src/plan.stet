@@ -3,6 +3,7 @@
 import json { Json }
 import ./network { Network, Node }
 import ./operation { Stage }
+import ./sharing { Position }
 
 // Why a node can't be moved to an earlier stage.
 pub type Obstacle = is_supplied | reads_later_value | stage_lacks_operation | unsafe_to_blend
@@ -74,7 +75,14 @@ pub spec fn is_legal(shader: Network, slot_limit: Int, stages: [Stage]) -> Bool 
 }
 
 pub spec fn slots_taken(shader: Network, stages: [Stage]) -> Int {
-  range_list(0, shader.nodes.size).count(value => is_passed(shader, stages, value))
+  range_list(0, shader.nodes.size).count(value => takes_slot(shader, stages, value))
+}
+
+// Nodes that are the same calculation have one slot between them, which is the first one's.
+pub spec fn takes_slot(shader: Network, stages: [Stage], first: Int) -> Bool {
+  any value in 0..stages.size {
+    sharing.first_of(shader, stages, value) == first and is_passed(shader, stages, value)
+  }
 }
 
 // Whether a value is read in a later stage than its own, by a calculation or as an output.
@@ -89,18 +97,29 @@ pub spec fn is_passed(shader: Network, stages: [Stage], value: Int) -> Bool {
 
 // The values that take a slot, in order.
 pub fn passed_values(shader: Network, stages: [Stage]) -> List<Size> {
-  require stages.size == shader.nodes.size
-  claim every value in result { is_passed(shader, stages, value) }
+  require stages.size == shader.nodes.size <= sharing.max_nodes
+  claim every value in result { takes_slot(shader, stages, value) }
   claim every value in 0..stages.size {
-    if is_passed(shader, stages, value) { result.has(value) }
+    if takes_slot(shader, stages, value) { result.has(value) }
   }
 
   claim every at in 1..result.size { result[at - 1] < result[at] }
   claim result.size == slots_taken(shader, stages)
 
+  var is_taken = List.filled(stages.size, false)
+  for value, first in sharing.firsts(shader, stages) {
+    invariant is_taken.size == stages.size and every slot, taken in is_taken {
+      taken == any done in 0..value {
+        sharing.first_of(shader, stages, done) == slot and is_passed(shader, stages, done)
+      }
+    }
+
+    if is_read_after(shader, stages, value, stages[value]) { is_taken[first] = true }
+  }
+
   var passed = List<Size>()
-  for value, stage in stages {
-    if is_read_after(shader, stages, value, stage) { passed.push(value) }
+  for value, taken in is_taken {
+    if taken { passed.push(value) }
   }
 
   passed
@@ -119,10 +138,14 @@ fn is_read_after(shader: Network, stages: [Stage], value: Size, stage: Stage) ->
 pub type Plan {
   pub readonly shader: Network,
   pub readonly slot_limit: Size,
-  pub readonly stages: List<Stage>,  // One for each of the shader's nodes.
+  pub readonly stages: List<Stage>,     // One for each of the shader's nodes.
+  pub readonly firsts: List<Position>,  // For each node, the one that does its work.
   pub readonly passed: List<Size>,
 }
-  claim @stages.size == @shader.nodes.size
+  claim @stages.size == @shader.nodes.size == @firsts.size
+
+  // Two nodes are worked out as one just if they're the same calculation.
+  claim every at, first in @firsts { first == sharing.first_of(@shader, @stages, at) }
 
   // No calculation is placed earlier than any of its inputs.
   claim every at, node in @shader.nodes {
@@ -136,7 +159,11 @@ pub type Plan {
 
   // The values passed between stages never exceed the slot limit.
   claim @passed.size <= @slot_limit
-  claim every value in 0..@stages.size { is_passed(@shader, @stages, value) == @passed.has(value) }
+  claim every value, first in @firsts {
+    if is_passed(@shader, @stages, value) { @passed.has(first) }
+  }
+
+  claim every value in @passed { takes_slot(@shader, @stages, value) }
 
   // Inputs stay where they're supplied. Work never moves later, or to a stage that can't run it.
   claim every at, node in @shader.nodes {
@@ -147,7 +174,7 @@ pub type Plan {
 
 // Returns none if the stages break a rule.
 pub fn Plan.checked(shader: Network, slot_limit: Size, stages: [Stage]) -> Plan? {
-  require stages.size == shader.nodes.size
+  require stages.size == shader.nodes.size <= sharing.max_nodes
   claim if result is some(made) {
     identical(made.shader, shader) and made.slot_limit == slot_limit and made.stages == stages
   }
@@ -161,7 +188,7 @@ pub fn Plan.checked(shader: Network, slot_limit: Size, stages: [Stage]) -> Plan?
 
   passed = passed_values(shader, stages)
   if passed.size > slot_limit { return none }
-  Plan { shader, slot_limit, stages, passed }
+  Plan { shader, slot_limit, stages, firsts: sharing.firsts(shader, stages), passed }
 }
 
 // Each node in the first stage that allows it, however many slots that takes.

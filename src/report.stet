@@ -124,6 +124,7 @@ pub data PlacedNode {
   inputs: List<Size>,
   written: Stage,
   placed: Stage,
+  same_as: Size?,  // An earlier node that does this one's work, now that they're placed alike.
 }
 
 pub fn placement(proposed: Proposal) -> Placement {
@@ -137,6 +138,8 @@ pub fn placement(proposed: Proposal) -> Placement {
       and node.names == proposed.plan.shader.names[id]
       and is_operation_of(node.operation, proposed.plan.shader.nodes[id])
       and node.placed == proposed.plan.stages[id]
+      and (node.same_as else id) == proposed.plan.firsts[id]
+      and node.same_as != some(id)
       and node.written == proposed.plan.shader.nodes[id].written
       and node.inputs == proposed.plan.shader.nodes[id].inputs
   }
@@ -155,7 +158,7 @@ pub fn placement(proposed: Proposal) -> Placement {
     slot_limit: proposed.plan.slot_limit,
     passed: proposed.plan.passed,
     nodes: List.filled_by(shader.nodes.size, id => {
-      node = shader.nodes[id]
+      (node, first) = (shader.nodes[id], proposed.plan.firsts[id])
       PlacedNode {
         id,
         names: shader.names[id],
@@ -163,6 +166,7 @@ pub fn placement(proposed: Proposal) -> Placement {
         inputs: node.inputs,
         written: node.written,
         placed: proposed.plan.stages[id],
+        same_as: if first == id { none } else { first },
       }
     }),
   }

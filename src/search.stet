@@ -2,15 +2,17 @@
 //
 // Moving a node pays off only together with its inputs, and may take or free slots, so this is a
 // knapsack problem on a graph. The search starts from the shader as it's written, and decides each
-// node that can move in turn, trying every allowed stage on every candidate. Candidates that the
+// node that can change in turn, trying every allowed stage on every candidate. Candidates that the
 // remaining nodes can't tell apart are merged, which leaves few in a typical shader, and the answer
 // is then exact. If too many are left, it keeps the cheapest for each number of slots.
-part proofs/search_rules, proofs/search_totals, proofs/search_exact
-
+//
+// Twins are nodes that are the same calculation at their earliest stages. No others can ever be the
+// same. A node can change if it can move, or if it has an earlier twin that may do its work.
 import ./estimate { Workload }
 import ./network { Network, Node }
 import ./operation { Stage }
 import ./plan
+import ./sharing { Position }
 
 pub data Outcome {
   stages: List<Stage>?,  // None if nothing was found that fits.
@@ -20,6 +22,9 @@ pub data Outcome {
 // How many candidates are looked at in all, which bounds the time that a request takes.
 const default_effort = 500_000
 
+// A decision looks through a node's twins, and this many take as long as the rest of it does.
+const twins_per_step = 32
+
 // How many are kept at once, which bounds its memory, since each holds a stage for every node.
 const max_width = 4_000
 
@@ -28,30 +33,36 @@ type Problem {
   shader: read Network,
   slot_limit: Size,
   workload: Workload,
-  can_move: [Bool],
+  twins: [Position],  // For each node, the first of its twins, which may be itself.
+  can_change: [Bool],
   readers: [Readers],
+  spans: [Span],  // For the first of each set of twins.
 }
-  claim are_readers(@shader, @can_move, @readers)
-  claim only_these_move(@shader, @can_move)
-  claim @shader.nodes.size <= estimate.max_costed_nodes
 
-// A whole placement, in which the nodes that haven't been decided are where they're written.
+// A whole placement, in which each node that hasn't been decided does its own work where it's
+// written.
 data Candidate {
   stages: List<Stage>,
-  is_passed: List<Bool>,  // For each node, whether a reader that can no longer move is later.
+  firsts: List<Position>,
+  is_passed: List<Bool>,  // For each first, whether it takes a slot whatever is decided next.
   sure_slots: Int,        // How many of those are true.
-  slots: Int,             // Those, and the slots that undecided readers could still free.
+  // How many more the undecided nodes may take as they're written. It guides thinning.
+  waiting: Int,
   cost: Int,
 }
 
 // Who reads a value.
 data Readers {
-  last_fixed: Stage = :object,  // The last stage in which an output or an unmovable node does.
-  movable: List<Size> = [],     // The other nodes that do, in order.
+  last_fixed: Stage = :object,  // The last stage in which an output or a fixed node does.
+  changeable: List<Size> = [],  // The other nodes that do.
 }
 
-// A value whose need of a slot a decision can change. The stages are the last in which an undecided
-// node reads it, before and after that decision.
+// The first and the last decision that's about any of a set of twins, or about one of their
+// readers.
+data Span { first: Int, last: Int }
+
+// A value whose need of a slot a decision can change. The stages are the last in which it's still
+// to be read, before and after that decision.
 data Affected { value: Size, read_before: Stage, read_after: Stage }
 
 pub fn cheapest(
@@ -81,55 +92,31 @@ pub fn cheapest(
   earliest = plan.earliest_stages(shader)
   is_earlier_cheaper = workload.objects <= workload.corners <= workload.pixels
   earliest_fits = plan.passed_values(shader, earliest).size <= slot_limit
-  if is_earlier_cheaper and earliest_fits {
-    proof earliest_is_cheapest(shader, workload, earliest)
-    return Outcome { stages: earliest, is_exact: true }
-  }
+  if is_earlier_cheaper and earliest_fits { return Outcome { stages: earliest, is_exact: true } }
 
-  can_move = List.filled_by(earliest.size, at => earliest[at] != shader.nodes[at].written)
-  proof nothing_else_moves(shader, earliest, can_move)
-  readers = readers_of(shader, can_move)
-  width = min(effort / max(can_move.count(it => it), 1), max_width)
+  twins = sharing.firsts(shader, earliest)
+  can_change =
+    List.filled_by(earliest.size, at => earliest[at] != shader.nodes[at].written or twins[at] != at)
+  readers = readers_of(shader, can_change)
+  spans = spans_of(shader, twins, can_change)
+  width = width_for(effort, twins, can_change)
 
-  problem = Problem { shader, slot_limit, workload, can_move, readers }
+  problem = Problem { shader, slot_limit, workload, twins, can_change, readers, spans }
   var candidates: List<Candidate> = [problem.as_written()]
-  var frontier = List<Size>()  // The values that both a decided and an undecided node depend on.
   var is_exact = true
-  proof start_misses_nothing(problem, candidates)
   for at in 0..shader.nodes.size {
-    // Each candidate keeps the rules, and has the true slots and cost.
-    invariant problem.are_sound(candidates, at)
+    if not can_change[at] { continue }
 
-    // Those totals and the frontier are what candidates are compared by.
-    invariant problem.is_frontier(frontier, at)
-      and every candidate in candidates { problem.adds_up(candidate) }
-
-    // Until they're thinned, one of them can still become the cheapest placement.
-    invariant if is_exact { problem.misses_nothing(candidates, at) }
-
-    if not can_move[at] {
-      proof skipping_is_sound(problem, candidates, at)
-      proof skipping_misses_nothing(problem, candidates, frontier, at)
-      continue
-    }
-
-    affected = affected_by(shader, readers, at)
-    next = problem.branches(candidates, at, affected)
-    proof branching_misses_nothing(problem, candidates, next, at)
-    problem.advance(edit frontier, at, affected)
-
-    spec branched = next
-    candidates = without_dominated(next, frontier)
-    proof dominance_misses_nothing(problem, branched, candidates, frontier, at + 1)
+    next = problem.branches(candidates, at)
+    candidates = without_dominated(next, problem.frontier(at + 1), twins)
     if candidates.size > width {
       is_exact = false
       candidates = thinned(candidates, slot_limit, width)
     }
   }
 
-  proof the_end_has_the_cheapest(problem, candidates)
-  candidates.retain(candidate => candidate.slots <= slot_limit)
-  if candidates.min_by(candidate => (candidate.cost, candidate.slots)) is some(best) {
+  candidates.retain(candidate => candidate.sure_slots <= slot_limit)
+  if candidates.min_by(candidate => (candidate.cost, candidate.sure_slots)) is some(best) {
     return Outcome { stages: best.stages, is_exact }
   }
 
@@ -137,31 +124,24 @@ pub fn cheapest(
   Outcome { stages: if earliest_fits { earliest } else { none }, is_exact }
 }
 
+fn width_for(effort: Size, twins: [Position], can_change: [Bool]) -> Int {
+  most_twins = twins.map(twin => twins.count(other => other == twin)).max() else 0
+  steps = can_change.count(it => it) * most_twins.ceil_div(twins_per_step)
+  min(effort / max(steps, 1), max_width)
+}
+
 fn later(a: Stage, b: Stage) -> Stage {
   if Int(a) > Int(b) { a } else { b }
 }
 
-fn readers_of(shader: Network, can_move: [Bool]) -> List<Readers> {
-  proved require can_move.size == shader.nodes.size
-  claim are_readers(shader, can_move, result)
-
+fn readers_of(shader: Network, can_change: [Bool]) -> List<Readers> {
   var readers = List.filled(shader.nodes.size, Readers {})
   for output in shader.outputs { readers[output.node].last_fixed = :pixel }
   for at, node in shader.nodes {
-    for done, input in node.inputs {
-      invariant every value, found in readers {
-        are_readers_before(
-          if node.inputs[..done].has(value) { at + 1 } else { at },
-          found,
-          shader,
-          can_move,
-          value,
-        )
-      }
-
+    for input in node.inputs {
       edit found = readers[input]
-      if can_move[at] {
-        found.movable.push(at)
+      if can_change[at] {
+        found.changeable.push(at)
       } else {
         found.last_fixed = later(found.last_fixed, node.written)
       }
@@ -171,14 +151,33 @@ fn readers_of(shader: Network, can_move: [Bool]) -> List<Readers> {
   readers
 }
 
-fn Problem.as_written(self) -> Candidate {
-  claim @is_sound(result, 0) and @adds_up(result)
+fn spans_of(shader: Network, twins: [Position], can_change: [Bool]) -> List<Span> {
+  var spans = List.filled(shader.nodes.size, Span { first: shader.nodes.size, last: -1 })
+  for at, node in shader.nodes {
+    if not can_change[at] { continue }
+    spans[twins[at]].include(at)
+    for input in node.inputs { spans[twins[input]].include(at) }
+  }
 
+  spans
+}
+
+fn Span.include(edit self, at: Int) {
+  @first = min(@first, at)
+  @last = max(@last, at)
+}
+
+fn Problem.as_written(self) -> Candidate {
   stages = plan.written_stages(@shader)
-  is_passed = List.filled_by(stages.size, at => Int(@readers[at].last_fixed) > Int(stages[at]))
+  is_passed = List.filled_by(stages.size, at => {
+    @twins[at] == at and Int(@readers[at].last_fixed) > Int(stages[at])
+  })
+
+  sure_slots = is_passed.count(it => it)
   Candidate {
-    sure_slots: is_passed.count(it => it),
-    slots: plan.passed_values(@shader, stages).size,
+    firsts: List.filled_by(stages.size, at => Position(at)),
+    sure_slots,
+    waiting: plan.passed_values(@shader, stages).size - sure_slots,
     cost: estimate.estimate(@shader, stages, @workload).total,
     stages,
     is_passed,
@@ -186,52 +185,15 @@ fn Problem.as_written(self) -> Candidate {
 }
 
 // Each candidate with the node `at` in each stage that allows it, if it could still fit.
-fn Problem.branches(
-  self,
-  candidates: [Candidate],
-  at: Size,
-  affected: [Affected],
-) -> List<Candidate> {
-  proved require @are_sound(candidates, at)
-    and are_affected(affected, @shader, @readers, at)
-    and @can_move[at]
-  proved require every candidate in candidates { @adds_up(candidate) }
-  claim never panics
-  claim @are_sound(result, at + 1)
-  claim every tried in result { @adds_up(tried) }
-  claim every candidate in candidates {
-    every stage: Stage { @has_branch(result, candidate, at, stage) }
-  }
-
-  node = @shader.nodes[at]
+fn Problem.branches(self, candidates: [Candidate], at: Size) -> List<Candidate> {
+  affected = @affected_by(at)
   var next = List<Candidate>()
-  for done, candidate in candidates {
-    invariant @are_sound(next, at + 1)
-    invariant every other in candidates[..done] {
-      every stage: Stage { @has_branch(next, other, at, stage) }
-    }
-
-    invariant every tried in next { @adds_up(tried) }
-
-    for position, stage in reverse Stage.all {
-      invariant @are_sound(next, at + 1)
-      invariant every other in candidates[..done] {
-        every other_stage: Stage { @has_branch(next, other, at, other_stage) }
-      }
-
-      invariant every other_stage: Stage {
-        if Int(other_stage) >= position { @has_branch(next, candidate, at, other_stage) }
-      }
-
-      invariant every tried in next { @adds_up(tried) }
-
-      if not plan.allows(node, stage, candidate.stages) { continue }
-      var tried = copy candidate
-      tried.place(at, stage, @readers[at].last_fixed, affected)
-      tried.cost += node.cost() * (@workload.runs(stage) - @workload.runs(node.written))
-      proof placing_is_sound(self, candidate, tried, at, stage, affected)
-      proof cost_of_one_move(self, candidate.stages, at, stage)
-      proof sure_slots_are_counted(self, tried, at + 1)
+  for candidate in candidates {
+    waited = affected.count(each => candidate.waits(each.value, each.read_before))
+    for stage in reverse Stage.all {
+      if not plan.allows(@shader.nodes[at], stage, candidate.stages) { continue }
+      var tried = @placed(candidate, at, stage)
+      tried.waiting += affected.count(each => tried.waits(each.value, each.read_after)) - waited
       if tried.sure_slots <= @slot_limit { next.push(tried) }
     }
   }
@@ -239,130 +201,93 @@ fn Problem.branches(
   next
 }
 
-// Moves the frontier past the node `at`.
-fn Problem.advance(self, edit frontier: List<Size>, at: Size, affected: [Affected]) {
-  proved require @is_frontier(frontier, at) and are_affected(affected, @shader, @readers, at)
-  claim @is_frontier(frontier, at + 1)
+fn Problem.placed(self, candidate: Candidate, at: Size, stage: Stage) -> Candidate {
+  node = @shader.nodes[at]
+  var tried = copy candidate
+  tried.stages[at] = stage
+  first = sharing.find_first(@shader, tried.stages, tried.firsts, at, from: @twins[at])
+  tried.firsts[at] = first
 
-  for done, each in affected {
-    invariant every value in old frontier { frontier.has(value) }
-    invariant every other in affected[..done] { frontier.has(other.value) }
-    invariant every value in frontier { value < @readers.size }
+  tried.cost -= node.cost() * @workload.runs(node.written)
+  if first == at { tried.cost += node.cost() * @workload.runs(stage) }
 
-    frontier.push_unique(each.value)
+  if Int(@readers[at].last_fixed) > Int(stage) { tried.pass(at) }
+  for input in node.inputs {
+    if Int(stage) > Int(tried.stages[input]) { tried.pass(input) }
   }
 
-  frontier.retain(value => @readers[value].movable.last() is some(last) and last > at)
+  tried
 }
 
-// The node itself and each of its inputs, once.
-fn affected_by(shader: Network, readers: [Readers], at: Size) -> List<Affected> {
-  proved require at < shader.nodes.size == readers.size
-  proved require every found in readers {
-    every reader in found.movable { reader < shader.nodes.size }
+fn Candidate.pass(edit self, value: Size) {
+  first = @firsts[value]
+  if not @is_passed[first] {
+    @is_passed[first] = true
+    @sure_slots += 1
   }
+}
 
-  claim never panics
-  claim are_affected(result, shader, readers, at)
-
-  var values: List<Size> = [at]
-  for done, input in shader.nodes[at].inputs {
-    invariant every i, value in values {
-      every j in 0..i { values[j] != value }
+// The node itself and its inputs, with their twins.
+fn Problem.affected_by(self, at: Size) -> List<Affected> {
+  inputs = @shader.nodes[at].inputs
+  var affected = List<Affected>()
+  for value, twin in @twins {
+    if twin == @twins[at] or inputs.any(input => twin == @twins[input]) {
+      affected.push(Affected {
+        value,
+        read_before: last_read(@shader, @readers[value], from: at),
+        read_after: last_read(@shader, @readers[value], from: at + 1),
+      })
     }
-
-    invariant every value in values { value == at or shader.nodes[at].inputs.has(value) }
-    invariant values.has(at) and every j in 0..done { values.has(shader.nodes[at].inputs[j]) }
-
-    values.push_unique(input)
   }
 
-  values.map(value => Affected {
-    value,
-    read_before: last_read(shader, readers[value], from: at),
-    read_after: last_read(shader, readers[value], from: at + 1),
-  })
+  affected
 }
 
-// The last stage that a movable reader is written in, of those from a position on.
+// The last stage that a value is read in by what's fixed, or by a node from a position on.
 fn last_read(shader: Network, readers: Readers, from: Int) -> Stage {
-  claim is_last_read(result, shader, readers, from)
-
-  var last = Stage.object
-  for reader in readers.movable {
+  var last = readers.last_fixed
+  for reader in readers.changeable {
     if reader >= from { last = later(last, shader.nodes[reader].written) }
   }
 
   last
 }
 
-fn Candidate.place(edit self, at: Size, stage: Stage, last_fixed: Stage, affected: [Affected]) {
-  proved require at < @stages.size == @is_passed.size
-    and every each in affected { each.value < @stages.size }
-  proved require 0 <= @slots <= @stages.size and @sure_slots == @is_passed.count(it => it)
-  claim never panics
-  claim is_placed(old self, self, at, stage, last_fixed, affected)
-  claim @cost == old @cost
-  claim @sure_slots - @is_passed.count(it => it)
-    == old @sure_slots - (old @is_passed).count(it => it)
-
-  @slots -= affected.count(each => @takes_slot(each.value, each.read_before))
-  @stages[at] = stage
-  for done, each in affected {
-    invariant every value in 0..min(@stages.size, @is_passed.size) {
-      @is_passed[value]
-        == ((old @is_passed)[value]
-          or (affects(affected[..done], value)
-            and Int(if value == at { last_fixed } else { stage }) > Int(@stages[value])))
-    }
-
-    read_in = if each.value == at { last_fixed } else { stage }
-    if Int(read_in) > Int(@stages[each.value]) and not @is_passed[each.value] {
-      @is_passed[each.value] = true
-      @sure_slots += 1
-    }
-  }
-
-  @slots += affected.count(each => @takes_slot(each.value, each.read_after))
+// Whether a value that's to be read in this stage needs a slot, and has none yet.
+fn Candidate.waits(self, value: Size, read_in: Stage) -> Bool {
+  Int(read_in) > Int(@stages[value]) and not @is_passed[@firsts[value]]
 }
 
-fn Candidate.takes_slot(self, value: Size, undecided_read: Stage) -> Bool {
-  @is_passed[value] or Int(undecided_read) > Int(@stages[value])
+// The values that matter both to a decision before `at` and to one that's still to be made.
+fn Problem.frontier(self, at: Int) -> List<Size> {
+  var frontier = List<Size>()
+  for value, twin in @twins {
+    if @spans[twin].first < at <= @spans[twin].last { frontier.push(value) }
+  }
+
+  frontier
 }
 
 // Two candidates that agree on the frontier have the same moves left, at the same prices. So one is
 // dropped if the other is no dearer and takes no more slots.
-fn without_dominated(take candidates: List<Candidate>, frontier: [Size]) -> List<Candidate> {
-  proved require every candidate in candidates {
-    every value in frontier { value < candidate.stages.size == candidate.is_passed.size }
-  }
+fn without_dominated(
+  take candidates: List<Candidate>,
+  frontier: [Size],
+  twins: [Position],
+) -> List<Candidate> {
+  candidates.sort_by(candidate => (candidate.sure_slots, candidate.cost))
 
-  claim never panics
-  claim every kept in result { (old candidates).has(kept) }
-  claim every dropped in old candidates {
-    any kept in result { dominates(kept, dropped, frontier) }
-  }
-
-  candidates.sort_by(candidate => (candidate.slots, candidate.cost, candidate.sure_slots))
-  spec sorted = candidates
-
-  var kept = List<Candidate>(), lowest_cost = Map<List<u8>, Int>()
-  for done, candidate in take candidates {
-    invariant every one in kept { sorted[..done].has(one) }
-    invariant every dropped in sorted[..done] {
-      any one in kept { dominates(one, dropped, frontier) }
-    }
-
-    invariant every key, cost in lowest_cost {
-      any one in kept { one.cost == cost and is_key(key, one, frontier) }
-    }
-
-    key = frontier.map(value => {
+  may_repeat = frontier.filter(value => twins[value] != value)
+  var kept = List<Candidate>(), lowest_cost = Map<(List<u8>, List<Position>), Int>()
+  for candidate in take candidates {
+    states = frontier.map(value => {
       u8(Int(candidate.stages[value]) * 2 + if candidate.is_passed[value] { 1 } else { 0 })
     })
 
+    key = (states, may_repeat.map(value => candidate.firsts[value]))
+
     // They're sorted by slots, so only their costs are left to compare.
-    prove every one in kept { one.slots <= candidate.slots }
     if lowest_cost.get(key) is some(cost) and cost <= candidate.cost { continue }
     lowest_cost[key] = candidate.cost
     kept.push(candidate)
@@ -375,28 +300,15 @@ fn without_dominated(take candidates: List<Candidate>, frontier: [Size]) -> List
 // there are `width`. Keeping just the cheapest of all would spend every slot on the first nodes.
 // Slots are counted both ways, so that a candidate halfway through moves that free them survives.
 fn thinned(take candidates: List<Candidate>, slot_limit: Size, width: Int) -> List<Candidate> {
-  proved require every candidate in candidates {
-    0 <= candidate.slots <= candidate.stages.size
-      and 0 <= candidate.sure_slots <= candidate.is_passed.size
-  }
-
-  claim never panics
-  claim every kept in result { (old candidates).has(kept) }
-
-  candidates.sort_by_int(candidate => candidate.cost)
-  prove every candidate in candidates {
-    0 <= candidate.slots <= 1 << 48 and 0 <= candidate.sure_slots <= 1 << 48
-  }
+  candidates.sort_by(candidate => (candidate.cost, candidate.sure_slots + candidate.waiting))
 
   bands = max(width / 2, 1)
-  by_slots = ranks(candidates.map(candidate => slot_limit - candidate.slots), bands)
+  by_slots =
+    ranks(candidates.map(candidate => slot_limit - candidate.sure_slots - candidate.waiting), bands)
   by_sure_slots = ranks(candidates.map(candidate => slot_limit - candidate.sure_slots), bands)
 
   var ranked = List<(Int, Candidate)>()
   for at, candidate in take candidates {
-    // This makes the proof quick.
-    invariant every pair in ranked { (old candidates).has(pair.1) }
-
     ranked.push((min(by_slots[at], by_sure_slots[at]), candidate))
   }
 

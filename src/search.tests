@@ -1,7 +1,7 @@
 import random
 import ./model
 import ./operation { Operation }
-import ./samples { add, apply, input, random_shader, square }
+import ./samples { add, apply, input, random_shader, repetitive_shader, square }
 
 const frame = Workload { objects: 1, corners: 100, pixels: 10_000 }
 
@@ -58,6 +58,16 @@ test "the search finds what trying every placement does" {
 test "on larger shaders, an exact search is the cheapest for every slot limit" (seed: u32) {
   var rng = random.new(seed)
   shader = random_shader(edit rng, 8 + rng.below(23), reach: 2 + rng.below(12))
+  expect_cheapest(edit rng, shader)
+}
+
+test "on shaders with twins, an exact search is the cheapest for every slot limit" (seed: u32) {
+  var rng = random.new(seed)
+  shader = repetitive_shader(edit rng, 3 + rng.below(5), uses: 2)
+  expect_cheapest(edit rng, shader)
+}
+
+fn expect_cheapest(edit rng: random.Rng, shader: Network) {
   placements = model.placements(shader)
   slots = placements.map(stages => model.slots(shader, stages) else panic("it's legal"))
   for workload in [
@@ -120,6 +130,16 @@ test "a hurried search finds a fit that takes long runs of moves" {
 
   stages = cheapest(shader, 8, frame, effort: 50_000).stages else panic("eight slots fit it")
   expect model.is_legal(shader, stages, 8) and stages.count(stage => stage == :pixel) == 16
+}
+
+test "a hurried search still finds a fit for a shader with twins that fits as it's written" (
+  seed: u32,
+) {
+  var rng = random.new(seed)
+  shader = repetitive_shader(edit rng, 30, uses: 3)
+  slot_limit = plan.passed_values(shader, plan.written_stages(shader)).size
+  stages = cheapest(shader, slot_limit, frame, effort: 200).stages else panic("it fits")
+  expect model.is_legal(shader, stages, slot_limit)
 }
 
 test "thinning bounds its bands, and keeps what fits apart from what doesn't" {

@@ -5,7 +5,7 @@ import ./operation { Stage }
 
 // A node's position. It's small, since the search holds thousands of lists of them.
 pub type Position = u16
-const max_nodes = 1 << 16
+pub const max_nodes = 1 << 16
 
 // Whether two nodes apply the same operation to the same values, in the same stage.
 pub spec fn are_same(shader: Network, stages: [Stage], a: Int, b: Int) -> Bool {

@@ -1,5 +1,6 @@
 #!/usr/bin/env python3
 """Sends the largest shaders through the built server, and checks each plan against the rules."""
+import itertools
 import json
 import os
 import random
@@ -121,22 +122,54 @@ def many_groups():
     return {"name": "chain", "inputs": inputs, "nodes": nodes, "outputs": outputs}
 
 
+def two_stages():
+    """One large group that's used at the corners and at pixels, so that many nodes have a twin."""
+    inner = tangle(6, 999, 16, ["add", "add", "mul", "sin"], ["object"] * 7 + ["corner"])
+    parameters = [each["name"] for each in inner["inputs"]]
+    group = add("/groups", {**inner, "inputs": parameters, "outputs": inner["outputs"][-16:]})
+    nodes = [{"name": stage, "group": group, "inputs": parameters, "stage": stage} for stage in STAGES[1:]]
+    results = [f"{node['name']}.{each['name']}" for node in nodes for each in inner["outputs"][-16:]]
+    return {**inner, "nodes": nodes, "outputs": [{"name": name(at), "from": each} for at, each in enumerate(results)]}
+
+
+def all_twins():
+    """Over a thousand sums that are all one calculation if they're placed per object."""
+    waves = [{"name": stage, "operation": "sin", "inputs": ["time"], "stage": stage} for stage in STAGES]
+    choices = list(itertools.product(STAGES, repeat=8))[::4]
+    sums = [{"name": f"s{at}", "operation": "sum", "inputs": list(reads)} for at, reads in enumerate(choices)]
+    samples = []
+    for at in range(0, len(sums), 7):
+        reads = [samples[-1]["name"] if samples else "time"] + [each["name"] for each in sums[at : at + 7]]
+        samples.append({"name": f"t{at}", "operation": "sample", "inputs": (reads + ["time"] * 7)[:8]})
+    inputs, outputs = [{"name": "time", "stage": "object"}], [{"name": "color", "from": samples[-1]["name"]}]
+    return {"name": "twins", "inputs": inputs, "nodes": waves + sums + samples, "outputs": outputs}
+
+
 def check_plan(shader_id, outputs, slot_limit, runs):
     query = f"slot_limit={slot_limit}&" + "&".join(f"{stage}s={runs[stage]}" for stage in STAGES)
     status, plan = call("GET", f"/shaders/{shader_id}/plan?{query}")
     assert status == 200, plan
     nodes = plan["nodes"]
-    passed = {each["node"] for each in outputs if nodes[each["node"]]["placed"] != "pixel"}
+    # Nodes that apply one operation to the same values in one stage are worked out by the first.
+    firsts, seen = [], {}
+    for node in nodes:
+        work = (node.get("operation", node["id"]), node["placed"], *(firsts[at] for at in node["inputs"]))
+        firsts.append(seen.setdefault(work, node["id"]))
+    assert firsts == [node.get("same_as", node["id"]) for node in nodes]
+
+    passed = {firsts[each["node"]] for each in outputs if nodes[each["node"]]["placed"] != "pixel"}
     savings = 0
     for node in nodes:
         read = [nodes[at]["placed"] for at in node["inputs"]]
         assert all(STAGES.index(stage) <= STAGES.index(node["placed"]) for stage in read)
-        passed |= {at for at in node["inputs"] if nodes[at]["placed"] != node["placed"]}
-        if node["placed"] != node["written"]:
-            operation = OPERATIONS[node["operation"]]
-            savings += operation["cost"] * (runs[node["written"]] - runs[node["placed"]])
-            if node["placed"] == "corner" and operation["blend"] != "safe":
-                assert operation["blend"] == "safe_if_one_varies" and read.count("corner") <= 1
+        passed |= {firsts[at] for at in node["inputs"] if nodes[at]["placed"] != node["placed"]}
+        if "operation" not in node:
+            assert node["placed"] == node["written"]
+            continue
+        operation = OPERATIONS[node["operation"]]
+        savings += operation["cost"] * (runs[node["written"]] - (0 if "same_as" in node else runs[node["placed"]]))
+        if node["placed"] == "corner" != node["written"] and operation["blend"] != "safe":
+            assert operation["blend"] == "safe_if_one_varies" and read.count("corner") <= 1
     assert sorted(passed) == plan["passed"] and len(passed) <= slot_limit
     assert savings == plan["savings"] > 0
 
@@ -173,6 +206,8 @@ try:
     check_shader(mostly_fixed(), [100], DENSE_MESH)
     check_shader(nested(), [32])
     check_shader(many_groups(), [1])
+    check_shader(two_stages(), [48, 100])
+    check_shader(all_twins(), [2, 50], DENSE_MESH)
 
     assert call("POST", "/shaders", tangle(5, 2001, 8, ["add"]))[0] == 400
 finally:
