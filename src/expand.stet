@@ -1,7 +1,7 @@
 // Turns a shader's definition into a flat network, or says what's wrong with it.
 import graph
 import ./definition { Group, Output, Shader, Step, max_nodes }
-import ./network { Network, Node }
+import ./network { Kind, Network, Node }
 import ./operation { Name, Operation, Stage }
 
 const max_nesting = 16
@@ -184,7 +184,7 @@ fn Expansion.finish(self, outputs: [Binding]) -> Expanded {
   var built = Network(), positions = Map<Size, Size>()
 
   // allow(slow-guard): it's one pass over the outputs.
-  for at in reads.postorder(outputs.map(((_, node)) => Int(node))) {
+  for at in @with_twins_together(reads.postorder(outputs.map(((_, node)) => Int(node)))) {
     inputs = @nodes[at].inputs.map(input => positions[input])
 
     // allow(slow-guard): a node has at most eight inputs.
@@ -199,4 +199,16 @@ fn Expansion.finish(self, outputs: [Binding]) -> Expanded {
   }
 
   Expanded { network: built, unused }
+}
+
+// Moves each node up beside the first that differs from it only in stages, since the search has to
+// remember one until it has decided the other. Each still comes after its inputs.
+fn Expansion.with_twins_together(self, order: [u32]) -> List<u32> {
+  var forms = Map<(Kind, List<Int>), Int>(), ranks = Map<Int, Int>()
+  for rank, at in order {
+    node = @nodes[at]
+    ranks[at] = forms.get_or_insert((node.kind, node.inputs.map(input => ranks[input])), rank)
+  }
+
+  order.sorted_by(at => ranks[at])
 }

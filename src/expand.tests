@@ -4,6 +4,7 @@ import ./drawn
 import ./estimate { Workload }
 import ./plan
 import ./reading { Reading }
+import ./search
 import ./samples { add, slope, square }
 
 // Group 1 squares x, and also adds y to that. Group 2 uses group 1, and passes y through.
@@ -56,6 +57,43 @@ test "the network is depth first, however the nodes are listed" {
   expect found.names == [["time"], ["a"], ["c"], ["uv"], ["b"], ["d"]]
   expect found.nodes[5].inputs == [2, 4] and found.outputs[0].node == 5
   expect expanded(nodes.reversed(), "d").network.names == found.names
+}
+
+test "nodes that differ only in their stages are side by side" {
+  nodes = [
+    use("a", 1, ["time", "uv"], :corner),
+    use("b", 1, ["time", "uv"]),
+    calculate("c", "add", ["a.sum", "b.sum"]),
+  ]
+  expect expanded(nodes, "c").network.names
+    == [["time"], ["a/bent"], ["b/bent"], ["uv"], ["a/sum"], ["b/sum"], ["c"]]
+}
+
+test "a group of many parts is searched exactly when it's used in two stages" {
+  var nodes = List<Step>()
+  for at in 0..30 {
+    (multiple, sum) = if at == 0 { ("x", "y") } else { ("m{at - 1}", "s{at - 1}") }
+    nodes.push(calculate("m{at}", "add", [definition.Reference(multiple), "x"]))
+    nodes.push(calculate("p{at}", "square", ["m{at}"]))
+    nodes.push(calculate("s{at}", "add", [definition.Reference(sum), "p{at}"]))
+  }
+
+  var known = library()
+  known.groups[3] = Group {
+    name: "series",
+    inputs: ["x", "y"],
+    nodes,
+    outputs: [Output { name: "y", from: "s29" }],
+  }
+
+  uses = [
+    use("a", 3, ["time", "uv"], :corner),
+    use("b", 3, ["time", "uv"]),
+    calculate("c", "add", ["a.y", "b.y"]),
+  ]
+
+  frame = Workload { objects: 1, corners: 100, pixels: 10_000 }
+  expect search.cheapest(expanded(uses, "c", known).network, 12, frame).is_exact
 }
 
 test "a calculation that's repeated inside and outside groups is merged" {
