@@ -8,6 +8,8 @@
 //
 // Twins are nodes that are the same calculation at their earliest stages. No others can ever be the
 // same. A node can change if it can move, or if it has an earlier twin that may do its work.
+part proofs/search_twins, proofs/search_rules, proofs/search_totals
+
 import ./estimate { Workload }
 import ./network { Network, Node }
 import ./operation { Stage }
@@ -38,6 +40,11 @@ type Problem {
   readers: [Readers],
   spans: [Span],  // For the first of each set of twins.
 }
+  claim @shader.nodes.size <= estimate.max_costed_nodes
+  claim are_twins(@shader, @twins)
+  claim are_readers(@shader, @can_change, @readers)
+  claim @spans.size == @twins.size
+  claim every at, twin in @twins { @can_change[at] or twin == at }
 
 // A whole placement, in which each node that hasn't been decided does its own work where it's
 // written.
@@ -46,8 +53,7 @@ data Candidate {
   firsts: List<Position>,
   is_passed: List<Bool>,  // For each first, whether it takes a slot whatever is decided next.
   sure_slots: Int,        // How many of those are true.
-  // How many more the undecided nodes may take as they're written. It guides thinning.
-  waiting: Int,
+  waiting: Int,           // At most how many more it takes as it stands. This only guides thinning.
   cost: Int,
 }
 
@@ -95,6 +101,7 @@ pub fn cheapest(
   if is_earlier_cheaper and earliest_fits { return Outcome { stages: earliest, is_exact: true } }
 
   twins = sharing.firsts(shader, earliest)
+  proof twins_are_found(shader, earliest, twins)
   can_change =
     List.filled_by(earliest.size, at => earliest[at] != shader.nodes[at].written or twins[at] != at)
   readers = readers_of(shader, can_change)
@@ -105,7 +112,13 @@ pub fn cheapest(
   var candidates: List<Candidate> = [problem.as_written()]
   var is_exact = true
   for at in 0..shader.nodes.size {
-    if not can_change[at] { continue }
+    // Each candidate keeps the rules, and has the true slots and cost.
+    invariant problem.are_sound(candidates, at)
+
+    if not can_change[at] {
+      proof skipping_is_sound(problem, candidates, at)
+      continue
+    }
 
     next = problem.branches(candidates, at)
     candidates = without_dominated(next, problem.frontier(at + 1), twins)
@@ -115,6 +128,7 @@ pub fn cheapest(
     }
   }
 
+  proof the_end_has_the_totals(problem, candidates)
   candidates.retain(candidate => candidate.sure_slots <= slot_limit)
   if candidates.min_by(candidate => (candidate.cost, candidate.sure_slots)) is some(best) {
     return Outcome { stages: best.stages, is_exact }
@@ -125,6 +139,10 @@ pub fn cheapest(
 }
 
 fn width_for(effort: Size, twins: [Position], can_change: [Bool]) -> Int {
+  proved require twins.size == can_change.size <= estimate.max_costed_nodes
+  claim never panics
+  claim 0 <= result <= max_width
+
   most_twins = twins.map(twin => twins.count(other => other == twin)).max() else 0
   steps = can_change.count(it => it) * most_twins.ceil_div(twins_per_step)
   min(effort / max(steps, 1), max_width)
@@ -135,10 +153,23 @@ fn later(a: Stage, b: Stage) -> Stage {
 }
 
 fn readers_of(shader: Network, can_change: [Bool]) -> List<Readers> {
+  proved require can_change.size == shader.nodes.size
+  claim are_readers(shader, can_change, result)
+
   var readers = List.filled(shader.nodes.size, Readers {})
   for output in shader.outputs { readers[output.node].last_fixed = :pixel }
   for at, node in shader.nodes {
-    for input in node.inputs {
+    for done, input in node.inputs {
+      invariant every value, found in readers {
+        are_readers_before(
+          if node.inputs[..done].has(value) { at + 1 } else { at },
+          found,
+          shader,
+          can_change,
+          value,
+        )
+      }
+
       edit found = readers[input]
       if can_change[at] {
         found.changeable.push(at)
@@ -152,6 +183,10 @@ fn readers_of(shader: Network, can_change: [Bool]) -> List<Readers> {
 }
 
 fn spans_of(shader: Network, twins: [Position], can_change: [Bool]) -> List<Span> {
+  proved require are_twins(shader, twins) and can_change.size == twins.size
+  claim never panics
+  claim result.size == twins.size
+
   var spans = List.filled(shader.nodes.size, Span { first: shader.nodes.size, last: -1 })
   for at, node in shader.nodes {
     if not can_change[at] { continue }
@@ -168,11 +203,16 @@ fn Span.include(edit self, at: Int) {
 }
 
 fn Problem.as_written(self) -> Candidate {
+  claim never panics
+  claim @is_sound(result, 0)
+
   stages = plan.written_stages(@shader)
   is_passed = List.filled_by(stages.size, at => {
     @twins[at] == at and Int(@readers[at].last_fixed) > Int(stages[at])
   })
 
+  proof sure_slots_are_counted(self, is_passed, stages, 0)
+  proof cost_as_written(self, stages)
   sure_slots = is_passed.count(it => it)
   Candidate {
     firsts: List.filled_by(stages.size, at => Position(at)),
@@ -186,11 +226,19 @@ fn Problem.as_written(self) -> Candidate {
 
 // Each candidate with the node `at` in each stage that allows it, if it could still fit.
 fn Problem.branches(self, candidates: [Candidate], at: Size) -> List<Candidate> {
+  proved require at < @can_change.size and @can_change[at] and @are_sound(candidates, at)
+  claim never panics
+  claim @are_sound(result, at + 1)
+
   affected = @affected_by(at)
   var next = List<Candidate>()
   for candidate in candidates {
+    invariant @are_sound(next, at + 1)
+
     waited = affected.count(each => candidate.waits(each.value, each.read_before))
     for stage in reverse Stage.all {
+      invariant @are_sound(next, at + 1)
+
       if not plan.allows(@shader.nodes[at], stage, candidate.stages) { continue }
       var tried = @placed(candidate, at, stage)
       tried.waiting += affected.count(each => tried.waits(each.value, each.read_after)) - waited
@@ -202,9 +250,20 @@ fn Problem.branches(self, candidates: [Candidate], at: Size) -> List<Candidate> 
 }
 
 fn Problem.placed(self, candidate: Candidate, at: Size, stage: Stage) -> Candidate {
+  proved require at < @can_change.size and @can_change[at] and @is_sound(candidate, at)
+  proved require stage == @shader.nodes[at].written
+    or plan.may_move(@shader.nodes[at], stage, candidate.stages)
+  claim never panics
+  claim result.stages == candidate.stages.with_item_at(at, stage)
+  claim result.waiting == candidate.waiting and @is_sound(result, at + 1)
+
   node = @shader.nodes[at]
   var tried = copy candidate
   tried.stages[at] = stage
+  proof placing_is_sound(self, candidate.stages, tried.stages, at, stage)
+  proof firsts_are_among_twins(self, tried.stages)
+  proof cost_of_one_move(self, candidate.stages, tried.stages, at, stage)
+  proof sure_slots_are_counted(self, candidate.is_passed, candidate.stages, at)
   first = sharing.find_first(@shader, tried.stages, tried.firsts, at, from: @twins[at])
   tried.firsts[at] = first
 
@@ -212,10 +271,27 @@ fn Problem.placed(self, candidate: Candidate, at: Size, stage: Stage) -> Candida
   if first == at { tried.cost += node.cost() * @workload.runs(stage) }
 
   if Int(@readers[at].last_fixed) > Int(stage) { tried.pass(at) }
-  for input in node.inputs {
+  spec settled = tried
+  for done, input in node.inputs {
+    invariant tried.stages == settled.stages and tried.firsts == settled.firsts
+    invariant tried.cost == settled.cost and tried.waiting == settled.waiting
+    invariant tried.sure_slots == tried.is_passed.count(it => it)
+    invariant tried.is_passed.size == settled.is_passed.size
+    invariant every slot, is_passed in tried.is_passed {
+      is_passed
+        == (settled.is_passed[slot] or any value in node.inputs[..done] {
+          settled.firsts[value] == slot and Int(stage) > Int(settled.stages[value])
+        })
+    }
+
     if Int(stage) > Int(tried.stages[input]) { tried.pass(input) }
   }
 
+  prove every slot, is_passed in tried.is_passed {
+    is_passed == @has_slot(tried.stages, at + 1, slot)
+  }
+
+  proof sure_slots_are_counted(self, tried.is_passed, tried.stages, at + 1)
   tried
 }
 
@@ -229,6 +305,10 @@ fn Candidate.pass(edit self, value: Size) {
 
 // The node itself and its inputs, with their twins.
 fn Problem.affected_by(self, at: Size) -> List<Affected> {
+  proved require at < @twins.size
+  claim never panics
+  claim result.size <= @twins.size and every each in result { each.value < @twins.size }
+
   inputs = @shader.nodes[at].inputs
   var affected = List<Affected>()
   for value, twin in @twins {
@@ -261,6 +341,9 @@ fn Candidate.waits(self, value: Size, read_in: Stage) -> Bool {
 
 // The values that matter both to a decision before `at` and to one that's still to be made.
 fn Problem.frontier(self, at: Int) -> List<Size> {
+  claim never panics
+  claim every value in result { value < @twins.size }
+
   var frontier = List<Size>()
   for value, twin in @twins {
     if @spans[twin].first < at <= @spans[twin].last { frontier.push(value) }
@@ -276,11 +359,22 @@ fn without_dominated(
   frontier: [Size],
   twins: [Position],
 ) -> List<Candidate> {
+  proved require every value in frontier { value < twins.size }
+  proved require every candidate in candidates {
+    candidate.stages.size == candidate.firsts.size == candidate.is_passed.size == twins.size
+  }
+
+  claim never panics
+  claim every kept in result { (old candidates).has(kept) }
+
   candidates.sort_by(candidate => (candidate.sure_slots, candidate.cost))
+  spec sorted = candidates
 
   may_repeat = frontier.filter(value => twins[value] != value)
   var kept = List<Candidate>(), lowest_cost = Map<(List<u8>, List<Position>), Int>()
-  for candidate in take candidates {
+  for done, candidate in take candidates {
+    invariant every one in kept { sorted[..done].has(one) }
+
     states = frontier.map(value => {
       u8(Int(candidate.stages[value]) * 2 + if candidate.is_passed[value] { 1 } else { 0 })
     })
@@ -300,7 +394,18 @@ fn without_dominated(
 // there are `width`. Keeping just the cheapest of all would spend every slot on the first nodes.
 // Slots are counted both ways, so that a candidate halfway through moves that free them survives.
 fn thinned(take candidates: List<Candidate>, slot_limit: Size, width: Int) -> List<Candidate> {
+  proved require every candidate in candidates {
+    0 <= candidate.sure_slots <= 1 << 48 and candidate.waiting.abs() <= 1 << 48
+  }
+
+  proved require width <= max_width
+  claim never panics
+  claim every kept in result { (old candidates).has(kept) }
+
   candidates.sort_by(candidate => (candidate.cost, candidate.sure_slots + candidate.waiting))
+  prove every candidate in candidates {
+    0 <= candidate.sure_slots <= 1 << 48 and candidate.waiting.abs() <= 1 << 48
+  }
 
   bands = max(width / 2, 1)
   by_slots =
@@ -309,6 +414,9 @@ fn thinned(take candidates: List<Candidate>, slot_limit: Size, width: Int) -> Li
 
   var ranked = List<(Int, Candidate)>()
   for at, candidate in take candidates {
+    // This makes the proof quick.
+    invariant every pair in ranked { (old candidates).has(pair.1) }
+
     ranked.push((min(by_slots[at], by_sure_slots[at]), candidate))
   }
 
@@ -324,7 +432,7 @@ fn thinned(take candidates: List<Candidate>, slot_limit: Size, width: Int) -> Li
 // more if it would otherwise take too many bands. None has both candidates that fit and ones that
 // don't, so the cheapest that fits is always first in its band.
 fn ranks(spare_slots: [Int], bands: Int) -> List<Int> {
-  proved require bands > 0 and every spare in spare_slots { spare.abs() <= 1 << 56 }
+  proved require bands > 0 and every spare in spare_slots { spare.abs() <= 1 << 57 }
   claim never panics
   claim result.size == spare_slots.size
 

@@ -149,3 +149,46 @@ pub proof fn inputs_are_same_by_firsts(shader: Network, stages: [Stage], a: Int,
     firsts_tell(shader, stages, one[i], other[i])
   }
 }
+
+proof fn same_either_way(shader: Network, stages: [Stage], other: [Stage], a: Int, b: Int) {
+  require 0 <= a < shader.nodes.size, 0 <= b < shader.nodes.size
+  require every at in 0..=max(a, b) { stages.get(at) == other.get(at) }
+  claim are_same(shader, stages, a, b) == are_same(shader, other, a, b)
+  decreases a
+
+  (one, two) = (shader.nodes[a].inputs, shader.nodes[b].inputs)
+  prove every i in 0..min(one.size, two.size) {
+    are_same(shader, stages, one[i], two[i]) == are_same(shader, other, one[i], two[i])
+  } by {
+    same_either_way(shader, stages, other, one[i], two[i])
+  }
+}
+
+// A node's first doesn't depend on where later nodes are placed.
+pub proof fn only_earlier_nodes_matter(shader: Network, stages: [Stage], other: [Stage], end: Int) {
+  require end <= shader.nodes.size, every at in 0..end { stages.get(at) == other.get(at) }
+  claim every at in 0..end { first_of(shader, stages, at) == first_of(shader, other, at) } by {
+    prove every before in 0..at {
+      are_same(shader, stages, at, before) == are_same(shader, other, at, before)
+    } by {
+      same_either_way(shader, stages, other, at, before)
+    }
+  }
+}
+
+// As a network is written, no node repeats another.
+pub proof fn none_is_written_twice(shader: Network, stages: [Stage], a: Int, b: Int) {
+  require stages.size == shader.nodes.size,
+    every at, node in shader.nodes { stages[at] == node.written }
+  require are_same(shader, stages, a, b)
+  claim a == b
+  decreases a
+
+  (one, other) = (shader.nodes[a].inputs, shader.nodes[b].inputs)
+  prove every i in 0..one.size { one[i] == other[i] } by {
+    none_is_written_twice(shader, stages, one[i], other[i])
+  }
+
+  prove one == other
+  prove shader.nodes[a] == shader.nodes[b]
+}

@@ -1,0 +1,216 @@
+// Why the search keeps the rules: each candidate is an allowed placement at every step, and once
+// every node is decided, its sure slots are all that it takes.
+part of search
+
+// ## Who reads what
+
+spec fn are_readers(shader: Network, can_change: [Bool], readers: [Readers]) -> Bool {
+  can_change.size == shader.nodes.size
+    and readers.size == shader.nodes.size
+    and every value, found in readers {
+      are_readers_before(readers.size, found, shader, can_change, value)
+    }
+}
+
+// Whether `found` describes the outputs, and the nodes before `end`, that read a value.
+spec fn are_readers_before(
+  end: Int,
+  found: Readers,
+  shader: Network,
+  can_change: [Bool],
+  value: Int,
+) -> Bool {
+  0 <= end <= shader.nodes.size == can_change.size
+    and (every reader in found.changeable {
+      reader < end and can_change[reader] and shader.nodes[reader].inputs.has(value)
+    })
+    and (every reader in 0..end {
+      if shader.nodes[reader].inputs.has(value) {
+        if can_change[reader] {
+          found.changeable.has(reader)
+        } else {
+          Int(shader.nodes[reader].written) <= Int(found.last_fixed)
+        }
+      }
+    })
+    and if any output in shader.outputs { output.node == value } {
+      found.last_fixed == :pixel
+    } else {
+      found.last_fixed == :object or any reader in 0..end {
+        not can_change[reader]
+          and shader.nodes[reader].inputs.has(value)
+          and shader.nodes[reader].written == found.last_fixed
+      }
+    }
+}
+
+// ## Candidates
+
+// A node's first, if the nodes from `at` on do their own work.
+spec fn Problem.first_so_far(self, stages: [Stage], at: Int, value: Int) -> Int {
+  if value < at { sharing.first_of(@shader, stages, value) } else { value }
+}
+
+// Whether a value is passed, and its first is settled, wherever the nodes from `at` on are placed.
+spec fn Problem.is_sure(self, stages: [Stage], at: Int, value: Int) -> Bool {
+  0 <= value < stages.size == @readers.size
+    and (value < at or @twins[value] == value)
+    and (Int(@readers[value].last_fixed) > Int(stages[value])
+      or any reader in @readers[value].changeable {
+        reader < at and reader < stages.size and Int(stages[reader]) > Int(stages[value])
+      })
+}
+
+spec fn Problem.has_slot(self, stages: [Stage], at: Int, first: Int) -> Bool {
+  any value in 0..stages.size {
+    @first_so_far(stages, at, value) == first and @is_sure(stages, at, value)
+  }
+}
+
+spec fn Problem.sure_slots(self, stages: [Stage], at: Int) -> Int {
+  range_list(0, @shader.nodes.size).count(first => @has_slot(stages, at, first))
+}
+
+// What's true of a candidate once the nodes before `at` are decided.
+spec fn Problem.is_sound(self, candidate: Candidate, at: Int) -> Bool {
+  plan.is_allowed(@shader, candidate.stages)
+    and @has_decided(candidate.stages, at)
+    and candidate.firsts.size == @shader.nodes.size
+    and candidate.is_passed.size == @shader.nodes.size
+    and (every value, first in candidate.firsts {
+      first == @first_so_far(candidate.stages, at, value)
+    })
+    and (every first, is_passed in candidate.is_passed {
+      is_passed == @has_slot(candidate.stages, at, first)
+    })
+    and candidate.sure_slots == @sure_slots(candidate.stages, at)
+    and candidate.cost == @cost_so_far(candidate.stages, at)
+    and candidate.waiting.abs() <= (at + 1) * estimate.max_costed_nodes
+}
+
+spec fn Problem.are_sound(self, candidates: [Candidate], at: Int) -> Bool {
+  every candidate in candidates { @is_sound(candidate, at) }
+}
+
+// Whether only changeable nodes before `at` have left the stages that they're written in.
+spec fn Problem.has_decided(self, stages: [Stage], at: Int) -> Bool {
+  stages.size == @shader.nodes.size and every other, node in @shader.nodes {
+    (other < at and @can_change[other]) or stages[other] == node.written
+  }
+}
+
+// Whether placing the node `at` in this stage has a value read in a later stage than its own.
+spec fn Problem.passes(self, stages: [Stage], at: Int, stage: Stage, value: Int) -> Bool {
+  0 <= value < stages.size == @readers.size
+    and 0 <= at < stages.size
+    and if value == at {
+      Int(@readers[at].last_fixed) > Int(stage)
+    } else {
+      @shader.nodes[at].inputs.has(value) and Int(stage) > Int(stages[value])
+    }
+}
+
+proof fn sure_slots_are_counted(problem: Problem, is_passed: [Bool], stages: [Stage], at: Int) {
+  require is_passed.size == problem.shader.nodes.size
+  require every first, flag in is_passed { flag == problem.has_slot(stages, at, first) }
+  claim is_passed.count(it => it) == problem.sure_slots(stages, at)
+}
+
+// What deciding the node `at` does to the rules, the firsts and the slots.
+proof fn placing_is_sound(
+  problem: Problem,
+  before: [Stage],
+  after: [Stage],
+  at: Int,
+  stage: Stage,
+) {
+  require 0 <= at < before.size, after == before.with_item_at(at, stage)
+  require plan.is_allowed(problem.shader, before), problem.has_decided(before, at)
+  require problem.can_change[at]
+  require stage == problem.shader.nodes[at].written
+    or plan.may_move(problem.shader.nodes[at], stage, before)
+  claim plan.is_allowed(problem.shader, after) and problem.has_decided(after, at + 1)
+  claim every value in 0..at {
+    sharing.first_of(problem.shader, after, value)
+      == sharing.first_of(problem.shader, before, value)
+  }
+
+  claim every first in 0..after.size {
+    problem.has_slot(after, at + 1, first)
+      == (problem.has_slot(before, at, first) or any value in 0..=at {
+        sharing.first_of(problem.shader, after, value) == first
+          and problem.passes(before, at, stage, value)
+      })
+  }
+
+  shader = problem.shader
+  prove every other, node in shader.nodes {
+    after[other] == node.written or plan.may_move(node, after[other], after)
+  } by {
+    if other <= at { plan.only_inputs_matter(node, before, after) }
+  }
+
+  sharing.only_earlier_nodes_matter(shader, before, after, at)
+  firsts_are_among_twins(problem, after)
+  prove every value in 0..after.size {
+    problem.is_sure(after, at + 1, value)
+      == (problem.is_sure(before, at, value) or problem.passes(before, at, stage, value))
+  }
+
+  prove every value in 0..after.size {
+    if problem.is_sure(before, at, value) {
+      problem.first_so_far(after, at + 1, value) == problem.first_so_far(before, at, value)
+    }
+  }
+}
+
+proof fn skipping_is_sound(problem: Problem, candidates: [Candidate], at: Int) {
+  require 0 <= at < problem.can_change.size,
+    not problem.can_change[at],
+    problem.are_sound(candidates, at)
+  claim problem.are_sound(candidates, at + 1)
+
+  prove every candidate in candidates { problem.is_sound(candidate, at + 1) } by {
+    skipping_keeps_one_sound(problem, candidate, at)
+  }
+}
+
+proof fn skipping_keeps_one_sound(problem: Problem, candidate: Candidate, at: Int) {
+  require 0 <= at < problem.can_change.size, not problem.can_change[at]
+  require problem.is_sound(candidate, at)
+  claim problem.is_sound(candidate, at + 1)
+
+  stages = candidate.stages
+  firsts_are_among_twins(problem, stages)
+  prove every value in 0..stages.size {
+    problem.first_so_far(stages, at + 1, value) == problem.first_so_far(stages, at, value)
+      and problem.is_sure(stages, at + 1, value) == problem.is_sure(stages, at, value)
+  }
+
+  prove every first in 0..stages.size {
+    problem.has_slot(stages, at + 1, first) == problem.has_slot(stages, at, first)
+  }
+}
+
+proof fn all_slots_are_sure(problem: Problem, stages: [Stage]) {
+  require problem.has_decided(stages, stages.size)
+  claim every first in 0..stages.size {
+    plan.takes_slot(problem.shader, stages, first) == problem.has_slot(stages, stages.size, first)
+  }
+
+  claim plan.slots_taken(problem.shader, stages) == problem.sure_slots(stages, stages.size)
+
+  prove every value in 0..stages.size {
+    plan.is_passed(problem.shader, stages, value) == problem.is_sure(stages, stages.size, value)
+  }
+}
+
+proof fn the_end_has_the_totals(problem: Problem, candidates: [Candidate]) {
+  require problem.are_sound(candidates, problem.shader.nodes.size)
+  claim every candidate in candidates {
+    candidate.sure_slots == plan.slots_taken(problem.shader, candidate.stages)
+      and candidate.cost == problem.cost(candidate.stages)
+  } by {
+    all_slots_are_sure(problem, candidate.stages)
+  }
+}
