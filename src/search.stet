@@ -8,7 +8,7 @@
 //
 // Twins are nodes that are the same calculation at their earliest stages. No others can ever be the
 // same. A node can change if it can move, or if it has an earlier twin that may do its work.
-part proofs/search_twins, proofs/search_rules, proofs/search_totals
+part proofs/search_twins, proofs/search_rules, proofs/search_totals, proofs/search_exact
 
 import ./estimate { Workload }
 import ./network { Network, Node }
@@ -43,7 +43,8 @@ type Problem {
   claim @shader.nodes.size <= estimate.max_costed_nodes
   claim are_twins(@shader, @twins)
   claim are_readers(@shader, @can_change, @readers)
-  claim @spans.size == @twins.size
+  claim @spans.size == @twins.size and are_spans(@shader, @twins, @can_change, @spans, @twins.size)
+  claim only_these_move(@shader, @can_change)
   claim every at, twin in @twins { @can_change[at] or twin == at }
 
 // A whole placement, in which each node that hasn't been decided does its own work where it's
@@ -98,12 +99,16 @@ pub fn cheapest(
   earliest = plan.earliest_stages(shader)
   is_earlier_cheaper = workload.objects <= workload.corners <= workload.pixels
   earliest_fits = plan.passed_values(shader, earliest).size <= slot_limit
-  if is_earlier_cheaper and earliest_fits { return Outcome { stages: earliest, is_exact: true } }
+  if is_earlier_cheaper and earliest_fits {
+    proof earliest_is_cheapest(shader, workload, earliest)
+    return Outcome { stages: earliest, is_exact: true }
+  }
 
   twins = sharing.firsts(shader, earliest)
   proof twins_are_found(shader, earliest, twins)
   can_change =
     List.filled_by(earliest.size, at => earliest[at] != shader.nodes[at].written or twins[at] != at)
+  proof nothing_else_moves(shader, earliest, can_change)
   readers = readers_of(shader, can_change)
   spans = spans_of(shader, twins, can_change)
   width = width_for(effort, twins, can_change)
@@ -111,17 +116,27 @@ pub fn cheapest(
   problem = Problem { shader, slot_limit, workload, twins, can_change, readers, spans }
   var candidates: List<Candidate> = [problem.as_written()]
   var is_exact = true
+  proof start_misses_nothing(problem, candidates)
   for at in 0..shader.nodes.size {
     // Each candidate keeps the rules, and has the true slots and cost.
     invariant problem.are_sound(candidates, at)
 
+    // Until they're thinned, one of them can still become the cheapest placement.
+    invariant if is_exact { problem.misses_nothing(candidates, at) }
+
     if not can_change[at] {
       proof skipping_is_sound(problem, candidates, at)
+      proof skipping_misses_nothing(problem, candidates, at)
       continue
     }
 
     next = problem.branches(candidates, at)
-    candidates = without_dominated(next, problem.frontier(at + 1), twins)
+    proof branching_misses_nothing(problem, candidates, next, at)
+
+    spec branched = next
+    frontier = problem.frontier(at + 1)
+    candidates = without_dominated(next, frontier, twins)
+    proof dominance_misses_nothing(problem, branched, candidates, frontier, at + 1)
     if candidates.size > width {
       is_exact = false
       candidates = thinned(candidates, slot_limit, width)
@@ -129,6 +144,7 @@ pub fn cheapest(
   }
 
   proof the_end_has_the_totals(problem, candidates)
+  proof the_end_has_the_cheapest(problem, candidates)
   candidates.retain(candidate => candidate.sure_slots <= slot_limit)
   if candidates.min_by(candidate => (candidate.cost, candidate.sure_slots)) is some(best) {
     return Outcome { stages: best.stages, is_exact }
@@ -185,13 +201,20 @@ fn readers_of(shader: Network, can_change: [Bool]) -> List<Readers> {
 fn spans_of(shader: Network, twins: [Position], can_change: [Bool]) -> List<Span> {
   proved require are_twins(shader, twins) and can_change.size == twins.size
   claim never panics
-  claim result.size == twins.size
+  claim result.size == twins.size and are_spans(shader, twins, can_change, result, twins.size)
 
   var spans = List.filled(shader.nodes.size, Span { first: shader.nodes.size, last: -1 })
   for at, node in shader.nodes {
+    invariant are_spans(shader, twins, can_change, spans, at)
+
     if not can_change[at] { continue }
     spans[twins[at]].include(at)
-    for input in node.inputs { spans[twins[input]].include(at) }
+    for done, input in node.inputs {
+      invariant are_spans(shader, twins, can_change, spans, at) and covers(twins, spans, at, at)
+      invariant every other in node.inputs[..done] { covers(twins, spans, other, at) }
+
+      spans[twins[input]].include(at)
+    }
   }
 
   spans
@@ -229,15 +252,28 @@ fn Problem.branches(self, candidates: [Candidate], at: Size) -> List<Candidate> 
   proved require at < @can_change.size and @can_change[at] and @are_sound(candidates, at)
   claim never panics
   claim @are_sound(result, at + 1)
+  claim every candidate in candidates {
+    every stage: Stage { @has_branch(result, candidate, at, stage) }
+  }
 
   affected = @affected_by(at)
   var next = List<Candidate>()
-  for candidate in candidates {
+  for done, candidate in candidates {
     invariant @are_sound(next, at + 1)
+    invariant every other in candidates[..done] {
+      every stage: Stage { @has_branch(next, other, at, stage) }
+    }
 
     waited = affected.count(each => candidate.waits(each.value, each.read_before))
-    for stage in reverse Stage.all {
+    for position, stage in reverse Stage.all {
       invariant @are_sound(next, at + 1)
+      invariant every other in candidates[..done] {
+        every other_stage: Stage { @has_branch(next, other, at, other_stage) }
+      }
+
+      invariant every other_stage: Stage {
+        if Int(other_stage) >= position { @has_branch(next, candidate, at, other_stage) }
+      }
 
       if not plan.allows(@shader.nodes[at], stage, candidate.stages) { continue }
       var tried = @placed(candidate, at, stage)
@@ -342,7 +378,7 @@ fn Candidate.waits(self, value: Size, read_in: Stage) -> Bool {
 // The values that matter both to a decision before `at` and to one that's still to be made.
 fn Problem.frontier(self, at: Int) -> List<Size> {
   claim never panics
-  claim every value in result { value < @twins.size }
+  claim @is_frontier(result, at) and every value in result { value < @twins.size }
 
   var frontier = List<Size>()
   for value, twin in @twins {
@@ -366,6 +402,9 @@ fn without_dominated(
 
   claim never panics
   claim every kept in result { (old candidates).has(kept) }
+  claim every dropped in old candidates {
+    any kept in result { dominates(kept, dropped, frontier, twins) }
+  }
 
   candidates.sort_by(candidate => (candidate.sure_slots, candidate.cost))
   spec sorted = candidates
@@ -374,6 +413,13 @@ fn without_dominated(
   var kept = List<Candidate>(), lowest_cost = Map<(List<u8>, List<Position>), Int>()
   for done, candidate in take candidates {
     invariant every one in kept { sorted[..done].has(one) }
+    invariant every dropped in sorted[..done] {
+      any one in kept { dominates(one, dropped, frontier, twins) }
+    }
+
+    invariant every key, cost in lowest_cost {
+      any one in kept { one.cost == cost and is_key(key, one, frontier, may_repeat) }
+    }
 
     states = frontier.map(value => {
       u8(Int(candidate.stages[value]) * 2 + if candidate.is_passed[value] { 1 } else { 0 })
@@ -382,6 +428,7 @@ fn without_dominated(
     key = (states, may_repeat.map(value => candidate.firsts[value]))
 
     // They're sorted by slots, so only their costs are left to compare.
+    prove every one in kept { one.sure_slots <= candidate.sure_slots }
     if lowest_cost.get(key) is some(cost) and cost <= candidate.cost { continue }
     lowest_cost[key] = candidate.cost
     kept.push(candidate)
