@@ -116,7 +116,6 @@ pub fn cheapest(
   problem = Problem { shader, slot_limit, workload, twins, can_change, readers, spans }
   var candidates: List<Candidate> = [problem.as_written()]
   var is_exact = true
-  proof start_misses_nothing(problem, candidates)
   for at in 0..shader.nodes.size {
     // Each candidate keeps the rules, and has the true slots and cost.
     invariant problem.are_sound(candidates, at)
@@ -309,10 +308,7 @@ fn Problem.placed(self, candidate: Candidate, at: Size, stage: Stage) -> Candida
   if Int(@readers[at].last_fixed) > Int(stage) { tried.pass(at) }
   spec settled = tried
   for done, input in node.inputs {
-    invariant tried.stages == settled.stages and tried.firsts == settled.firsts
-    invariant tried.cost == settled.cost and tried.waiting == settled.waiting
     invariant tried.sure_slots == tried.is_passed.count(it => it)
-    invariant tried.is_passed.size == settled.is_passed.size
     invariant every slot, is_passed in tried.is_passed {
       is_passed
         == (settled.is_passed[slot] or any value in node.inputs[..done] {
@@ -321,10 +317,6 @@ fn Problem.placed(self, candidate: Candidate, at: Size, stage: Stage) -> Candida
     }
 
     if Int(stage) > Int(tried.stages[input]) { tried.pass(input) }
-  }
-
-  prove every slot, is_passed in tried.is_passed {
-    is_passed == @has_slot(tried.stages, at + 1, slot)
   }
 
   proof sure_slots_are_counted(self, tried.is_passed, tried.stages, at + 1)
@@ -450,9 +442,6 @@ fn thinned(take candidates: List<Candidate>, slot_limit: Size, width: Int) -> Li
   claim every kept in result { (old candidates).has(kept) }
 
   candidates.sort_by(candidate => (candidate.cost, candidate.sure_slots + candidate.waiting))
-  prove every candidate in candidates {
-    0 <= candidate.sure_slots <= 1 << 48 and candidate.waiting.abs() <= 1 << 48
-  }
 
   bands = max(width / 2, 1)
   by_slots =

@@ -63,8 +63,6 @@ pub fn find_first(
 
   node = shader.nodes[at]
   for before in from..at {
-    invariant before <= first_of(shader, stages, at)
-
     other = shader.nodes[before]
     proof inputs_are_same_by_firsts(shader, stages, at, before)
     if stages[before] == stages[at]
@@ -116,13 +114,7 @@ pub proof fn firsts_tell(shader: Network, stages: [Stage], a: Int, b: Int) {
   same_as_itself(shader, stages, a)
   same_as_itself(shader, stages, b)
   same_as_a_third(shader, stages, a, first_a, a)
-  same_as_a_third(shader, stages, b, first_b, b)
-  if first_a == first_b { same_as_a_third(shader, stages, first_a, a, b) }
-  if are_same(shader, stages, a, b) {
-    same_as_a_third(shader, stages, a, b, a)
-    same_as_a_third(shader, stages, a, b, first_a)
-    same_as_a_third(shader, stages, b, a, first_b)
-  }
+  if are_same(shader, stages, a, b) { same_as_a_third(shader, stages, a, b, a) }
 }
 
 // `are_same` without its recursion.
@@ -188,7 +180,4 @@ pub proof fn none_is_written_twice(shader: Network, stages: [Stage], a: Int, b: 
   prove every i in 0..one.size { one[i] == other[i] } by {
     none_is_written_twice(shader, stages, one[i], other[i])
   }
-
-  prove one == other
-  prove shader.nodes[a] == shader.nodes[b]
 }

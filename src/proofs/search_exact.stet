@@ -86,11 +86,6 @@ proof fn nothing_else_moves(shader: Network, earliest: [Stage], can_change: [Boo
 
 // ## Deciding a node
 
-proof fn start_misses_nothing(problem: Problem, candidates: [Candidate]) {
-  require candidates.size > 0
-  claim problem.misses_nothing(candidates, 0)
-}
-
 proof fn skipping_misses_nothing(problem: Problem, candidates: [Candidate], at: Int) {
   require 0 <= at < problem.can_change.size,
     not problem.can_change[at],
@@ -138,7 +133,6 @@ proof fn a_branch_can_match(
 
   (whole, moved) =
     (finished(candidate.stages, at, rival), candidate.stages.with_item_at(at, rival[at]))
-  plan.only_inputs_matter(problem.shader.nodes[at], whole, candidate.stages)
   sure_slots_are_taken(problem, moved, whole, at + 1)
 }
 
@@ -174,15 +168,11 @@ proof fn sure_slots_stay(problem: Problem, stages: [Stage], whole: [Stage], at: 
 
   sharing.only_earlier_nodes_matter(problem.shader, stages, whole, at)
   firsts_are_among_twins(problem, whole)
+
+  // It's true of each value, and a slot is taken if any value that shares it is passed.
   prove every value in 0..whole.size {
     problem.is_sure(whole, whole.size, value)
       == (problem.is_sure(stages, at, value) or problem.is_passed_late(whole, at, value))
-  }
-
-  prove every value in 0..whole.size {
-    if problem.is_sure(stages, at, value) {
-      problem.first_so_far(stages, at, value) == sharing.first_of(problem.shader, whole, value)
-    }
   }
 }
 
@@ -310,9 +300,6 @@ proof fn untouched_is_as_written(problem: Problem, candidate: Candidate, at: Int
       and Int(problem.readers[value].last_fixed) > Int(problem.shader.nodes[value].written))
 
   firsts_are_among_twins(problem, candidate.stages)
-  prove every other in 0..problem.twins.size {
-    (problem.first_so_far(candidate.stages, at, other) == value) == (other == value)
-  }
 
   prove candidate.is_passed[value] == problem.is_sure(candidate.stages, at, value)
 }
@@ -403,7 +390,6 @@ proof fn gains_are_alike(problem: Problem, a: [Stage], b: [Stage], at: Int) {
     }
   }
 
-  firsts_are_among_twins(problem, a)
   prove every value in 0..a.size {
     if problem.is_passed_late(a, at, value) {
       problem.is_open(value, at)
@@ -411,7 +397,6 @@ proof fn gains_are_alike(problem: Problem, a: [Stage], b: [Stage], at: Int) {
         and sharing.first_of(problem.shader, a, value) == sharing.first_of(problem.shader, b, value)
     }
   } by {
-    prove problem.is_open(value, at)
     firsts_are_alike(problem, a, b, at, value)
   }
 }
@@ -503,9 +488,7 @@ proof fn a_dominator_can_match(
   prove every other, node in shader.nodes {
     whole_a[other] == node.written or plan.may_move(node, whole_a[other], whole_a)
   } by {
-    if other < at {
-      plan.only_inputs_matter(node, a.stages, whole_a)
-    } else if problem.can_change[other] {
+    if other >= at and problem.can_change[other] {
       twins_read_open_values(problem, at, other, other)
       plan.only_inputs_matter(node, whole_b, whole_a)
     }

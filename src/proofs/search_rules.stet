@@ -144,23 +144,11 @@ proof fn placing_is_sound(
   }
 
   shader = problem.shader
-  prove every other, node in shader.nodes {
-    after[other] == node.written or plan.may_move(node, after[other], after)
-  } by {
-    if other <= at { plan.only_inputs_matter(node, before, after) }
-  }
 
   sharing.only_earlier_nodes_matter(shader, before, after, at)
-  firsts_are_among_twins(problem, after)
   prove every value in 0..after.size {
     problem.is_sure(after, at + 1, value)
       == (problem.is_sure(before, at, value) or problem.passes(before, at, stage, value))
-  }
-
-  prove every value in 0..after.size {
-    if problem.is_sure(before, at, value) {
-      problem.first_so_far(after, at + 1, value) == problem.first_so_far(before, at, value)
-    }
   }
 }
 
@@ -199,10 +187,6 @@ proof fn all_slots_are_sure(problem: Problem, stages: [Stage]) {
   }
 
   claim plan.slots_taken(problem.shader, stages) == problem.sure_slots(stages, stages.size)
-
-  prove every value in 0..stages.size {
-    plan.is_passed(problem.shader, stages, value) == problem.is_sure(stages, stages.size, value)
-  }
 }
 
 proof fn the_end_has_the_totals(problem: Problem, candidates: [Candidate]) {

@@ -20,9 +20,12 @@ proof fn same_means_twins(shader: Network, earliest: [Stage], stages: [Stage], a
     same_means_twins(shader, earliest, stages, one.inputs[i], other.inputs[i])
   }
 
-  prove every i in 0..one.inputs.size { earliest[one.inputs[i]] == earliest[other.inputs[i]] }
   plan.nothing_is_earlier(shader, earliest, stages)
+
+  // Their inputs have the same earliest stages, so neither can be earlier than the other.
   as_early_as_its_twin(shader, earliest, stages, a, b)
+
+  // And the other way round.
   as_early_as_its_twin(shader, earliest, stages, b, a)
 }
 
@@ -37,11 +40,6 @@ proof fn as_early_as_its_twin(shader: Network, earliest: [Stage], stages: [Stage
   }
 
   claim Int(earliest[a]) <= Int(earliest[b])
-
-  (one, other) = (shader.nodes[a], shader.nodes[b])
-  prove one.inputs.map(input => earliest.get(input))
-    == other.inputs.map(input => earliest.get(input))
-  prove plan.is_declared_safe(one, earliest) == plan.is_declared_safe(other, earliest)
 }
 
 spec fn are_twins(shader: Network, twins: [Position]) -> Bool {
@@ -96,15 +94,6 @@ proof fn twins_are_found(shader: Network, earliest: [Stage], twins: [Position]) 
         sharing.firsts_tell(shader, earliest, at, first)
       }
     }
-  }
-
-  prove every a in 0..twins.size {
-    every b in 0..twins.size {
-      if twins[a] == twins[b] { sharing.are_alike(shader, earliest, a, b) }
-    }
-  } by {
-    sharing.firsts_tell(shader, earliest, a, b)
-    sharing.inputs_are_same_by_firsts(shader, earliest, a, b)
   }
 }
 
