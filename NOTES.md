@@ -10,15 +10,13 @@
   every corner. So beside `safe` and `unsafe`, a maintainer can declare `safe_if_one_varies`.
 - **What if the shader can't fit the slots?** No plan is given. Work is never moved to a later stage
   than it was written in, even to free a slot, since that can change the picture.
-- **Is a calculation shared if it's written in two stages?** It's taken as two, since their values
-  can differ. So if a plan moves both to the object, where they're equal, it still costs both and may
-  give each a slot. `is_optimal` and `too_few_slots` don't consider merging them.
 
 ## Rules that must always hold
 1. No calculation is placed earlier than any of its inputs.
 2. Work moves from pixels to corners only when a maintainer has declared it safe to blend.
 3. The values passed between stages never exceed the slot limit.
-4. A shared calculation is costed once, however many results or groups use it.
+4. A shared calculation is costed once and takes one slot, however many results or groups use it,
+   and whichever stages they were written in.
 5. If my shader already fits the slots, I'm never offered a plan that costs more.
 6. Only maintainers change what an operation costs or whether it blends, and no other account sees or
    deletes my shaders.
@@ -26,8 +24,9 @@
 
 ## Other rules
 - Two calculations are the same if they have the same operation, the same inputs in the same order,
-  and the same written stage. They're merged before anything is costed, so merging isn't counted as
-  a saving. Nor is leaving out what no output needs, which a trace lists as `unused`.
+  and the same stage. Those that are written the same are merged before anything is costed, so that
+  isn't counted as a saving. Nor is leaving out what no output needs, which a trace lists as
+  `unused`. Those that a plan makes the same stay separate nodes, and dropping the repeat is a saving.
 - Moving work to the object needs no declaration about blending, since nothing is blended.
 - Under `safe_if_one_varies`, each input that the plan doesn't place per object counts as varying,
   so a product of a per-corner value with itself stays at pixels.
