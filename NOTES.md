@@ -8,8 +8,18 @@
   it may save less.
 - **Is "survives blending" a yes or a no?** A product survives only if one factor is the same at
   every corner. So beside `safe` and `unsafe`, a maintainer can declare `safe_if_one_varies`.
+  That doesn't say which input may vary, so a division has to be declared `unsafe`.
 - **What if the shader can't fit the slots?** No plan is given. Work is never moved to a later stage
   than it was written in, even to free a slot, since that can change the picture.
+- **May a maintainer sign in as anyone?** They can issue any account's token, and with it read or
+  delete that account's shaders. That includes the first maintainer's, and such a token outlasts a
+  change of `ADMIN_TOKEN`. No account can be listed, demoted or removed. The alternative is that
+  accounts replace their own tokens, and only `ADMIN_TOKEN` recovers a lost one.
+- **Is a plan that may not be the cheapest good enough?** If slots are tight, the search is often cut
+  short from about 200 calculations on, or sooner if a large group is used in two stages. It then
+  says so, and one more slot can give a slightly worse plan. The alternative is a longer wait.
+- **How much may one account store?** The quotas count rows, so one account can store up to 20 GiB of
+  shaders, and as much of groups, which are never deleted. The alternative is a quota of bytes.
 
 ## Rules that must always hold
 1. No calculation is placed earlier than any of its inputs.
@@ -19,7 +29,7 @@
    and whichever stages they were written in.
 5. If my shader already fits the slots, I'm never offered a plan that costs more.
 6. Only maintainers change what an operation costs or whether it blends, and no other account sees or
-   deletes my shaders.
+   deletes my shaders without my account's token.
 7. A plan is only called optimal if none is cheaper, and I'm only told `too_few_slots` if none fits.
 
 ## Other rules
@@ -36,16 +46,17 @@
   negative.
 - Traces and plans aren't saved. Each uses the catalog as it is then, so a shader gets 422 if it's
   written in a stage that one of its operations has since lost.
+- Recording an operation replaces all of it, so an `earliest` that's left out goes back to `object`.
 - An operation's arity never changes, and an operation is never deleted.
 - A group never changes and is never deleted. To revise one, add another, which may have the same
   name. It has to be valid when it's used at pixels on per-object inputs.
 - A use of a group can't read its own outputs, even through an input that they don't depend on.
-- A maintainer can do all that an engineer can. They can't read others' shaders as themselves, but
-  they can issue any account's token.
+- A maintainer can do all that an engineer can.
 - Shaders are numbered from one counter, so a new shader's id shows how many all accounts have
   submitted. It shows nothing else about them.
 - A shader has up to 2,000 nodes once its groups are expanded, 128 inputs and 32 outputs. A group has
   up to 32 inputs and 32 outputs, and groups nest 16 deep. An account can have 10,000 of each.
+  A definition's JSON can be up to 2 MiB, and a larger one gets 413.
 - A name is 1 to 40 ASCII letters, digits or underscores. An operation has up to 8 inputs and costs 0
   to 1,000,000, and a stage runs 1 to 1,000,000,000 times a frame. Totals are exact, and can be too
   large for a JavaScript number.

@@ -5,7 +5,8 @@ import ./operation { Name, Stage }
 // The most nodes in a shader, counting those in each use of a group.
 pub const max_nodes = 2_000
 
-// The largest request, which has room for that many nodes with the longest names.
+// The largest request, which has room for that many operations with the longest names. A use of a
+// group can have more inputs, so fewer of those may fit.
 pub const max_bytes = 2 << 20
 
 // An input's name, an operation node's name, or `node.output` for a node that uses a group.
