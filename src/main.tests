@@ -180,6 +180,76 @@ test "a shader outlasts a kill, and only its engineer can see or delete it" {
   })
 }
 
+// Ann is account 2, and has shader 1. Account 1 has shader 2. Max and a namesake of account 1 are
+// the maintainers 3 and 4.
+fn set_up_team() -> (TestClient, TestClient, TestClient) {
+  ann = submit_water()
+  expect admin().post("/shaders", water.replace("water", "pond")).int_at("id") == 2
+  (ann, add_account("max", "maintainer"), add_account("admin", "maintainer"))
+}
+
+test "a maintainer can't issue a token for any account" {
+  with_server(() => {
+    (ann, max, namesake) = set_up_team()
+    for maintainer in [max, namesake] {
+      for id in [2, 1, 3, 4, 999] {
+        refused = maintainer.post("/accounts/{id}/token", "")
+        expect refused.status() == 403 and not refused.body.contains(`"token"`)
+      }
+    }
+
+    expect ann.get("/shaders/1").status() == 200
+    expect max.get("/shaders/1").status() == 404 and max.delete("/shaders/1").status() == 404
+    expect max.get("/shaders").status() == 200 and namesake.get("/shaders").status() == 200
+  })
+}
+
+test "only ADMIN_TOKEN adds an account" {
+  with_server(() => {
+    (ann, max, namesake) = set_up_team()
+    for role in ["engineer", "maintainer"] {
+      body = json.object().text("name", "eve").text("role", role).finish()
+      for other in [max, namesake, ann] { expect other.post("/accounts", body).status() == 403 }
+      expect anonymous().post("/accounts", body).status() == 401
+    }
+
+    expect admin().post("/accounts", `{"name":"eve","role":"admin"}`).status() == 400
+    expect admin().post("/accounts/5/token", "").status() == 404
+  })
+}
+
+test "the routes for accounts refuse another caller before they look at the request" {
+  with_server(() => {
+    (ann, max, _) = set_up_team()
+    body = `{"name":"eve","role":"engineer"}`
+    expect admin().with_header("idempotency-key", "k").post("/accounts", body).status() == 201
+    for other in [ann, max] {
+      expect other.post("/accounts/x/token", "").status() == 403
+      expect other.post("/accounts", "not JSON").status() == 403
+      expect other.post("/accounts", " ".repeat(70_000)).status() == 403
+      for key in ["k", "k".repeat(2_000)] {
+        expect other.with_header("idempotency-key", key).post("/accounts", body).status() == 403
+      }
+    }
+  })
+}
+
+test "a maintainer keeps the catalog, and works as an engineer, even with a new token" {
+  with_server(() => {
+    (ann, max, _) = set_up_team()
+    expect max.put("/operations/sin", sine).status() == 204
+    expect ann.put("/operations/sin", sine).status() == 403
+    expect max.post("/groups", sway).status() == 201
+    added = max.post("/shaders", water)
+    expect added.status() == 201
+
+    issued = admin().post("/accounts/3/token", "")
+    shader = "/shaders/{added.int_at("id")}"
+    expect issued.status() == 201 and max.get(shader).status() == 401
+    expect with_token("max", issued.text_at("token")).get(shader).status() == 200
+  })
+}
+
 test "a faulty shader is refused, and isn't saved" {
   with_server(() => {
     ann = submit_water()
