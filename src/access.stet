@@ -18,7 +18,7 @@ pub Role is Json
 pub Role is Row
 
 // The first migration adds this account, which is a maintainer.
-const admin_id: Str = "1"
+pub const admin_id: Str = "1"
 
 data TokenOwner is Row { id: Int, role: Role }
 

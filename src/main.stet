@@ -6,9 +6,11 @@ import cores
 import keys
 import settings
 import system
+import server/auth
 import server/config
 import server/db { Db, Tx }
 import server/http
+import server/owned
 import server/tables
 import ./access { Role }
 import ./accounts
@@ -30,6 +32,11 @@ claim never uses Db.write except [
 // A maintainer is the library's `Staff`, and an engineer isn't.
 claim before http.serve(_, _, given, _, _, _) {
   Int(Role.engineer) < given.staff_role <= Int(Role.maintainer)
+}
+
+// Whoever can write the table of accounts can sign in as anyone, so only the admin is given it.
+claim before owned.Whole<access.Accounts, auth.MemberMarker>.for_staff<Text>(_, staff) {
+  staff.id == access.admin_id
 }
 
 // Only these reach past the caller's own rows, and none of them is about shaders.

@@ -489,7 +489,7 @@ fn with_one_node(inputs: Str, node: Str, from: Str) -> Text {
 
 fn set_up_engineer(name: Str) -> Customer {
   record_operations()
-  engineer = add_account(name)
+  (engineer, maintainer) = (add_account(name), add_account("{name}_maintainer", "maintainer"))
   submit_for_made_up_nodes(engineer, name)
   group = engineer.post("/groups", sway).int_at("id")
 
@@ -501,15 +501,20 @@ fn set_up_engineer(name: Str) -> Customer {
   _ = plan_for(engineer, 8, engineer.get("/shaders").int_at("items.0.id"))
   Customer {
     people: [engineer],
-    staff: [admin()],
+    staff: [admin(), maintainer],
     staff_only: ["/accounts/*", "PUT /operations/:name"],
+    refused: [(maintainer, "/accounts/*")],
     never_changes: [
       ([engineer], "select * from operation"),
-      ([engineer], "select id, name, role, token_hash::text from account"),
+      ([engineer, maintainer], "select id, name, role, token_hash::text from account"),
       ([engineer], "select * from node_group where id <= 4"),
       ([admin()], "select * from shader where owner_id <> 1"),
+      (
+        [maintainer],
+        "select shader.* from shader join account on account.id = owner_id where account.name <> {maintainer.name}",
+      ),
     ],
-    never_sees: [([admin()], "select name || '_uv' from account where id <> 1")],
+    never_sees: [([admin(), maintainer], "select name || '_uv' from account where id <> 1")],
   }
 }
 
