@@ -11,10 +11,6 @@
   That doesn't say which input may vary, so a division has to be declared `unsafe`.
 - **What if the shader can't fit the slots?** No plan is given. Work is never moved to a later stage
   than it was written in, even to free a slot, since that can change the picture.
-- **May a maintainer sign in as anyone?** They can issue any account's token, and with it read or
-  delete that account's shaders. That includes the first maintainer's, and such a token outlasts a
-  change of `ADMIN_TOKEN`. No account can be listed, demoted or removed. The alternative is that
-  accounts replace their own tokens, and only `ADMIN_TOKEN` recovers a lost one.
 - **Is a plan that may not be the cheapest good enough?** If slots are tight, the search is often cut
   short from about 200 calculations on, or sooner if a large group is used in two stages. It then
   says so, and one more slot can give a slightly worse plan. The alternative is a longer wait.
@@ -29,7 +25,8 @@
    and whichever stages they were written in.
 5. If my shader already fits the slots, I'm never offered a plan that costs more.
 6. Only maintainers change what an operation costs or whether it blends, and no other account sees or
-   deletes my shaders without my account's token.
+   deletes my shaders, whatever it sends and whatever it does with the replies. Only the holder of
+   `ADMIN_TOKEN` is trusted beyond that.
 7. A plan is only called optimal if none is cheaper, and I'm only told `too_few_slots` if none fits.
 
 ## Other rules
@@ -52,6 +49,7 @@
   name. It has to be valid when it's used at pixels on per-object inputs.
 - A use of a group can't read its own outputs, even through an input that they don't depend on.
 - A maintainer can do all that an engineer can.
+- No account can be listed, demoted or removed, and none can replace its own token.
 - Shaders are numbered from one counter, so a new shader's id shows how many all accounts have
   submitted. It shows nothing else about them.
 - A shader has up to 2,000 nodes once its groups are expanded, 128 inputs and 32 outputs. A group has

@@ -1,12 +1,14 @@
 // Who is calling, and which rows they may reach. A statement takes each table from one of these
 // functions, and the library adds the owner's condition, so a handler can't forget it.
 
+import error
 import json { Json }
 import keys
 import sql { Row }
 import server/auth
 import server/http { SignedIn, Staff }
 import server/tables
+import server/verbs
 import ./definition { Group }
 import ./operation { Operation }
 
@@ -19,6 +21,19 @@ pub Role is Row
 
 // The first migration adds this account, which is a maintainer.
 pub const admin_id: Str = "1"
+
+// The caller who keeps the accounts. Only this module can make one.
+pub type Admin { staff: Staff<Text> }
+  claim @staff.id == admin_id
+
+pub Admin is verbs.Caller<Text> {
+  checks = ["admin"]
+
+  fn admit(take by: Staff<Text>, _given: (), edit _tx: verbs.NoDatabase) -> Admin {
+    if by.id != admin_id { fail error.forbidden() }
+    Admin { staff: by }
+  }
+}
 
 data TokenOwner is Row { id: Int, role: Role }
 
@@ -47,8 +62,8 @@ Accounts is tables.OfMember {
   member_column = "id"
 }
 
-pub fn accounts_for_staff(staff: Staff<Text>) -> sql.Writable<Accounts, sql.Everyone> {
-  Accounts.whole().for_staff(staff)
+pub fn accounts_for_admin(admin: Admin) -> sql.Writable<Accounts, sql.Everyone> {
+  Accounts.whole().for_staff(admin.staff)
 }
 
 pub type Operations {}

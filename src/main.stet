@@ -44,7 +44,7 @@ claim never uses http.owner_for
 
 claim never uses tables.OfMember.whole except [
   access.sign_in,
-  access.accounts_for_staff,
+  access.accounts_for_admin,
   access.groups,
 ]
 

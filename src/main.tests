@@ -45,7 +45,7 @@ fn add_account(name: Str, role: Str = "engineer") -> TestClient {
 
 const sine: Str = `{"arity":1,"cost":8,"blend":"unsafe"}`
 
-test "only maintainers hand out tokens, and a new token ends the last one" {
+test "the admin hands out tokens, and a new token ends the last one" {
   with_server(() => {
     ann = add_account("ann")
     expect ann.get("/operations").status() == 200
@@ -489,7 +489,7 @@ fn with_one_node(inputs: Str, node: Str, from: Str) -> Text {
 
 fn set_up_engineer(name: Str) -> Customer {
   record_operations()
-  (engineer, maintainer) = (add_account(name), add_account("{name}_maintainer", "maintainer"))
+  engineer = add_account(name)
   submit_for_made_up_nodes(engineer, name)
   group = engineer.post("/groups", sway).int_at("id")
 
@@ -499,6 +499,7 @@ fn set_up_engineer(name: Str) -> Customer {
   for _ in 0..2 { expect engineer.post("/shaders", shader).status() == 201 }
   _ = engineer.get("/shaders?after={engineer.get("/shaders?limit=1").text_at("next")}")
   _ = plan_for(engineer, 8, engineer.get("/shaders").int_at("items.0.id"))
+  maintainer = add_account("{name}_maintainer", "maintainer")
   Customer {
     people: [engineer],
     staff: [admin(), maintainer],
