@@ -250,6 +250,59 @@ test "a maintainer keeps the catalog, and works as an engineer, even with a new 
   })
 }
 
+test "no token is issued for account 1" {
+  with_server(() => {
+    _ = set_up_team()
+    expect admin().post("/accounts/1/token", "").status() == 403
+    expect test_db.rows("select id from account where token_hash is null") == [[some("1")]]
+    expect admin().get("/shaders/2").status() == 200
+  })
+}
+
+// Returns the new admin.
+fn restart_with_new_admin_token() -> TestClient {
+  token = "another token for the admin"
+  Keys.put("ADMIN_TOKEN", token.bytes)
+  start([])
+  with_token("new admin", token)
+}
+
+test "a new ADMIN_TOKEN takes the old one's place, and other accounts keep their tokens" {
+  with_server(() => {
+    (ann, _, _) = set_up_team()
+    successor = restart_with_new_admin_token()
+    body = `{"name":"bo","role":"engineer"}`
+    expect admin().get("/shaders/2").status() == 401
+    expect admin().post("/accounts", body).status() == 401
+    expect admin().post("/accounts/2/token", "").status() == 401
+    expect successor.get("/shaders/2").status() == 200
+    expect successor.post("/accounts", body).status() == 201
+    expect ann.get("/shaders/1").status() == 200
+  })
+}
+
+test "a token that's stored for account 1 signs nobody in, and its work stays the admin's" {
+  inserts: [Sql] = [
+    "update account set token_hash = sha256('issued for account 1')",
+    "insert into account (name, role, token_hash) values ('ann', 'engineer', sha256('issued for ann'))",
+    "insert into node_group (author_id, name, definition) values (1, 'sway', 'null')",
+    "insert into shader (owner_id, name, definition) values (1, 'pond', 'null')",
+  ]
+  test_db.run(main, database.Migrations.steps, inserts: inserts, () => {
+    (max, ann) = (with_token("max", "issued for account 1"), with_token("ann", "issued for ann"))
+    for is_changed in [false, true] {
+      holder = if is_changed { restart_with_new_admin_token() } else { admin() }
+      expect ann.get("/shaders").status() == 200
+      expect max.get("/shaders").status() == 401
+      expect max.put("/operations/sin", sine).status() == 401
+      expect max.post("/accounts", `{"name":"eve","role":"maintainer"}`).status() == 401
+      expect max.post("/accounts/2/token", "").status() == 401
+      expect holder.get("/shaders").json_at("items") == `[{"id":1,"name":"pond"}]`
+      expect holder.get("/groups").json_at("items") == `[{"id":1,"name":"sway","author_id":1}]`
+    }
+  })
+}
+
 test "a faulty shader is refused, and isn't saved" {
   with_server(() => {
     ann = submit_water()
