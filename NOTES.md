@@ -28,6 +28,8 @@
    deletes my shaders, whatever it sends and whatever it does with the replies. Only the holder of
    `ADMIN_TOKEN` is trusted beyond that.
 7. A plan is only called optimal if none is cheaper, and I'm only told `too_few_slots` if none fits.
+8. Once `ADMIN_TOKEN` is changed, only the new one signs in as account 1, adds accounts or issues
+   tokens.
 
 ## Other rules
 - Two calculations are the same if they have the same operation, the same inputs in the same order,

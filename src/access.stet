@@ -37,7 +37,8 @@ pub Admin is verbs.Caller<Text> {
 
 data TokenOwner is Row { id: Int, role: Role }
 
-// The admin's token is a setting. Every other is stored, as its hash.
+// The admin's token is a setting. Every other is stored, as its hash. An older database may have
+// one for the admin too, which is ignored.
 pub fn sign_in(request: http.SignInRequest, admin_token: keys.Key) -> auth.SignIn<Text> {
   // Nobody is signed in as the admin unless they presented this key, whatever is stored.
   claim if result is :known(caller) and caller.caller_id == admin_id {
@@ -54,7 +55,8 @@ pub fn sign_in(request: http.SignInRequest, admin_token: keys.Key) -> auth.SignI
 
   auth.by_hash(request.bearer(), hash => {
     owner = Accounts.whole().find_by_token<TokenOwner>("token_hash", hash) else return :unknown
-    :found("{owner.id}", Int(owner.role))
+    id = "{owner.id}"
+    if id == admin_id { :unknown } else { :found(id, Int(owner.role)) }
   })
 }
 
