@@ -5,7 +5,7 @@ import random
 import sql
 import tasks
 import server/access_test { Customer }
-import server/db { Schema }
+import server/db { Db, Schema }
 import server/request_search
 import server/scenarios { Reply, TestClient, anonymous, as_user, kill, start }
 import server/test_db
@@ -231,6 +231,18 @@ test "the routes for accounts refuse another caller before they look at the requ
         expect other.with_header("idempotency-key", key).post("/accounts", body).status() == 403
       }
     }
+  })
+}
+
+// Only an older database can hold such a write, so the test gives the admin's to Max.
+test "a maintainer gets 403 even for repeating a write that once added an account" {
+  with_server(() => {
+    max = add_account("max", "maintainer").with_header("idempotency-key", "k")
+    body = `{"name":"eve","role":"engineer"}`
+    expect admin().with_header("idempotency-key", "k").post("/accounts", body).status() == 201
+    with Db = test_db.of_scene() { _ = db.execute("update acted_once set who = '2'") }
+    expect test_db.rows("select who from acted_once") == [[some("2")]]
+    expect max.post("/accounts", body).status() == 403
   })
 }
 
