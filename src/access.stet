@@ -22,12 +22,18 @@ pub Role is Row
 // The first migration adds this account, which is a maintainer.
 pub const admin_id: Str = "1"
 
+// No stored token has this rank.
+const admin_rank = Int(Role.maintainer) + 1
+
 // The caller who keeps the accounts. Only this module can make one.
 pub type Admin { staff: Staff<Text> }
   claim @staff.id == admin_id
 
 pub Admin is verbs.Caller<Text> {
   checks = ["admin"]
+
+  // The library checks this first. If only `admit` refused, a repeated write could get 409.
+  role = admin_rank
 
   fn admit(take by: Staff<Text>, _given: (), edit _tx: verbs.NoDatabase) -> Admin {
     if by.id != admin_id { fail error.forbidden() }
@@ -50,7 +56,7 @@ pub fn sign_in(request: http.SignInRequest, admin_token: keys.Key) -> auth.SignI
   }
 
   if proof is not none {
-    return auth.by_proof_lookup(proof, _ => :found(copy admin_id, Int(Role.maintainer)))
+    return auth.by_proof_lookup(proof, _ => :found(copy admin_id, admin_rank))
   }
 
   auth.by_hash(request.bearer(), hash => {
