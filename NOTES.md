@@ -1,21 +1,10 @@
 # Notes
 
 ## Open questions about the spec
-- **Which values take a slot?** The spec has one limit on "values passed between stages". So any
-  value that's read in a later stage than it's made in takes one slot, however many read it and
-  however wide it is. That includes a per-object value, which real hardware would pass as a uniform
-  and not through an interpolator. This reading can't exceed the limit under the narrower one, but
-  it may save less.
-- **Is "survives blending" a yes or a no?** A product survives only if one factor is the same at
-  every corner. So beside `safe` and `unsafe`, a maintainer can declare `safe_if_one_varies`.
-  That doesn't say which input may vary, so a division has to be declared `unsafe`.
-- **What if the shader can't fit the slots?** No plan is given. Work is never moved to a later stage
-  than it was written in, even to free a slot, since that can change the picture.
-- **Is a plan that may not be the cheapest good enough?** If slots are tight, the search is often cut
-  short from about 200 calculations on, or sooner if a large group is used in two stages. It then
-  says so, and one more slot can give a slightly worse plan. The alternative is a longer wait.
-- **How much may one account store?** The quotas count rows, so one account can store up to 20 GiB of
-  shaders, and as much of groups, which are never deleted. The alternative is a quota of bytes.
+- **Should the tokens that maintainers once issued be ended?** Existing tokens have to keep working,
+  and nothing stored says who issued one. So a maintainer who kept the token that they issued for
+  another account can still use it, despite rule 6, until the admin issues that account a new one.
+  The alternative is to end every token once.
 
 ## Rules that must always hold
 1. No calculation is placed earlier than any of its inputs.
@@ -37,12 +26,20 @@
   isn't counted as a saving. Nor is leaving out what no output needs, which a trace lists as
   `unused`. Those that a plan makes the same stay separate nodes, and dropping the repeat is a saving.
 - Moving work to the object needs no declaration about blending, since nothing is blended.
+- `safe_if_one_varies` doesn't say which input may vary, so a division is declared `unsafe`.
 - Under `safe_if_one_varies`, each input that the plan doesn't place per object counts as varying,
   so a product of a per-corner value with itself stays at pixels.
+- Every value that's read in a later stage than it's made in takes one slot, including a per-object
+  value, however many read it and however wide it is.
 - Every output is read at pixels, so one that's placed earlier takes a slot. A constant is a
   per-object input, and takes one too.
 - A shader that takes too many slots as it's written is made to fit, even if its savings are then
   negative.
+- Work never moves later than it was written, even to free a slot, so a shader that can't fit gets no
+  plan.
+- A plan from a search that was cut short is good enough, so long as it says so. If slots are tight,
+  that's common from about 200 calculations on, or sooner if a large group is used in two stages. One
+  more slot can then give a slightly worse plan.
 - Traces and plans aren't saved. Each uses the catalog as it is then, so a shader gets 422 if it's
   written in a stage that one of its operations has since lost.
 - Recording an operation replaces all of it, so an `earliest` that's left out goes back to `object`.
@@ -57,6 +54,8 @@
 - A shader has up to 2,000 nodes once its groups are expanded, 128 inputs and 32 outputs. A group has
   up to 32 inputs and 32 outputs, and groups nest 16 deep. An account can have 10,000 of each.
   A definition's JSON can be up to 2 MiB, and a larger one gets 413.
+- Quotas count rows, and not bytes, so an account can store up to 20 GiB of shaders, and as much of
+  groups.
 - A name is 1 to 40 ASCII letters, digits or underscores. An operation has up to 8 inputs and costs 0
   to 1,000,000, and a stage runs 1 to 1,000,000,000 times a frame. Totals are exact, and can be too
   large for a JavaScript number.
