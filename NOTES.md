@@ -1,24 +1,25 @@
 # Notes
 
 ## Open questions about the spec
-- **Should the tokens that maintainers once issued be ended?** Existing tokens have to keep working,
-  and nothing stored says who issued one. So a maintainer who kept the token that they issued for
-  another account can still use it, despite rule 6, until the admin issues that account a new one.
-  The alternative is to end every token once.
+None.
 
 ## Rules that must always hold
 1. No calculation is placed earlier than any of its inputs.
 2. Work moves from pixels to corners only when a maintainer has declared it safe to blend.
-3. The values passed between stages never exceed the slot limit.
-4. A shared calculation is costed once and takes one slot, however many results or groups use it,
-   and whichever stages they were written in.
-5. If my shader already fits the slots, I'm never offered a plan that costs more.
-6. Only maintainers change what an operation costs or whether it blends, and no other account sees or
-   deletes my shaders, whatever it sends and whatever it does with the replies. Only the holder of
-   `ADMIN_TOKEN` is trusted beyond that.
+3. The values passed between stages never exceed the slot limit, or either of the two limits.
+4. A shared calculation is costed once and passed once, however many results or groups use it, and
+   whichever stages they were written in.
+5. If my shader already fits the slots, I always get a plan, and never one that costs more.
+6. Only maintainers change an operation's cost, its width or whether it blends, and no other account
+   sees or deletes my shaders, whatever it sends and whatever it does with the replies. Only the
+   holder of `ADMIN_TOKEN` is trusted beyond that.
 7. A plan is only called optimal if none is cheaper, and I'm only told `too_few_slots` if none fits.
 8. Once `ADMIN_TOKEN` is changed, only the new one signs in as account 1, adds accounts or issues
    tokens.
+9. I can use a layout as it's given. Every passed value has room for its whole width, no two overlap,
+   no value of width 4 or less is split, and nothing lies past either limit.
+10. No packing of the same values takes fewer slots, so I'm never refused, or told that a dearer plan
+    is optimal, because of poor packing.
 
 ## Other rules
 - Two calculations are the same if they have the same operation, the same inputs in the same order,
@@ -29,10 +30,12 @@
 - `safe_if_one_varies` doesn't say which input may vary, so a division is declared `unsafe`.
 - Under `safe_if_one_varies`, each input that the plan doesn't place per object counts as varying,
   so a product of a per-corner value with itself stays at pixels.
-- Every value that's read in a later stage than it's made in takes one slot, including a per-object
-  value, however many read it and however wide it is.
-- Every output is read at pixels, so one that's placed earlier takes a slot. A constant is a
-  per-object input, and takes one too.
+- Every value that's read in a later stage than it's made in is passed, including a per-object value,
+  and only once, however many read it. Under `slot_limit` it takes one slot, however wide it is.
+- With `corner_slots` and `object_slots`, a passed value goes in the slots of the stage that it's
+  placed in. So moving work can free one kind of slot and take the other.
+- Every output is read at pixels, so one that's placed earlier is passed. A constant is a per-object
+  input, and is passed too.
 - A shader that takes too many slots as it's written is made to fit, even if its savings are then
   negative.
 - Work never moves later than it was written, even to free a slot, so a shader that can't fit gets no
@@ -42,13 +45,17 @@
   more slot can then give a slightly worse plan.
 - Traces and plans aren't saved. Each uses the catalog as it is then, so a shader gets 422 if it's
   written in a stage that one of its operations has since lost.
-- Recording an operation replaces all of it, so an `earliest` that's left out goes back to `object`.
+- Recording an operation replaces all of it, so an `earliest` that's left out goes back to `object`,
+  and a `width` to 4.
+- A `width` of null gets 400, as does a limit that's sent with no value. Neither counts as left out.
 - An operation's arity never changes, and an operation is never deleted.
 - A group never changes and is never deleted. To revise one, add another, which may have the same
   name. It has to be valid when it's used at pixels on per-object inputs.
 - A use of a group can't read its own outputs, even through an input that they don't depend on.
 - A maintainer can do all that an engineer can.
 - No account can be listed, demoted or removed, and none can replace its own token.
+- Tokens that maintainers once issued stay as they are, whoever holds them, and the admin can replace
+  them.
 - Shaders are numbered from one counter, so a new shader's id shows how many all accounts have
   submitted. It shows nothing else about them.
 - A shader has up to 2,000 nodes once its groups are expanded, 128 inputs and 32 outputs. A group has
