@@ -6,7 +6,7 @@ import server/http { SignedIn, Staff }
 import server/owned
 import server/verbs { Verbs }
 import ./access
-import ./operation { Arity, Blend, Cost, Name, Operation, Stage }
+import ./operation { Arity, Blend, Cost, Name, Operation, ResultWidth, Stage, default_width }
 
 pub fn add_routes(edit router: http.Router<Text>) {
   claim before http.Router.adds(_, route, _) { route.entry is :staff or not route.writes }
@@ -19,15 +19,24 @@ fn list(_: SignedIn<Text>, paging: owned.Wanted<100>) -> Page<Operation> {
   db.page<Operation>(access.operations(), "name", paging.page())
 }
 
-data Declaration is Json { arity: Arity, cost: Cost, blend: Blend, earliest: Stage = :object }
+data Declaration {
+  arity: Arity,
+  cost: Cost,
+  blend: Blend,
+  earliest: Stage = :object,
+  width: ResultWidth = :fixed(default_width),
+} where arity > 0 or width is :fixed(_), "has no inputs, so its width has to be a number"
+
+Declaration is Json
 
 // The arity can't change, since that would break every network that uses the operation.
 fn record(maintainer: Staff<Text>, edit tx: Tx, name: Name, new: Declaration) {
   _ = tx.execute_one<Text>("""
-    insert into {access.operations_for_staff(maintainer)} (name, arity, cost, blend, earliest)
-    values ({name}, {new.arity}, {new.cost}, {new.blend}, {new.earliest})
+    insert into {access.operations_for_staff(maintainer)} (name, arity, cost, blend, earliest, width)
+    values ({name}, {new.arity}, {new.cost}, {new.blend}, {new.earliest}, {json.AsText(new.width)})
     on conflict (name) do update
-      set cost = excluded.cost, blend = excluded.blend, earliest = excluded.earliest
+      set cost = excluded.cost, blend = excluded.blend, earliest = excluded.earliest,
+        width = excluded.width
       where operation.arity = excluded.arity
     returning name
     """)

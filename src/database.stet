@@ -56,5 +56,12 @@ pub Migrations is db.Schema {
         create index shader_by_owner on shader (owner_id, id)
         """,
     ),
+    db.step(
+      "add_operation_width",
+      """
+        alter table operation add column width jsonb not null default '4'
+          check (width::text ~ '^([1-9]|1[0-6])$' or (width = '"widest"' and arity > 0))
+        """,
+    ),
   ]
 }

@@ -63,7 +63,7 @@ test "maintainers record operations, and engineers only read them" {
     expect mo.put("/operations/sin", sine.replace("8", "6")).status() == 204
     expect ann.put("/operations/sin", sine.replace("unsafe", "safe")).status() == 403
     expect ann.get("/operations").json_at("items")
-      == `[{"name":"sin","arity":1,"cost":6,"blend":"unsafe","earliest":"object"}]`
+      == `[{"name":"sin","arity":1,"cost":6,"blend":"unsafe","earliest":"object","width":4}]`
   })
 }
 
@@ -75,6 +75,37 @@ test "an operation has to declare how it blends, and keeps its arity" {
     expect admin().put("/operations/sin", sine).status() == 204
     expect admin().put("/operations/sin", sine.replace("1", "2")).text_at("code")
       == "arity_is_fixed"
+  })
+}
+
+// The body with a width added to the object that ends it.
+fn with_width(body: Str, width: Str) -> Text { body[..body.size - 1] + `,"width":` + width + "}" }
+
+const bad_widths: List<Text> = ["0", "17", "-1", "2.5", `"wide"`, `"2"`, "null", "[2]", "true"]
+
+test "a maintainer records an operation's width, which is 4 whenever it's left out" {
+  with_server(() => {
+    (ann, mo) = (add_account("ann"), add_account("mo", "maintainer"))
+    for width in ["1", "16", `"widest"`] {
+      expect mo.put("/operations/sin", with_width(sine, width)).status() == 204
+      expect ann.put("/operations/sin", with_width(sine, "3")).status() == 403
+      expect ann.get("/operations").json_at("items.0.width") == width
+      expect mo.put("/operations/sin", sine).status() == 204
+      expect ann.get("/operations").json_at("items.0.width") == "4"
+    }
+  })
+}
+
+test "an operation's width is 1 to 16, or that of its widest input if it has any" {
+  with_server(() => {
+    for width in bad_widths {
+      expect admin().put("/operations/sin", with_width(sine, width)).status() == 400
+    }
+
+    constant = `{"arity":0,"cost":1,"blend":"safe"}`
+    expect admin().put("/operations/one", with_width(constant, `"widest"`)).status() == 400
+    expect admin().get("/operations").int_at("items.size") == 0
+    expect admin().put("/operations/one", with_width(constant, "1")).status() == 204
   })
 }
 
@@ -420,6 +451,7 @@ fn record(applied: Operation) {
     .put("cost", applied.cost)
     .text("blend", applied.blend.name)
     .text("earliest", applied.earliest.name)
+    .put("width", applied.width.value)
   expect admin().put("/operations/{applied.name}", body.finish()).status() == 204
 }
 

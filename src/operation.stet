@@ -22,12 +22,23 @@ pub type Name = Text
 pub type Arity = Int where 0 <= it <= 8
 pub type Cost = Int where 0 <= it <= 1_000_000
 
+// How many numbers a value has.
+pub type Width = Int where 1 <= it <= 16
+pub const default_width: Width = 4
+
+// How wide an operation's result is. It's written as a number, or as "widest" for the width of the
+// operation's widest input.
+pub type ResultWidth = fixed(Width) | like_input(Which)
+pub ResultWidth is Json { tag = :untagged }
+pub type Which = widest
+
 pub data Operation {
   name: Name,
   arity: Arity,
   cost: Cost,  // Of running it once.
   blend: Blend,
   earliest: Stage = :object,  // A derivative, for one, only exists at pixels.
+  width: json.AsText<ResultWidth> = json.AsText(ResultWidth.fixed(default_width)),
 }
 
 pub Operation is Json
