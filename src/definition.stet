@@ -1,6 +1,6 @@
 // Shaders and groups as engineers write them.
 import json { Json }
-import ./operation { Name, Stage }
+import ./operation { Name, Stage, Width }
 
 // The most nodes in a shader, counting those in each use of a group.
 pub const max_nodes = 2_000
@@ -21,7 +21,9 @@ pub data Step {
   stage: Stage? = none,  // By default, the stage that its group is used in, or else pixels.
 } where (operation is none) != (group is none), "needs either an operation or a group"
 
-pub data Input { name: Name, stage: Stage }
+pub data Input { name: Name, stage: Stage, width: Width? = none }
+pub Input is Json { null_is_none = false }
+
 pub data Output { name: Name, from: Reference }
 
 pub type Steps = List<Step> where it.size <= max_nodes, "can't have more than 2,000 nodes"

@@ -4,7 +4,7 @@ import ./definition { Group, Input, Output, Reference, Shader, Step }
 import ./expand { Library }
 import ./operation { Name, Operation, Stage }
 import ./reading
-import ./samples { add, mul, slope, square, swizzle }
+import ./samples { add, mul, random_width, slope, square, swizzle, with_random_width }
 
 const constant = Operation { name: "constant", arity: 0, cost: 1, blend: :safe }
 
@@ -36,11 +36,20 @@ pub fn library(edit rng: random.Rng) -> Library {
   known
 }
 
+pub fn vary_widths(edit rng: random.Rng, edit known: Library) {
+  for _, edit applied in known.operations { applied = with_random_width(edit rng, applied) }
+}
+
 // Its names and arities are right, but a node may be written in a stage that can't work.
 pub fn shader(edit rng: random.Rng, known: Library) -> Shader {
   (parameters, nodes, outputs) = body(edit rng, known, 1 + rng.below(3), 3 + rng.below(5))
   stages = [Stage.object, :object, :object, :corner, :corner, :pixel]
-  inputs = parameters.map(name => Input { name, stage: stages[rng.below(stages.size)] })
+  inputs = parameters.map(name => Input {
+    name,
+    stage: stages[rng.below(stages.size)],
+    width: if rng.below(4) == 0 { none } else { random_width(edit rng) },
+  })
+
   Shader { name: "drawn", inputs, nodes, outputs }
 }
 

@@ -2,7 +2,7 @@
 import graph
 import ./definition { Group, Output, Shader, Step, max_nodes }
 import ./network { Kind, Network, Node }
-import ./operation { Name, Operation, Stage }
+import ./operation { Name, Operation, Stage, default_width }
 
 const max_nesting = 16
 
@@ -33,10 +33,8 @@ pub data Expanded {
 pub fn shader(defined: Shader, library: Library) -> Expanded {
   var expansion = Expansion {}
   inputs = defined.inputs.map(input => {
-    (
-      copy input.name,
-      expansion.add(input.name, Node { kind: :input(input.name), written: input.stage }),
-    )
+    kind: Kind = :input(input.name, input.width else default_width)
+    (copy input.name, expansion.add(input.name, Node { kind, written: input.stage }))
   })
 
   outputs = expansion.add_body(library, Scope {}, inputs, defined.nodes, defined.outputs)
@@ -47,7 +45,7 @@ pub fn shader(defined: Shader, library: Library) -> Expanded {
 pub fn check_group(defined: Group, library: Library) {
   var expansion = Expansion { size: 1 }
   inputs = defined.inputs.map(name => {
-    (copy name, expansion.add(name, Node { kind: :input(name), written: :object }))
+    (copy name, expansion.add(name, Node { kind: :input(name, default_width), written: :object }))
   })
 
   _ = expansion.add_body(library, Scope { depth: 1 }, inputs, defined.nodes, defined.outputs)

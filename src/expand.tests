@@ -203,10 +203,11 @@ fn expect_as_written(found: Expanded, defined: Shader, wanted: Reading) {
       kind: network.Kind = if value.applied is some(applied) {
         :calculation(applied)
       } else {
-        :input(path)
+        :input(path, wanted.width(path))
       }
 
       expect node.kind == kind and node.written == value.stage
+      expect built.widths[at] == wanted.width(path)
       expect node.inputs == value.reads.map(other => position(built, other))
     }
   }
@@ -233,7 +234,8 @@ fn position(built: Network, path: Str) -> Size {
 // Expands twenty drawn shaders, and returns the networks of those that are valid.
 fn expand_drawn(seed: u32) -> List<Network> {
   var rng = random.new(seed), networks = List<Network>()
-  known = drawn.library(edit rng)
+  var known = drawn.library(edit rng)
+  drawn.vary_widths(edit rng, edit known)
   for _ in 0..20 {
     defined = drawn.shader(edit rng, known)
     wanted = reading.of(defined, known)

@@ -356,12 +356,31 @@ test "a faulty shader is refused, and isn't saved" {
   })
 }
 
+test "an input's width is 1 to 16, and a shader keeps just those that it was given" {
+  with_server(() => {
+    ann = submit_water()
+    uv = `{"name":"uv","stage":"corner"}`
+    for width in bad_widths + [`"widest"`] {
+      expect ann.post("/shaders", water.replace(uv, with_width(uv, width))).status() == 400
+    }
+
+    for width in [1, 4, 16] {
+      body = water.replace(uv, with_width(uv, "{width}"))
+      id = ann.post("/shaders", body).int_at("id")
+      expect ann.get("/shaders/{id}").body == body
+      for reply in [ann.get("/shaders/{id}/trace"), plan_for(ann, 3, id)] {
+        expect reply.int_at("nodes.0.width") == width and reply.int_at("nodes.1.width") == 4
+      }
+    }
+  })
+}
+
 test "a trace says what each result depends on, and what holds it back" {
   with_server(() => {
     traced = submit_water().get("/shaders/1/trace")
     expect traced.json_at("outputs.0") == `{"name":"color","node":4,"depends_on":["uv","time"]}`
     expect traced.json_at("nodes.2")
-      == `{"id":2,"names":["a/wave","b/wave"],"operation":"sin","inputs":[1],`
+      == `{"id":2,"names":["a/wave","b/wave"],"operation":"sin","inputs":[1],"width":4,`
         + `"depends_on":["time"],"written":"pixel","earliest":"object"}`
     expect [0, 3, 4, 5].map(id => traced.text_at("nodes.{id}.earliest"))
       == ["corner", "corner", "pixel", "pixel"]
@@ -514,6 +533,7 @@ test "drawn groups and shaders come through the database unchanged, and follow t
   with_server(() => {
     var rng = random.new(seed), ann = add_account("ann")
     var known = drawn.library(edit rng)
+    drawn.vary_widths(edit rng, edit known)
     for _, applied in known.operations { record(applied) }
     for id, group in known.groups {
       expect ann.post("/groups", json.encode(group)).int_at("id") == id
@@ -529,7 +549,9 @@ test "drawn groups and shaders come through the database unchanged, and follow t
       }
 
       expect_reports(edit rng, ann, added.int_at("id"), shader, known)
+      expect ann.get("/shaders/{added.int_at("id")}").body == json.encode(shader)
 
+      drawn.vary_widths(edit rng, edit known)
       for _, edit applied in known.operations {
         applied.cost = rng.below(20)
         applied.blend = Blend.all[rng.below(3)]
@@ -567,7 +589,10 @@ fn submit_for_made_up_nodes(engineer: TestClient, name: Str) {
     ("/groups", with_one_node(`"x"`, `"operation":"one"`, "x")),
     ("/groups", with_one_node("", `"operation":"one"`, "spare")),
     ("/groups", with_one_node(`"x"`, `"group":2`, "x")),
-    ("/shaders", with_one_node(`{"name":"NAME_uv","stage":"object"}`, `"group":2`, "NAME_uv")),
+    (
+      "/shaders",
+      with_one_node(`{"name":"NAME_uv","stage":"object","width":2}`, `"group":2`, "NAME_uv"),
+    ),
   ] {
     expect engineer.post(path, body.replace("NAME", name)).status() == 201
   }

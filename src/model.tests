@@ -65,7 +65,7 @@ pub fn lowest_cost(shader: Network, slot_limit: Int, workload: Workload) -> Int?
   for number in 0..3.pow(shader.nodes.count(node => node.kind is :calculation(_))) {
     var stages = shader.nodes.map(node => node.written), digits = number
     for at, node in shader.nodes {
-      if node.kind is :input(_) { continue }
+      if node.kind is :input(_, _) { continue }
       stages[at] = Stage.all[digits % 3]
       digits /= 3
     }

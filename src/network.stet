@@ -1,7 +1,7 @@
 // A shader as one flat list of values, with its groups expanded and its repeats merged.
-import ./operation { Name, Operation, Stage }
+import ./operation { Name, Operation, Stage, Width }
 
-pub type Kind = input(Name) | calculation(Operation)
+pub type Kind = input(Name, Width) | calculation(Operation)
 
 // One value. `inputs` are the positions of the nodes that it reads, and `written` is the stage that
 // its author gave it. The same operation on the same inputs is another value in another stage,
@@ -11,8 +11,34 @@ pub data Node { kind: Kind, inputs: List<Size> = [], written: Stage }
 // What it costs to run once. An input is supplied, so it's free.
 pub fn Node.cost(self) -> operation.Cost {
   match @kind {
-    :input(_) => 0
+    :input(_, _) => 0
     :calculation(applied) => applied.cost
+  }
+}
+
+// How many numbers it has, given how many the nodes before it have.
+fn Node.width(self, widths: [Width]) -> Width {
+  claim @has_width(result, widths)
+
+  match @kind {
+    :input(_, width) => width
+    :calculation(applied) => match applied.width.value {
+      :fixed(width) => width
+      :like_input(:widest) => @inputs.map(input => widths[input]).max()
+        else panic("the catalog only lets an operation that has inputs be as wide as them")
+    }
+  }
+}
+
+pub spec fn Node.has_width(self, width: Int, widths: [Width]) -> Bool {
+  match @kind {
+    :input(_, given) => width == given
+    :calculation(applied) => if applied.width.value is :fixed(declared) {
+      width == declared
+    } else {
+      (every input in @inputs { input < widths.size and widths[input] <= width })
+        and any input in @inputs { widths[input] == width }
+    }
   }
 }
 
@@ -22,9 +48,11 @@ pub data Output { name: Name, node: Size }
 pub type Network {
   pub readonly nodes: List<Node> = [],
   pub readonly names: List<List<Text>> = [],  // For each node, every name that it was added under.
+  pub readonly widths: List<Width> = [],
   pub readonly outputs: List<Output> = [],
 }
-  claim @names.size == @nodes.size
+  claim @names.size == @nodes.size == @widths.size
+  claim every at, node in @nodes { node.has_width(@widths[at], @widths) }
   claim every output in @outputs { output.node < @nodes.size }
 
   // A node comes after its inputs, both in the list and in the stage that it's written in.
@@ -54,6 +82,7 @@ pub fn Network.add(edit self, name: Str, take node: Node) -> Size {
     return at
   }
 
+  @widths.push(node.width(@widths))
   @nodes.push(node)
   @names.push([name])
   @nodes.size - 1
@@ -75,11 +104,11 @@ pub fn Network.sources(self) -> List<List<Size>> {
   for at, node in @nodes {
     invariant sources.size == at and every before, found in sources { @are_sources(found, before) }
 
-    var found: List<Size> = if node.kind is :input(_) { [at] } else { [] }
+    var found: List<Size> = if node.kind is :input(_, _) { [at] } else { [] }
     for done, input in node.inputs {
       invariant every source: Size {
         found.has(source)
-          == ((source == at and node.kind is :input(_))
+          == ((source == at and node.kind is :input(_, _))
             or any other in node.inputs[..done] { @depends_on(other, source) })
       }
 
@@ -97,13 +126,13 @@ pub fn Network.sources(self) -> List<List<Size>> {
 // Whether `source` is one of the shader's inputs, and a chain of reads leads to it from `at`.
 pub spec fn Network.depends_on(self, at: Int, source: Int) -> Bool {
   claim if result {
-    0 <= source <= at < @nodes.size and @nodes[source].kind is :input(_)
+    0 <= source <= at < @nodes.size and @nodes[source].kind is :input(_, _)
   }
 
   decreases max(at, 0)
 
   node = @nodes.get(at) else return false
-  (at == source and node.kind is :input(_))
+  (at == source and node.kind is :input(_, _))
     or any input in node.inputs { @depends_on(input, source) }
 }
 

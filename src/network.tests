@@ -1,4 +1,4 @@
-import ./samples { add, apply, input, mul, square }
+import ./samples { add, apply, input, mul, square, with_width }
 
 test "a repeated calculation is one node, with both names" {
   var shader = Network()
@@ -25,4 +25,14 @@ test "a node depends on each input that it can reach, once" {
   moved = apply(edit shader, add, [uv, wave])
   _ = apply(edit shader, mul, [moved, wave])
   expect shader.sources() == [[time], [uv], [time], [time, uv], [time, uv]]
+}
+
+test "a node is as wide as it's declared to be, or as its widest input" {
+  var shader = Network()
+  (uv, tint) = (input(edit shader, "uv", :corner, 2), input(edit shader, "tint", :object, 3))
+  (sum, dot) = (with_width(add, :like_input(:widest)), with_width(mul, :fixed(1)))
+  _ = apply(edit shader, sum, [uv, tint])
+  _ = apply(edit shader, sum, [uv, apply(edit shader, dot, [tint, tint])])
+  _ = apply(edit shader, square, [uv])
+  expect shader.widths == [2, 3, 3, 1, 2, 4]
 }

@@ -5,7 +5,12 @@ import ./expand { Fault, Library }
 import ./operation { Operation, Stage }
 
 // An input, or one calculation in one use of a group. `reads` are the paths of other values.
-pub data Value { applied: Operation?, reads: List<Text> = [], stage: Stage }
+pub data Value {
+  applied: Operation?,
+  reads: List<Text> = [],
+  stage: Stage,
+  given_width: Int? = none,
+}
 
 pub data Reading {
   values: Map<Text, Value>,  // By path.
@@ -17,7 +22,7 @@ pub data Reading {
 pub fn of(shader: Shader, library: Library) -> Reading {
   var values = Map<Text, Value>(), size = 0
   for input in shader.inputs {
-    values[input.name] = Value { applied: none, stage: input.stage }
+    values[input.name] = Value { applied: none, stage: input.stage, given_width: input.width }
   }
 
   // Each of these is a chain of uses, from a node of the shader inward.
@@ -94,6 +99,13 @@ pub fn Reading.needed_by(self, paths: [Text]) -> Set<Text> {
   }
 
   needed
+}
+
+pub fn Reading.width(self, at: Str) -> Int {
+  value = @values[at]
+  applied = value.applied else return value.given_width else 4
+  if applied.width.value is :fixed(width) { return width }
+  Set.of(value.reads).map(other => @width(other)).max() else panic("it has inputs")
 }
 
 // Whether two paths are the same calculation, as NOTES.md defines that.

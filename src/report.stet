@@ -3,7 +3,7 @@ import json { Json }
 import ./estimate { Estimate }
 import ./expand { Expanded }
 import ./network { Network, Node }
-import ./operation { Name, Stage }
+import ./operation { Name, Stage, Width }
 import ./plan { Obstacle }
 import ./proposal { Proposal }
 
@@ -17,6 +17,7 @@ pub data TracedNode {
   names: List<Text>,  // More than one if the calculation is repeated.
   operation: Name?,   // None for an input.
   inputs: List<Size>,
+  width: Width,
   depends_on: List<Text>,  // The shader's inputs that it reads, directly or not.
   written: Stage,
   earliest: Stage,     // Where it could run if there were slots enough.
@@ -34,6 +35,7 @@ pub fn trace(expanded: Expanded) -> Trace {
       and node.names == network.names[id]
       and is_operation_of(node.operation, network.nodes[id])
       and node.inputs == network.nodes[id].inputs
+      and node.width == network.widths[id]
       and node.written == network.nodes[id].written
   }
 
@@ -91,6 +93,7 @@ pub fn trace(expanded: Expanded) -> Trace {
         names: shader.names[id],
         operation: operation_of(node),
         inputs: node.inputs,
+        width: shader.widths[id],
         depends_on: depends_on[id],
         written: node.written,
         earliest: earliest[id],
@@ -122,6 +125,7 @@ pub data PlacedNode {
   names: List<Text>,
   operation: Name?,
   inputs: List<Size>,
+  width: Width,
   written: Stage,
   placed: Stage,
   same_as: Size?,  // An earlier node that does this one's work, now that they're placed alike.
@@ -142,6 +146,7 @@ pub fn placement(proposed: Proposal) -> Placement {
       and node.same_as != some(id)
       and node.written == proposed.plan.shader.nodes[id].written
       and node.inputs == proposed.plan.shader.nodes[id].inputs
+      and node.width == proposed.plan.shader.widths[id]
   }
 
   claim result.savings == proposed.savings
@@ -164,6 +169,7 @@ pub fn placement(proposed: Proposal) -> Placement {
         names: shader.names[id],
         operation: operation_of(node),
         inputs: node.inputs,
+        width: shader.widths[id],
         written: node.written,
         placed: proposed.plan.stages[id],
         same_as: if first == id { none } else { first },
@@ -174,13 +180,13 @@ pub fn placement(proposed: Proposal) -> Placement {
 
 fn operation_of(node: Node) -> Name? {
   match node.kind {
-    :input(_) => none
+    :input(_, _) => none
     :calculation(applied) => applied.name
   }
 }
 
 fn name_of(input: Node) -> Text {
-  :input(name) = input.kind else panic("a source is an input")
+  :input(name, _) = input.kind else panic("a source is an input")
   name
 }
 
@@ -191,10 +197,10 @@ spec fn is_operation_of(name: Name?, node: Node) -> Bool {
 spec fn names_sources(names: [Text], shader: Network, at: Int) -> Bool {
   (every name in names {
     any source, node in shader.nodes {
-      shader.depends_on(at, source) and node.kind is :input(given) and given == name
+      shader.depends_on(at, source) and node.kind is :input(given, _) and given == name
     }
   })
     and every source, node in shader.nodes {
-      if shader.depends_on(at, source) and node.kind is :input(given) { names.has(given) }
+      if shader.depends_on(at, source) and node.kind is :input(given, _) { names.has(given) }
     }
 }

@@ -1,7 +1,8 @@
 // Operations and networks that several files' tests use.
+import json
 import random
 import ./network { Network, Node }
-import ./operation { Operation, Stage }
+import ./operation { Operation, ResultWidth, Stage, Width }
 
 pub const add = Operation { name: "add", arity: 2, cost: 1, blend: :safe }
 pub const mul = Operation { name: "mul", arity: 2, cost: 3, blend: :safe_if_one_varies }
@@ -9,8 +10,22 @@ pub const square = Operation { name: "square", arity: 1, cost: 8, blend: :unsafe
 pub const swizzle = Operation { name: "swizzle", arity: 1, cost: 0, blend: :safe }
 pub const slope = Operation { name: "slope", arity: 1, cost: 2, blend: :safe, earliest: :pixel }
 
-pub fn input(edit shader: Network, name: Str, written: Stage) -> Size {
-  shader.add(name, Node { kind: :input(name), written })
+pub fn input(edit shader: Network, name: Str, written: Stage, width: Width = 4) -> Size {
+  shader.add(name, Node { kind: :input(name, width), written })
+}
+
+pub fn with_width(applied: Operation, width: ResultWidth) -> Operation {
+  Operation { ..copy applied, width: json.AsText(width) }
+}
+
+// Most are narrow enough to share a slot.
+pub fn random_width(edit rng: random.Rng) -> Width {
+  1 + rng.below(if rng.below(6) == 0 { 16 } else { 4 })
+}
+
+pub fn with_random_width(edit rng: random.Rng, applied: Operation) -> Operation {
+  if applied.arity > 0 and rng.below(2) == 0 { return with_width(applied, :like_input(:widest)) }
+  with_width(applied, :fixed(random_width(edit rng)))
 }
 
 pub fn apply(
