@@ -2,7 +2,7 @@
 // code that it checks.
 import ./estimate { Workload }
 import ./network { Kind, Network }
-import ./operation { Stage }
+import ./operation { Stage, Width }
 
 pub fn is_legal(shader: Network, stages: [Stage], slot_limit: Int) -> Bool {
   slots(shader, stages) is some(taken) and taken <= slot_limit
@@ -88,6 +88,49 @@ pub fn placements(shader: Network) -> List<List<Stage>> {
         if stage != node.written and slots(shader, moved) is not none { found.push(moved) }
       }
     }
+  }
+
+  found
+}
+
+// ## Packing
+
+// Tries each value in every slot that has room for it. Slots are told apart only by how many
+// numbers they hold, so a packing is how many slots hold 1, 2, 3 and 4.
+pub fn fewest_slots(widths: [Width]) -> Int {
+  var packings = Set.of([[0, 0, 0, 0]])
+  for width in widths.filter(width => width <= 4) {
+    var next = Set<[Int; 4]>()
+    for packing in packings {
+      for held in 0..=4 - width {
+        if held > 0 and packing[held - 1] == 0 { continue }
+        var added = copy packing
+        if held > 0 { added[held - 1] -= 1 }
+        added[held + width - 1] += 1
+        next.add(added)
+      }
+    }
+
+    packings = next
+  }
+
+  narrow = packings.map(packing => packing.sum()).min() else panic("each can have its own slot")
+  narrow + widths.filter(width => width > 4).sum(width => (width + 3) / 4)
+}
+
+// The slot and the offset of each value, found by marking off the numbers that each one takes.
+pub fn starts(widths: [Width]) -> List<(Int, Int)> {
+  var taken = Set<Int>(), found = List.filled(widths.size, (0, 0))
+  for at in List.filled_by(widths.size, at => at).sorted_by(at => (-widths[at], at)) {
+    size = if widths[at] > 4 { (widths[at] + 3) / 4 * 4 } else { widths[at] }
+    var start = 0
+    while taken.has(start) or (start % 4 > 0 and start % 4 + size > 4) { start += 1 }
+    for number in start..start + size {
+      expect not taken.has(number)
+      taken.add(number)
+    }
+
+    found[at] = (start / 4, start % 4)
   }
 
   found
