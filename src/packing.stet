@@ -9,6 +9,13 @@ pub data Spot { id: Size, slot: Size, offset: Size, width: Width }
 pub data Slots { limit: Size, used: Size, layout: List<Spot> }
 pub Slots is Json
 
+// The fewest slots that values of these widths can be packed into.
+pub spec fn slots_needed(widths: [Int]) -> Int {
+  numbers = widths.sum(width => numbers_in(Width.of(width) else 4))
+  halves = widths.sum(width => halves_in(Width.of(width) else 4))
+  max(numbers.ceil_div(4), halves.ceil_div(2))
+}
+
 // How many numbers' room a value keeps from the others. A wide one shares none of its slots.
 pub fn numbers_in(width: Width) -> Int {
   if width <= 4 { width } else { width.round_up(4) }

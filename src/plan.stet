@@ -1,8 +1,10 @@
 // The rules of placement. The search is proved to keep them, as `is_legal` states them. To be
 // reported, its stages still have to become a Plan, and only this module can make one.
 import json { Json }
+import ./limits { Limits, Taken }
 import ./network { Network, Node }
-import ./operation { Stage }
+import ./operation { Stage, Width }
+import ./packing { Slots }
 import ./sharing { Position }
 
 // Why a node can't be moved to an earlier stage.
@@ -62,7 +64,7 @@ pub spec fn may_move(node: Node, stage: Stage, stages: [Stage]) -> Bool {
     and (stage != :corner or is_declared_safe(node, stages))
 }
 
-// Whether a placement keeps every rule but the slot limit.
+// Whether a placement keeps every rule but the limits on slots.
 pub spec fn is_allowed(shader: Network, stages: [Stage]) -> Bool {
   stages.size == shader.nodes.size and every at, node in shader.nodes {
     stages[at] == node.written or may_move(node, stages[at], stages)
@@ -70,8 +72,31 @@ pub spec fn is_allowed(shader: Network, stages: [Stage]) -> Bool {
 }
 
 // Whether a placement keeps every rule.
-pub spec fn is_legal(shader: Network, slot_limit: Int, stages: [Stage]) -> Bool {
-  is_allowed(shader, stages) and slots_taken(shader, stages) <= slot_limit
+pub spec fn is_legal(shader: Network, limits: Limits, stages: [Stage]) -> Bool {
+  is_allowed(shader, stages) and fits(shader, limits, stages)
+}
+
+pub spec fn fits(shader: Network, limits: Limits, stages: [Stage]) -> Bool {
+  match limits {
+    :in_all(limit) => slots_taken(shader, stages) <= limit
+    :by_kind(corner, object) => packed_slots(shader, stages, :corner) <= corner
+      and packed_slots(shader, stages, :object) <= object
+  }
+}
+
+// The fewest slots that the values passed from one stage can be packed into.
+pub spec fn packed_slots(shader: Network, stages: [Stage], stage: Stage) -> Int {
+  packing.slots_needed(widths_of(shader, passed_from(shader, stages, stage)))
+}
+
+pub spec fn passed_from(shader: Network, stages: [Stage], stage: Stage) -> [Int] {
+  range_list(0, shader.nodes.size)
+    .filter(value => takes_slot(shader, stages, value))
+    .filter(value => stages.get(value) == some(stage))
+}
+
+pub spec fn widths_of(shader: Network, values: [Int]) -> [Int] {
+  values.map(value => shader.widths.get(value) else 4)
 }
 
 pub spec fn slots_taken(shader: Network, stages: [Stage]) -> Int {
@@ -135,12 +160,42 @@ fn is_read_after(shader: Network, stages: [Stage], value: Size, stage: Stage) ->
   false
 }
 
+pub fn taken(shader: Network, stages: [Stage]) -> Taken {
+  require stages.size == shader.nodes.size <= sharing.max_nodes
+
+  passed = passed_values(shader, stages)
+  Taken {
+    in_all: passed.size,
+    corner: packing.fewest_slots(made_in(:corner, shader, stages, passed).1),
+    object: packing.fewest_slots(made_in(:object, shader, stages, passed).1),
+  }
+}
+
+// Those of the values that are placed in this stage, and their widths.
+fn made_in(
+  stage: Stage,
+  shader: Network,
+  stages: [Stage],
+  values: [Size],
+) -> (List<Size>, List<Width>) {
+  made = values.filter(value => stages[value] == stage)
+  widths = made.map(value => shader.widths[value])
+  (made, widths)
+}
+
+fn laid_out(stage: Stage, limit: Size, shader: Network, stages: [Stage], passed: [Size]) -> Slots {
+  (values, widths) = made_in(stage, shader, stages, passed)
+  packing.lay_out(values, widths, limit)
+}
+
 pub type Plan {
   pub readonly shader: Network,
-  pub readonly slot_limit: Size,
+  pub readonly limits: Limits,
   pub readonly stages: List<Stage>,     // One for each of the shader's nodes.
   pub readonly firsts: List<Position>,  // For each node, the one that does its work.
   pub readonly passed: List<Size>,
+  pub readonly corner_slots: Slots?,  // These two are none unless the limits are by kind.
+  pub readonly object_slots: Slots?,
 }
   claim @stages.size == @shader.nodes.size == @firsts.size
 
@@ -158,7 +213,7 @@ pub type Plan {
   }
 
   // The values passed between stages never exceed the slot limit.
-  claim @passed.size <= @slot_limit
+  claim if @limits is :in_all(limit) { @passed.size <= limit }
   claim every value, first in @firsts {
     if is_passed(@shader, @stages, value) { @passed.has(first) }
   }
@@ -173,22 +228,32 @@ pub type Plan {
   }
 
 // Returns none if the stages break a rule.
-pub fn Plan.checked(shader: Network, slot_limit: Size, stages: [Stage]) -> Plan? {
+pub fn Plan.checked(shader: Network, limits: Limits, stages: [Stage]) -> Plan? {
   require stages.size == shader.nodes.size <= sharing.max_nodes
   claim if result is some(made) {
-    identical(made.shader, shader) and made.slot_limit == slot_limit and made.stages == stages
+    identical(made.shader, shader) and made.limits == limits and made.stages == stages
   }
 
   claim never panics
-  claim (result is not none) == is_legal(shader, slot_limit, stages)
+  claim (result is not none) == is_legal(shader, limits, stages)
 
   for at, node in shader.nodes {
     if not allows(node, stages[at], stages) { return none }
   }
 
+  if not limits.allow(taken(shader, stages)) { return none }
+
   passed = passed_values(shader, stages)
-  if passed.size > slot_limit { return none }
-  Plan { shader, slot_limit, stages, firsts: sharing.firsts(shader, stages), passed }
+  (corner_slots, object_slots): (Slots?, Slots?) = match limits {
+    :in_all(_) => (none, none)
+    :by_kind(corner, object) => (
+      laid_out(:corner, corner, shader, stages, passed),
+      laid_out(:object, object, shader, stages, passed),
+    )
+  }
+
+  firsts = sharing.firsts(shader, stages)
+  Plan { shader, limits, stages, firsts, passed, corner_slots, object_slots }
 }
 
 // Each node in the first stage that allows it, however many slots that takes.

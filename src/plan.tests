@@ -1,4 +1,5 @@
 import ./operation { Operation }
+import ./packing { Spot }
 import ./samples { add, apply, input, mul, slope, square }
 
 // Its nodes are time, uv and normal, and then the operation, which is the output.
@@ -12,7 +13,7 @@ fn applying(applied: Operation, inputs: [Size], written: Stage = :pixel) -> Netw
 }
 
 fn accepts(shader: Network, stage: Stage, slot_limit: Size = 9) -> Bool {
-  Plan.checked(shader, slot_limit, [:object, :corner, :corner, stage]) is not none
+  Plan.checked(shader, :in_all(slot_limit), [:object, :corner, :corner, stage]) is not none
 }
 
 test "a calculation can't go before its input" {
@@ -34,7 +35,8 @@ test "unsafe work can move to the object, or stay at corners if it's written the
 test "nothing moves later, or before its operation exists, and inputs don't move" {
   expect not accepts(applying(add, [1, 2], :corner), :pixel)
   expect not accepts(applying(slope, [0]), each(Stage.object, Stage.corner))
-  expect Plan.checked(applying(add, [0, 1]), 9, [:object, :object, :corner, :pixel]) is none
+  expect Plan.checked(applying(add, [0, 1]), :in_all(9), [:object, :object, :corner, :pixel])
+    is none
 }
 
 test "a value takes one slot if any later stage reads it" {
@@ -50,4 +52,22 @@ test "the earliest stages follow the inputs and the declarations" {
   expect earliest_stages(applying(mul, [0, 1]))[3] == :corner
   expect earliest_stages(applying(mul, [1, 2]))[3] == :pixel
   expect earliest_stages(applying(slope, [0]))[3] == :pixel
+}
+
+test "a passed value is packed with the others from its stage, once, whichever stages read it" {
+  var shader = Network()
+  (time, uv) = (input(edit shader, "time", :object, 1), input(edit shader, "uv", :corner, 2))
+  shader.add_output("moved", apply(edit shader, add, [time, uv]))
+  shader.add_output("slope", apply(edit shader, slope, [time]))
+  shader.add_output("uv", uv)
+
+  stages = [Stage.object, :corner, :corner, :pixel]
+  expect taken(shader, stages) == Taken { in_all: 3, corner: 2, object: 1 }
+  expect Plan.checked(shader, each(Limits.by_kind(1, 9), Limits.by_kind(9, 0)), stages) is none
+
+  made = Plan.checked(shader, :by_kind(2, 3), stages) else panic("it fits")
+  expect made.corner_slots?.layout
+    == [Spot { id: 1, slot: 1, offset: 0, width: 2 }, Spot { id: 2, slot: 0, offset: 0, width: 4 }]
+  expect made.object_slots
+    == Slots { limit: 3, used: 1, layout: [Spot { id: 0, slot: 0, offset: 0, width: 1 }] }
 }

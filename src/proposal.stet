@@ -21,7 +21,7 @@ pub fn propose(shader: Network, slot_limit: Size, workload: Workload) -> Proposa
   claim never panics
 
   claim if succeeds {
-    identical(result.plan.shader, shader) and result.plan.slot_limit == slot_limit
+    identical(result.plan.shader, shader) and result.plan.limits == :in_all(slot_limit)
   }
 
   claim if succeeds {
@@ -40,13 +40,15 @@ pub fn propose(shader: Network, slot_limit: Size, workload: Workload) -> Proposa
   // If a plan is called optimal, no legal placement is cheaper. If a refusal is called certain, no
   // placement is legal.
   claim every rival: List<Stage> {
-    if succeeds and result.is_optimal and plan.is_legal(shader, slot_limit, rival) {
+    if succeeds and result.is_optimal and plan.is_legal(shader, :in_all(slot_limit), rival) {
       result.after.total <= estimate.frame_cost(shader, rival, workload)
     }
   }
 
   claim every rival: List<Stage> {
-    if fails NoFit { is_certain: true, .. } { not plan.is_legal(shader, slot_limit, rival) }
+    if fails NoFit { is_certain: true, .. } {
+      not plan.is_legal(shader, :in_all(slot_limit), rival)
+    }
   }
 
   // A shader always gets a plan if it fits with every node at its earliest stage.
@@ -68,11 +70,12 @@ pub fn propose(shader: Network, slot_limit: Size, workload: Workload) -> Proposa
   }
 
   // So the check below never refuses them.
-  prove plan.is_legal(shader, slot_limit, stages)
+  prove plan.is_legal(shader, :in_all(slot_limit), stages)
 
   after = estimate.estimate(shader, stages, workload)
   Proposal {
-    plan: Plan.checked(shader, slot_limit, stages) else panic("the search keeps the rules"),
+    plan: Plan.checked(shader, :in_all(slot_limit), stages)
+      else panic("the search keeps the rules"),
     before,
     after,
     savings: before.total - after.total,

@@ -4,6 +4,7 @@ import ./estimate { Estimate }
 import ./expand { Expanded }
 import ./network { Network, Node }
 import ./operation { Name, Stage, Width }
+import ./packing { Slots }
 import ./plan { Obstacle }
 import ./proposal { Proposal }
 
@@ -113,7 +114,9 @@ pub data Placement {
   before: Estimate,
   after: Estimate,
   is_optimal: Bool,
-  slot_limit: Size,
+  slot_limit: Size?,  // It has either this or the next two.
+  corner_slots: Slots?,
+  object_slots: Slots?,
   passed: List<Size>,  // The nodes whose values take a slot.
   nodes: List<PlacedNode>,
 }
@@ -135,7 +138,15 @@ pub fn placement(proposed: Proposal) -> Placement {
   claim never panics
 
   // What's sent is the plan that was checked.
-  claim result.passed == proposed.plan.passed and result.slot_limit == proposed.plan.slot_limit
+  claim result.passed == proposed.plan.passed
+  claim if proposed.plan.limits is :in_all(limit) {
+    result.slot_limit == some(limit)
+  } else {
+    result.slot_limit is none
+  }
+
+  claim result.corner_slots == proposed.plan.corner_slots
+    and result.object_slots == proposed.plan.object_slots
   claim result.nodes.size == proposed.plan.stages.size
   claim every id, node in result.nodes {
     node.id == id
@@ -160,7 +171,9 @@ pub fn placement(proposed: Proposal) -> Placement {
     before: proposed.before,
     after: proposed.after,
     is_optimal: proposed.is_optimal,
-    slot_limit: proposed.plan.slot_limit,
+    slot_limit: if proposed.plan.limits is :in_all(limit) { limit } else { none },
+    corner_slots: proposed.plan.corner_slots,
+    object_slots: proposed.plan.object_slots,
     passed: proposed.plan.passed,
     nodes: List.filled_by(shader.nodes.size, id => {
       (node, first) = (shader.nodes[id], proposed.plan.firsts[id])

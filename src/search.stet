@@ -80,11 +80,11 @@ pub fn cheapest(
 ) -> Outcome {
   require shader.nodes.size <= estimate.max_costed_nodes
   claim never panics
-  claim if result.stages is some(found) { plan.is_legal(shader, slot_limit, found) }
+  claim if result.stages is some(found) { plan.is_legal(shader, :in_all(slot_limit), found) }
 
   // An exact search has found a placement if there is one, and no other is cheaper.
   claim every rival: List<Stage> {
-    if result.is_exact and plan.is_legal(shader, slot_limit, rival) {
+    if result.is_exact and plan.is_legal(shader, :in_all(slot_limit), rival) {
       result.stages is some(found)
         and estimate.frame_cost(shader, found, workload)
           <= estimate.frame_cost(shader, rival, workload)

@@ -20,7 +20,7 @@ spec fn finished(stages: [Stage], at: Int, rival: [Stage]) -> [Stage] {
 }
 
 spec fn Problem.is_legal(self, stages: [Stage]) -> Bool {
-  plan.is_legal(@shader, @slot_limit, stages)
+  plan.is_legal(@shader, :in_all(@slot_limit), stages)
 }
 
 spec fn Problem.can_match(self, stages: [Stage], at: Int, rival: [Stage]) -> Bool {
