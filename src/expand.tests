@@ -93,7 +93,7 @@ test "a group of many parts is searched exactly when it's used in two stages" {
   ]
 
   frame = Workload { objects: 1, corners: 100, pixels: 10_000 }
-  expect search.cheapest(expanded(uses, "c", known).network, 12, frame).is_exact
+  expect search.cheapest(expanded(uses, "c", known).network, :in_all(12), frame).is_exact
 }
 
 test "a calculation that's repeated inside and outside groups is merged" {

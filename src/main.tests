@@ -514,11 +514,12 @@ fn expect_reports(
   if planned.status() != 200 {
     expect planned.status() == 422 and planned.text_at("code") == "too_few_slots"
     expect model.slots(built, plan.written_stages(built)) is some(taken) and taken > slot_limit
-    expect proposal.propose(built, slot_limit, frame) fails proposal.NoFit { .. }
+    expect proposal.propose(built, :in_all(slot_limit), frame) fails proposal.NoFit { .. }
     return
   }
 
-  expect planned.body == json.encode(report.placement(proposal.propose(built, slot_limit, frame)))
+  expect planned.body
+    == json.encode(report.placement(proposal.propose(built, :in_all(slot_limit), frame)))
 
   stages = json.decode<report.Placement>(planned.body).nodes.map(node => node.placed)
   expect model.is_legal(built, stages, slot_limit)

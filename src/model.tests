@@ -3,6 +3,7 @@
 import ./estimate { Workload }
 import ./network { Kind, Network }
 import ./operation { Stage, Width }
+import ./packing { Slots, Spot }
 
 pub fn is_legal(shader: Network, stages: [Stage], slot_limit: Int) -> Bool {
   slots(shader, stages) is some(taken) and taken <= slot_limit
@@ -21,17 +22,20 @@ pub fn work(shader: Network, stages: [Stage]) -> List<Int> {
 }
 
 // How many slots a placement takes. Returns none if it breaks any other rule.
-pub fn slots(shader: Network, stages: [Stage]) -> Int? {
-  var passed = Set<Int>()
+pub fn slots(shader: Network, stages: [Stage]) -> Int? { (try passed(shader, stages)).size }
+
+// The values that are passed. Returns none if the placement breaks a rule other than a limit.
+fn passed(shader: Network, stages: [Stage]) -> Set<Int>? {
+  var values = Set<Int>()
   for output in shader.outputs {
-    if stages[output.node] != :pixel { passed.add(output.node) }
+    if stages[output.node] != :pixel { values.add(output.node) }
   }
 
   for at, node in shader.nodes {
     stage = stages[at]
     for input in node.inputs {
       if Int(stages[input]) > Int(stage) { return none }
-      if stages[input] != stage { passed.add(input) }
+      if stages[input] != stage { values.add(input) }
     }
 
     if stage == node.written { continue }
@@ -44,7 +48,7 @@ pub fn slots(shader: Network, stages: [Stage]) -> Int? {
   }
 
   numbers = work(shader, stages)
-  Set.of(passed.map(at => numbers[at])).size
+  Set.of(values.map(at => numbers[at]))
 }
 
 pub fn cost(shader: Network, stages: [Stage], workload: Workload) -> Int {
@@ -131,6 +135,58 @@ pub fn starts(widths: [Width]) -> List<(Int, Int)> {
     }
 
     found[at] = (start / 4, start % 4)
+  }
+
+  found
+}
+
+fn passed_from(shader: Network, stages: [Stage], stage: Stage) -> List<Int> {
+  values = passed(shader, stages) else panic("the placement keeps the other rules")
+  values.keys().filter(at => stages[at] == stage).sorted()
+}
+
+// The fewest corner slots and object slots that a placement can be packed into.
+pub fn slots_by_kind(shader: Network, stages: [Stage]) -> (Int, Int) {
+  [corner, object] = [Stage.corner, :object].map(stage => {
+    fewest_slots(passed_from(shader, stages, stage).map(at => shader.widths[at]))
+  }) else panic("there are two")
+
+  (corner, object)
+}
+
+pub fn laid_out(shader: Network, stages: [Stage], stage: Stage, limit: Size) -> Slots {
+  ids = passed_from(shader, stages, stage)
+  widths = ids.map(id => shader.widths[id])
+  found = starts(widths)
+  layout = List.filled_by(ids.size, at => {
+    Spot { id: ids[at], slot: found[at].0, offset: found[at].1, width: widths[at] }
+  })
+
+  Slots { limit, used: fewest_slots(widths), layout }
+}
+
+// For each pair of limits that some placement just fits, or just fails to, the lowest cost of any
+// that fits. It's none if nothing does.
+pub fn lowest_costs_by_kind(shader: Network, workload: Workload) -> Map<(Size, Size), Int?> {
+  var cheapest = Map<(Int, Int), Int>()
+  for stages in placements(shader) {
+    total = cost(shader, stages, workload)
+    edit lowest = cheapest.get_or_insert(slots_by_kind(shader, stages), total)
+    lowest = min(lowest, total)
+  }
+
+  var found = Map<(Size, Size), Int?>()
+  for (corner, object), _ in cheapest {
+    for pair in [(corner, object), (corner - 1, object), (corner, object - 1)] {
+      if pair.0 < 0 or pair.1 < 0 { continue }
+      found[(pair.0, pair.1)] = cheapest
+        .filter_map((taken, total) => if taken.0 <= pair.0 and taken.1 <= pair.1 {
+          some(total)
+        } else {
+          none
+        })
+        .min()
+    }
   }
 
   found

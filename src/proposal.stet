@@ -1,5 +1,6 @@
 // Turns the search's answer into a checked plan, with its savings.
 import ./estimate { Estimate, Workload }
+import ./limits { Limits, Taken }
 import ./network { Network }
 import ./operation { Stage }
 import ./plan { Plan }
@@ -14,14 +15,14 @@ pub data Proposal {
 }
 
 // `is_certain` is false if the search was cut short, so that a placement may fit after all.
-pub data NoFit { slots_as_written: Size, is_certain: Bool }
+pub data NoFit { as_written: Taken, is_certain: Bool }
 
-pub fn propose(shader: Network, slot_limit: Size, workload: Workload) -> Proposal {
+pub fn propose(shader: Network, limits: Limits, workload: Workload) -> Proposal {
   require shader.nodes.size <= estimate.max_costed_nodes
   claim never panics
 
   claim if succeeds {
-    identical(result.plan.shader, shader) and result.plan.limits == :in_all(slot_limit)
+    identical(result.plan.shader, shader) and result.plan.limits == limits
   }
 
   claim if succeeds {
@@ -31,7 +32,7 @@ pub fn propose(shader: Network, slot_limit: Size, workload: Workload) -> Proposa
   }
 
   // A shader that already fits always gets a plan, and is only changed if that saves something.
-  claim if plan.passed_values(shader, plan.written_stages(shader)).size <= slot_limit {
+  claim if plan.fits(shader, limits, plan.written_stages(shader)) {
     succeeds
       and result.savings >= 0
       and (result.savings > 0 or result.plan.stages == plan.written_stages(shader))
@@ -40,42 +41,39 @@ pub fn propose(shader: Network, slot_limit: Size, workload: Workload) -> Proposa
   // If a plan is called optimal, no legal placement is cheaper. If a refusal is called certain, no
   // placement is legal.
   claim every rival: List<Stage> {
-    if succeeds and result.is_optimal and plan.is_legal(shader, :in_all(slot_limit), rival) {
+    if succeeds and result.is_optimal and plan.is_legal(shader, limits, rival) {
       result.after.total <= estimate.frame_cost(shader, rival, workload)
     }
   }
 
   claim every rival: List<Stage> {
-    if fails NoFit { is_certain: true, .. } {
-      not plan.is_legal(shader, :in_all(slot_limit), rival)
-    }
+    if fails NoFit { is_certain: true, .. } { not plan.is_legal(shader, limits, rival) }
   }
 
   // A shader always gets a plan if it fits with every node at its earliest stage.
-  claim if plan.slots_taken(shader, plan.earliest_stages(shader)) <= slot_limit { succeeds }
+  claim if plan.fits(shader, limits, plan.earliest_stages(shader)) { succeeds }
 
   written = plan.written_stages(shader)
   before = estimate.estimate(shader, written, workload)
-  slots_as_written = plan.passed_values(shader, written).size
-  fits_as_written = slots_as_written <= slot_limit
+  as_written = plan.taken(shader, written)
+  fits_as_written = limits.allow(as_written)
 
-  found = search.cheapest(shader, slot_limit, workload)
+  found = search.cheapest(shader, limits, workload)
   stages = if found.stages is some(best)
       and (not fits_as_written or estimate.estimate(shader, best, workload).total < before.total) {
     best
   } else if fits_as_written {
     written
   } else {
-    fail NoFit { slots_as_written, is_certain: found.is_exact }
+    fail NoFit { as_written, is_certain: found.is_exact }
   }
 
   // So the check below never refuses them.
-  prove plan.is_legal(shader, :in_all(slot_limit), stages)
+  prove plan.is_legal(shader, limits, stages)
 
   after = estimate.estimate(shader, stages, workload)
   Proposal {
-    plan: Plan.checked(shader, :in_all(slot_limit), stages)
-      else panic("the search keeps the rules"),
+    plan: Plan.checked(shader, limits, stages) else panic("the search keeps the rules"),
     before,
     after,
     savings: before.total - after.total,

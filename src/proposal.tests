@@ -2,7 +2,9 @@ import random
 import ./definition
 import ./model
 import ./operation { Stage }
-import ./samples { add, apply, input, random_shader, repetitive_shader, swizzle }
+import ./samples {
+  add, apply, input, random_shader, repetitive_shader, swizzle, with_random_widths,
+}
 
 const frame = Workload { objects: 1, corners: 100, pixels: 10_000 }
 
@@ -14,17 +16,17 @@ fn sum_of_two_corner_inputs() -> Network {
 }
 
 test "the savings are what the frame cost, less what it will" {
-  proposed = propose(sum_of_two_corner_inputs(), 2, frame)
+  proposed = propose(sum_of_two_corner_inputs(), :in_all(2), frame)
   expect (proposed.before.total, proposed.after.total, proposed.savings) == (10_000, 100, 9_900)
   expect proposed.is_optimal
 }
 
 test "a shader that takes too many slots is made to fit, even at a loss" {
   dense = Workload { ..frame, corners: 15_000 }
-  expect propose(sum_of_two_corner_inputs(), 2, dense).savings == 0
-  expect propose(sum_of_two_corner_inputs(), 1, dense).savings == -5_000
-  expect propose(sum_of_two_corner_inputs(), 0, dense) fails NoFit {
-    slots_as_written: 2,
+  expect propose(sum_of_two_corner_inputs(), :in_all(2), dense).savings == 0
+  expect propose(sum_of_two_corner_inputs(), :in_all(1), dense).savings == -5_000
+  expect propose(sum_of_two_corner_inputs(), :in_all(0), dense) fails NoFit {
+    as_written: Taken { in_all: 2, corner: 2, object: 0 },
     is_certain: true,
   }
 }
@@ -32,7 +34,7 @@ test "a shader that takes too many slots is made to fit, even at a loss" {
 test "a shader is left alone if moving its work saves nothing" {
   var shader = Network()
   shader.add_output("color", apply(edit shader, swizzle, [input(edit shader, "uv", :corner)]))
-  expect propose(shader, 8, frame).plan.stages == [:corner, :pixel]
+  expect propose(shader, :in_all(8), frame).plan.stages == [:corner, :pixel]
 }
 
 test "work that several nodes come to share is paid for once, and takes one slot" (seed: u32) {
@@ -50,7 +52,7 @@ test "work that several nodes come to share is paid for once, and takes one slot
 
   for slot_limit in 0..=shader.nodes.size {
     lowest = rivals.filter(((slots, _)) => slots <= slot_limit).map(((_, cost)) => cost).min()
-    proposed = propose(shader, slot_limit, workload) catch no_fit {
+    proposed = propose(shader, :in_all(slot_limit), workload) catch no_fit {
       expect no_fit.is_certain and lowest is none
       continue
     }
@@ -60,6 +62,41 @@ test "work that several nodes come to share is paid for once, and takes one slot
     expect proposed.plan.passed.size == model.slots(shader, stages)
     expect proposed.is_optimal and proposed.after.total == lowest
     expect draw(shader, stages) == draw(shader, plan.written_stages(shader))
+  }
+}
+
+test "under two limits, a plan is the cheapest that can be packed, and has the model's layouts" (
+  seed: u32,
+) {
+  var rng = random.new(seed)
+  drawn = if rng.below(2) == 0 {
+    random_shader(edit rng, rng.below(12))
+  } else {
+    repetitive_shader(edit rng, 1 + rng.below(5), uses: 2)
+  }
+
+  shader = with_random_widths(edit rng, drawn)
+  workload = if rng.below(3) > 0 {
+    frame
+  } else {
+    Workload { objects: 1 + rng.below(9), corners: 1 + rng.below(9), pixels: 1 + rng.below(9) }
+  }
+
+  written = plan.written_stages(shader)
+  for (corner, object), lowest in model.lowest_costs_by_kind(shader, workload) {
+    proposed = propose(shader, :by_kind(corner, object), workload) catch no_fit {
+      expect no_fit.is_certain and lowest is none
+      expect (no_fit.as_written.corner, no_fit.as_written.object)
+        == model.slots_by_kind(shader, written)
+      continue
+    }
+
+    stages = proposed.plan.stages
+    expect proposed.is_optimal and proposed.after.total == lowest
+    expect proposed.after.total == model.cost(shader, stages, workload)
+    expect proposed.plan.corner_slots == model.laid_out(shader, stages, :corner, corner)
+    expect proposed.plan.object_slots == model.laid_out(shader, stages, :object, object)
+    expect draw(shader, stages) == draw(shader, written)
   }
 }
 
@@ -123,7 +160,7 @@ test "a plan never changes the picture" {
     shader = random_shader(edit rng, rng.below(40))
     written = plan.written_stages(shader)
     slot_limit = plan.passed_values(shader, written).size + rng.below(8)
-    proposed = propose(shader, slot_limit, frame)
+    proposed = propose(shader, :in_all(slot_limit), frame)
     expect draw(shader, proposed.plan.stages) == draw(shader, written)
     expect model.is_legal(shader, proposed.plan.stages, slot_limit)
     expect proposed.savings

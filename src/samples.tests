@@ -1,7 +1,7 @@
 // Operations and networks that several files' tests use.
 import json
 import random
-import ./network { Network, Node }
+import ./network { Kind, Network, Node }
 import ./operation { Operation, ResultWidth, Stage, Width }
 
 pub const add = Operation { name: "add", arity: 2, cost: 1, blend: :safe }
@@ -103,6 +103,22 @@ pub fn repetitive_shader(edit rng: random.Rng, size: Int, uses: Int) -> Network 
 
   add_outputs(edit rng, edit shader)
   shader
+}
+
+// The same shader, with a drawn width for each input and each operation.
+pub fn with_random_widths(edit rng: random.Rng, shader: Network) -> Network {
+  var varied = Network(), kinds = Map<Kind, Kind>()
+  for at, node in shader.nodes {
+    kind = kinds.get_or_insert_by(node.kind, () => match node.kind {
+      :input(name, _) => Kind.input(name, random_width(edit rng))
+      :calculation(applied) => Kind.calculation(with_random_width(edit rng, applied))
+    })
+
+    expect varied.add(shader.names[at][0], Node { ..copy node, kind }) == at
+  }
+
+  for output in shader.outputs { varied.add_output(output.name, output.node) }
+  varied
 }
 
 fn add_outputs(edit rng: random.Rng, edit shader: Network) {

@@ -11,6 +11,8 @@
 part proofs/search_twins, proofs/search_rules, proofs/search_totals, proofs/search_exact
 
 import ./estimate { Workload }
+import ./limits { Limits }
+import ./load { Load, Measure }
 import ./network { Network, Node }
 import ./operation { Stage }
 import ./plan
@@ -33,7 +35,7 @@ const max_width = 4_000
 // What's asked, and what's worked out about the shader before the search starts.
 type Problem {
   shader: read Network,
-  slot_limit: Size,
+  limits: Limits,
   workload: Workload,
   twins: [Position],  // For each node, the first of its twins, which may be itself.
   can_change: [Bool],
@@ -52,9 +54,10 @@ type Problem {
 data Candidate {
   stages: List<Stage>,
   firsts: List<Position>,
-  is_passed: List<Bool>,  // For each first, whether it takes a slot whatever is decided next.
-  sure_slots: Int,        // How many of those are true.
-  waiting: Int,           // At most how many more it takes as it stands. This only guides thinning.
+  // For each first, whether it takes the same room whatever is decided next.
+  is_passed: List<Bool>,
+  sure: Load,     // The room that those take.
+  waiting: Load,  // At most how much more it takes as it stands. This only guides thinning.
   cost: Int,
 }
 
@@ -74,17 +77,17 @@ data Affected { value: Size, read_before: Stage, read_after: Stage }
 
 pub fn cheapest(
   shader: Network,
-  slot_limit: Size,
+  limits: Limits,
   workload: Workload,
   effort: Size = default_effort,
 ) -> Outcome {
   require shader.nodes.size <= estimate.max_costed_nodes
   claim never panics
-  claim if result.stages is some(found) { plan.is_legal(shader, :in_all(slot_limit), found) }
+  claim if result.stages is some(found) { plan.is_legal(shader, limits, found) }
 
   // An exact search has found a placement if there is one, and no other is cheaper.
   claim every rival: List<Stage> {
-    if result.is_exact and plan.is_legal(shader, :in_all(slot_limit), rival) {
+    if result.is_exact and plan.is_legal(shader, limits, rival) {
       result.stages is some(found)
         and estimate.frame_cost(shader, found, workload)
           <= estimate.frame_cost(shader, rival, workload)
@@ -92,13 +95,11 @@ pub fn cheapest(
   }
 
   // Even one that's cut short finds a placement if the earliest stages fit.
-  claim if plan.slots_taken(shader, plan.earliest_stages(shader)) <= slot_limit {
-    result.stages is not none
-  }
+  claim if plan.fits(shader, limits, plan.earliest_stages(shader)) { result.stages is not none }
 
   earliest = plan.earliest_stages(shader)
   is_earlier_cheaper = workload.objects <= workload.corners <= workload.pixels
-  earliest_fits = plan.passed_values(shader, earliest).size <= slot_limit
+  earliest_fits = limits.allow(plan.taken(shader, earliest))
   if is_earlier_cheaper and earliest_fits {
     proof earliest_is_cheapest(shader, workload, earliest)
     return Outcome { stages: earliest, is_exact: true }
@@ -113,7 +114,7 @@ pub fn cheapest(
   spans = spans_of(shader, twins, can_change)
   width = width_for(effort, twins, can_change)
 
-  problem = Problem { shader, slot_limit, workload, twins, can_change, readers, spans }
+  problem = Problem { shader, limits, workload, twins, can_change, readers, spans }
   var candidates: List<Candidate> = [problem.as_written()]
   var is_exact = true
   for at in 0..shader.nodes.size {
@@ -138,14 +139,14 @@ pub fn cheapest(
     proof dominance_misses_nothing(problem, branched, candidates, frontier, at + 1)
     if candidates.size > width {
       is_exact = false
-      candidates = thinned(candidates, slot_limit, width)
+      candidates = thinned(candidates, limits, width)
     }
   }
 
   proof the_end_has_the_totals(problem, candidates)
   proof the_end_has_the_cheapest(problem, candidates)
-  candidates.retain(candidate => candidate.sure_slots <= slot_limit)
-  if candidates.min_by(candidate => (candidate.cost, candidate.sure_slots)) is some(best) {
+  candidates.retain(candidate => candidate.sure.is_within(load.capacity(limits)))
+  if candidates.min_by(candidate => (candidate.cost, candidate.sure)) is some(best) {
     return Outcome { stages: best.stages, is_exact }
   }
 
@@ -230,20 +231,34 @@ fn Problem.as_written(self) -> Candidate {
 
   stages = plan.written_stages(@shader)
   is_passed = List.filled_by(stages.size, at => {
-    @twins[at] == at and Int(@readers[at].last_fixed) > Int(stages[at])
+    @is_settled(at) and Int(@readers[at].last_fixed) > Int(stages[at])
   })
 
-  proof sure_slots_are_counted(self, is_passed, stages, 0)
   proof cost_as_written(self, stages)
-  sure_slots = is_passed.count(it => it)
+  var sure = Load {}, whole = Load {}
+  for value, is_sure in is_passed {
+    if is_sure { sure = sure.plus(@load_of(stages, value)) }
+  }
+
+  for value in plan.passed_values(@shader, stages) { whole = whole.plus(@load_of(stages, value)) }
   Candidate {
     firsts: List.filled_by(stages.size, at => Position(at)),
-    sure_slots,
-    waiting: plan.passed_values(@shader, stages).size - sure_slots,
+    sure,
+    waiting: whole.minus(sure),
     cost: estimate.estimate(@shader, stages, @workload).total,
     stages,
     is_passed,
   }
+}
+
+// Whether a value takes the same room wherever it's placed, so that it can be counted before it's
+// decided. Under two limits, one that moves takes the other kind of slot.
+fn Problem.is_settled(self, value: Size) -> Bool {
+  @twins[value] == value and (@limits is :in_all(_) or not @can_change[value])
+}
+
+fn Problem.load_of(self, stages: [Stage], value: Size) -> Load {
+  load.of_value(@limits, stages[value], @shader.widths[value])
 }
 
 // Each candidate with the node `at` in each stage that allows it, if it could still fit.
@@ -255,7 +270,7 @@ fn Problem.branches(self, candidates: [Candidate], at: Size) -> List<Candidate> 
     every stage: Stage { @has_branch(result, candidate, at, stage) }
   }
 
-  affected = @affected_by(at)
+  (affected, capacity) = (@affected_by(at), load.capacity(@limits))
   var next = List<Candidate>()
   for done, candidate in candidates {
     invariant @are_sound(next, at + 1)
@@ -263,7 +278,7 @@ fn Problem.branches(self, candidates: [Candidate], at: Size) -> List<Candidate> 
       every stage: Stage { @has_branch(next, other, at, stage) }
     }
 
-    waited = affected.count(each => candidate.waits(each.value, each.read_before))
+    waited = @waiting(candidate, affected, each => each.read_before)
     for position, stage in reverse Stage.all {
       invariant @are_sound(next, at + 1)
       invariant every other in candidates[..done] {
@@ -276,8 +291,9 @@ fn Problem.branches(self, candidates: [Candidate], at: Size) -> List<Candidate> 
 
       if not plan.allows(@shader.nodes[at], stage, candidate.stages) { continue }
       var tried = @placed(candidate, at, stage)
-      tried.waiting += affected.count(each => tried.waits(each.value, each.read_after)) - waited
-      if tried.sure_slots <= @slot_limit { next.push(tried) }
+      tried.waiting =
+        tried.waiting.minus(waited).plus(@waiting(tried, affected, each => each.read_after))
+      if tried.sure.is_within(capacity) { next.push(tried) }
     }
   }
 
@@ -298,17 +314,15 @@ fn Problem.placed(self, candidate: Candidate, at: Size, stage: Stage) -> Candida
   proof placing_is_sound(self, candidate.stages, tried.stages, at, stage)
   proof firsts_are_among_twins(self, tried.stages)
   proof cost_of_one_move(self, candidate.stages, tried.stages, at, stage)
-  proof sure_slots_are_counted(self, candidate.is_passed, candidate.stages, at)
   first = sharing.find_first(@shader, tried.stages, tried.firsts, at, from: @twins[at])
   tried.firsts[at] = first
 
   tried.cost -= node.cost() * @workload.runs(node.written)
   if first == at { tried.cost += node.cost() * @workload.runs(stage) }
 
-  if Int(@readers[at].last_fixed) > Int(stage) { tried.pass(at) }
+  if Int(@readers[at].last_fixed) > Int(stage) { @pass(edit tried, at) }
   spec settled = tried
   for done, input in node.inputs {
-    invariant tried.sure_slots == tried.is_passed.count(it => it)
     invariant every slot, is_passed in tried.is_passed {
       is_passed
         == (settled.is_passed[slot] or any value in node.inputs[..done] {
@@ -316,18 +330,17 @@ fn Problem.placed(self, candidate: Candidate, at: Size, stage: Stage) -> Candida
         })
     }
 
-    if Int(stage) > Int(tried.stages[input]) { tried.pass(input) }
+    if Int(stage) > Int(tried.stages[input]) { @pass(edit tried, input) }
   }
 
-  proof sure_slots_are_counted(self, tried.is_passed, tried.stages, at + 1)
   tried
 }
 
-fn Candidate.pass(edit self, value: Size) {
-  first = @firsts[value]
-  if not @is_passed[first] {
-    @is_passed[first] = true
-    @sure_slots += 1
+fn Problem.pass(self, edit candidate: Candidate, value: Size) {
+  first = candidate.firsts[value]
+  if not candidate.is_passed[first] {
+    candidate.is_passed[first] = true
+    candidate.sure = candidate.sure.plus(@load_of(candidate.stages, first))
   }
 }
 
@@ -362,9 +375,22 @@ fn last_read(shader: Network, readers: Readers, from: Int) -> Stage {
   last
 }
 
-// Whether a value that's to be read in this stage needs a slot, and has none yet.
-fn Candidate.waits(self, value: Size, read_in: Stage) -> Bool {
-  Int(read_in) > Int(@stages[value]) and not @is_passed[@firsts[value]]
+// The room for those of the values that are still to be read in a later stage, and have none yet.
+fn Problem.waiting(
+  self,
+  candidate: Candidate,
+  affected: [Affected],
+  read_in: fn(Affected) -> Stage,
+) -> Load {
+  var total = Load {}
+  for each in affected {
+    if Int(read_in(each)) > Int(candidate.stages[each.value])
+        and not candidate.is_passed[candidate.firsts[each.value]] {
+      total = total.plus(@load_of(candidate.stages, each.value))
+    }
+  }
+
+  total
 }
 
 // The values that matter both to a decision before `at` and to one that's still to be made.
@@ -380,8 +406,14 @@ fn Problem.frontier(self, at: Int) -> List<Size> {
   frontier
 }
 
+data Score { sure: Load, cost: Int }
+
+fn Score.is_as_good_as(self, other: Score) -> Bool {
+  @cost <= other.cost and @sure.is_within(other.sure)
+}
+
 // Two candidates that agree on the frontier have the same moves left, at the same prices. So one is
-// dropped if the other is no dearer and takes no more slots.
+// dropped if the other is no dearer and takes no more room by any measure.
 fn without_dominated(
   take candidates: List<Candidate>,
   frontier: [Size],
@@ -398,19 +430,25 @@ fn without_dominated(
     any kept in result { dominates(kept, dropped, frontier, twins) }
   }
 
-  candidates.sort_by(candidate => (candidate.sure_slots, candidate.cost))
+  candidates.sort_by(candidate => (candidate.sure, candidate.cost))
   spec sorted = candidates
 
   may_repeat = frontier.filter(value => twins[value] != value)
-  var kept = List<Candidate>(), lowest_cost = Map<(List<u8>, List<Position>), Int>()
+  var kept = List<Candidate>(), scores = Map<(List<u8>, List<Position>), List<Score>>()
   for done, candidate in take candidates {
     invariant every one in kept { sorted[..done].has(one) }
     invariant every dropped in sorted[..done] {
       any one in kept { dominates(one, dropped, frontier, twins) }
     }
 
-    invariant every key, cost in lowest_cost {
-      any one in kept { one.cost == cost and is_key(key, one, frontier, may_repeat) }
+    invariant every key, rivals in scores {
+      every rival in rivals {
+        any one in kept {
+          one.cost == rival.cost
+            and one.sure == rival.sure
+            and is_key(key, one, frontier, may_repeat)
+        }
+      }
     }
 
     states = frontier.map(value => {
@@ -419,10 +457,15 @@ fn without_dominated(
 
     key = (states, may_repeat.map(value => candidate.firsts[value]))
 
-    // They're sorted by slots, so only their costs are left to compare.
-    prove every one in kept { one.sure_slots <= candidate.sure_slots }
-    if lowest_cost.get(key) is some(cost) and cost <= candidate.cost { continue }
-    lowest_cost[key] = candidate.cost
+    score = Score { sure: candidate.sure, cost: candidate.cost }
+    edit rivals = scores.get_or_insert(key, [])
+    if rivals.any(rival => rival.is_as_good_as(score)) { continue }
+
+    // They're sorted, so those to come take at least as much by the first measure that counts. A
+    // rival that's only better by that one has nothing left to beat.
+    lightest = Score { ..score, sure: Load { ..score.sure, values: 0, corner_numbers: 0 } }
+    rivals.retain(rival => not lightest.is_as_good_as(rival))
+    rivals.push(score)
     kept.push(candidate)
   }
 
@@ -432,21 +475,17 @@ fn without_dominated(
 // Keeps the cheapest candidate for each number of slots, and then the next cheapest for each, until
 // there are `width`. Keeping just the cheapest of all would spend every slot on the first nodes.
 // Slots are counted both ways, so that a candidate halfway through moves that free them survives.
-fn thinned(take candidates: List<Candidate>, slot_limit: Size, width: Int) -> List<Candidate> {
-  proved require every candidate in candidates {
-    0 <= candidate.sure_slots <= 1 << 48 and candidate.waiting.abs() <= 1 << 48
-  }
-
+fn thinned(take candidates: List<Candidate>, limits: Limits, width: Int) -> List<Candidate> {
   proved require width <= max_width
   claim never panics
   claim every kept in result { (old candidates).has(kept) }
 
-  candidates.sort_by(candidate => (candidate.cost, candidate.sure_slots + candidate.waiting))
+  candidates.sort_by(candidate => (candidate.cost, candidate.sure.plus(candidate.waiting)))
 
   bands = max(width / 2, 1)
   by_slots =
-    ranks(candidates.map(candidate => slot_limit - candidate.sure_slots - candidate.waiting), bands)
-  by_sure_slots = ranks(candidates.map(candidate => slot_limit - candidate.sure_slots), bands)
+    ranks(candidates.map(candidate => candidate.sure.plus(candidate.waiting).spare(limits)), bands)
+  by_sure_slots = ranks(candidates.map(candidate => candidate.sure.spare(limits)), bands)
 
   var ranked = List<(Int, Candidate)>()
   for at, candidate in take candidates {
@@ -464,26 +503,29 @@ fn thinned(take candidates: List<Candidate>, slot_limit: Size, width: Int) -> Li
   kept
 }
 
-// For each number of spare slots, how many before it are in the same band. A band is one number, or
-// more if it would otherwise take too many bands. None has both candidates that fit and ones that
-// don't, so the cheapest that fits is always first in its band.
-fn ranks(spare_slots: [Int], bands: Int) -> List<Int> {
-  proved require bands > 0 and every spare in spare_slots { spare.abs() <= 1 << 57 }
+// For each pair of amounts of spare room, how many before it are in the same band of both. A band
+// is one amount, or more if it would otherwise take too many bands. None has both candidates that
+// fit and ones that don't, so the cheapest that fits is always first in its band.
+fn ranks(spare: [(Int, Int)], bands: Int) -> List<Int> {
   claim never panics
-  claim result.size == spare_slots.size
+  claim result.size == spare.size
 
-  lowest = spare_slots.min() else return []
-  highest = spare_slots.max() else return []
-  band_size = (highest - lowest + 1).ceil_div(bands)
+  // The limits share the bands evenly, unless one of them needs fewer.
+  (first_range, second_range) = (range(spare.map(pair => pair.0)), range(spare.map(pair => pair.1)))
+  first_bands = min(first_range, max(bands.isqrt(), bands / second_range))
+  sizes = (first_range.ceil_div(first_bands), second_range.ceil_div(bands / first_bands))
 
-  var found = List<Int>(), seen = Map<Int, Int>()
-  for done, spare in spare_slots {
+  var found = List<Int>(), seen = Map<(Int, Int), Int>()
+  for done, (first, second) in spare {
     invariant every _, count in seen { count <= done }
 
-    edit count = seen.get_or_insert(spare.floor_div(band_size), 0)
+    edit count = seen.get_or_insert((first.floor_div(sizes.0), second.floor_div(sizes.1)), 0)
     found.push(count)
     count += 1
   }
 
   found
 }
+
+// How many whole numbers there are from the lowest of these to the highest.
+fn range(amounts: [Int]) -> Int { (amounts.max() else 0) - (amounts.min() else 0) + 1 }

@@ -1,7 +1,7 @@
 import random
 import ./model
 import ./operation { Operation }
-import ./samples { add, apply, input, random_shader, repetitive_shader, square }
+import ./samples { add, apply, input, random_shader, repetitive_shader, square, with_random_widths }
 
 const frame = Workload { objects: 1, corners: 100, pixels: 10_000 }
 
@@ -13,8 +13,8 @@ test "the last slot goes to the work that saves most" {
     shader.add_output("out", apply(edit shader, Operation { ..copy square, cost }, [time]))
   }
 
-  expect cheapest(shader, 2, frame).stages == [:object, :pixel, :object, :pixel]
-  expect cheapest(shader, 0, frame) == Outcome { stages: none, is_exact: true }
+  expect cheapest(shader, :in_all(2), frame).stages == [:object, :pixel, :object, :pixel]
+  expect cheapest(shader, :in_all(0), frame) == Outcome { stages: none, is_exact: true }
 }
 
 test "moves that only fit together are found" {
@@ -24,14 +24,16 @@ test "moves that only fit together are found" {
   sum = apply(edit shader, add, [wave, doubled])
   shader.add_output("a", apply(edit shader, square, [sum]))
   shader.add_output("b", apply(edit shader, add, [sum, sum]))
-  expect cheapest(shader, 1, frame).stages == [:object, :object, :object, :object, :pixel, :pixel]
+  expect cheapest(shader, :in_all(1), frame).stages
+    == [:object, :object, :object, :object, :pixel, :pixel]
 }
 
 test "work stays at pixels if a mesh has more corners than pixels" {
   var shader = Network()
   uv = input(edit shader, "uv", :corner)
   shader.add_output("color", apply(edit shader, add, [uv, uv]))
-  expect cheapest(shader, 8, Workload { ..frame, corners: 20_000 }).stages == [:corner, :pixel]
+  expect cheapest(shader, :in_all(8), Workload { ..frame, corners: 20_000 }).stages
+    == [:corner, :pixel]
 }
 
 test "the search finds what trying every placement does" {
@@ -45,7 +47,7 @@ test "the search finds what trying every placement does" {
       Workload { objects: 1 + rng.below(5), corners: 1 + rng.below(5), pixels: 1 + rng.below(5) }
     }
 
-    found = cheapest(shader, slot_limit, workload)
+    found = cheapest(shader, :in_all(slot_limit), workload)
     expect found.is_exact
     expect found.stages.map(stages => model.cost(shader, stages, workload))
       == model.lowest_cost(shader, slot_limit, workload)
@@ -81,13 +83,43 @@ fn expect_cheapest(edit rng: random.Rng, shader: Network) {
         .filter(at => slots[at] <= slot_limit)
         .map(at => costs[at])
         .min()
-      full = cheapest(shader, slot_limit, workload)
+      full = cheapest(shader, :in_all(slot_limit), workload)
       expect full.is_exact
-      for found in [full, cheapest(shader, slot_limit, workload, effort: rng.below(100))] {
+      for found in [full, cheapest(shader, :in_all(slot_limit), workload, effort: rng.below(100))] {
         if found.stages is some(stages) { expect model.is_legal(shader, stages, slot_limit) }
         if found.is_exact {
           expect found.stages.map(stages => model.cost(shader, stages, workload)) == lowest
         }
+      }
+    }
+  }
+}
+
+test "under two limits, an exact search is the cheapest, and any search finds a fit if it's written so" (
+  seed: u32,
+) {
+  var rng = random.new(seed)
+  drawn = if rng.below(2) == 0 {
+    random_shader(edit rng, 8 + rng.below(23), reach: 2 + rng.below(12))
+  } else {
+    repetitive_shader(edit rng, 3 + rng.below(5), uses: 2)
+  }
+
+  shader = with_random_widths(edit rng, drawn)
+  as_written = model.slots_by_kind(shader, plan.written_stages(shader))
+  for (corner, object), lowest in model.lowest_costs_by_kind(shader, frame) {
+    full = cheapest(shader, :by_kind(corner, object), frame)
+    expect full.is_exact
+    for found in [full, cheapest(shader, :by_kind(corner, object), frame, effort: rng.below(100))] {
+      if found.stages is some(stages) {
+        taken = model.slots_by_kind(shader, stages)
+        expect taken.0 <= corner and taken.1 <= object
+      } else {
+        expect as_written.0 > corner or as_written.1 > object
+      }
+
+      if found.is_exact {
+        expect found.stages.map(stages => model.cost(shader, stages, frame)) == lowest
       }
     }
   }
@@ -98,11 +130,11 @@ test "a search that's cut short says so, and its answer is still legal" {
   for _ in 0..100 {
     shader = random_shader(edit rng, 30)
     slot_limit = plan.passed_values(shader, plan.written_stages(shader)).size + rng.below(3)
-    hurried = cheapest(shader, slot_limit, frame, effort: 60)
+    hurried = cheapest(shader, :in_all(slot_limit), frame, effort: 60)
     stages = hurried.stages else panic("it fits as it's written")
     expect model.is_legal(shader, stages, slot_limit)
     if hurried.is_exact {
-      expect hurried == cheapest(shader, slot_limit, frame)
+      expect hurried == cheapest(shader, :in_all(slot_limit), frame)
     } else {
       inexact += 1
     }
@@ -128,7 +160,8 @@ test "a hurried search finds a fit that takes long runs of moves" {
     shader.add_output("b", apply(edit shader, add, [sum, sum]))
   }
 
-  stages = cheapest(shader, 8, frame, effort: 50_000).stages else panic("eight slots fit it")
+  stages =
+    cheapest(shader, :in_all(8), frame, effort: 50_000).stages else panic("eight slots fit it")
   expect model.is_legal(shader, stages, 8) and stages.count(stage => stage == :pixel) == 16
 }
 
@@ -138,13 +171,18 @@ test "a hurried search still finds a fit for a shader with twins that fits as it
   var rng = random.new(seed)
   shader = repetitive_shader(edit rng, 30, uses: 3)
   slot_limit = plan.passed_values(shader, plan.written_stages(shader)).size
-  stages = cheapest(shader, slot_limit, frame, effort: 200).stages else panic("it fits")
+  stages = cheapest(shader, :in_all(slot_limit), frame, effort: 200).stages else panic("it fits")
   expect model.is_legal(shader, stages, slot_limit)
 }
 
 test "thinning bounds its bands, and keeps what fits apart from what doesn't" {
-  expect ranks([-2, -1, 0, 1, 0], 9) == [0, 0, 0, 0, 1]
-  expect ranks([-2, -1, 0, 1, 0], 2) == [0, 1, 0, 1, 2]
+  amounts = [-2, -1, 0, 1, 0]
+  for spare in [amounts.map(amount => (amount, 0)), amounts.map(amount => (0, amount))] {
+    expect ranks(spare, 9) == [0, 0, 0, 0, 1]
+    expect ranks(spare, 2) == [0, 1, 0, 1, 2]
+  }
+
+  expect ranks([(0, 0), (3, 0), (1, 1), (0, 3), (2, 1), (0, 0)], 4) == [0, 0, 1, 0, 1, 2]
 }
 
 test "if the earliest stages fit, even the most hurried search finds a fit" {
@@ -160,7 +198,7 @@ test "if the earliest stages fit, even the most hurried search finds a fit" {
     var sum = values[0]
     for value in values[1..] { sum = apply(edit shader, add, [sum, value]) }
     shader.add_output("color", sum)
-    stages = cheapest(shader, 1, dense, effort: 0).stages else panic("one slot fits it")
+    stages = cheapest(shader, :in_all(1), dense, effort: 0).stages else panic("one slot fits it")
     expect model.is_legal(shader, stages, 1)
   }
 }

@@ -86,8 +86,8 @@ fn show_plan(
   target: Target,
 ) -> Placement {
   // The plan is made for the slots and the frame that were asked for.
-  claim before proposal.propose(_, slot_limit, frame) {
-    slot_limit == target.slot_limit
+  claim before proposal.propose(_, asked, frame) {
+    asked == :in_all(target.slot_limit)
       and frame.objects == target.objects
       and frame.corners == target.corners
       and frame.pixels == target.pixels
@@ -97,7 +97,7 @@ fn show_plan(
   workload = Workload { objects: target.objects, corners: target.corners, pixels: target.pixels }
   request.compute(() => {
     expanded = expand_or_refuse(shader, used)
-    proposed = proposal.propose(expanded.network, target.slot_limit, workload) catch e {
+    proposed = proposal.propose(expanded.network, :in_all(target.slot_limit), workload) catch e {
       fail no_fit_error(e)
     }
 
@@ -106,7 +106,7 @@ fn show_plan(
 }
 
 fn no_fit_error(no_fit: NoFit) -> error.Error {
-  written: error.Sentence = "As it's written, the shader takes {no_fit.slots_as_written}."
+  written: error.Sentence = "As it's written, the shader takes {no_fit.as_written.in_all}."
   if no_fit.is_certain {
     error.new(422, "No placement fits these slots. {written}", code: "too_few_slots")
   } else {

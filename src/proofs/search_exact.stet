@@ -19,9 +19,7 @@ spec fn finished(stages: [Stage], at: Int, rival: [Stage]) -> [Stage] {
   )
 }
 
-spec fn Problem.is_legal(self, stages: [Stage]) -> Bool {
-  plan.is_legal(@shader, :in_all(@slot_limit), stages)
-}
+spec fn Problem.is_legal(self, stages: [Stage]) -> Bool { plan.is_legal(@shader, @limits, stages) }
 
 spec fn Problem.can_match(self, stages: [Stage], at: Int, rival: [Stage]) -> Bool {
   @is_legal(finished(stages, at, rival)) and @cost(finished(stages, at, rival)) <= @cost(rival)
@@ -114,7 +112,7 @@ spec fn Problem.has_branch(
       and at < candidate.stages.size
       and (stage == @shader.nodes[at].written
         or plan.may_move(@shader.nodes[at], stage, candidate.stages))
-      and @sure_slots(candidate.stages.with_item_at(at, stage), at + 1) <= @slot_limit {
+      and @may_fit(candidate.stages.with_item_at(at, stage), at + 1) {
     any tried in next { tried.stages == candidate.stages.with_item_at(at, stage) }
   }
 }
@@ -184,7 +182,7 @@ proof fn sure_slots_are_taken(problem: Problem, stages: [Stage], whole: [Stage],
   }
 
   require 0 <= at <= whole.size
-  claim problem.sure_slots(stages, at) <= plan.slots_taken(problem.shader, whole)
+  claim if problem.is_legal(whole) { problem.may_fit(stages, at) }
 
   sure_slots_stay(problem, stages, whole, at)
   all_slots_are_sure(problem, whole)
@@ -260,7 +258,7 @@ spec fn agree(a: Candidate, b: Candidate, frontier: [Size], twins: [Position]) -
 }
 
 spec fn dominates(a: Candidate, b: Candidate, frontier: [Size], twins: [Position]) -> Bool {
-  agree(a, b, frontier, twins) and a.sure_slots <= b.sure_slots and a.cost <= b.cost
+  agree(a, b, frontier, twins) and a.sure.is_within(b.sure) and a.cost <= b.cost
 }
 
 spec fn is_key(
@@ -296,7 +294,7 @@ proof fn untouched_is_as_written(problem: Problem, candidate: Candidate, at: Int
   claim candidate.stages[value] == problem.shader.nodes[value].written
   claim candidate.firsts[value] == value
   claim candidate.is_passed[value]
-    == (problem.twins[value] == value
+    == (problem.is_settled(value)
       and Int(problem.readers[value].last_fixed) > Int(problem.shader.nodes[value].written))
 
   firsts_are_among_twins(problem, candidate.stages)
@@ -421,8 +419,10 @@ proof fn finishing_takes_the_same_slots(
   require problem.finishes(whole_a, a, at), problem.finishes(whole_b, b, at)
   require problem.agree_where_open(a, b, at), problem.are_alike(whole_a, whole_b, at)
   require every value in at..whole_a.size { whole_a[value] == whole_b[value] }
-  claim plan.slots_taken(problem.shader, whole_a) - a.sure_slots
-    == plan.slots_taken(problem.shader, whole_b) - b.sure_slots
+  claim every measure: Measure {
+    problem.sure_load(whole_a, whole_a.size, measure) - a.sure.of(measure)
+      == problem.sure_load(whole_b, whole_b.size, measure) - b.sure.of(measure)
+  }
 
   size = whole_a.size
   gains_are_alike(problem, whole_a, whole_b, at)
@@ -434,8 +434,6 @@ proof fn finishing_takes_the_same_slots(
       == Int(problem.has_slot(whole_b, size, first)) - Int(problem.has_slot(b.stages, at, first))
   }
 
-  prove problem.sure_slots(whole_a, size) - problem.sure_slots(a.stages, at)
-    == problem.sure_slots(whole_b, size) - problem.sure_slots(b.stages, at)
   all_slots_are_sure(problem, whole_a)
   all_slots_are_sure(problem, whole_b)
 }
@@ -538,7 +536,8 @@ proof fn the_end_has_the_cheapest(problem: Problem, candidates: [Candidate]) {
   claim every rival: List<Stage> {
     if problem.misses_nothing(candidates, problem.shader.nodes.size) and problem.is_legal(rival) {
       any candidate in candidates {
-        candidate.sure_slots <= problem.slot_limit and candidate.cost <= problem.cost(rival)
+        candidate.sure.is_within(load.capacity(problem.limits))
+          and candidate.cost <= problem.cost(rival)
       }
     }
   }

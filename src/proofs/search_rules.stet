@@ -54,7 +54,7 @@ spec fn Problem.first_so_far(self, stages: [Stage], at: Int, value: Int) -> Int 
 // Whether a value is passed, and its first is settled, wherever the nodes from `at` on are placed.
 spec fn Problem.is_sure(self, stages: [Stage], at: Int, value: Int) -> Bool {
   0 <= value < stages.size == @readers.size
-    and (value < at or @twins[value] == value)
+    and (value < at or @is_settled(value))
     and (Int(@readers[value].last_fixed) > Int(stages[value])
       or any reader in @readers[value].changeable {
         reader < at and reader < stages.size and Int(stages[reader]) > Int(stages[value])
@@ -67,8 +67,25 @@ spec fn Problem.has_slot(self, stages: [Stage], at: Int, first: Int) -> Bool {
   }
 }
 
-spec fn Problem.sure_slots(self, stages: [Stage], at: Int) -> Int {
-  range_list(0, @shader.nodes.size).count(first => @has_slot(stages, at, first))
+// What it takes to pass a value, by one measure.
+spec fn Problem.weight(self, stages: [Stage], value: Int, measure: Measure) -> Int {
+  stage = stages.get(value) else return 0
+  width = @shader.widths.get(value) else return 0
+  load.of_value(@limits, stage, width).of(measure)
+}
+
+spec fn Problem.sure_weight(self, stages: [Stage], at: Int, first: Int, measure: Measure) -> Int {
+  if @has_slot(stages, at, first) { @weight(stages, first, measure) } else { 0 }
+}
+
+spec fn Problem.sure_load(self, stages: [Stage], at: Int, measure: Measure) -> Int {
+  range_list(0, @shader.nodes.size).sum(first => @sure_weight(stages, at, first, measure))
+}
+
+spec fn Problem.may_fit(self, stages: [Stage], at: Int) -> Bool {
+  every measure: Measure {
+    @sure_load(stages, at, measure) <= load.capacity(@limits).of(measure)
+  }
 }
 
 // What's true of a candidate once the nodes before `at` are decided.
@@ -83,9 +100,13 @@ spec fn Problem.is_sound(self, candidate: Candidate, at: Int) -> Bool {
     and (every first, is_passed in candidate.is_passed {
       is_passed == @has_slot(candidate.stages, at, first)
     })
-    and candidate.sure_slots == @sure_slots(candidate.stages, at)
+    and (every measure: Measure {
+      candidate.sure.of(measure) == @sure_load(candidate.stages, at, measure)
+    })
     and candidate.cost == @cost_so_far(candidate.stages, at)
-    and candidate.waiting.abs() <= (at + 1) * estimate.max_costed_nodes
+    and every measure: Measure {
+      candidate.waiting.of(measure).abs() <= (at + 1) * 16 * estimate.max_costed_nodes
+    }
 }
 
 spec fn Problem.are_sound(self, candidates: [Candidate], at: Int) -> Bool {
@@ -108,12 +129,6 @@ spec fn Problem.passes(self, stages: [Stage], at: Int, stage: Stage, value: Int)
     } else {
       @shader.nodes[at].inputs.has(value) and Int(stage) > Int(stages[value])
     }
-}
-
-proof fn sure_slots_are_counted(problem: Problem, is_passed: [Bool], stages: [Stage], at: Int) {
-  require is_passed.size == problem.shader.nodes.size
-  require every first, flag in is_passed { flag == problem.has_slot(stages, at, first) }
-  claim is_passed.count(it => it) == problem.sure_slots(stages, at)
 }
 
 // What deciding the node `at` does to the rules, the firsts and the slots.
@@ -186,13 +201,13 @@ proof fn all_slots_are_sure(problem: Problem, stages: [Stage]) {
     plan.takes_slot(problem.shader, stages, first) == problem.has_slot(stages, stages.size, first)
   }
 
-  claim plan.slots_taken(problem.shader, stages) == problem.sure_slots(stages, stages.size)
+  claim plan.fits(problem.shader, problem.limits, stages) == problem.may_fit(stages, stages.size)
 }
 
 proof fn the_end_has_the_totals(problem: Problem, candidates: [Candidate]) {
   require problem.are_sound(candidates, problem.shader.nodes.size)
   claim every candidate in candidates {
-    candidate.sure_slots == plan.slots_taken(problem.shader, candidate.stages)
+    candidate.sure.is_within(load.capacity(problem.limits)) == problem.is_legal(candidate.stages)
       and candidate.cost == problem.cost(candidate.stages)
   } by {
     all_slots_are_sure(problem, candidate.stages)
