@@ -14,12 +14,13 @@ import ./drawn
 import ./estimate { Workload }
 import ./expand { Library }
 import ./model
-import ./operation { Blend, Operation, Stage }
+import ./operation { Blend, Name, Operation, Stage, Width }
+import ./packing { Slots, Spot }
 import ./plan
 import ./proposal
 import ./reading
-import ./report
-import ./definition
+import ./report { Placement }
+import ./definition { Input, Output, Reference, Step }
 
 with scenarios
 
@@ -464,6 +465,262 @@ test "a plan follows the catalog as it is now" {
   })
 }
 
+// ## Two kinds of slot
+
+const dot: Str = `{"arity":2,"cost":2,"blend":"safe_if_one_varies"}`
+
+fn record_operations_with_widths() {
+  for (name, body) in [
+    ("add", `{"arity":2,"cost":1,"blend":"safe","width":"widest"}`),
+    ("mul", `{"arity":2,"cost":1,"blend":"safe_if_one_varies","width":"widest"}`),
+    ("sin", `{"arity":1,"cost":8,"blend":"unsafe","width":"widest"}`),
+    ("sample", `{"arity":1,"cost":20,"blend":"unsafe","earliest":"pixel"}`),
+  ] {
+    expect admin().put("/operations/{name}", body).status() == 204
+  }
+
+  expect admin().put("/operations/dot", with_width(dot, "1")).status() == 204
+}
+
+// Reads a list such as "uv:2 k", in which uv has the width 2 and k gives none.
+fn inputs_in(stage: Stage, list: Str) -> List<Input> {
+  list.words().map(word => {
+    (name, width) = word.cut(':')
+    Input { name, stage, width: if width?.to_int() is some(number) { Width(number) } else { none } }
+  })
+}
+
+// Reads a node such as "x dot n l", which is x = dot(n, l).
+fn step(line: Str) -> Step {
+  words = line.words().list()
+  Step {
+    name: words[0],
+    operation: Name(words[1]),
+    inputs: words[2..].map(word => Reference(word)),
+  }
+}
+
+// Adds the server's first shader.
+fn submit(corner_inputs: Str, object_inputs: Str, nodes: [Step], outputs: Str) {
+  shader = definition.Shader {
+    name: "case",
+    inputs: inputs_in(:corner, corner_inputs) + inputs_in(:object, object_inputs),
+    nodes,
+    outputs: outputs.words().map(name => Output { name, from: name }),
+  }
+
+  expect admin().post("/shaders", json.encode(shader)).int_at("id") == 1
+}
+
+fn ask(limits: Str) -> Reply {
+  admin().get("/shaders/1/plan?corners=1000&pixels=1000000&{limits}")
+}
+
+fn is_refused_at(corner: Int, object: Int) -> Bool {
+  reply = ask("corner_slots={corner}&object_slots={object}")
+  reply.status() == 422 and reply.text_at("code") == "too_few_slots"
+}
+
+fn plan_at(corner: Int, object: Int) -> Placement {
+  reply = ask("corner_slots={corner}&object_slots={object}")
+  expect reply.int_at("corner_slots.limit") == corner
+    and reply.int_at("object_slots.limit") == object
+  expect reply.json_at("is_optimal") == "true" and not reply.body.contains("slot_limit")
+  json.decode<Placement>(reply.body)
+}
+
+// Such as "uv 0.0, c 0.2", which has each value's slot and offset.
+fn spots(planned: Placement, slots: Slots?) -> Text {
+  (slots?.layout else panic("it has layouts"))
+    .map(spot => "{planned.nodes[spot.id].names[0]} {spot.slot}.{spot.offset}")
+    .join(", ")
+}
+
+fn moved_to(stage: Stage, planned: Placement) -> List<Text> {
+  planned.nodes
+    .filter(node => node.placed == stage and node.written != stage)
+    .map(node => copy node.names[0])
+}
+
+test "each kind of value is packed in its own slots, and slot_limit still counts values" {
+  with_server(() => {
+    submit("a:3 b:2 c:1 d:2 e:3", "m:9 t:1 k", [], "a b c d e m t k")
+    planned = plan_at(3, 5)
+    expect planned.savings == 0 and planned.corner_slots?.used == 3
+    expect spots(planned, planned.corner_slots) == "a 0.0, b 2.0, c 0.3, d 2.2, e 1.0"
+    expect ask("corner_slots=3&object_slots=5").json_at("object_slots")
+      == `{"limit":5,"used":5,"layout":[{"id":5,"slot":0,"offset":0,"width":9},`
+        + `{"id":6,"slot":4,"offset":0,"width":1},{"id":7,"slot":3,"offset":0,"width":4}]}`
+    expect is_refused_at(2, 5) and is_refused_at(3, 4)
+
+    counted = ask("slot_limit=8")
+    expect counted.int_at("slot_limit") == 8 and not counted.body.contains("_slots")
+    expect ask("slot_limit=7").text_at("code") == "too_few_slots"
+  })
+}
+
+test "no value is split to make a shader fit" {
+  with_server(() => {
+    submit("a:3 b:3 c:3 d:3", "", [], "a b c d")
+    planned = plan_at(4, 0)
+    expect is_refused_at(3, 0)
+      and spots(planned, planned.corner_slots) == "a 0.0, b 1.0, c 2.0, d 3.0"
+  })
+}
+
+test "work moves to make narrower values, and a refusal says what each kind takes as it's written" {
+  with_server(() => {
+    record_operations_with_widths()
+    submit(
+      "n:3 p:3",
+      "l:3",
+      ["x dot n l", "y dot p l", "a sin x", "b sin y"].map(it => step(it)),
+      "a b",
+    )
+    planned = plan_at(1, 1)
+    expect planned.savings == 3_996_000 and spots(planned, planned.corner_slots) == "x 0.0, y 0.1"
+    expect is_refused_at(0, 1)
+    expect ask("corner_slots=0&object_slots=1").contains("takes 2 corner slots and 1 object slot.")
+  })
+}
+
+test "the room goes to the work that saves most, by the widths in the catalog as it is now" {
+  with_server(() => {
+    record_operations_with_widths()
+    nodes = ["m mul uv big", "a add m big", "b mul uv small", "c dot uv small"].map(it => step(it))
+    submit("uv:2", "big:4 small:2", nodes, "uv a b c")
+    traced = json.decode<report.Trace>(admin().get("/shaders/1/trace").body).nodes
+    expect traced.map(node => "{node.names[0]}:{node.width}").join(" ")
+      == "uv:2 big:4 m:4 a:4 small:2 b:2 c:1"
+
+    for (corner, moved, savings, layout) in [
+      (1, "c", 1_998_000, "uv 0.0, c 0.2"),
+      (2, "m a c", 3_996_000, "uv 1.0, a 0.0, c 1.2"),
+      (3, "m a b c", 4_995_000, "uv 1.0, a 0.0, b 1.2, c 2.0"),
+    ] {
+      planned = plan_at(corner, 2)
+      expect moved_to(:corner, planned).join(" ") == moved and planned.savings == savings
+      expect spots(planned, planned.corner_slots) == layout
+    }
+
+    expect admin().put("/operations/dot", dot).status() == 204
+    wider = plan_at(1, 2)
+    expect wider.nodes[6].width == 4
+      and moved_to(:corner, wider) == ["b"]
+      and wider.savings == 999_000
+  })
+}
+
+test "work on per-object values goes to whichever kind of slot has room" {
+  with_server(() => {
+    record_operations_with_widths()
+    submit("", "t:1 k:3", [step("s sin t"), step("u add t t")], "t k s u")
+    expect plan_at(0, 1).nodes.all(node => node.placed == node.written)
+
+    blended = plan_at(8, 1)
+    expect moved_to(:corner, blended) == ["u"] and moved_to(:object, blended).is_empty()
+    expect blended.savings == 999_000
+
+    roomy = plan_at(0, 2)
+    expect moved_to(:object, roomy) == ["s", "u"] and roomy.savings == 8_999_991
+    expect spots(roomy, roomy.object_slots) == "t 0.3, k 0.0, s 1.0, u 1.1"
+  })
+}
+
+test "a value that's written at the corners can give up its corner slot, and is laid out once" {
+  with_server(() => {
+    record_operations_with_widths()
+    submit("", "time:3", [Step { ..step("x sin time"), stage: :corner }, step("y sin time")], "x y")
+    planned = plan_at(0, 1)
+    expect moved_to(:object, planned) == ["x", "y"] and planned.nodes[2].same_as == 1
+    expect planned.savings == 8_007_992
+    expect planned.object_slots?.layout == [Spot { id: 1, slot: 0, offset: 0, width: 3 }]
+    expect planned.corner_slots == Slots { limit: 0, used: 0, layout: [] }
+  })
+}
+
+test "as many of a group's 30 uses move as the corner slots have room for" {
+  with_server(() => {
+    record_operations_with_widths()
+    layer = definition.Group {
+      name: "layer",
+      inputs: ["uv", "tiling", "shift"],
+      nodes: ["m mul uv tiling", "a add m shift", "texel sample a"].map(it => step(it)),
+      outputs: [Output { name: "texel", from: "texel" }],
+    }
+
+    group = admin().post("/groups", json.encode(layer)).int_at("id")
+    var nodes = List<Step>(), object_inputs = "", sum = "use0.texel"
+    for at in 0..30 {
+      object_inputs.add(" tiling{at}:2 shift{at}:2")
+      nodes.push(Step { name: "use{at}", group, inputs: ["uv", "tiling{at}", "shift{at}"] })
+      if at == 0 { continue }
+      nodes.push(step("sum{at} add {sum} use{at}.texel"))
+      sum = "sum{at}"
+    }
+
+    submit("uv:2", object_inputs, nodes, sum)
+    for (corner, uses, savings) in [
+      (8, 15, 29_970_000),
+      (14, 27, 53_946_000),
+      (15, 30, 59_940_000),
+    ] {
+      planned = plan_at(corner, 30)
+      expect moved_to(:corner, planned).size == 2 * uses and planned.savings == savings
+      expect spots(planned, planned.corner_slots).contains("uv") == (uses < 30)
+    }
+
+    expect is_refused_at(15, 29)
+  })
+}
+
+test "a plan takes slot_limit alone, or both of the other limits" {
+  with_server(() => {
+    submit("uv:2", "", [], "uv")
+    for limits in [
+      "",
+      "corner_slots=1",
+      "object_slots=1",
+      "slot_limit=1&corner_slots=1",
+      "slot_limit=1&object_slots=1",
+      "slot_limit=1&corner_slots=1&object_slots=1",
+      "slot_limit=&corner_slots=1&object_slots=1",
+      "corner_slots=-1&object_slots=1",
+      "corner_slots=1&object_slots=-1",
+    ] {
+      expect ask(limits).status() == 400
+    }
+
+    expect plan_at(1 << 56, 1 << 56).corner_slots?.used == 1
+  })
+}
+
+test "on a database from before widths, everything has the width 4, and plans are as they were" {
+  inserts: [Sql] = [
+    """
+      insert into operation (name, arity, cost, blend, earliest)
+      values ('add', 2, 1, 'safe', 'object'), ('sin', 1, 8, 'unsafe', 'object')
+      """,
+    """
+      insert into shader (owner_id, name, definition) values (1, 'old', '\{"name":"old",
+        "inputs":[\{"name":"t","stage":"object"},\{"name":"uv","stage":"corner"}],
+        "nodes":[\{"name":"wave","operation":"sin","inputs":["t"]},
+                 \{"name":"moved","operation":"add","inputs":["uv","wave"]}],
+        "outputs":[\{"name":"at","from":"moved"}]}')
+      """,
+  ]
+  test_db.run(main, database.Migrations.steps[..6], inserts: inserts, () => {
+    expect [0, 1].all(at => admin().get("/operations").int_at("items.{at}.width") == 4)
+    expect not admin().get("/shaders/1").contains("width")
+
+    planned = json.decode<Placement>(ask("slot_limit=3").body)
+    expect moved_to(:object, planned) == ["wave"] and moved_to(:corner, planned) == ["moved"]
+    expect planned.savings == 8_998_992 and planned.nodes.all(node => node.width == 4)
+  })
+}
+
+// ## Drawn shaders
+
 fn record(applied: Operation) {
   body = json.object()
     .put("arity", applied.arity)
@@ -565,6 +822,8 @@ test "drawn groups and shaders come through the database unchanged, and follow t
   })
 }
 
+// ## Quotas and access
+
 test "when two requests race for an account's last place, one is over quota" {
   inserts: [Sql] = [
     "insert into node_group (author_id, name, definition) select 1, 'x', 'null' from generate_series(1, 9999)",
@@ -621,7 +880,11 @@ fn set_up_engineer(name: Str) -> Customer {
     water.replace("water", name).replace("texel", name).replace(`"group":1`, "\"group\":{group}")
   for _ in 0..2 { expect engineer.post("/shaders", shader).status() == 201 }
   _ = engineer.get("/shaders?after={engineer.get("/shaders?limit=1").text_at("next")}")
-  _ = plan_for(engineer, 8, engineer.get("/shaders").int_at("items.0.id"))
+  id = engineer.get("/shaders").int_at("items.0.id")
+  _ = plan_for(engineer, 8, id)
+  _ = engineer.get(
+    "/shaders/{id}/plan?corner_slots=8&object_slots=8&objects=1&corners=100&pixels=10000"
+  )
   maintainer = add_account("{name}_maintainer", "maintainer")
   Customer {
     people: [engineer],
@@ -682,7 +945,10 @@ test "no reply to another account depends on whether Ann has a shader, except fo
       })
 
       for outsider in [bo, mo] { pry(outsider) }
-      worlds.also_get(["/shaders?limit=1", "/shaders/2/plan?slot_limit=3&corners=100&pixels=10000"])
+      worlds.also_get([
+        "/shaders?limit=1", "/shaders/2/plan?slot_limit=3&corners=100&pixels=10000",
+        "/shaders/2/plan?corner_slots=2&object_slots=1&corners=100&pixels=10000",
+      ])
     },
     except: ["POST /shaders"],
   )
@@ -712,7 +978,10 @@ test "no reply to another account depends on what's in Ann's shader" {
 
     // A maintainer's change is accepted whether or not it breaks someone's shader.
     _ = mo.put("/operations/mul", `{"arity":2,"cost":2,"blend":"unsafe","earliest":"pixel"}`)
-    worlds.also_get(["/shaders?limit=1", "/shaders/1/plan?slot_limit=1&corners=100&pixels=10000"])
+    worlds.also_get([
+      "/shaders?limit=1", "/shaders/1/plan?slot_limit=1&corners=100&pixels=10000",
+      "/shaders/1/plan?corner_slots=0&object_slots=0&corners=100&pixels=10000",
+    ])
   })
 }
 

@@ -12,6 +12,8 @@ import ./definition { Shader }
 import ./estimate { Runs, Workload }
 import ./expand { Expanded, Invalid, Library }
 import ./library
+import ./limits { Limits }
+import ./operation { Stage }
 import ./proposal { NoFit }
 import ./report { Placement, Trace }
 
@@ -77,7 +79,24 @@ fn show_trace(engineer: SignedIn<Text>, request: http.Request, id: Int) -> Trace
   request.compute(() => report.trace(expand_or_refuse(shader, used)))
 }
 
-data Target is http.Query { slot_limit: Size, objects: Runs = 1, corners: Runs, pixels: Runs }
+data Target {
+  slot_limit: Size?,
+  corner_slots: Size?,
+  object_slots: Size?,
+  objects: Runs = 1,
+  corners: Runs,
+  pixels: Runs,
+}
+
+Target is http.Query { null_is_none = false }
+
+fn Target.limits(self) -> Limits? {
+  match (@slot_limit, @corner_slots, @object_slots) {
+    (some(limit), none, none) => Limits.in_all(limit)
+    (none, some(corner), some(object)) => Limits.by_kind(corner, object)
+    else => none
+  }
+}
 
 fn show_plan(
   engineer: SignedIn<Text>,
@@ -87,31 +106,51 @@ fn show_plan(
 ) -> Placement {
   // The plan is made for the slots and the frame that were asked for.
   claim before proposal.propose(_, asked, frame) {
-    asked == :in_all(target.slot_limit)
+    match asked {
+      :in_all(limit) => target.slot_limit == some(limit)
+      :by_kind(corner, object) =>
+        target.corner_slots == some(corner) and target.object_slots == some(object)
+    }
       and frame.objects == target.objects
       and frame.corners == target.corners
       and frame.pixels == target.pixels
   }
 
+  asked = error.check_field(
+    "slot_limit",
+    target.limits(),
+    "has to be given alone, or else replaced by both corner_slots and object_slots",
+  )
+
   (shader, used) = load(engineer, id)
   workload = Workload { objects: target.objects, corners: target.corners, pixels: target.pixels }
   request.compute(() => {
     expanded = expand_or_refuse(shader, used)
-    proposed = proposal.propose(expanded.network, :in_all(target.slot_limit), workload) catch e {
-      fail no_fit_error(e)
+    proposed = proposal.propose(expanded.network, asked, workload) catch e {
+      fail no_fit_error(e, asked)
     }
 
     report.placement(proposed)
   })
 }
 
-fn no_fit_error(no_fit: NoFit) -> error.Error {
-  written: error.Sentence = "As it's written, the shader takes {no_fit.as_written.in_all}."
+fn no_fit_error(no_fit: NoFit, asked: Limits) -> error.Error {
+  taken = no_fit.as_written
+  amount: error.Sentence = match asked {
+    :in_all(_) => "{taken.in_all}"
+    :by_kind(_, _) => "{slots(taken.corner, :corner)} and {slots(taken.object, :object)}"
+  }
+
+  written: error.Sentence = "As it's written, the shader takes {amount}."
   if no_fit.is_certain {
     error.new(422, "No placement fits these slots. {written}", code: "too_few_slots")
   } else {
     error.new(422, "No placement was found that fits these slots. {written}", code: "no_fit_found")
   }
+}
+
+fn slots(count: Size, kind: Stage) -> error.Sentence {
+  if count == 1 { "1 {kind} slot" } else { "{count} {kind} slots" }
 }
 
 // A shader and all that it uses, as they are at one moment. Reports aren't saved, so none can rest
