@@ -15,8 +15,6 @@ pub data Load {
   object_halves: Int = 0,
 }
 
-pub Load is Ordered
-
 pub fn Load.of(self, measure: Measure) -> Int {
   match measure {
     :values => @values
@@ -43,6 +41,15 @@ pub fn Load.plus(self, other: Load) -> Load {
 
 pub fn Load.minus(self, other: Load) -> Load {
   by_measure(measure => @of(measure) - other.of(measure))
+}
+
+pub fn Load.at_least(self, floor: Load) -> Load {
+  by_measure(measure => max(@of(measure), floor.of(measure)))
+}
+
+// It's lower for a load that's within another, so it serves to sort them.
+pub fn Load.total(self) -> Int {
+  @values + @corner_numbers + @corner_halves + @object_numbers + @object_halves
 }
 
 pub fn Load.is_within(self, most: Load) -> Bool {

@@ -134,19 +134,19 @@ pub fn cheapest(
     proof branching_misses_nothing(problem, candidates, next, at)
 
     spec branched = next
-    frontier = problem.frontier(at + 1)
-    candidates = without_dominated(next, frontier, twins)
+    (frontier, harmless) = (problem.frontier(at + 1), problem.harmless_load(at + 1))
+    candidates = without_dominated(next, frontier, twins, harmless)
     proof dominance_misses_nothing(problem, branched, candidates, frontier, at + 1)
     if candidates.size > width {
       is_exact = false
-      candidates = thinned(candidates, limits, width)
+      candidates = thinned(candidates, limits, harmless, width)
     }
   }
 
   proof the_end_has_the_totals(problem, candidates)
   proof the_end_has_the_cheapest(problem, candidates)
   candidates.retain(candidate => candidate.sure.is_within(load.capacity(limits)))
-  if candidates.min_by(candidate => (candidate.cost, candidate.sure)) is some(best) {
+  if candidates.min_by(candidate => (candidate.cost, candidate.sure.total())) is some(best) {
     return Outcome { stages: best.stages, is_exact }
   }
 
@@ -406,6 +406,24 @@ fn Problem.frontier(self, at: Int) -> List<Size> {
   frontier
 }
 
+// A load that's sure to fit, whatever is decided from `at` on, so that taking less is worth
+// nothing. Without it, a generous limit on one kind of slot would multiply the candidates for the
+// other.
+fn Problem.harmless_load(self, at: Int) -> Load {
+  // There's no other kind, and a plan that takes fewer slots wins a tie.
+  if @limits is :in_all(_) { return Load {} }
+
+  var left = load.capacity(@limits)
+  for value, twin in @twins {
+    if @spans[twin].last < at { continue }
+    for stage in [Stage.corner, :object] {
+      left = left.minus(load.of_value(@limits, stage, @shader.widths[value]))
+    }
+  }
+
+  left
+}
+
 data Score { sure: Load, cost: Int }
 
 fn Score.is_as_good_as(self, other: Score) -> Bool {
@@ -418,6 +436,7 @@ fn without_dominated(
   take candidates: List<Candidate>,
   frontier: [Size],
   twins: [Position],
+  harmless: Load,
 ) -> List<Candidate> {
   proved require every value in frontier { value < twins.size }
   proved require every candidate in candidates {
@@ -430,7 +449,11 @@ fn without_dominated(
     any kept in result { dominates(kept, dropped, frontier, twins) }
   }
 
-  candidates.sort_by(candidate => (candidate.sure, candidate.cost))
+  candidates.sort_by(candidate => {
+    sure = candidate.sure.at_least(harmless)
+    (sure.values + sure.corner_numbers, candidate.cost, sure.total())
+  })
+
   spec sorted = candidates
 
   may_repeat = frontier.filter(value => twins[value] != value)
@@ -451,13 +474,15 @@ fn without_dominated(
       }
     }
 
-    states = frontier.map(value => {
-      u8(Int(candidate.stages[value]) * 2 + if candidate.is_passed[value] { 1 } else { 0 })
-    })
+    var states = List.filled(frontier.size, u8(0))
+    for at, value in frontier {
+      states[at] =
+        u8(Int(candidate.stages[value]) * 2 + if candidate.is_passed[value] { 1 } else { 0 })
+    }
 
     key = (states, may_repeat.map(value => candidate.firsts[value]))
 
-    score = Score { sure: candidate.sure, cost: candidate.cost }
+    score = Score { sure: candidate.sure.at_least(harmless), cost: candidate.cost }
     edit rivals = scores.get_or_insert(key, [])
     if rivals.any(rival => rival.is_as_good_as(score)) { continue }
 
@@ -475,17 +500,27 @@ fn without_dominated(
 // Keeps the cheapest candidate for each number of slots, and then the next cheapest for each, until
 // there are `width`. Keeping just the cheapest of all would spend every slot on the first nodes.
 // Slots are counted both ways, so that a candidate halfway through moves that free them survives.
-fn thinned(take candidates: List<Candidate>, limits: Limits, width: Int) -> List<Candidate> {
+fn thinned(
+  take candidates: List<Candidate>,
+  limits: Limits,
+  harmless: Load,
+  width: Int,
+) -> List<Candidate> {
   proved require width <= max_width
   claim never panics
   claim every kept in result { (old candidates).has(kept) }
 
-  candidates.sort_by(candidate => (candidate.cost, candidate.sure.plus(candidate.waiting)))
+  candidates.sort_by(candidate => (candidate.cost, candidate.sure.plus(candidate.waiting).total()))
 
   bands = max(width / 2, 1)
-  by_slots =
-    ranks(candidates.map(candidate => candidate.sure.plus(candidate.waiting).spare(limits)), bands)
-  by_sure_slots = ranks(candidates.map(candidate => candidate.sure.spare(limits)), bands)
+  by_slots = ranks(
+    candidates.map(
+      candidate => candidate.sure.plus(candidate.waiting).at_least(harmless).spare(limits)
+    ),
+    bands,
+  )
+  by_sure_slots =
+    ranks(candidates.map(candidate => candidate.sure.at_least(harmless).spare(limits)), bands)
 
   var ranked = List<(Int, Candidate)>()
   for at, candidate in take candidates {

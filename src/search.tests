@@ -1,7 +1,10 @@
 import random
 import ./model
 import ./operation { Operation }
-import ./samples { add, apply, input, random_shader, repetitive_shader, square, with_random_widths }
+import ./samples {
+  add, apply, input, random_shader, random_width, repetitive_shader, square, with_random_widths,
+  with_width,
+}
 
 const frame = Workload { objects: 1, corners: 100, pixels: 10_000 }
 
@@ -123,6 +126,22 @@ test "under two limits, an exact search is the cheapest, and any search finds a 
       }
     }
   }
+}
+
+// Each term can go in either kind of slot, so there's a best plan for every way to divide them.
+test "a generous limit on one kind of slot doesn't cut the search short" {
+  var rng = random.new(5), shader = Network()
+  for at in 0..100 {
+    given = input(edit shader, "in{at}", :object, 1)
+    applied =
+      with_width(Operation { ..copy add, cost: 1 + rng.below(999) }, :fixed(random_width(edit rng)))
+    shader.add_output("term", apply(edit shader, applied, [given, given]))
+    shader.add_output("raw", given)
+  }
+
+  dear_objects = Workload { objects: 100, corners: 1, pixels: 10_000 }
+  expect cheapest(shader, :by_kind(8, 1_000), dear_objects).is_exact
+  expect cheapest(shader, :by_kind(1_000, 40), frame).is_exact
 }
 
 test "a search that's cut short says so, and its answer is still legal" {
