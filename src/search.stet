@@ -26,11 +26,18 @@ pub data Outcome {
 // How many candidates are looked at in all, which bounds the time that a request takes.
 const default_effort = 500_000
 
+// Under two limits more of the candidates' branches fit, and each is a copy of every node. So a
+// shader with more nodes than this gets half the effort.
+const large_size = 1_000
+
 // A decision looks through a node's twins, and this many take as long as the rest of it does.
 const twins_per_step = 32
 
 // How many are kept at once, which bounds its memory, since each holds a stage for every node.
 const max_width = 4_000
+
+// How many others a candidate is compared with, which bounds the time when few beat each other.
+const max_rivals = 64
 
 // What's asked, and what's worked out about the shader before the search starts.
 type Problem {
@@ -112,7 +119,8 @@ pub fn cheapest(
   proof nothing_else_moves(shader, earliest, can_change)
   readers = readers_of(shader, can_change)
   spans = spans_of(shader, twins, can_change)
-  width = width_for(effort, twins, can_change)
+  is_slow = limits is :by_kind(_, _) and shader.nodes.size > large_size
+  width = width_for(if is_slow { effort / 2 } else { effort }, twins, can_change)
 
   problem = Problem { shader, limits, workload, twins, can_change, readers, spans }
   var candidates: List<Candidate> = [problem.as_written()]
@@ -490,6 +498,7 @@ fn without_dominated(
     // rival that's only better by that one has nothing left to beat.
     lightest = Score { ..score, sure: Load { ..score.sure, values: 0, corner_numbers: 0 } }
     rivals.retain(rival => not lightest.is_as_good_as(rival))
+    if rivals.size == max_rivals { rivals.remove_range(0, max_rivals / 2) }
     rivals.push(score)
     kept.push(candidate)
   }

@@ -15,12 +15,15 @@ STAGES = ["object", "corner", "pixel"]
 FRAME = {"object": 10**3, "corner": 10**6, "pixel": 10**9}
 DENSE_MESH = {"object": 10**3, "corner": 10**9, "pixel": 10**8}
 OPERATIONS = {
-    "add": {"arity": 2, "cost": 999_983, "blend": "safe"},
-    "mul": {"arity": 2, "cost": 1_000_000, "blend": "safe_if_one_varies"},
-    "sin": {"arity": 1, "cost": 700_001, "blend": "unsafe"},
-    "sum": {"arity": 8, "cost": 500_009, "blend": "safe"},
+    "add": {"arity": 2, "cost": 999_983, "blend": "safe", "width": "widest"},
+    "mul": {"arity": 2, "cost": 1_000_000, "blend": "safe_if_one_varies", "width": 2},
+    "sin": {"arity": 1, "cost": 700_001, "blend": "unsafe", "width": 1},
+    "sum": {"arity": 8, "cost": 500_009, "blend": "safe", "width": 3},
     "sample": {"arity": 8, "cost": 1_000_000, "blend": "unsafe", "earliest": "pixel"},
 }
+WIDTHS = [1, 2, 3, 4, 1, 2, 3, 9, 16]
+for width in range(1, 17):
+    OPERATIONS[f"spread{width}"] = {"arity": 2, "cost": 60_000 * width + width**3, "blend": "safe", "width": width}
 
 
 def call(method, path, body=None):
@@ -145,8 +148,39 @@ def all_twins():
     return {"name": "twins", "inputs": inputs, "nodes": waves + sums + samples, "outputs": outputs}
 
 
-def check_plan(shader_id, outputs, slot_limit, runs):
-    query = f"slot_limit={slot_limit}&" + "&".join(f"{stage}s={runs[stage]}" for stage in STAGES)
+def independent(size):
+    """Values of every width that could each go in either kind of slot, so few plans beat another."""
+    rng = random.Random(size)
+    inputs = [{"name": f"i{at}", "stage": "object"} for at in range(48)]
+    terms = [
+        {"name": f"a{at}", "operation": f"spread{rng.choice(WIDTHS)}", "inputs": [f"i{at % 48}", f"i{at // 48}"]}
+        for at in range(size)
+    ]
+    values, samples = [each["name"] for each in inputs + terms], []
+    for at in range(2000 - size):
+        reads = [f"t{at - 1}" if at else "i0"] + values[7 * at : 7 * at + 7] + ["i0"] * 7
+        samples.append({"name": f"t{at}", "operation": "sample", "inputs": reads[:8]})
+    outputs = [{"name": "color", "from": samples[-1]["name"]}]
+    return {"name": "independent", "inputs": inputs, "nodes": terms + samples, "outputs": outputs}
+
+
+def check_layout(slots, limit, values):
+    """Marks off the numbers that each value takes, widest first, in the first place that has room."""
+    taken, layout = set(), {}
+    for node in sorted(values, key=lambda node: (-node["width"], node["id"])):
+        size = node["width"] if node["width"] <= 4 else -(-node["width"] // 4) * 4
+        start = next(at for at in itertools.count() if at not in taken and (at % 4 == 0 or at % 4 + size <= 4))
+        assert taken.isdisjoint(range(start, start + size))
+        taken.update(range(start, start + size))
+        layout[node["id"]] = {"id": node["id"], "slot": start // 4, "offset": start % 4, "width": node["width"]}
+    used = len({at // 4 for at in taken})
+    assert slots == {"limit": limit, "used": used, "layout": [layout[at] for at in sorted(layout)]} and used <= limit
+
+
+def check_plan(shader_id, outputs, limit, runs):
+    """The limit is a number of slots in all, or a pair of corner slots and object slots."""
+    query = f"slot_limit={limit}&" if isinstance(limit, int) else "corner_slots=%d&object_slots=%d&" % limit
+    query += "&".join(f"{stage}s={runs[stage]}" for stage in STAGES)
     status, plan = call("GET", f"/shaders/{shader_id}/plan?{query}")
     assert status == 200, plan
     nodes = plan["nodes"]
@@ -170,17 +204,23 @@ def check_plan(shader_id, outputs, slot_limit, runs):
         savings += operation["cost"] * (runs[node["written"]] - (0 if "same_as" in node else runs[node["placed"]]))
         if node["placed"] == "corner" != node["written"] and operation["blend"] != "safe":
             assert operation["blend"] == "safe_if_one_varies" and read.count("corner") <= 1
-    assert sorted(passed) == plan["passed"] and len(passed) <= slot_limit
+    assert sorted(passed) == plan["passed"]
     assert savings == plan["savings"] > 0
+    if isinstance(limit, int):
+        assert len(passed) <= limit
+        return
+    for stage, most in zip(["corner", "object"], limit):
+        check_layout(plan[f"{stage}_slots"], most, [nodes[at] for at in passed if nodes[at]["placed"] == stage])
 
 
-def check_shader(shader, slot_limits, runs=FRAME):
+def check_shader(shader, limits, runs=FRAME):
+    shader["inputs"] = [{**each, "width": width} for each, width in zip(shader["inputs"], itertools.cycle(WIDTHS))]
     shader_id = add("/shaders", shader)
     assert call("GET", f"/shaders/{shader_id}") == (200, shader)
     status, trace = call("GET", f"/shaders/{shader_id}/trace")
     assert status == 200 and len(trace["nodes"]) > 1000, trace
     with ThreadPoolExecutor() as pool:
-        list(pool.map(lambda limit: check_plan(shader_id, trace["outputs"], limit, runs), slot_limits))
+        list(pool.map(lambda limit: check_plan(shader_id, trace["outputs"], limit, runs), limits))
 
 
 def wait_until_ready():
@@ -199,15 +239,17 @@ try:
     for operation, declaration in OPERATIONS.items():
         assert call("PUT", f"/operations/{operation}", declaration)[0] == 204
 
-    check_shader(tangle(2, 2000, 8, ["add", "add", "mul", "sin"]), [16, 32, 256])
-    check_shader(tangle(3, 2000, 128, ["sum"] * 99 + ["sample"]), [200, 256])
-    check_shader(tangle(4, 2000, 128, ["add"] * 9 + ["sample"], ["object"]), [256, 600])
-    check_shader(wide(), [200, 1500], DENSE_MESH)
-    check_shader(mostly_fixed(), [100], DENSE_MESH)
-    check_shader(nested(), [32])
-    check_shader(many_groups(), [1])
-    check_shader(two_stages(), [48, 100])
-    check_shader(all_twins(), [2, 50], DENSE_MESH)
+    check_shader(tangle(2, 2000, 8, ["add", "add", "mul", "sin"]), [16, 32, 256, (12, 12)])
+    check_shader(tangle(3, 2000, 128, ["sum"] * 99 + ["sample"]), [200, 256, (120, 140)])
+    check_shader(tangle(4, 2000, 128, ["add"] * 9 + ["sample"], ["object"]), [256, 600, (30, 240)])
+    check_shader(wide(), [200, 1500, (30, 240)], DENSE_MESH)
+    check_shader(mostly_fixed(), [100, (8, 40)], DENSE_MESH)
+    check_shader(nested(), [32, (40, 40)])
+    check_shader(many_groups(), [1, (1, 0)])
+    check_shader(two_stages(), [48, 100, (36, 72)])
+    check_shader(all_twins(), [2, 50, (5, 5)], DENSE_MESH)
+    check_shader(independent(124), [(60, 120)])
+    check_shader(independent(1700), [(8, 256), (600, 700)])
 
     assert call("POST", "/shaders", tangle(5, 2001, 8, ["add"]))[0] == 400
 finally:
