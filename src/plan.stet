@@ -4,7 +4,7 @@ import json { Json }
 import ./limits { Limits, Taken }
 import ./network { Network, Node }
 import ./operation { Stage, Width }
-import ./packing { Slots }
+import ./packing { Slots, Spot }
 import ./sharing { Position }
 
 // Why a node can't be moved to an earlier stage.
@@ -95,8 +95,32 @@ pub spec fn passed_from(shader: Network, stages: [Stage], stage: Stage) -> [Int]
     .filter(value => stages.get(value) == some(stage))
 }
 
-pub spec fn widths_of(shader: Network, values: [Int]) -> [Int] {
+pub spec fn widths_of(shader: Network, values: [Int]) -> [Width] {
   values.map(value => shader.widths.get(value) else 4)
+}
+
+// Whether a layout has each value that's passed from a stage once, in order, with its own width.
+pub spec fn lists_passed(layout: [Spot], shader: Network, stages: [Stage], stage: Stage) -> Bool {
+  values = passed_from(shader, stages, stage)
+  layout.size == values.size and every at, spot in layout {
+    spot.id == values[at] and shader.widths.get(spot.id) == some(spot.width)
+  }
+}
+
+// However a placement's values are packed, they take no fewer slots than `fits` counts. So nothing
+// is refused, or passed over for a dearer plan, because of poor packing.
+pub proof fn packed_slots_are_fewest(
+  shader: Network,
+  stages: [Stage],
+  stage: Stage,
+  layout: [Spot],
+  slots: Size,
+) {
+  require lists_passed(layout, shader, stages, stage), packing.is_packing(layout, slots)
+  claim packed_slots(shader, stages, stage) <= slots
+
+  packing.no_packing_is_tighter(layout, slots)
+  prove layout.map(spot => spot.width) == widths_of(shader, passed_from(shader, stages, stage))
 }
 
 pub spec fn slots_taken(shader: Network, stages: [Stage]) -> Int {
@@ -130,6 +154,8 @@ pub fn passed_values(shader: Network, stages: [Stage]) -> List<Size> {
 
   claim every at in 1..result.size { result[at - 1] < result[at] }
   claim result.size == slots_taken(shader, stages)
+  claim result.map(value => Int(value))
+    == range_list(0, shader.nodes.size).filter(value => takes_slot(shader, stages, value))
 
   var is_taken = List.filled(stages.size, false)
   for value, first in sharing.firsts(shader, stages) {
@@ -162,6 +188,10 @@ fn is_read_after(shader: Network, stages: [Stage], value: Size, stage: Stage) ->
 
 pub fn taken(shader: Network, stages: [Stage]) -> Taken {
   require stages.size == shader.nodes.size <= sharing.max_nodes
+  claim never panics
+  claim result.in_all == slots_taken(shader, stages)
+  claim result.corner == packed_slots(shader, stages, :corner)
+  claim result.object == packed_slots(shader, stages, :object)
 
   passed = passed_values(shader, stages)
   Taken {
@@ -178,14 +208,49 @@ fn made_in(
   stages: [Stage],
   values: [Size],
 ) -> (List<Size>, List<Width>) {
+  proved require stages.size == shader.nodes.size
+  proved require values.map(value => Int(value))
+    == range_list(0, shader.nodes.size).filter(value => takes_slot(shader, stages, value))
+  claim never panics
+  claim result.0.map(value => Int(value)) == passed_from(shader, stages, stage)
+  claim result.1 == widths_of(shader, passed_from(shader, stages, stage))
+
   made = values.filter(value => stages[value] == stage)
   widths = made.map(value => shader.widths[value])
   (made, widths)
 }
 
 fn laid_out(stage: Stage, limit: Size, shader: Network, stages: [Stage], passed: [Size]) -> Slots {
+  proved require stages.size == shader.nodes.size and packed_slots(shader, stages, stage) <= limit
+  proved require passed.map(value => Int(value))
+    == range_list(0, shader.nodes.size).filter(value => takes_slot(shader, stages, value))
+  claim never panics
+  claim is_laid_out(result, limit, shader, stages, stage)
+
   (values, widths) = made_in(stage, shader, stages, passed)
   packing.lay_out(values, widths, limit)
+}
+
+// Whether these slots hold just the values that are passed from a stage, as tightly as they can be
+// packed, and within the limit.
+pub spec fn is_laid_out(
+  slots: Slots,
+  limit: Int,
+  shader: Network,
+  stages: [Stage],
+  stage: Stage,
+) -> Bool {
+  lists_passed(slots.layout, shader, stages, stage)
+    and packing.is_packing(slots.layout, slots.used)
+    and slots.used == packed_slots(shader, stages, stage)
+    and slots.used <= slots.limit == limit
+}
+
+// Whether a value that's this wide has room at the first's spot, before the limit.
+pub spec fn has_room(slots: Slots?, first: Int, width: Int) -> Bool {
+  slots is some(given) and any spot in given.layout {
+    spot.id == first and spot.width == width and spot.lies_within(given.limit)
+  }
 }
 
 pub type Plan {
@@ -213,7 +278,25 @@ pub type Plan {
   }
 
   // The values passed between stages never exceed the slot limit.
-  claim if @limits is :in_all(limit) { @passed.size <= limit }
+  claim match @limits {
+    :in_all(limit) => @passed.size <= limit and @corner_slots is none and @object_slots is none
+    :by_kind(corner, object) => @corner_slots is some(blended)
+      and @object_slots is some(uniform)
+      and is_laid_out(blended, corner, @shader, @stages, :corner)
+      and is_laid_out(uniform, object, @shader, @stages, :object)
+  }
+
+  // Every value that a later stage reads has room for its whole width, even if it's a repeat.
+  claim every value, first in @firsts {
+    if @limits is :by_kind(_, _) and is_passed(@shader, @stages, value) {
+      has_room(
+        if @stages[value] == :corner { @corner_slots } else { @object_slots },
+        first,
+        @shader.widths[value],
+      )
+    }
+  }
+
   claim every value, first in @firsts {
     if is_passed(@shader, @stages, value) { @passed.has(first) }
   }
@@ -252,8 +335,26 @@ pub fn Plan.checked(shader: Network, limits: Limits, stages: [Stage]) -> Plan? {
     )
   }
 
+  proof repeats_have_room(shader, stages, corner_slots, :corner)
+  proof repeats_have_room(shader, stages, object_slots, :object)
   firsts = sharing.firsts(shader, stages)
   Plan { shader, limits, stages, firsts, passed, corner_slots, object_slots }
+}
+
+proof fn repeats_have_room(shader: Network, stages: [Stage], slots: Slots?, stage: Stage) {
+  claim every value in 0..shader.nodes.size {
+    if slots is some(given)
+        and is_laid_out(given, given.limit, shader, stages, stage)
+        and is_passed(shader, stages, value)
+        and stages[value] == stage {
+      has_room(slots, sharing.first_of(shader, stages, value), shader.widths[value])
+    }
+  } by {
+    first = sharing.first_of(shader, stages, value)
+    if first != value { sharing.same_means_as_wide(shader, stages, value, first) }
+    prove takes_slot(shader, stages, first)
+    prove passed_from(shader, stages, stage).has(first)
+  }
 }
 
 // Each node in the first stage that allows it, however many slots that takes.

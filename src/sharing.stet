@@ -181,3 +181,14 @@ pub proof fn none_is_written_twice(shader: Network, stages: [Stage], a: Int, b: 
     none_is_written_twice(shader, stages, one[i], other[i])
   }
 }
+
+pub proof fn same_means_as_wide(shader: Network, stages: [Stage], a: Int, b: Int) {
+  require are_same(shader, stages, a, b)
+  claim shader.widths[a] == shader.widths[b]
+  decreases a
+
+  (one, other) = (shader.nodes[a].inputs, shader.nodes[b].inputs)
+  prove every i in 0..one.size { shader.widths[one[i]] == shader.widths[other[i]] } by {
+    same_means_as_wide(shader, stages, one[i], other[i])
+  }
+}
