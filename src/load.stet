@@ -53,11 +53,24 @@ pub fn Load.total(self) -> Int {
 }
 
 pub fn Load.is_within(self, most: Load) -> Bool {
-  @values <= most.values
-    and @corner_numbers <= most.corner_numbers
-    and @corner_halves <= most.corner_halves
-    and @object_numbers <= most.object_numbers
-    and @object_halves <= most.object_halves
+  claim result == every measure: Measure { @of(measure) <= most.of(measure) }
+
+  @of(:values) <= most.of(:values)
+    and @of(:corner_numbers) <= most.of(:corner_numbers)
+    and @of(:corner_halves) <= most.of(:corner_halves)
+    and @of(:object_numbers) <= most.of(:object_numbers)
+    and @of(:object_halves) <= most.of(:object_halves)
+}
+
+// Whether every amount is in this range.
+pub spec fn Load.is_between(self, low: Int, high: Int) -> Bool {
+  claim result == every measure: Measure { low <= @of(measure) <= high }
+
+  low <= @of(:values) <= high
+    and low <= @of(:corner_numbers) <= high
+    and low <= @of(:corner_halves) <= high
+    and low <= @of(:object_numbers) <= high
+    and low <= @of(:object_halves) <= high
 }
 
 pub fn capacity(limits: Limits) -> Load {
@@ -74,6 +87,8 @@ pub fn capacity(limits: Limits) -> Load {
 
 // What it takes to pass one value that's made in this stage.
 pub fn of_value(limits: Limits, stage: Stage, width: Width) -> Load {
+  claim result.is_between(0, 16)
+
   if limits is :in_all(_) { return Load { values: 1 } }
 
   (numbers, halves) = (packing.numbers_in(width), packing.halves_in(width))

@@ -14,7 +14,8 @@ import ./estimate { Workload }
 import ./limits { Limits }
 import ./load { Load, Measure }
 import ./network { Network, Node }
-import ./operation { Stage }
+import ./operation { Stage, Width }
+import ./packing
 import ./plan
 import ./sharing { Position }
 
@@ -144,7 +145,7 @@ pub fn cheapest(
     spec branched = next
     (frontier, harmless) = (problem.frontier(at + 1), problem.harmless_load(at + 1))
     candidates = without_dominated(next, frontier, twins, harmless)
-    proof dominance_misses_nothing(problem, branched, candidates, frontier, at + 1)
+    proof dominance_misses_nothing(problem, branched, candidates, frontier, harmless, at + 1)
     if candidates.size > width {
       is_exact = false
       candidates = thinned(candidates, limits, harmless, width)
@@ -245,10 +246,22 @@ fn Problem.as_written(self) -> Candidate {
   proof cost_as_written(self, stages)
   var sure = Load {}, whole = Load {}
   for value, is_sure in is_passed {
+    invariant sure.is_between(0, 16 * value)
+    invariant every measure: Measure {
+      sure.of(measure)
+        == range_list(0, value).sum(done => @marked_weight(is_passed, stages, done, measure))
+    }
+
     if is_sure { sure = sure.plus(@load_of(stages, value)) }
   }
 
-  for value in plan.passed_values(@shader, stages) { whole = whole.plus(@load_of(stages, value)) }
+  for done, value in plan.passed_values(@shader, stages) {
+    invariant whole.is_between(0, 16 * done)
+
+    whole = whole.plus(@load_of(stages, value))
+  }
+
+  proof sure_load_is_counted(self, sure, is_passed, stages, 0)
   Candidate {
     firsts: List.filled_by(stages.size, at => Position(at)),
     sure,
@@ -262,6 +275,9 @@ fn Problem.as_written(self) -> Candidate {
 // Whether a value takes the same room wherever it's placed, so that it can be counted before it's
 // decided. Under two limits, one that moves takes the other kind of slot.
 fn Problem.is_settled(self, value: Size) -> Bool {
+  require value < @twins.size
+  claim never panics
+
   @twins[value] == value and (@limits is :in_all(_) or not @can_change[value])
 }
 
@@ -322,6 +338,7 @@ fn Problem.placed(self, candidate: Candidate, at: Size, stage: Stage) -> Candida
   proof placing_is_sound(self, candidate.stages, tried.stages, at, stage)
   proof firsts_are_among_twins(self, tried.stages)
   proof cost_of_one_move(self, candidate.stages, tried.stages, at, stage)
+  proof moving_keeps_the_count(self, candidate, tried.stages, at, stage)
   first = sharing.find_first(@shader, tried.stages, tried.firsts, at, from: @twins[at])
   tried.firsts[at] = first
 
@@ -331,6 +348,9 @@ fn Problem.placed(self, candidate: Candidate, at: Size, stage: Stage) -> Candida
   if Int(@readers[at].last_fixed) > Int(stage) { @pass(edit tried, at) }
   spec settled = tried
   for done, input in node.inputs {
+    invariant tried.stages == settled.stages and tried.firsts == settled.firsts
+    invariant tried.cost == settled.cost and tried.waiting == settled.waiting
+    invariant @counts(tried.sure, tried.is_passed, tried.stages)
     invariant every slot, is_passed in tried.is_passed {
       is_passed
         == (settled.is_passed[slot] or any value in node.inputs[..done] {
@@ -341,11 +361,21 @@ fn Problem.placed(self, candidate: Candidate, at: Size, stage: Stage) -> Candida
     if Int(stage) > Int(tried.stages[input]) { @pass(edit tried, input) }
   }
 
+  proof sure_load_is_counted(self, tried.sure, tried.is_passed, tried.stages, at + 1)
   tried
 }
 
 fn Problem.pass(self, edit candidate: Candidate, value: Size) {
+  proved require value < candidate.firsts.size and candidate.firsts[value] < candidate.stages.size
+  proved require @counts(candidate.sure, candidate.is_passed, candidate.stages)
+  claim never panics
+  claim @counts(candidate.sure, candidate.is_passed, candidate.stages)
+  claim candidate.stages == old candidate.stages and candidate.firsts == old candidate.firsts
+  claim candidate.cost == old candidate.cost and candidate.waiting == old candidate.waiting
+  claim candidate.is_passed == (old candidate.is_passed).with_item_at(candidate.firsts[value], true)
+
   first = candidate.firsts[value]
+  proof marking_adds_its_weight(self, candidate.sure, candidate.is_passed, candidate.stages, first)
   if not candidate.is_passed[first] {
     candidate.is_passed[first] = true
     candidate.sure = candidate.sure.plus(@load_of(candidate.stages, first))
@@ -391,7 +421,9 @@ fn Problem.waiting(
   read_in: fn(Affected) -> Stage,
 ) -> Load {
   var total = Load {}
-  for each in affected {
+  for done, each in affected {
+    invariant total.is_between(0, 16 * done)
+
     if Int(read_in(each)) > Int(candidate.stages[each.value])
         and not candidate.is_passed[candidate.firsts[each.value]] {
       total = total.plus(@load_of(candidate.stages, each.value))
@@ -418,15 +450,25 @@ fn Problem.frontier(self, at: Int) -> List<Size> {
 // nothing. Without it, a generous limit on one kind of slot would multiply the candidates for the
 // other.
 fn Problem.harmless_load(self, at: Int) -> Load {
+  claim never panics
+  claim @is_harmless(result, at) and result.is_between(-(1 << 48), 1 << 58)
+
   // There's no other kind, and a plan that takes fewer slots wins a tie.
   if @limits is :in_all(_) { return Load {} }
 
   var left = load.capacity(@limits)
   for value, twin in @twins {
-    if @spans[twin].last < at { continue }
-    for stage in [Stage.corner, :object] {
-      left = left.minus(load.of_value(@limits, stage, @shader.widths[value]))
+    invariant left.is_between(-32 * value, 1 << 58)
+    invariant every measure: Measure {
+      left.of(measure) + range_list(0, value).sum(done => @most_weight(at, done, measure))
+        == load.capacity(@limits).of(measure)
     }
+
+    if @spans[twin].last < at { continue }
+    width = @shader.widths[value]
+    left = left
+      .minus(load.of_value(@limits, :corner, width))
+      .minus(load.of_value(@limits, :object, width))
   }
 
   left
@@ -451,10 +493,12 @@ fn without_dominated(
     candidate.stages.size == candidate.firsts.size == candidate.is_passed.size == twins.size
   }
 
+  proved require harmless.is_between(-(1 << 48), 1 << 58)
+  proved require every candidate in candidates { candidate.sure.is_between(0, 1 << 48) }
   claim never panics
   claim every kept in result { (old candidates).has(kept) }
   claim every dropped in old candidates {
-    any kept in result { dominates(kept, dropped, frontier, twins) }
+    any kept in result { dominates(kept, dropped, frontier, twins, harmless) }
   }
 
   candidates.sort_by(candidate => {
@@ -469,14 +513,14 @@ fn without_dominated(
   for done, candidate in take candidates {
     invariant every one in kept { sorted[..done].has(one) }
     invariant every dropped in sorted[..done] {
-      any one in kept { dominates(one, dropped, frontier, twins) }
+      any one in kept { dominates(one, dropped, frontier, twins, harmless) }
     }
 
     invariant every key, rivals in scores {
       every rival in rivals {
         any one in kept {
           one.cost == rival.cost
-            and one.sure == rival.sure
+            and one.sure.is_within(rival.sure)
             and is_key(key, one, frontier, may_repeat)
         }
       }
@@ -484,6 +528,10 @@ fn without_dominated(
 
     var states = List.filled(frontier.size, u8(0))
     for at, value in frontier {
+      invariant states.size == frontier.size and every before, other in frontier[..at] {
+        Int(states[before]) == Int(candidate.stages[other]) * 2 + Int(candidate.is_passed[other])
+      }
+
       states[at] =
         u8(Int(candidate.stages[value]) * 2 + if candidate.is_passed[value] { 1 } else { 0 })
     }
@@ -515,7 +563,11 @@ fn thinned(
   harmless: Load,
   width: Int,
 ) -> List<Candidate> {
-  proved require width <= max_width
+  proved require every candidate in candidates {
+    candidate.sure.is_between(0, 1 << 48) and candidate.waiting.is_between(-(1 << 48), 1 << 48)
+  }
+
+  proved require harmless.is_between(-(1 << 48), 1 << 58) and width <= max_width
   claim never panics
   claim every kept in result { (old candidates).has(kept) }
 
@@ -551,6 +603,8 @@ fn thinned(
 // is one amount, or more if it would otherwise take too many bands. None has both candidates that
 // fit and ones that don't, so the cheapest that fits is always first in its band.
 fn ranks(spare: [(Int, Int)], bands: Int) -> List<Int> {
+  proved require bands > 0
+    and every pair in spare { pair.0.abs() <= 1 << 60 and pair.1.abs() <= 1 << 60 }
   claim never panics
   claim result.size == spare.size
 
@@ -572,4 +626,10 @@ fn ranks(spare: [(Int, Int)], bands: Int) -> List<Int> {
 }
 
 // How many whole numbers there are from the lowest of these to the highest.
-fn range(amounts: [Int]) -> Int { (amounts.max() else 0) - (amounts.min() else 0) + 1 }
+fn range(amounts: [Int]) -> Int {
+  proved require every amount in amounts { amount.abs() <= 1 << 60 }
+  claim never panics
+  claim 1 <= result <= 1 << 62
+
+  (amounts.max() else 0) - (amounts.min() else 0) + 1
+}

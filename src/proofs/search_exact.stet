@@ -174,6 +174,59 @@ proof fn sure_slots_stay(problem: Problem, stages: [Stage], whole: [Stage], at: 
   }
 }
 
+// What a finished placement adds to the sure load, for one value.
+spec fn Problem.gained_weight(
+  self,
+  stages: [Stage],
+  whole: [Stage],
+  at: Int,
+  first: Int,
+  measure: Measure,
+) -> Int {
+  if @gains_slot(whole, at, first) and not @has_slot(stages, at, first) {
+    @weight(whole, first, measure)
+  } else {
+    0
+  }
+}
+
+spec fn Problem.gained_load(
+  self,
+  stages: [Stage],
+  whole: [Stage],
+  at: Int,
+  measure: Measure,
+) -> Int {
+  range_list(0, whole.size).sum(first => @gained_weight(stages, whole, at, first, measure))
+}
+
+proof fn sure_load_stays(problem: Problem, stages: [Stage], whole: [Stage], at: Int) {
+  require problem.has_decided(whole, whole.size), stages.size == whole.size, 0 <= at <= whole.size
+  require plan.is_allowed(problem.shader, whole)
+  require every other, node in problem.shader.nodes {
+    stages[other] == if other < at { whole[other] } else { node.written }
+  }
+
+  claim every measure: Measure {
+    problem.gained_load(stages, whole, at, measure) >= 0
+      and problem.sure_load(whole, whole.size, measure)
+        == problem.sure_load(stages, at, measure) + problem.gained_load(stages, whole, at, measure)
+  } by {
+    prove every first in 0..whole.size {
+      problem.sure_weight(whole, whole.size, first, measure)
+        == problem.sure_weight(stages, at, first, measure)
+          + problem.gained_weight(stages, whole, at, first, measure)
+    }
+  }
+
+  sure_slots_stay(problem, stages, whole, at)
+  prove every first in 0..whole.size {
+    if problem.has_slot(stages, at, first) {
+      stages[first] == whole[first] or problem.limits is :in_all(_)
+    }
+  }
+}
+
 proof fn sure_slots_are_taken(problem: Problem, stages: [Stage], whole: [Stage], at: Int) {
   require problem.has_decided(whole, whole.size), stages.size == whole.size
   require plan.is_allowed(problem.shader, whole)
@@ -184,7 +237,7 @@ proof fn sure_slots_are_taken(problem: Problem, stages: [Stage], whole: [Stage],
   require 0 <= at <= whole.size
   claim if problem.is_legal(whole) { problem.may_fit(stages, at) }
 
-  sure_slots_stay(problem, stages, whole, at)
+  sure_load_stays(problem, stages, whole, at)
   all_slots_are_sure(problem, whole)
 }
 
@@ -257,8 +310,35 @@ spec fn agree(a: Candidate, b: Candidate, frontier: [Size], twins: [Position]) -
   }
 }
 
-spec fn dominates(a: Candidate, b: Candidate, frontier: [Size], twins: [Position]) -> Bool {
-  agree(a, b, frontier, twins) and a.sure.is_within(b.sure) and a.cost <= b.cost
+spec fn dominates(
+  a: Candidate,
+  b: Candidate,
+  frontier: [Size],
+  twins: [Position],
+  harmless: Load,
+) -> Bool {
+  agree(a, b, frontier, twins) and a.cost <= b.cost and every measure: Measure {
+    a.sure.of(measure) <= max(b.sure.of(measure), harmless.of(measure))
+  }
+}
+
+// The most that a value can add to a load from `at` on.
+spec fn Problem.most_weight(self, at: Int, value: Int, measure: Measure) -> Int {
+  width = @shader.widths.get(value) else return 0
+  if not @is_open(value, at) { return 0 }
+  load.of_value(@limits, :corner, width).of(measure)
+    + load.of_value(@limits, :object, width).of(measure)
+}
+
+spec fn Problem.most_load(self, at: Int, measure: Measure) -> Int {
+  range_list(0, @twins.size).sum(value => @most_weight(at, value, measure))
+}
+
+spec fn Problem.is_harmless(self, harmless: Load, at: Int) -> Bool {
+  every measure: Measure {
+    harmless.of(measure) <= 0
+      or harmless.of(measure) + @most_load(at, measure) <= load.capacity(@limits).of(measure)
+  }
 }
 
 spec fn is_key(
@@ -424,18 +504,32 @@ proof fn finishing_takes_the_same_slots(
       == problem.sure_load(whole_b, whole_b.size, measure) - b.sure.of(measure)
   }
 
-  size = whole_a.size
-  gains_are_alike(problem, whole_a, whole_b, at)
-  gains_are_alike(problem, whole_b, whole_a, at)
-  sure_slots_stay(problem, a.stages, whole_a, at)
-  sure_slots_stay(problem, b.stages, whole_b, at)
-  prove every first in 0..size {
-    Int(problem.has_slot(whole_a, size, first)) - Int(problem.has_slot(a.stages, at, first))
-      == Int(problem.has_slot(whole_b, size, first)) - Int(problem.has_slot(b.stages, at, first))
+  claim every measure: Measure {
+    problem.sure_load(whole_a, whole_a.size, measure) - a.sure.of(measure)
+      <= problem.most_load(at, measure)
   }
 
-  all_slots_are_sure(problem, whole_a)
-  all_slots_are_sure(problem, whole_b)
+  gains_are_alike(problem, whole_a, whole_b, at)
+  gains_are_alike(problem, whole_b, whole_a, at)
+  sure_load_stays(problem, a.stages, whole_a, at)
+  sure_load_stays(problem, b.stages, whole_b, at)
+  prove every measure: Measure {
+    problem.gained_load(a.stages, whole_a, at, measure)
+        == problem.gained_load(b.stages, whole_b, at, measure)
+      and problem.gained_load(a.stages, whole_a, at, measure) <= problem.most_load(at, measure)
+  } by {
+    all = range_list(0, whole_a.size)
+    sum_same(
+      all,
+      first => problem.gained_weight(a.stages, whole_a, at, first, measure),
+      first => problem.gained_weight(b.stages, whole_b, at, first, measure),
+    )
+    sum_le(
+      all,
+      first => problem.gained_weight(a.stages, whole_a, at, first, measure),
+      first => problem.most_weight(at, first, measure),
+    )
+  }
 }
 
 proof fn finishing_costs_the_same(
@@ -472,11 +566,13 @@ proof fn a_dominator_can_match(
   a: Candidate,
   b: Candidate,
   frontier: [Size],
+  harmless: Load,
   at: Int,
   rival: [Stage],
 ) {
+  require problem.is_harmless(harmless, at)
   require 0 <= at <= rival.size, problem.is_sound(a, at), problem.is_sound(b, at)
-  require problem.is_frontier(frontier, at), dominates(a, b, frontier, problem.twins)
+  require problem.is_frontier(frontier, at), dominates(a, b, frontier, problem.twins, harmless)
   require problem.has_decided(rival, rival.size), problem.can_match(b.stages, at, rival)
   claim problem.can_match(a.stages, at, rival)
 
@@ -496,6 +592,9 @@ proof fn a_dominator_can_match(
   sharing.only_earlier_nodes_matter(shader, b.stages, whole_b, at)
   finishing_takes_the_same_slots(problem, a, b, whole_a, whole_b, at)
   finishing_costs_the_same(problem, a, b, whole_a, whole_b, at)
+  all_slots_are_sure(problem, whole_a)
+  all_slots_are_sure(problem, whole_b)
+  prove problem.may_fit(whole_a, whole_a.size)
 }
 
 proof fn dominance_misses_nothing(
@@ -503,13 +602,15 @@ proof fn dominance_misses_nothing(
   all: [Candidate],
   kept: [Candidate],
   frontier: [Size],
+  harmless: Load,
   at: Int,
 ) {
+  require problem.is_harmless(harmless, at)
   require problem.are_sound(all, at), problem.is_frontier(frontier, at)
   require 0 <= at <= problem.shader.nodes.size
   require every a in kept { all.has(a) }
   require every b in all {
-    any a in kept { dominates(a, b, frontier, problem.twins) }
+    any a in kept { dominates(a, b, frontier, problem.twins, harmless) }
   }
 
   claim if problem.misses_nothing(all, at) { problem.misses_nothing(kept, at) }
@@ -519,13 +620,13 @@ proof fn dominance_misses_nothing(
       every a in kept {
         if problem.is_legal(rival)
             and problem.can_match(b.stages, at, rival)
-            and dominates(a, b, frontier, problem.twins) {
+            and dominates(a, b, frontier, problem.twins, harmless) {
           problem.can_match(a.stages, at, rival)
         }
       }
     }
   } by {
-    a_dominator_can_match(problem, a, b, frontier, at, rival)
+    a_dominator_can_match(problem, a, b, frontier, harmless, at, rival)
   }
 }
 

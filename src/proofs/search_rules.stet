@@ -69,6 +69,8 @@ spec fn Problem.has_slot(self, stages: [Stage], at: Int, first: Int) -> Bool {
 
 // What it takes to pass a value, by one measure.
 spec fn Problem.weight(self, stages: [Stage], value: Int, measure: Measure) -> Int {
+  claim 0 <= result <= 16
+
   stage = stages.get(value) else return 0
   width = @shader.widths.get(value) else return 0
   load.of_value(@limits, stage, width).of(measure)
@@ -104,9 +106,11 @@ spec fn Problem.is_sound(self, candidate: Candidate, at: Int) -> Bool {
       candidate.sure.of(measure) == @sure_load(candidate.stages, at, measure)
     })
     and candidate.cost == @cost_so_far(candidate.stages, at)
-    and every measure: Measure {
-      candidate.waiting.of(measure).abs() <= (at + 1) * 16 * estimate.max_costed_nodes
-    }
+    and candidate.sure.is_between(0, 16 * estimate.max_costed_nodes)
+    and candidate.waiting.is_between(
+      -(at + 1) * 16 * estimate.max_costed_nodes,
+      (at + 1) * 16 * estimate.max_costed_nodes,
+    )
 }
 
 spec fn Problem.are_sound(self, candidates: [Candidate], at: Int) -> Bool {
@@ -129,6 +133,109 @@ spec fn Problem.passes(self, stages: [Stage], at: Int, stage: Stage, value: Int)
     } else {
       @shader.nodes[at].inputs.has(value) and Int(stage) > Int(stages[value])
     }
+}
+
+spec fn Problem.marked_weight(
+  self,
+  marks: [Bool],
+  stages: [Stage],
+  value: Int,
+  measure: Measure,
+) -> Int {
+  if marks.get(value) == some(true) { @weight(stages, value, measure) } else { 0 }
+}
+
+// Whether a load is that of the marked values.
+spec fn Problem.counts(self, total: Load, marks: [Bool], stages: [Stage]) -> Bool {
+  marks.size == stages.size == @shader.nodes.size and every measure: Measure {
+    total.of(measure)
+      == range_list(0, marks.size).sum(value => @marked_weight(marks, stages, value, measure))
+  }
+}
+
+proof fn counts_are_small(problem: Problem, total: Load, marks: [Bool], stages: [Stage]) {
+  require problem.counts(total, marks, stages)
+  claim total.is_between(0, 16 * marks.size)
+
+  prove every measure: Measure { 0 <= total.of(measure) <= 16 * marks.size } by {
+    sum_bounds(
+      range_list(0, marks.size),
+      value => problem.marked_weight(marks, stages, value, measure),
+      0,
+      16,
+    )
+  }
+}
+
+proof fn marking_adds_its_weight(
+  problem: Problem,
+  total: Load,
+  marks: [Bool],
+  stages: [Stage],
+  first: Int,
+) {
+  require problem.counts(total, marks, stages), 0 <= first < marks.size
+  claim total.is_between(0, 16 * marks.size)
+  claim every measure: Measure {
+    range_list(0, marks.size).sum(
+      value => problem.marked_weight(marks.with_item_at(first, true), stages, value, measure)
+    ) == total.of(measure) + if marks[first] { 0 } else { problem.weight(stages, first, measure) }
+  } by {
+    sum_differs_at(
+      range_list(0, marks.size),
+      first,
+      value => problem.marked_weight(marks, stages, value, measure),
+      value => problem.marked_weight(marks.with_item_at(first, true), stages, value, measure),
+    )
+  }
+
+  counts_are_small(problem, total, marks, stages)
+}
+
+// A node that's counted before it's decided takes the same room wherever it goes.
+proof fn moving_keeps_the_count(
+  problem: Problem,
+  candidate: Candidate,
+  after: [Stage],
+  at: Int,
+  stage: Stage,
+) {
+  require 0 <= at < problem.can_change.size, problem.can_change[at], problem.is_sound(candidate, at)
+  require after == candidate.stages.with_item_at(at, stage)
+  claim problem.counts(candidate.sure, candidate.is_passed, after)
+
+  prove if candidate.is_passed[at] { problem.limits is :in_all(_) }
+  prove every measure: Measure {
+    candidate.sure.of(measure) == range_list(0, after.size)
+      .sum(value => problem.marked_weight(candidate.is_passed, after, value, measure))
+  } by {
+    sum_same(
+      range_list(0, after.size),
+      value => problem.marked_weight(candidate.is_passed, after, value, measure),
+      value => problem.sure_weight(candidate.stages, at, value, measure),
+    )
+  }
+}
+
+proof fn sure_load_is_counted(
+  problem: Problem,
+  total: Load,
+  marks: [Bool],
+  stages: [Stage],
+  at: Int,
+) {
+  require problem.counts(total, marks, stages)
+  require every first, mark in marks { mark == problem.has_slot(stages, at, first) }
+  claim total.is_between(0, 16 * marks.size)
+  claim every measure: Measure { total.of(measure) == problem.sure_load(stages, at, measure) } by {
+    sum_same(
+      range_list(0, marks.size),
+      value => problem.marked_weight(marks, stages, value, measure),
+      value => problem.sure_weight(stages, at, value, measure),
+    )
+  }
+
+  counts_are_small(problem, total, marks, stages)
 }
 
 // What deciding the node `at` does to the rules, the firsts and the slots.
@@ -193,6 +300,10 @@ proof fn skipping_keeps_one_sound(problem: Problem, candidate: Candidate, at: In
   prove every first in 0..stages.size {
     problem.has_slot(stages, at + 1, first) == problem.has_slot(stages, at, first)
   }
+
+  prove every measure: Measure {
+    problem.sure_load(stages, at + 1, measure) == problem.sure_load(stages, at, measure)
+  }
 }
 
 proof fn all_slots_are_sure(problem: Problem, stages: [Stage]) {
@@ -202,6 +313,73 @@ proof fn all_slots_are_sure(problem: Problem, stages: [Stage]) {
   }
 
   claim plan.fits(problem.shader, problem.limits, stages) == problem.may_fit(stages, stages.size)
+
+  (shader, size) = (problem.shader, stages.size)
+  prove every first in 0..size {
+    plan.takes_slot(shader, stages, first) == problem.has_slot(stages, size, first)
+  }
+
+  if problem.limits is :in_all(_) {
+    prove problem.sure_load(stages, size, :values) == plan.slots_taken(shader, stages)
+    prove every measure: Measure {
+      measure == :values or problem.sure_load(stages, size, measure) == 0
+    }
+  } else {
+    prove problem.sure_load(stages, size, :values) == 0
+    widths_add_up(problem, stages, :corner, :corner_numbers, width => packing.numbers_in(width))
+    widths_add_up(problem, stages, :corner, :corner_halves, width => packing.halves_in(width))
+    widths_add_up(problem, stages, :object, :object_numbers, width => packing.numbers_in(width))
+    widths_add_up(problem, stages, :object, :object_halves, width => packing.halves_in(width))
+  }
+}
+
+proof fn widths_add_up(
+  problem: Problem,
+  stages: [Stage],
+  stage: Stage,
+  measure: Measure,
+  amount: fn(Width) -> Int,
+) {
+  require stages.size == problem.shader.nodes.size
+  require every first in 0..stages.size {
+    problem.sure_weight(stages, stages.size, first, measure)
+      == if plan.takes_slot(problem.shader, stages, first) and stages[first] == stage {
+        amount(problem.shader.widths[first])
+      } else {
+        0
+      }
+  }
+
+  claim problem.sure_load(stages, stages.size, measure)
+    == plan.widths_of(problem.shader, plan.passed_from(problem.shader, stages, stage)).sum(amount)
+
+  (shader, all) = (problem.shader, range_list(0, stages.size))
+  passed = all.filter(value => plan.takes_slot(shader, stages, value))
+  prove plan.widths_of(shader, plan.passed_from(shader, stages, stage)).sum(amount)
+    == plan.passed_from(shader, stages, stage).sum(value => amount(shader.widths.get(value) else 4))
+  filter_sum(
+    passed,
+    value => stages.get(value) == some(stage),
+    value => amount(shader.widths.get(value) else 4),
+  )
+  filter_sum(
+    all,
+    value => plan.takes_slot(shader, stages, value),
+    value => if stages.get(value) == some(stage) {
+      amount(shader.widths.get(value) else 4)
+    } else {
+      0
+    },
+  )
+  sum_same(
+    all,
+    value => problem.sure_weight(stages, stages.size, value, measure),
+    value => if plan.takes_slot(shader, stages, value) {
+      if stages.get(value) == some(stage) { amount(shader.widths.get(value) else 4) } else { 0 }
+    } else {
+      0
+    },
+  )
 }
 
 proof fn the_end_has_the_totals(problem: Problem, candidates: [Candidate]) {
