@@ -88,13 +88,13 @@ pub fn lay_out(ids: [Size], widths: [Width], limit: Size) -> Slots {
   for width in reverse 1..17 {
     invariant layout.size == ids.size
       and every other, spot in layout { spot.id == ids[other] and spot.width == widths[other] }
+
+    // The values that have had their turn don't overlap, and take no more slots than they must.
     invariant are_placed(layout, filled, width, layout.size)
     invariant is_tight(filled, widths, width, widths.size)
 
     proof next_width(filled, widths, width)
     for at in 0..widths.size {
-      invariant layout.size == ids.size
-        and every other, spot in layout { spot.id == ids[other] and spot.width == widths[other] }
       invariant are_placed(layout, filled, width, at)
       invariant is_tight(filled, widths, width, at)
 
@@ -103,9 +103,7 @@ pub fn lay_out(ids: [Size], widths: [Width], limit: Size) -> Slots {
     }
   }
 
-  prove is_packing(layout, filled.size)
   proof no_packing_is_tighter(layout, filled.size)
-  prove layout.map(spot => spot.width) == widths
   Slots { limit, used: filled.size, layout }
 }
 

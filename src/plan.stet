@@ -352,7 +352,6 @@ proof fn repeats_have_room(shader: Network, stages: [Stage], slots: Slots?, stag
   } by {
     first = sharing.first_of(shader, stages, value)
     if first != value { sharing.same_means_as_wide(shader, stages, value, first) }
-    prove takes_slot(shader, stages, first)
     prove passed_from(shader, stages, stage).has(first)
   }
 }

@@ -459,6 +459,8 @@ fn Problem.harmless_load(self, at: Int) -> Load {
   var left = load.capacity(@limits)
   for value, twin in @twins {
     invariant left.is_between(-32 * value, 1 << 58)
+
+    // It's the room that would be left if every open value so far were passed, in both kinds.
     invariant every measure: Measure {
       left.of(measure) + range_list(0, value).sum(done => @most_weight(at, done, measure))
         == load.capacity(@limits).of(measure)

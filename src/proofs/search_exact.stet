@@ -165,7 +165,6 @@ proof fn sure_slots_stay(problem: Problem, stages: [Stage], whole: [Stage], at: 
   }
 
   sharing.only_earlier_nodes_matter(problem.shader, stages, whole, at)
-  firsts_are_among_twins(problem, whole)
 
   // It's true of each value, and a slot is taken if any value that shares it is passed.
   prove every value in 0..whole.size {
@@ -378,8 +377,6 @@ proof fn untouched_is_as_written(problem: Problem, candidate: Candidate, at: Int
       and Int(problem.readers[value].last_fixed) > Int(problem.shader.nodes[value].written))
 
   firsts_are_among_twins(problem, candidate.stages)
-
-  prove candidate.is_passed[value] == problem.is_sure(candidate.stages, at, value)
 }
 
 proof fn open_values_agree(
@@ -594,7 +591,6 @@ proof fn a_dominator_can_match(
   finishing_costs_the_same(problem, a, b, whole_a, whole_b, at)
   all_slots_are_sure(problem, whole_a)
   all_slots_are_sure(problem, whole_b)
-  prove problem.may_fit(whole_a, whole_a.size)
 }
 
 proof fn dominance_misses_nothing(

@@ -153,20 +153,6 @@ spec fn Problem.counts(self, total: Load, marks: [Bool], stages: [Stage]) -> Boo
   }
 }
 
-proof fn counts_are_small(problem: Problem, total: Load, marks: [Bool], stages: [Stage]) {
-  require problem.counts(total, marks, stages)
-  claim total.is_between(0, 16 * marks.size)
-
-  prove every measure: Measure { 0 <= total.of(measure) <= 16 * marks.size } by {
-    sum_bounds(
-      range_list(0, marks.size),
-      value => problem.marked_weight(marks, stages, value, measure),
-      0,
-      16,
-    )
-  }
-}
-
 proof fn marking_adds_its_weight(
   problem: Problem,
   total: Load,
@@ -188,8 +174,6 @@ proof fn marking_adds_its_weight(
       value => problem.marked_weight(marks.with_item_at(first, true), stages, value, measure),
     )
   }
-
-  counts_are_small(problem, total, marks, stages)
 }
 
 // A node that's counted before it's decided takes the same room wherever it goes.
@@ -204,7 +188,6 @@ proof fn moving_keeps_the_count(
   require after == candidate.stages.with_item_at(at, stage)
   claim problem.counts(candidate.sure, candidate.is_passed, after)
 
-  prove if candidate.is_passed[at] { problem.limits is :in_all(_) }
   prove every measure: Measure {
     candidate.sure.of(measure) == range_list(0, after.size)
       .sum(value => problem.marked_weight(candidate.is_passed, after, value, measure))
@@ -234,8 +217,6 @@ proof fn sure_load_is_counted(
       value => problem.sure_weight(stages, at, value, measure),
     )
   }
-
-  counts_are_small(problem, total, marks, stages)
 }
 
 // What deciding the node `at` does to the rules, the firsts and the slots.
