@@ -41,7 +41,8 @@ None.
 - Work never moves later than it was written, even to free a slot, so a shader that can't fit gets no
   plan.
 - A plan from a search that was cut short is good enough, so long as it says so. If slots are tight,
-  that's common from about 200 calculations on, or sooner if a large group is used in two stages. One
+  that's common from about 200 calculations on, or sooner if a large group is used in two stages. If
+  both kinds of slot are tight, it can happen from about 20 that could each go in either kind. One
   more slot can then give a slightly worse plan.
 - Traces and plans aren't saved. Each uses the catalog as it is then, so a shader gets 422 if it's
   written in a stage that one of its operations has since lost.

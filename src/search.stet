@@ -5,6 +5,7 @@
 // node that can change in turn, trying every allowed stage on every candidate. Candidates that the
 // remaining nodes can't tell apart are merged, which leaves few in a typical shader, and the answer
 // is then exact. If too many are left, it keeps the cheapest for each number of slots.
+// Slots that are shared can't be counted a value at a time, so a candidate has a Load instead.
 //
 // Twins are nodes that are the same calculation at their earliest stages. No others can ever be the
 // same. A node can change if it can move, or if it has an earlier twin that may do its work.
