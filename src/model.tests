@@ -140,22 +140,18 @@ pub fn starts(widths: [Width]) -> List<(Int, Int)> {
   found
 }
 
-fn passed_from(shader: Network, stages: [Stage], stage: Stage) -> List<Int> {
-  values = passed(shader, stages) else panic("the placement keeps the other rules")
-  values.keys().filter(at => stages[at] == stage).sorted()
-}
-
 // The fewest corner slots and object slots that a placement can be packed into.
 pub fn slots_by_kind(shader: Network, stages: [Stage]) -> (Int, Int) {
-  [corner, object] = [Stage.corner, :object].map(stage => {
-    fewest_slots(passed_from(shader, stages, stage).map(at => shader.widths[at]))
-  }) else panic("there are two")
-
-  (corner, object)
+  values = (passed(shader, stages) else panic("the placement keeps the other rules")).keys()
+  (
+    fewest_slots(values.filter(at => stages[at] == :corner).map(at => shader.widths[at])),
+    fewest_slots(values.filter(at => stages[at] == :object).map(at => shader.widths[at])),
+  )
 }
 
 pub fn laid_out(shader: Network, stages: [Stage], stage: Stage, limit: Size) -> Slots {
-  ids = passed_from(shader, stages, stage)
+  values = passed(shader, stages) else panic("the placement keeps the other rules")
+  ids = values.keys().filter(at => stages[at] == stage).sorted()
   widths = ids.map(id => shader.widths[id])
   found = starts(widths)
   layout = List.filled_by(ids.size, at => {

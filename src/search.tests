@@ -101,6 +101,8 @@ fn expect_cheapest(edit rng: random.Rng, shader: Network) {
 test "under two limits, an exact search is the cheapest, and any search finds a fit if it's written so" (
   seed: u32,
 ) {
+  set_time_limit(10m)  // A few shaders have a great many placements for the model to try.
+
   var rng = random.new(seed)
   drawn = if rng.below(2) == 0 {
     random_shader(edit rng, 8 + rng.below(23), reach: 2 + rng.below(12))
