@@ -1,7 +1,10 @@
 # Notes
 
 ## Open questions about the spec
-None.
+- Is it right that one calculation with several widths takes the widest? A node's width is "for that
+  node alone", but two nodes may be the same calculation, which is passed once (rule 4) with room
+  for its whole width (rule 9). Those rules win for now, as "Other rules" says. So a node that gives
+  2 is passed as 4 if a repeat of it gives none, and its operation says 4.
 
 ## Rules that must always hold
 1. No calculation is placed earlier than any of its inputs.
@@ -20,12 +23,19 @@ None.
    no value of width 4 or less is split, and nothing lies past either limit.
 10. No packing of the same values takes fewer slots, so I'm never refused, or told that a dearer plan
     is optimal, because of poor packing.
+11. Giving a node a width changes nothing in the catalog, or in any shader that doesn't have that
+    node. A shader in which no node gives one has just its inputs' and its operations' widths.
 
 ## Other rules
 - Two calculations are the same if they have the same operation, the same inputs in the same order,
   and the same stage. Those that are written the same are merged before anything is costed, so that
   isn't counted as a saving. Nor is leaving out what no output needs, which a trace lists as
   `unused`. Those that a plan makes the same stay separate nodes, and dropping the repeat is a saving.
+- Widths don't tell calculations apart. Nodes that are written the same are reported as one, with the
+  widest of their widths. Those that a plan makes the same each report their own, and share a place
+  in the layout that's as wide as the widest of them, even if only a narrower one is read later.
+- A repeat that no output needs widens nothing. Nor does a repeat widen another node's readers:
+  `"widest"` goes by the widths of the very nodes that were named as its inputs.
 - Moving work to the object needs no declaration about blending, since nothing is blended.
 - `safe_if_one_varies` doesn't say which input may vary, so a division is declared `unsafe`.
 - Under `safe_if_one_varies`, each input that the plan doesn't place per object counts as varying,
@@ -49,6 +59,8 @@ None.
 - Recording an operation replaces all of it, so an `earliest` that's left out goes back to `object`,
   and a `width` to 4.
 - A `width` of null gets 400, as does a limit that's sent with no value. Neither counts as left out.
+- A node's `width` is a number from 1 to 16. `"widest"` gets 400 there, and so does any `width` on a
+  node that uses a group.
 - An operation's arity never changes, and an operation is never deleted.
 - A group never changes and is never deleted. To revise one, add another, which may have the same
   name. It has to be valid when it's used at pixels on per-object inputs.
