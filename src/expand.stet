@@ -2,7 +2,7 @@
 import graph
 import ./definition { Group, Output, Shader, Step, max_nodes }
 import ./network { Kind, Network, Node }
-import ./operation { Name, Operation, Stage, default_width }
+import ./operation { Name, Operation, Stage, Width, default_width }
 
 const max_nesting = 16
 
@@ -95,10 +95,17 @@ fn Scope.in_order(self, steps: [Step]) -> List<Int> {
   }
 }
 
-// Every node so far, with its path, before repeats are merged and unused ones are dropped.
-data Expansion { nodes: List<Node> = [], paths: List<Text> = [], size: Int = 0 }
+// Every node so far, with its path, before repeats are merged and unused ones are dropped. Widths
+// are worked out here, so that a node's readers don't go by a wider repeat of it.
+data Expansion {
+  nodes: List<Node> = [],
+  paths: List<Text> = [],
+  widths: List<Width> = [],
+  size: Int = 0,
+}
 
-fn Expansion.add(edit self, path: Str, take node: Node) -> Size {
+fn Expansion.add(edit self, path: Str, take node: Node, width: Width? = none) -> Size {
+  @widths.push(node.width(width, @widths))
   @nodes.push(node)
   @paths.push(path)
   @nodes.size - 1
@@ -186,7 +193,7 @@ fn Expansion.finish(self, outputs: [Binding]) -> Expanded {
     inputs = @nodes[at].inputs.map(input => positions[input])
 
     // allow(slow-guard): a node has at most eight inputs.
-    positions[at] = built.add(@paths[at], Node { ..copy @nodes[at], inputs })
+    positions[at] = built.add(@paths[at], Node { ..copy @nodes[at], inputs }, @widths[at])
   }
 
   for (name, node) in outputs { built.add_output(name, positions[node]) }

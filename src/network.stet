@@ -16,10 +16,12 @@ pub fn Node.cost(self) -> operation.Cost {
   }
 }
 
-// How many numbers it has, given how many the nodes before it have.
-fn Node.width(self, widths: [Width]) -> Width {
-  claim @has_width(result, widths)
+// How many numbers it has, given how many the nodes before it have. A width that its author gave it
+// takes the place of its operation's.
+pub fn Node.width(self, given: Width?, widths: [Width]) -> Width {
+  claim @has_width(result, given, widths)
 
+  if given is some(width) { return width }
   match @kind {
     :input(_, width) => width
     :calculation(applied) => match applied.width.value {
@@ -30,9 +32,10 @@ fn Node.width(self, widths: [Width]) -> Width {
   }
 }
 
-pub spec fn Node.has_width(self, width: Int, widths: [Width]) -> Bool {
+pub spec fn Node.has_width(self, width: Int, given: Width?, widths: [Width]) -> Bool {
+  if given is some(own) { return width == own }
   match @kind {
-    :input(_, given) => width == given
+    :input(_, declared) => width == declared
     :calculation(applied) => if applied.width.value is :fixed(declared) {
       width == declared
     } else {
@@ -48,11 +51,10 @@ pub data Output { name: Name, node: Size }
 pub type Network {
   pub readonly nodes: List<Node> = [],
   pub readonly names: List<List<Text>> = [],  // For each node, every name that it was added under.
-  pub readonly widths: List<Width> = [],
+  pub readonly widths: List<Width> = [],      // And the widest that it was added as.
   pub readonly outputs: List<Output> = [],
 }
   claim @names.size == @nodes.size == @widths.size
-  claim every at, node in @nodes { node.has_width(@widths[at], @widths) }
   claim every output in @outputs { output.node < @nodes.size }
 
   // A node comes after its inputs, both in the list and in the stage that it's written in.
@@ -69,20 +71,28 @@ pub type Network {
 
 pub fn Network.new() -> Network { Network {} }
 
-// Returns the node's position. If the network has it already, it only gains another name.
-pub fn Network.add(edit self, name: Str, take node: Node) -> Size {
+// Returns the node's position. If the network has it already, it only gains another name, and is
+// widened if need be.
+pub fn Network.add(edit self, name: Str, take node: Node, width: Width) -> Size {
   require node.inputs.all(
     input => input < @nodes.size and Int(@nodes[input].written) <= Int(node.written)
   )
   claim result < @nodes.size and @nodes[result] == old node
   claim @nodes == if (old @nodes).has(old node) { old @nodes } else { old @nodes + [old node] }
+  claim @widths
+    == if result < (old @widths).size {
+      (old @widths).with_item_at(result, max((old @widths)[result], width))
+    } else {
+      old @widths + [width]
+    }
 
   if @nodes.find(node) is some(at) {
     @names[at].push(name)
+    @widths[at] = max(@widths[at], width)
     return at
   }
 
-  @widths.push(node.width(@widths))
+  @widths.push(width)
   @nodes.push(node)
   @names.push([name])
   @nodes.size - 1

@@ -4,7 +4,7 @@ test "a repeated calculation is one node, with both names" {
   var shader = Network()
   uv = input(edit shader, "uv", :corner)
   node = Node { kind: :calculation(square), inputs: [uv], written: :pixel }
-  expect shader.add("first", node) == 1 and shader.add("second", node) == 1
+  expect shader.add("first", node, 4) == 1 and shader.add("second", node, 4) == 1
   expect shader.nodes.size == 2 and shader.names[1] == ["first", "second"]
 }
 
@@ -35,4 +35,22 @@ test "a node is as wide as it's declared to be, or as its widest input" {
   _ = apply(edit shader, sum, [uv, apply(edit shader, dot, [tint, tint])])
   _ = apply(edit shader, square, [uv])
   expect shader.widths == [2, 3, 3, 1, 2, 4]
+}
+
+test "a width that's given takes the place of the operation's, even of its widest input's" {
+  var shader = Network()
+  uv = input(edit shader, "uv", :corner, 2)
+  sum = with_width(add, :like_input(:widest))
+  wide = apply(edit shader, square, [uv], width: 9)
+  _ = apply(edit shader, sum, [uv, wide])
+  _ = apply(edit shader, sum, [wide, uv], width: 1)
+  expect shader.widths == [2, 9, 9, 1]
+}
+
+test "a calculation that's repeated with other widths is one node, with the widest" {
+  var shader = Network()
+  uv = input(edit shader, "uv", :corner, 2)
+  widths: List<Width> = each([1, 2, 3], [3, 1, 2])
+  for width in widths { expect apply(edit shader, square, [uv], width: width) == 1 }
+  expect shader.widths == [2, 3]
 }

@@ -11,7 +11,7 @@ pub const swizzle = Operation { name: "swizzle", arity: 1, cost: 0, blend: :safe
 pub const slope = Operation { name: "slope", arity: 1, cost: 2, blend: :safe, earliest: :pixel }
 
 pub fn input(edit shader: Network, name: Str, written: Stage, width: Width = 4) -> Size {
-  shader.add(name, Node { kind: :input(name, width), written })
+  shader.add(name, Node { kind: :input(name, width), written }, width)
 }
 
 pub fn with_width(applied: Operation, width: ResultWidth) -> Operation {
@@ -33,8 +33,10 @@ pub fn apply(
   applied: Operation,
   inputs: [Size],
   written: Stage = :pixel,
+  width: Width? = none,
 ) -> Size {
-  shader.add(applied.name, Node { kind: :calculation(applied), inputs, written })
+  node = Node { kind: :calculation(applied), inputs, written }
+  shader.add(applied.name, node, node.width(width, shader.widths))
 }
 
 const operations: List<Operation> = [add, add, mul, square, swizzle, slope]
@@ -80,7 +82,7 @@ pub fn repetitive_shader(edit rng: random.Rng, size: Int, uses: Int) -> Network 
     used_in = [Stage.pixel, :corner, :object][(use + rng.below(2)) % 3]
     for at, node in group.nodes {
       :calculation(applied) = node.kind else {
-        copies[at].push(shader.add("in{at}", node))
+        copies[at].push(shader.add("in{at}", node, group.widths[at]))
         continue
       }
 
@@ -114,7 +116,8 @@ pub fn with_random_widths(edit rng: random.Rng, shader: Network) -> Network {
       :calculation(applied) => Kind.calculation(with_random_width(edit rng, applied))
     })
 
-    expect varied.add(shader.names[at][0], Node { ..copy node, kind }) == at
+    changed = Node { ..copy node, kind }
+    expect varied.add(shader.names[at][0], changed, changed.width(none, varied.widths)) == at
   }
 
   for output in shader.outputs { varied.add_output(output.name, output.node) }
