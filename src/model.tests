@@ -140,19 +140,32 @@ pub fn starts(widths: [Width]) -> List<(Int, Int)> {
   found
 }
 
+// A passed value has room for the widest of the nodes that do its work.
+fn passed_widths(shader: Network, stages: [Stage], values: [Int]) -> List<Width> {
+  numbers = work(shader, stages)
+  values.map(value => {
+    List
+        .filled_by(numbers.size, at => at)
+        .filter(at => numbers[at] == value)
+        .map(at => shader.widths[at])
+        .max()
+      else panic("a node does its own work")
+  })
+}
+
 // The fewest corner slots and object slots that a placement can be packed into.
 pub fn slots_by_kind(shader: Network, stages: [Stage]) -> (Int, Int) {
   values = (passed(shader, stages) else panic("the placement keeps the other rules")).keys()
   (
-    fewest_slots(values.filter(at => stages[at] == :corner).map(at => shader.widths[at])),
-    fewest_slots(values.filter(at => stages[at] == :object).map(at => shader.widths[at])),
+    fewest_slots(passed_widths(shader, stages, values.filter(at => stages[at] == :corner))),
+    fewest_slots(passed_widths(shader, stages, values.filter(at => stages[at] == :object))),
   )
 }
 
 pub fn laid_out(shader: Network, stages: [Stage], stage: Stage, limit: Size) -> Slots {
   values = passed(shader, stages) else panic("the placement keeps the other rules")
   ids = values.keys().filter(at => stages[at] == stage).sorted()
-  widths = ids.map(id => shader.widths[id])
+  widths = passed_widths(shader, stages, ids)
   found = starts(widths)
   layout = List.filled_by(ids.size, at => {
     Spot { id: ids[at], slot: found[at].0, offset: found[at].1, width: widths[at] }

@@ -86,7 +86,7 @@ pub spec fn fits(shader: Network, limits: Limits, stages: [Stage]) -> Bool {
 
 // The fewest slots that the values passed from one stage can be packed into.
 pub spec fn packed_slots(shader: Network, stages: [Stage], stage: Stage) -> Int {
-  packing.slots_needed(widths_of(shader, passed_from(shader, stages, stage)))
+  packing.slots_needed(widths_of(shader, stages, passed_from(shader, stages, stage)))
 }
 
 pub spec fn passed_from(shader: Network, stages: [Stage], stage: Stage) -> [Int] {
@@ -95,15 +95,17 @@ pub spec fn passed_from(shader: Network, stages: [Stage], stage: Stage) -> [Int]
     .filter(value => stages.get(value) == some(stage))
 }
 
-pub spec fn widths_of(shader: Network, values: [Int]) -> [Width] {
-  values.map(value => shader.widths.get(value) else 4)
+pub spec fn widths_of(shader: Network, stages: [Stage], values: [Int]) -> [Width] {
+  values.map(value => sharing.shared_width(shader, stages, value, stages.size))
 }
 
-// Whether a layout has each value that's passed from a stage once, in order, with its own width.
+// Whether a layout has each value that's passed from a stage once, in order, and as wide as the
+// widest node that shares it.
 pub spec fn lists_passed(layout: [Spot], shader: Network, stages: [Stage], stage: Stage) -> Bool {
   values = passed_from(shader, stages, stage)
   layout.size == values.size and every at, spot in layout {
-    spot.id == values[at] and shader.widths.get(spot.id) == some(spot.width)
+    spot.id == values[at]
+      and spot.width == sharing.shared_width(shader, stages, spot.id, stages.size)
   }
 }
 
@@ -120,7 +122,8 @@ pub proof fn packed_slots_are_fewest(
   claim packed_slots(shader, stages, stage) <= slots
 
   packing.no_packing_is_tighter(layout, slots)
-  prove layout.map(spot => spot.width) == widths_of(shader, passed_from(shader, stages, stage))
+  prove layout.map(spot => spot.width)
+    == widths_of(shader, stages, passed_from(shader, stages, stage))
 }
 
 pub spec fn slots_taken(shader: Network, stages: [Stage]) -> Int {
@@ -193,11 +196,11 @@ pub fn taken(shader: Network, stages: [Stage]) -> Taken {
   claim result.corner == packed_slots(shader, stages, :corner)
   claim result.object == packed_slots(shader, stages, :object)
 
-  passed = passed_values(shader, stages)
+  (passed, widths) = (passed_values(shader, stages), sharing.shared_widths(shader, stages))
   Taken {
     in_all: passed.size,
-    corner: packing.fewest_slots(made_in(:corner, shader, stages, passed).1),
-    object: packing.fewest_slots(made_in(:object, shader, stages, passed).1),
+    corner: packing.fewest_slots(made_in(:corner, shader, stages, passed, widths).1),
+    object: packing.fewest_slots(made_in(:object, shader, stages, passed, widths).1),
   }
 }
 
@@ -207,27 +210,33 @@ fn made_in(
   shader: Network,
   stages: [Stage],
   values: [Size],
+  widths: [Width],
 ) -> (List<Size>, List<Width>) {
-  proved require stages.size == shader.nodes.size
+  proved require stages.size == shader.nodes.size == widths.size
+  proved require every first, width in widths {
+    width == sharing.shared_width(shader, stages, first, stages.size)
+  }
+
   proved require values.map(value => Int(value))
     == range_list(0, shader.nodes.size).filter(value => takes_slot(shader, stages, value))
   claim never panics
   claim result.0.map(value => Int(value)) == passed_from(shader, stages, stage)
-  claim result.1 == widths_of(shader, passed_from(shader, stages, stage))
+  claim result.1 == widths_of(shader, stages, passed_from(shader, stages, stage))
 
   made = values.filter(value => stages[value] == stage)
-  widths = made.map(value => shader.widths[value])
-  (made, widths)
+  made_widths = made.map(value => widths[value])
+  (made, made_widths)
 }
 
 fn laid_out(stage: Stage, limit: Size, shader: Network, stages: [Stage], passed: [Size]) -> Slots {
-  proved require stages.size == shader.nodes.size and packed_slots(shader, stages, stage) <= limit
+  proved require stages.size == shader.nodes.size <= sharing.max_nodes
+  proved require packed_slots(shader, stages, stage) <= limit
   proved require passed.map(value => Int(value))
     == range_list(0, shader.nodes.size).filter(value => takes_slot(shader, stages, value))
   claim never panics
   claim is_laid_out(result, limit, shader, stages, stage)
 
-  (values, widths) = made_in(stage, shader, stages, passed)
+  (values, widths) = made_in(stage, shader, stages, passed, sharing.shared_widths(shader, stages))
   packing.lay_out(values, widths, limit)
 }
 
@@ -249,7 +258,7 @@ pub spec fn is_laid_out(
 // Whether a value that's this wide has room at the first's spot, before the limit.
 pub spec fn has_room(slots: Slots?, first: Int, width: Int) -> Bool {
   slots is some(given) and any spot in given.layout {
-    spot.id == first and spot.width == width and spot.lies_within(given.limit)
+    spot.id == first and spot.width >= width and spot.lies_within(given.limit)
   }
 }
 
@@ -351,7 +360,6 @@ proof fn repeats_have_room(shader: Network, stages: [Stage], slots: Slots?, stag
     }
   } by {
     first = sharing.first_of(shader, stages, value)
-    if first != value { sharing.same_means_as_wide(shader, stages, value, first) }
     prove passed_from(shader, stages, stage).has(first)
   }
 }

@@ -71,3 +71,19 @@ test "a passed value is packed with the others from its stage, once, whichever s
   expect made.object_slots
     == Slots { limit: 3, used: 1, layout: [Spot { id: 0, slot: 0, offset: 0, width: 1 }] }
 }
+
+test "twins that are placed alike have one spot, as wide as the wider, and apart each has its own" {
+  (early, late): (operation.Width, operation.Width) = each((2, 5), (5, 2))
+  var shader = Network()
+  uv = input(edit shader, "uv", :corner, 1)
+  shader.add_output("early", apply(edit shader, add, [uv, uv], :corner, early))
+  shader.add_output("late", apply(edit shader, add, [uv, uv], :pixel, late))
+
+  alike = [Stage.corner, :corner, :corner]
+  expect Plan.checked(shader, :by_kind(1, 0), alike) is none
+  shared = Plan.checked(shader, :by_kind(2, 0), alike) else panic("it fits")
+  expect shared.corner_slots?.layout == [Spot { id: 1, slot: 0, offset: 0, width: 5 }]
+
+  apart = Plan.checked(shader, :by_kind(3, 0), [:corner, :corner, :pixel]) else panic("it fits")
+  expect apart.corner_slots?.layout.map(spot => spot.width) == [1, early]
+}

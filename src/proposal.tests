@@ -76,6 +76,19 @@ test "under two limits, a plan is the cheapest that can be packed, and has the m
   }
 
   shader = with_random_widths(edit rng, drawn)
+  expect_cheapest_layouts(edit rng, shader)
+}
+
+test "so it is if nodes give their own widths, and those that come to share a value differ" {
+  var rng = random.new(each(0..8))
+  for _ in 0..50 {
+    drawn = repetitive_shader(edit rng, 1 + rng.below(4), uses: 2 + rng.below(2))
+    shader = with_random_widths(edit rng, drawn, may_give: true)
+    expect_cheapest_layouts(edit rng, shader)
+  }
+}
+
+fn expect_cheapest_layouts(edit rng: random.Rng, shader: Network) {
   workload = if rng.below(3) > 0 {
     frame
   } else {

@@ -107,8 +107,13 @@ pub fn repetitive_shader(edit rng: random.Rng, size: Int, uses: Int) -> Network 
   shader
 }
 
-// The same shader, with a drawn width for each input and each operation.
-pub fn with_random_widths(edit rng: random.Rng, shader: Network) -> Network {
+// The same shader, with a drawn width for each input and each operation. If nodes may give their
+// own, half of them do, so that twins often differ.
+pub fn with_random_widths(
+  edit rng: random.Rng,
+  shader: Network,
+  may_give: Bool = false,
+) -> Network {
   var varied = Network(), kinds = Map<Kind, Kind>()
   for at, node in shader.nodes {
     kind = kinds.get_or_insert_by(node.kind, () => match node.kind {
@@ -117,7 +122,13 @@ pub fn with_random_widths(edit rng: random.Rng, shader: Network) -> Network {
     })
 
     changed = Node { ..copy node, kind }
-    expect varied.add(shader.names[at][0], changed, changed.width(none, varied.widths)) == at
+    given: Width? = if may_give and node.kind is :calculation(_) and rng.below(2) == 0 {
+      random_width(edit rng)
+    } else {
+      none
+    }
+
+    expect varied.add(shader.names[at][0], changed, changed.width(given, varied.widths)) == at
   }
 
   for output in shader.outputs { varied.add_output(output.name, output.node) }

@@ -49,7 +49,8 @@ type Problem {
   twins: [Position],  // For each node, the first of its twins, which may be itself.
   can_change: [Bool],
   readers: [Readers],
-  spans: [Span],  // For the first of each set of twins.
+  spans: [Span],    // For the first of each set of twins.
+  widest: [Width],  // For those too, the most that any of them can be widened to.
 }
   claim @shader.nodes.size <= estimate.max_costed_nodes
   claim are_twins(@shader, @twins)
@@ -57,18 +58,25 @@ type Problem {
   claim @spans.size == @twins.size and are_spans(@shader, @twins, @can_change, @spans, @twins.size)
   claim only_these_move(@shader, @can_change)
   claim every at, twin in @twins { @can_change[at] or twin == at }
+  claim @widest.size == @twins.size
+    and every at, twin in @twins { @shader.widths[at] <= @widest[twin] }
 
 // A whole placement, in which each node that hasn't been decided does its own work where it's
 // written.
 data Candidate {
   stages: List<Stage>,
   firsts: List<Position>,
-  // For each first, whether it takes the same room whatever is decided next.
+  // For each first, the widest node whose work it does. Few decisions change that, so candidates
+  // share the list.
+  widths: Frozen<List<SmallWidth>>,
+  // For each first, whether it takes at least that much room whatever is decided next.
   is_passed: List<Bool>,
   sure: Load,     // The room that those take.
   waiting: Load,  // At most how much more it takes as it stands. This only guides thinning.
   cost: Int,
 }
+
+type SmallWidth = u8 where 1 <= it <= 16
 
 // Who reads a value.
 data Readers {
@@ -121,10 +129,11 @@ pub fn cheapest(
   proof nothing_else_moves(shader, earliest, can_change)
   readers = readers_of(shader, can_change)
   spans = spans_of(shader, twins, can_change)
+  widest = sharing.shared_widths(shader, earliest)
   is_slow = limits is :by_kind(_, _) and shader.nodes.size > large_size
   width = width_for(if is_slow { effort / 2 } else { effort }, twins, can_change)
 
-  problem = Problem { shader, limits, workload, twins, can_change, readers, spans }
+  problem = Problem { shader, limits, workload, twins, can_change, readers, spans, widest }
   var candidates: List<Candidate> = [problem.as_written()]
   var is_exact = true
   for at in 0..shader.nodes.size {
@@ -244,27 +253,30 @@ fn Problem.as_written(self) -> Candidate {
     @is_settled(at) and Int(@readers[at].last_fixed) > Int(stages[at])
   })
 
+  widths = @shader.widths.map(width => SmallWidth(width))
+
   proof cost_as_written(self, stages)
   var sure = Load {}, whole = Load {}
   for value, is_sure in is_passed {
     invariant sure.is_between(0, 16 * value)
     invariant every measure: Measure {
-      sure.of(measure)
-        == range_list(0, value).sum(done => @marked_weight(is_passed, stages, done, measure))
+      sure.of(measure) == range_list(0, value)
+        .sum(done => @marked_weight(is_passed, widths, stages, done, measure))
     }
 
-    if is_sure { sure = sure.plus(@load_of(stages, value)) }
+    if is_sure { sure = sure.plus(@load_of(stages, widths, value)) }
   }
 
   for done, value in plan.passed_values(@shader, stages) {
     invariant whole.is_between(0, 16 * done)
 
-    whole = whole.plus(@load_of(stages, value))
+    whole = whole.plus(@load_of(stages, widths, value))
   }
 
-  proof sure_load_is_counted(self, sure, is_passed, stages, 0)
+  proof sure_load_is_counted(self, sure, is_passed, widths, stages, 0)
   Candidate {
     firsts: List.filled_by(stages.size, at => Position(at)),
+    widths: Frozen.of(widths),
     sure,
     waiting: whole.minus(sure),
     cost: estimate.estimate(@shader, stages, @workload).total,
@@ -282,8 +294,8 @@ fn Problem.is_settled(self, value: Size) -> Bool {
   @twins[value] == value and (@limits is :in_all(_) or not @can_change[value])
 }
 
-fn Problem.load_of(self, stages: [Stage], value: Size) -> Load {
-  load.of_value(@limits, stages[value], @shader.widths[value])
+fn Problem.load_of(self, stages: [Stage], widths: [SmallWidth], first: Size) -> Load {
+  load.of_value(@limits, stages[first], Int(widths[first]))
 }
 
 // Each candidate with the node `at` in each stage that allows it, if it could still fit.
@@ -342,6 +354,7 @@ fn Problem.placed(self, candidate: Candidate, at: Size, stage: Stage) -> Candida
   proof moving_keeps_the_count(self, candidate, tried.stages, at, stage)
   first = sharing.find_first(@shader, tried.stages, tried.firsts, at, from: @twins[at])
   tried.firsts[at] = first
+  @widen(edit tried, first, @shader.widths[at])
 
   tried.cost -= node.cost() * @workload.runs(node.written)
   if first == at { tried.cost += node.cost() * @workload.runs(stage) }
@@ -350,8 +363,9 @@ fn Problem.placed(self, candidate: Candidate, at: Size, stage: Stage) -> Candida
   spec settled = tried
   for done, input in node.inputs {
     invariant tried.stages == settled.stages and tried.firsts == settled.firsts
+    invariant tried.widths == settled.widths
     invariant tried.cost == settled.cost and tried.waiting == settled.waiting
-    invariant @counts(tried.sure, tried.is_passed, tried.stages)
+    invariant @counts(tried.sure, tried.is_passed, tried.widths.value, tried.stages)
     invariant every slot, is_passed in tried.is_passed {
       is_passed
         == (settled.is_passed[slot] or any value in node.inputs[..done] {
@@ -362,24 +376,64 @@ fn Problem.placed(self, candidate: Candidate, at: Size, stage: Stage) -> Candida
     if Int(stage) > Int(tried.stages[input]) { @pass(edit tried, input) }
   }
 
-  proof sure_load_is_counted(self, tried.sure, tried.is_passed, tried.stages, at + 1)
+  proof sure_load_is_counted(
+    self,
+    tried.sure,
+    tried.is_passed,
+    tried.widths.value,
+    tried.stages,
+    at + 1,
+  )
   tried
+}
+
+// Makes a first's value at least this wide.
+fn Problem.widen(self, edit candidate: Candidate, first: Size, width: Width) {
+  proved require first < candidate.stages.size
+  proved require @counts(
+    candidate.sure, candidate.is_passed, candidate.widths.value, candidate.stages,
+  )
+  claim never panics
+  claim @counts(candidate.sure, candidate.is_passed, candidate.widths.value, candidate.stages)
+  claim identical(candidate, Candidate {
+    ..old candidate,
+    widths: candidate.widths,
+    sure: candidate.sure,
+  })
+
+  claim every other, found in candidate.widths.value {
+    Int(found)
+      == max(Int((old candidate).widths.value[other]), if other == first { width } else { 1 })
+  }
+
+  if width <= Int(candidate.widths.value[first]) { return }
+  narrow = @load_of(candidate.stages, candidate.widths.value, first)
+  candidate.widths.edit_value(widths => widths[first] = SmallWidth(width))
+  if candidate.is_passed[first] {
+    candidate.sure =
+      candidate.sure.minus(narrow).plus(@load_of(candidate.stages, candidate.widths.value, first))
+  }
 }
 
 fn Problem.pass(self, edit candidate: Candidate, value: Size) {
   proved require value < candidate.firsts.size and candidate.firsts[value] < candidate.stages.size
-  proved require @counts(candidate.sure, candidate.is_passed, candidate.stages)
+  proved require @counts(
+    candidate.sure, candidate.is_passed, candidate.widths.value, candidate.stages,
+  )
   claim never panics
-  claim @counts(candidate.sure, candidate.is_passed, candidate.stages)
+  claim @counts(candidate.sure, candidate.is_passed, candidate.widths.value, candidate.stages)
+  claim candidate.widths == old candidate.widths
   claim candidate.stages == old candidate.stages and candidate.firsts == old candidate.firsts
   claim candidate.cost == old candidate.cost and candidate.waiting == old candidate.waiting
   claim candidate.is_passed == (old candidate.is_passed).with_item_at(candidate.firsts[value], true)
 
   first = candidate.firsts[value]
-  proof marking_adds_its_weight(self, candidate.sure, candidate.is_passed, candidate.stages, first)
+  proof marking_adds_its_weight(
+    self, candidate.sure, candidate.is_passed, candidate.widths.value, candidate.stages, first,
+  )
   if not candidate.is_passed[first] {
     candidate.is_passed[first] = true
-    candidate.sure = candidate.sure.plus(@load_of(candidate.stages, first))
+    candidate.sure = candidate.sure.plus(@load_of(candidate.stages, candidate.widths.value, first))
   }
 }
 
@@ -425,9 +479,9 @@ fn Problem.waiting(
   for done, each in affected {
     invariant total.is_between(0, 16 * done)
 
-    if Int(read_in(each)) > Int(candidate.stages[each.value])
-        and not candidate.is_passed[candidate.firsts[each.value]] {
-      total = total.plus(@load_of(candidate.stages, each.value))
+    first = candidate.firsts[each.value]
+    if Int(read_in(each)) > Int(candidate.stages[each.value]) and not candidate.is_passed[first] {
+      total = total.plus(@load_of(candidate.stages, candidate.widths.value, first))
     }
   }
 
@@ -468,7 +522,7 @@ fn Problem.harmless_load(self, at: Int) -> Load {
     }
 
     if @spans[twin].last < at { continue }
-    width = @shader.widths[value]
+    width = @widest[twin]
     left = left
       .minus(load.of_value(@limits, :corner, width))
       .minus(load.of_value(@limits, :object, width))

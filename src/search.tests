@@ -130,6 +130,30 @@ test "under two limits, an exact search is the cheapest, and any search finds a 
   }
 }
 
+test "when twins differ in width, an exact search is the cheapest, and any search's answer fits" (
+  seed: u32,
+) {
+  set_time_limit(10m)
+
+  var rng = random.new(seed)
+  drawn = repetitive_shader(edit rng, 3 + rng.below(5), uses: 2)
+  shader = with_random_widths(edit rng, drawn, may_give: true)
+  for (corner, object), lowest in model.lowest_costs_by_kind(shader, frame) {
+    full = cheapest(shader, :by_kind(corner, object), frame)
+    expect full.is_exact
+    for found in [full, cheapest(shader, :by_kind(corner, object), frame, effort: rng.below(100))] {
+      if found.stages is some(stages) {
+        taken = model.slots_by_kind(shader, stages)
+        expect taken.0 <= corner and taken.1 <= object
+      }
+
+      if found.is_exact {
+        expect found.stages.map(stages => model.cost(shader, stages, frame)) == lowest
+      }
+    }
+  }
+}
+
 // Each term can go in either kind of slot, so there's a best plan for every way to divide them.
 test "a generous limit on one kind of slot doesn't cut the search short" {
   var rng = random.new(5), shader = Network()

@@ -1,7 +1,7 @@
 // Which nodes are one calculation once they're placed. A network merges those that are written
 // alike, but a group that's used in two stages leaves twins, which a plan may bring together.
 import ./network { Network }
-import ./operation { Stage }
+import ./operation { Stage, Width }
 
 // A node's position. It's small, since the search holds thousands of lists of them.
 pub type Position = u16
@@ -77,6 +77,44 @@ pub fn find_first(
 
 fn have_same_firsts(values: [Size], others: [Size], known: [Position]) -> Bool {
   values.size == others.size and every i in 0..values.size { known[values[i]] == known[others[i]] }
+}
+
+// The width of the widest node whose work `first` does, counting itself and those before `end`.
+pub spec fn shared_width(shader: Network, stages: [Stage], first: Int, end: Int) -> Width {
+  opaque
+
+  claim every at, width in shader.widths {
+    if at == first or (at < end and first_of(shader, stages, at) == first) { width <= result }
+  }
+
+  claim shader.widths.get(first) is none or any at, width in shader.widths {
+    (at == first or (at < end and first_of(shader, stages, at) == first)) and width == result
+  }
+
+  decreases max(end, 0)
+
+  if end <= 0 { return shader.widths.get(first) else 1 }
+  so_far = shared_width(shader, stages, first, end - 1)
+  width = shader.widths.get(end - 1) else return so_far
+  if first_of(shader, stages, end - 1) == first { max(so_far, width) } else { so_far }
+}
+
+// For each first, how wide its value is. That's enough for any of the nodes that share it.
+pub fn shared_widths(shader: Network, stages: [Stage]) -> List<Width> {
+  require stages.size == shader.nodes.size <= max_nodes
+  claim never panics
+  claim result.size == stages.size
+  claim every first, width in result { width == shared_width(shader, stages, first, stages.size) }
+
+  var widths = copy shader.widths
+  for at, first in firsts(shader, stages) {
+    invariant widths.size == stages.size
+      and every other, width in widths { width == shared_width(shader, stages, other, at) }
+
+    widths[first] = max(widths[first], shader.widths[at])
+  }
+
+  widths
 }
 
 // ## Lemmas
@@ -179,16 +217,5 @@ pub proof fn none_is_written_twice(shader: Network, stages: [Stage], a: Int, b: 
   (one, other) = (shader.nodes[a].inputs, shader.nodes[b].inputs)
   prove every i in 0..one.size { one[i] == other[i] } by {
     none_is_written_twice(shader, stages, one[i], other[i])
-  }
-}
-
-pub proof fn same_means_as_wide(shader: Network, stages: [Stage], a: Int, b: Int) {
-  require are_same(shader, stages, a, b)
-  claim shader.widths[a] == shader.widths[b]
-  decreases a
-
-  (one, other) = (shader.nodes[a].inputs, shader.nodes[b].inputs)
-  prove every i in 0..one.size { shader.widths[one[i]] == shader.widths[other[i]] } by {
-    same_means_as_wide(shader, stages, one[i], other[i])
   }
 }

@@ -173,7 +173,7 @@ proof fn sure_slots_stay(problem: Problem, stages: [Stage], whole: [Stage], at: 
   }
 }
 
-// What a finished placement adds to the sure load, for one value.
+// What a finished placement adds to the sure load, by passing one value or by widening it.
 spec fn Problem.gained_weight(
   self,
   stages: [Stage],
@@ -182,8 +182,9 @@ spec fn Problem.gained_weight(
   first: Int,
   measure: Measure,
 ) -> Int {
-  if @gains_slot(whole, at, first) and not @has_slot(stages, at, first) {
-    @weight(whole, first, measure)
+  if @gains_slot(whole, at, first) or @has_slot(stages, at, first) {
+    @weight(whole, first, sharing.shared_width(@shader, whole, first, whole.size), measure)
+      - @sure_weight(stages, at, first, measure)
   } else {
     0
   }
@@ -323,8 +324,8 @@ spec fn dominates(
 
 // The most that a value can add to a load from `at` on.
 spec fn Problem.most_weight(self, at: Int, value: Int, measure: Measure) -> Int {
-  width = @shader.widths.get(value) else return 0
   if not @is_open(value, at) { return 0 }
+  width = @widest[@twins[value]]
   load.of_value(@limits, :corner, width).of(measure)
     + load.of_value(@limits, :object, width).of(measure)
 }

@@ -67,17 +67,20 @@ spec fn Problem.has_slot(self, stages: [Stage], at: Int, first: Int) -> Bool {
   }
 }
 
-// What it takes to pass a value, by one measure.
-spec fn Problem.weight(self, stages: [Stage], value: Int, measure: Measure) -> Int {
+// What it takes to pass a value that's this wide, by one measure.
+spec fn Problem.weight(self, stages: [Stage], value: Int, width: Width, measure: Measure) -> Int {
   claim 0 <= result <= 16
 
   stage = stages.get(value) else return 0
-  width = @shader.widths.get(value) else return 0
   load.of_value(@limits, stage, width).of(measure)
 }
 
 spec fn Problem.sure_weight(self, stages: [Stage], at: Int, first: Int, measure: Measure) -> Int {
-  if @has_slot(stages, at, first) { @weight(stages, first, measure) } else { 0 }
+  if @has_slot(stages, at, first) {
+    @weight(stages, first, sharing.shared_width(@shader, stages, first, at), measure)
+  } else {
+    0
+  }
 }
 
 spec fn Problem.sure_load(self, stages: [Stage], at: Int, measure: Measure) -> Int {
@@ -99,6 +102,7 @@ spec fn Problem.is_sound(self, candidate: Candidate, at: Int) -> Bool {
     and (every value, first in candidate.firsts {
       first == @first_so_far(candidate.stages, at, value)
     })
+    and @are_widths(candidate.widths.value, candidate.stages, at)
     and (every first, is_passed in candidate.is_passed {
       is_passed == @has_slot(candidate.stages, at, first)
     })
@@ -111,6 +115,12 @@ spec fn Problem.is_sound(self, candidate: Candidate, at: Int) -> Bool {
       -(at + 1) * 16 * estimate.max_costed_nodes,
       (at + 1) * 16 * estimate.max_costed_nodes,
     )
+}
+
+spec fn Problem.are_widths(self, widths: [SmallWidth], stages: [Stage], at: Int) -> Bool {
+  widths.size == @shader.nodes.size and every first, width in widths {
+    Int(width) == sharing.shared_width(@shader, stages, first, at)
+  }
 }
 
 spec fn Problem.are_sound(self, candidates: [Candidate], at: Int) -> Bool {
@@ -138,18 +148,26 @@ spec fn Problem.passes(self, stages: [Stage], at: Int, stage: Stage, value: Int)
 spec fn Problem.marked_weight(
   self,
   marks: [Bool],
+  widths: [SmallWidth],
   stages: [Stage],
   value: Int,
   measure: Measure,
 ) -> Int {
-  if marks.get(value) == some(true) { @weight(stages, value, measure) } else { 0 }
+  width = widths.get(value) else return 0
+  if marks.get(value) == some(true) { @weight(stages, value, Int(width), measure) } else { 0 }
 }
 
 // Whether a load is that of the marked values.
-spec fn Problem.counts(self, total: Load, marks: [Bool], stages: [Stage]) -> Bool {
-  marks.size == stages.size == @shader.nodes.size and every measure: Measure {
-    total.of(measure)
-      == range_list(0, marks.size).sum(value => @marked_weight(marks, stages, value, measure))
+spec fn Problem.counts(
+  self,
+  total: Load,
+  marks: [Bool],
+  widths: [SmallWidth],
+  stages: [Stage],
+) -> Bool {
+  marks.size == widths.size == stages.size == @shader.nodes.size and every measure: Measure {
+    total.of(measure) == range_list(0, marks.size)
+      .sum(value => @marked_weight(marks, widths, stages, value, measure))
   }
 }
 
@@ -157,21 +175,36 @@ proof fn marking_adds_its_weight(
   problem: Problem,
   total: Load,
   marks: [Bool],
+  widths: [SmallWidth],
   stages: [Stage],
   first: Int,
 ) {
-  require problem.counts(total, marks, stages), 0 <= first < marks.size
+  require problem.counts(total, marks, widths, stages), 0 <= first < marks.size
   claim total.is_between(0, 16 * marks.size)
   claim every measure: Measure {
     range_list(0, marks.size).sum(
-      value => problem.marked_weight(marks.with_item_at(first, true), stages, value, measure)
-    ) == total.of(measure) + if marks[first] { 0 } else { problem.weight(stages, first, measure) }
+      value => problem.marked_weight(
+        marks.with_item_at(first, true),
+        widths,
+        stages,
+        value,
+        measure,
+      )
+    )
+      == total.of(measure)
+        + if marks[first] { 0 } else { problem.weight(stages, first, Int(widths[first]), measure) }
   } by {
     sum_differs_at(
       range_list(0, marks.size),
       first,
-      value => problem.marked_weight(marks, stages, value, measure),
-      value => problem.marked_weight(marks.with_item_at(first, true), stages, value, measure),
+      value => problem.marked_weight(marks, widths, stages, value, measure),
+      value => problem.marked_weight(
+        marks.with_item_at(first, true),
+        widths,
+        stages,
+        value,
+        measure,
+      ),
     )
   }
 }
@@ -186,15 +219,20 @@ proof fn moving_keeps_the_count(
 ) {
   require 0 <= at < problem.can_change.size, problem.can_change[at], problem.is_sound(candidate, at)
   require after == candidate.stages.with_item_at(at, stage)
-  claim problem.counts(candidate.sure, candidate.is_passed, after)
+  claim problem.counts(candidate.sure, candidate.is_passed, candidate.widths.value, after)
 
   prove every measure: Measure {
-    candidate.sure.of(measure) == range_list(0, after.size)
-      .sum(value => problem.marked_weight(candidate.is_passed, after, value, measure))
+    candidate.sure.of(measure) == range_list(0, after.size).sum(
+      value => problem.marked_weight(
+        candidate.is_passed, candidate.widths.value, after, value, measure,
+      )
+    )
   } by {
     sum_same(
       range_list(0, after.size),
-      value => problem.marked_weight(candidate.is_passed, after, value, measure),
+      value => problem.marked_weight(
+        candidate.is_passed, candidate.widths.value, after, value, measure,
+      ),
       value => problem.sure_weight(candidate.stages, at, value, measure),
     )
   }
@@ -204,16 +242,18 @@ proof fn sure_load_is_counted(
   problem: Problem,
   total: Load,
   marks: [Bool],
+  widths: [SmallWidth],
   stages: [Stage],
   at: Int,
 ) {
-  require problem.counts(total, marks, stages)
+  require problem.counts(total, marks, widths, stages)
+  require problem.are_widths(widths, stages, at)
   require every first, mark in marks { mark == problem.has_slot(stages, at, first) }
   claim total.is_between(0, 16 * marks.size)
   claim every measure: Measure { total.of(measure) == problem.sure_load(stages, at, measure) } by {
     sum_same(
       range_list(0, marks.size),
-      value => problem.marked_weight(marks, stages, value, measure),
+      value => problem.marked_weight(marks, widths, stages, value, measure),
       value => problem.sure_weight(stages, at, value, measure),
     )
   }
@@ -325,29 +365,31 @@ proof fn widths_add_up(
   require every first in 0..stages.size {
     problem.sure_weight(stages, stages.size, first, measure)
       == if plan.takes_slot(problem.shader, stages, first) and stages[first] == stage {
-        amount(problem.shader.widths[first])
+        amount(sharing.shared_width(problem.shader, stages, first, stages.size))
       } else {
         0
       }
   }
 
   claim problem.sure_load(stages, stages.size, measure)
-    == plan.widths_of(problem.shader, plan.passed_from(problem.shader, stages, stage)).sum(amount)
+    == plan.widths_of(problem.shader, stages, plan.passed_from(problem.shader, stages, stage))
+      .sum(amount)
 
   (shader, all) = (problem.shader, range_list(0, stages.size))
   passed = all.filter(value => plan.takes_slot(shader, stages, value))
-  prove plan.widths_of(shader, plan.passed_from(shader, stages, stage)).sum(amount)
-    == plan.passed_from(shader, stages, stage).sum(value => amount(shader.widths.get(value) else 4))
+  prove plan.widths_of(shader, stages, plan.passed_from(shader, stages, stage)).sum(amount)
+    == plan.passed_from(shader, stages, stage)
+      .sum(value => amount(sharing.shared_width(shader, stages, value, stages.size)))
   filter_sum(
     passed,
     value => stages.get(value) == some(stage),
-    value => amount(shader.widths.get(value) else 4),
+    value => amount(sharing.shared_width(shader, stages, value, stages.size)),
   )
   filter_sum(
     all,
     value => plan.takes_slot(shader, stages, value),
     value => if stages.get(value) == some(stage) {
-      amount(shader.widths.get(value) else 4)
+      amount(sharing.shared_width(shader, stages, value, stages.size))
     } else {
       0
     },
@@ -356,7 +398,11 @@ proof fn widths_add_up(
     all,
     value => problem.sure_weight(stages, stages.size, value, measure),
     value => if plan.takes_slot(shader, stages, value) {
-      if stages.get(value) == some(stage) { amount(shader.widths.get(value) else 4) } else { 0 }
+      if stages.get(value) == some(stage) {
+        amount(sharing.shared_width(shader, stages, value, stages.size))
+      } else {
+        0
+      }
     } else {
       0
     },
