@@ -19,7 +19,13 @@ pub data Step {
   group: Int? = none,
   inputs: List<Reference> = [],
   stage: Stage? = none,  // By default, the stage that its group is used in, or else pixels.
-} where (operation is none) != (group is none), "needs either an operation or a group"
+
+  // In place of its operation's. A null is `some(none)`, so that it can be refused here alone.
+  width: Width?? = none,
+}
+  where (operation is none) != (group is none), "needs either an operation or a group",
+    width is not some(none), "can't have a width of null",
+    width is none or group is none, "uses a group, so it can't have a width"
 
 pub data Input { name: Name, stage: Stage, width: Width? = none }
 pub Input is Json { null_is_none = false }

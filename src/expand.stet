@@ -153,7 +153,11 @@ fn Expansion.apply(edit self, library: Library, scope: Scope, step: Step, inputs
     fail scope.invalid(:reads_later_value, step.name)
   }
 
-  @add(scope.prefix + step.name, Node { kind: :calculation(applied), inputs, written })
+  @add(
+    scope.prefix + step.name,
+    Node { kind: :calculation(applied), inputs, written },
+    step.width else none,
+  )
 }
 
 fn Expansion.use_group(

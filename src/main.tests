@@ -490,18 +490,20 @@ fn inputs_in(stage: Stage, list: Str) -> List<Input> {
   })
 }
 
-// Reads a node such as "x dot n l", which is x = dot(n, l).
+// Reads a node such as "x dot n l", which is x = dot(n, l), or "x:2 dot n l", which gives a width.
 fn step(line: Str) -> Step {
   words = line.words().list()
+  (name, width) = words[0].cut(':')
   Step {
-    name: words[0],
+    name,
+    width: if width?.to_int() is some(number) { some(some(Width(number))) } else { none },
     operation: Name(words[1]),
     inputs: words[2..].map(word => Reference(word)),
   }
 }
 
-// Adds the server's first shader.
-fn submit(corner_inputs: Str, object_inputs: Str, nodes: [Step], outputs: Str) {
+// Adds a shader, which is the server's first unless it has another id.
+fn submit(corner_inputs: Str, object_inputs: Str, nodes: [Step], outputs: Str, id: Int = 1) {
   shader = definition.Shader {
     name: "case",
     inputs: inputs_in(:corner, corner_inputs) + inputs_in(:object, object_inputs),
@@ -509,11 +511,12 @@ fn submit(corner_inputs: Str, object_inputs: Str, nodes: [Step], outputs: Str) {
     outputs: outputs.words().map(name => Output { name, from: name }),
   }
 
-  expect admin().post("/shaders", json.encode(shader)).int_at("id") == 1
+  expect admin().post("/shaders", json.encode(shader)).int_at("id") == id
+  expect admin().get("/shaders/{id}").body == json.encode(shader)
 }
 
-fn ask(limits: Str) -> Reply {
-  admin().get("/shaders/1/plan?corners=1000&pixels=1000000&{limits}")
+fn ask(limits: Str, id: Int = 1) -> Reply {
+  admin().get("/shaders/{id}/plan?corners=1000&pixels=1000000&{limits}")
 }
 
 fn is_refused_at(corner: Int, object: Int) -> Bool {
@@ -521,8 +524,8 @@ fn is_refused_at(corner: Int, object: Int) -> Bool {
   reply.status() == 422 and reply.text_at("code") == "too_few_slots"
 }
 
-fn plan_at(corner: Int, object: Int) -> Placement {
-  reply = ask("corner_slots={corner}&object_slots={object}")
+fn plan_at(corner: Int, object: Int, id: Int = 1) -> Placement {
+  reply = ask("corner_slots={corner}&object_slots={object}", id)
   expect reply.int_at("corner_slots.limit") == corner
     and reply.int_at("object_slots.limit") == object
   expect reply.json_at("is_optimal") == "true" and not reply.body.contains("slot_limit")
@@ -534,6 +537,13 @@ fn spots(planned: Placement, slots: Slots?) -> Text {
   (slots?.layout else panic("it has layouts"))
     .map(spot => "{planned.nodes[spot.id].names[0]} {spot.slot}.{spot.offset}")
     .join(", ")
+}
+
+// Such as "uv:2 x=y:4", which has each node's names and width.
+fn traced_widths() -> Text {
+  json.decode<report.Trace>(admin().get("/shaders/1/trace").body).nodes
+    .map(node => "{node.names.join("=")}:{node.width}")
+    .join(" ")
 }
 
 fn moved_to(stage: Stage, planned: Placement) -> List<Text> {
@@ -589,9 +599,7 @@ test "the room goes to the work that saves most, by the widths in the catalog as
     record_operations_with_widths()
     nodes = ["m mul uv big", "a add m big", "b mul uv small", "c dot uv small"].map(it => step(it))
     submit("uv:2", "big:4 small:2", nodes, "uv a b c")
-    traced = json.decode<report.Trace>(admin().get("/shaders/1/trace").body).nodes
-    expect traced.map(node => "{node.names[0]}:{node.width}").join(" ")
-      == "uv:2 big:4 m:4 a:4 small:2 b:2 c:1"
+    expect traced_widths() == "uv:2 big:4 m:4 a:4 small:2 b:2 c:1"
 
     for (corner, moved, savings, layout) in [
       (1, "c", 1_998_000, "uv 0.0, c 0.2"),
@@ -716,6 +724,147 @@ test "on a database from before widths, everything has the width 4, and plans ar
     planned = json.decode<Placement>(ask("slot_limit=3").body)
     expect moved_to(:object, planned) == ["wave"] and moved_to(:corner, planned) == ["moved"]
     expect planned.savings == 8_998_992 and planned.nodes.all(node => node.width == 4)
+  })
+}
+
+// ## A node's own width
+
+fn record_transform(width: Int = 4) {
+  body = with_width(`{"arity":2,"cost":8,"blend":"safe_if_one_varies"}`, "{width}")
+  expect admin().put("/operations/transform", body).status() == 204
+}
+
+fn with_transform(scene: fn()) {
+  with_server(() => {
+    record_operations_with_widths()
+    record_transform()
+    scene()
+  })
+}
+
+// Samples x and y, given as "x" or "x:2", which each transform uv.
+fn submit_two_layers(x: Str, y: Str, id: Int = 1) {
+  lines = ["{x} transform a uv", "{y} transform b uv", "p sample x", "q sample y"]
+  submit("uv:2", "a:4 b:4", lines.map(it => step(it)), "p q", id)
+}
+
+// What moves to the corners, what that saves, and the layout there.
+fn outcome_at(corner: Int, object: Int, id: Int = 1) -> (Text, Int, Text) {
+  planned = plan_at(corner, object, id)
+  (moved_to(:corner, planned).join(" "), planned.savings, spots(planned, planned.corner_slots))
+}
+
+test "nodes' own widths make room in their shader alone, and count for nothing under slot_limit" {
+  with_transform(() => {
+    catalog = admin().get("/operations").body
+    submit_two_layers("x:2", "y:2")
+    expect outcome_at(1, 2) == ("x y", 15_984_000, "x 0.0, y 0.2")
+
+    submit_two_layers("x", "y", id: 2)
+    expect outcome_at(1, 2, id: 2) == ("", 0, "uv 0.0")
+    for id in [1, 2] {
+      for (limit, savings) in [(3, 0), (4, 15_984_000)] {
+        counted = json.decode<Placement>(ask("slot_limit={limit}", id).body)
+        expect counted.savings == savings and counted.is_optimal
+      }
+    }
+
+    listed = admin().get("/operations")
+    expect listed.body == catalog
+    expect listed.text_at("items.5.name") == "transform" and listed.int_at("items.5.width") == 4
+  })
+}
+
+test "a node that gives no width has its operation's, as the catalog has it now" {
+  with_transform(() => {
+    submit_two_layers("x:2", "y")
+    expect traced_widths() == "a:4 uv:2 x:2 p:4 b:4 y:4 q:4"
+    fetched = admin().get("/shaders/1")
+    expect fetched.int_at("nodes.0.width") == 2 and fetched.json_at("nodes").count("width") == 1
+    expect outcome_at(1, 2) == ("x", 7_992_000, "uv 0.0, x 0.2")
+    expect outcome_at(2, 2) == ("x y", 15_984_000, "x 1.0, y 0.0")
+
+    record_transform(16)
+    expect traced_widths() == "a:4 uv:2 x:2 p:4 b:4 y:16 q:4"
+    expect outcome_at(2, 2) == ("x", 7_992_000, "uv 0.0, x 0.2")
+
+    record_transform()
+    expect plan_at(2, 2).nodes.map(node => node.width) == [4, 2, 2, 4, 4, 4, 4]
+  })
+}
+
+test "a node's width replaces that of its widest input, and counts for its readers' own" {
+  with_transform(() => {
+    nodes = ["x:2 transform a uv", "s add x shift", "t add x k", "u:1 mul uv a"].map(it => step(it))
+    submit("uv:2", "a:4 shift:2 k:3", nodes, "s t u")
+    expect traced_widths() == "a:4 uv:2 x:2 shift:2 s:2 k:3 t:3 u:1"
+    expect outcome_at(1, 3) == ("x u", 8_991_000, "x 0.0, u 0.2")
+    expect outcome_at(2, 3) == ("x s t u", 10_989_000, "s 1.0, t 0.0, u 0.3")
+  })
+}
+
+test "a node can be wider than its operation" {
+  with_transform(() => {
+    submit("n:3", "l:3", [Step { ..step("d:9 dot n l"), stage: :corner }], "d")
+    expect is_refused_at(2, 1)
+    expect ask("corner_slots=2&object_slots=1").contains("takes 3 corner slots and 1 object slot.")
+    planned = plan_at(3, 1)
+    expect planned.savings == 0
+    expect planned.corner_slots?.layout == [Spot { id: 2, slot: 0, offset: 0, width: 9 }]
+  })
+}
+
+// Its inputs are m and uv, and its output is its last node.
+fn add_group(nodes: [Step]) -> Int {
+  outputs = [Output { name: "out", from: nodes[nodes.size - 1].name }]
+  body = json.encode(definition.Group { name: "case", inputs: ["m", "uv"], nodes, outputs })
+  id = admin().post("/groups", body).int_at("id")
+  expect admin().get("/groups/{id}").body == body
+  id
+}
+
+test "a node's width holds in each use of its group, however deep" {
+  with_transform(() => {
+    inner = add_group([step("x:2 transform m uv")])
+    expect admin().get("/groups/{inner}").int_at("nodes.0.width") == 2
+    outer =
+      add_group([Step { name: "at", group: inner, inputs: ["m", "uv"] }, step("p sample at.out")])
+
+    shader = definition.Shader {
+      name: "case",
+      inputs: inputs_in(:corner, "uv:2") + inputs_in(:object, "m0:4 m1:4 m2:4 m3:4"),
+      nodes: List.filled_by(4, at => Step {
+        name: "use{at}",
+        group: outer,
+        inputs: ["m{at}", "uv"],
+      }),
+      outputs: List.filled_by(4, at => Output { name: "out{at}", from: "use{at}.out" }),
+    }
+
+    expect admin().post("/shaders", json.encode(shader)).status() == 201
+    for (corner, moved, savings) in [(2, 4, 31_968_000), (1, 1, 7_992_000)] {
+      planned = plan_at(corner, 4)
+      expect moved_to(:corner, planned).size == moved and planned.savings == savings
+    }
+  })
+}
+
+test "a node's width is 1 to 16, and only for an operation, in a shader or a group" {
+  with_transform(() => {
+    expect admin().post("/groups", sway).int_at("id") == 1
+    (path, input) = each(("/groups", `"x"`), ("/shaders", `{"name":"x","stage":"corner"}`))
+    applies = `"operation":"sin","inputs":["x"]`
+    uses = `"group":1,"inputs":["x","x"]`
+    var cases: List<(Text, Int)> = [(uses + `,"width":2`, 400), (uses + `,"width":null`, 400)]
+    for width in bad_widths + [`"widest"`] { cases.push((applies + `,"width":` + width, 400)) }
+    for width in ["1", "16"] { cases.push((applies + `,"width":` + width, 201)) }
+
+    // A node's other fields can be null.
+    cases.push((applies + `,"group":null,"stage":null`, 201))
+    cases.push((uses + `,"operation":null`, 201))
+    for (node, status) in cases {
+      expect admin().post(path, with_one_node(input, node, "x")).status() == status
+    }
   })
 }
 
@@ -906,8 +1055,8 @@ fn set_up_engineer(name: Str) -> Customer {
 }
 
 // This finds each route by itself, and fails if one engineer can see or change another's data.
-// It notes that no request worked with a node's `inputs` or `stage`. It only tries those in a node
-// that has neither an operation nor a group, which is always refused.
+// It notes that no request worked with a node's `inputs`, `stage` or `width`. It only tries those
+// in a node that has neither an operation nor a group, which is always refused.
 test "each route keeps engineers apart" {
   set_time_limit(5m)
   access_test.run(
@@ -922,6 +1071,7 @@ test "each route keeps engineers apart" {
 fn pry(outsider: TestClient) {
   for node in [
     `"operation":"sin","inputs":["texel"]`,
+    `"operation":"sin","inputs":["texel"],"width":2`,
     `"group":1,"inputs":["uv","a.at"],"stage":"corner"`,
   ] {
     _ = outsider.post("/shaders", with_one_node(`{"name":"uv","stage":"corner"}`, node, "uv"))
@@ -974,6 +1124,7 @@ test "no reply to another account depends on what's in Ann's shader" {
     for outsider in [bo, mo] {
       pry(outsider)
       expect outsider.post("/shaders", water).status() == 201
+      expect outsider.post("/shaders", water.replace(`"mul"`, `"mul","width":2`)).status() == 201
     }
 
     // A maintainer's change is accepted whether or not it breaks someone's shader.
