@@ -40,6 +40,15 @@ pub fn vary_widths(edit rng: random.Rng, edit known: Library) {
   for _, edit applied in known.operations { applied = with_random_width(edit rng, applied) }
 }
 
+// The same nodes, with a width on about a third of those that apply an operation.
+pub fn with_widths(edit rng: random.Rng, steps: [Step]) -> List<Step> {
+  steps.map(each => if each.group is none and rng.below(3) == 0 {
+    Step { ..copy each, width: some(some(random_width(edit rng))) }
+  } else {
+    copy each
+  })
+}
+
 // Its names and arities are right, but a node may be written in a stage that can't work.
 pub fn shader(edit rng: random.Rng, known: Library) -> Shader {
   (parameters, nodes, outputs) = body(edit rng, known, 1 + rng.below(3), 3 + rng.below(5))

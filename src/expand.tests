@@ -207,9 +207,10 @@ fn expect_as_written(found: Expanded, defined: Shader, wanted: Reading) {
       }
 
       expect node.kind == kind and node.written == value.stage
-      expect built.widths[at] == wanted.width(path)
       expect node.inputs == value.reads.map(other => position(built, other))
     }
+
+    expect built.widths[at] == built.names[at].map(path => wanted.width(path)).max()
   }
 
   expect built.outputs.map(output => copy output.name)
@@ -232,12 +233,17 @@ fn position(built: Network, path: Str) -> Size {
 }
 
 // Expands twenty drawn shaders, and returns the networks of those that are valid.
-fn expand_drawn(seed: u32) -> List<Network> {
+fn expand_drawn(seed: u32, gives_widths: Bool = false) -> List<Network> {
   var rng = random.new(seed), networks = List<Network>()
   var known = drawn.library(edit rng)
   drawn.vary_widths(edit rng, edit known)
+  if gives_widths {
+    for _, edit group in known.groups { group.nodes = drawn.with_widths(edit rng, group.nodes) }
+  }
+
   for _ in 0..20 {
-    defined = drawn.shader(edit rng, known)
+    var defined = drawn.shader(edit rng, known)
+    if gives_widths { defined.nodes = drawn.with_widths(edit rng, defined.nodes) }
     wanted = reading.of(defined, known)
     found = shader(defined, known) catch invalid {
       expect wanted.faults().has((invalid.fault, invalid.path))
@@ -254,6 +260,10 @@ fn expand_drawn(seed: u32) -> List<Network> {
 
 test "nested groups expand to what was written, with each repeat costed once" (seed: u32) {
   _ = expand_drawn(seed)
+}
+
+test "so they do if nodes give widths, and each repeat is as wide as its widest" (seed: u32) {
+  _ = expand_drawn(seed, gives_widths: true)
 }
 
 test "the drawn shaders have deep groups, repeats across groups, inherited stages and faults" {

@@ -868,6 +868,43 @@ test "a node's width is 1 to 16, and only for an operation, in a shader or a gro
   })
 }
 
+test "a calculation that's written twice with two widths is costed and passed once, at the wider" {
+  with_transform(() => {
+    (x, y) = each(("x:2", "y"), ("x", "y:2"), ("x:2", "y:4"))
+    lines = ["{x} transform a uv", "{y} transform a uv", "p sample x", "q add y y"]
+    submit("uv:2", "a:4", lines.map(it => step(it)), "p q y")
+    expect traced_widths().starts_with("a:4 uv:2 x=y:4 ")
+    expect ask("slot_limit=2").int_at("before.per_pixel") == 8 + 20 + 1
+
+    planned = plan_at(1, 1)
+    expect planned.savings == 7_992_000 and planned.passed == [0, 2]
+    expect planned.corner_slots?.layout == [Spot { id: 2, slot: 0, offset: 0, width: 4 }]
+  })
+}
+
+test "a wider repeat doesn't widen a node's readers, nor the node itself if it's unused" {
+  with_transform(() => {
+    nodes = ["x:2 transform a uv", "y:9 transform a uv", "s add x uv", "t add uv y"]
+    (outputs, traced) = each(("s t", "a:4 uv:2 x=y:9 s:2 t:9"), ("s", "a:4 uv:2 x:2 s:2"))
+    submit("uv:2", "a:4", nodes.map(it => step(it)), outputs)
+    expect traced_widths() == traced
+  })
+}
+
+test "twins keep their own widths, and one joins the other only if there's room for the wider" {
+  with_transform(() => {
+    nodes = [Step { ..step("x:2 transform a uv"), stage: :corner }, step("y:9 transform a uv")]
+    submit("uv:2", "a:4", nodes, each("x y", "y x"))
+    expect traced_widths().contains("x:2") and traced_widths().contains("y:9")
+    expect outcome_at(each(1, 2), 1) == ("", 0, "uv 0.0, x 0.2")
+
+    joined = plan_at(3, 1)
+    expect joined.savings == 8_000_000 and joined.nodes[3].same_as == 2
+    expect joined.nodes[2..].map(node => node.width).sorted() == [2, 9]
+    expect joined.corner_slots?.layout == [Spot { id: 2, slot: 0, offset: 0, width: 9 }]
+  })
+}
+
 // ## Drawn shaders
 
 fn record(applied: Operation) {
@@ -942,12 +979,15 @@ test "drawn groups and shaders come through the database unchanged, and follow t
     var known = drawn.library(edit rng)
     drawn.vary_widths(edit rng, edit known)
     for _, applied in known.operations { record(applied) }
-    for id, group in known.groups {
+    gives_widths = rng.below(2) == 0
+    for id, edit group in known.groups {
+      if gives_widths { group.nodes = drawn.with_widths(edit rng, group.nodes) }
       expect ann.post("/groups", json.encode(group)).int_at("id") == id
     }
 
     for _ in 0..6 {
-      shader = drawn.shader(edit rng, known)
+      var shader = drawn.shader(edit rng, known)
+      if gives_widths { shader.nodes = drawn.with_widths(edit rng, shader.nodes) }
       faults = reading.of(shader, known).faults()
       added = ann.post("/shaders", json.encode(shader))
       if not faults.is_empty() {

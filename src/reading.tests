@@ -36,6 +36,7 @@ pub fn of(shader: Shader, library: Library) -> Reading {
           applied: library.operations[name],
           reads: step.inputs.map(reference => origin(shader, library, uses, reference)),
           stage: chain.filter_map(link => link.stage).last() else :pixel,
+          given_width: if step.width is some(some(width)) { width } else { none },
         }
       } else {
         waiting.push(chain)
@@ -101,9 +102,11 @@ pub fn Reading.needed_by(self, paths: [Text]) -> Set<Text> {
   needed
 }
 
+// A value's own width, whatever its repeats have.
 pub fn Reading.width(self, at: Str) -> Int {
   value = @values[at]
-  applied = value.applied else return value.given_width else 4
+  if value.given_width is some(width) { return width }
+  applied = value.applied else return 4
   if applied.width.value is :fixed(width) { return width }
   Set.of(value.reads).map(other => @width(other)).max() else panic("it has inputs")
 }
