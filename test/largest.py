@@ -164,6 +164,26 @@ def independent(size):
     return {"name": "independent", "inputs": inputs, "nodes": terms + samples, "outputs": outputs}
 
 
+def written_twice():
+    """The same calculations at the corners and at pixels, outside any group, so their widths can differ."""
+    inner = tangle(7, 1000, 16, ["add", "add", "mul", "sin"], ["object"] * 7 + ["corner"])
+    own = {node["name"] for node in inner["nodes"]}
+    nodes, outputs = [], []
+    for stage in STAGES[1:]:
+        rename = lambda each: stage[0] + each[1:] if each in own else each
+        for node in inner["nodes"]:
+            reads = [rename(each) for each in node["inputs"]]
+            nodes.append({**node, "name": rename(node["name"]), "inputs": reads, "stage": stage})
+        outputs += [rename(each["from"]) for each in inner["outputs"][-16:]]
+    return {**inner, "nodes": nodes, "outputs": [{"name": name(at), "from": each} for at, each in enumerate(outputs)]}
+
+
+def with_widths(shader):
+    """Each node gives a width of its own."""
+    rng = random.Random(1)
+    return {**shader, "nodes": [{**node, "width": rng.choice(WIDTHS)} for node in shader["nodes"]]}
+
+
 def check_layout(slots, limit, values):
     """Marks off the numbers that each value takes, widest first, in the first place that has room."""
     taken, layout = set(), {}
@@ -209,8 +229,12 @@ def check_plan(shader_id, outputs, limit, runs):
     if isinstance(limit, int):
         assert len(passed) <= limit
         return
+    widest = {}
+    for first, node in zip(firsts, nodes):
+        widest[first] = max(widest.get(first, 0), node["width"])
     for stage, most in zip(["corner", "object"], limit):
-        check_layout(plan[f"{stage}_slots"], most, [nodes[at] for at in passed if nodes[at]["placed"] == stage])
+        values = [{"id": at, "width": widest[at]} for at in passed if nodes[at]["placed"] == stage]
+        check_layout(plan[f"{stage}_slots"], most, values)
 
 
 def check_shader(shader, limits, runs=FRAME):
@@ -219,6 +243,10 @@ def check_shader(shader, limits, runs=FRAME):
     assert call("GET", f"/shaders/{shader_id}") == (200, shader)
     status, trace = call("GET", f"/shaders/{shader_id}/trace")
     assert status == 200 and len(trace["nodes"]) > 1000, trace
+    given = {node["name"]: node["width"] for node in shader["nodes"] if "width" in node}
+    for node in trace["nodes"]:
+        if node["names"][0] in given:
+            assert node["width"] == max(given[each] for each in node["names"])
     with ThreadPoolExecutor() as pool:
         list(pool.map(lambda limit: check_plan(shader_id, trace["outputs"], limit, runs), limits))
 
@@ -250,6 +278,9 @@ try:
     check_shader(all_twins(), [2, 50, (5, 5)], DENSE_MESH)
     check_shader(independent(124), [(60, 120)])
     check_shader(independent(1700), [(8, 256), (600, 700)])
+    check_shader(with_widths(tangle(3, 2000, 128, ["sum"] * 99 + ["sample"])), [(120, 140)])
+    check_shader(with_widths(written_twice()), [48, (72, 72)])
+    check_shader(with_widths(all_twins()), [(5, 5)], DENSE_MESH)
 
     assert call("POST", "/shaders", tangle(5, 2001, 8, ["add"]))[0] == 400
 finally:
