@@ -150,6 +150,12 @@ pub spec fn is_passed(shader: Network, stages: [Stage], value: Int) -> Bool {
 // The values that take a slot, in order.
 pub fn passed_values(shader: Network, stages: [Stage]) -> List<Size> {
   require stages.size == shader.nodes.size <= sharing.max_nodes
+
+  passed_firsts(shader, stages, sharing.firsts(shader, stages))
+}
+
+fn passed_firsts(shader: Network, stages: [Stage], firsts: [Position]) -> List<Size> {
+  proved require sharing.are_firsts(firsts, shader, stages)
   claim every value in result { takes_slot(shader, stages, value) }
   claim every value in 0..stages.size {
     if takes_slot(shader, stages, value) { result.has(value) }
@@ -161,7 +167,7 @@ pub fn passed_values(shader: Network, stages: [Stage]) -> List<Size> {
     == range_list(0, shader.nodes.size).filter(value => takes_slot(shader, stages, value))
 
   var is_taken = List.filled(stages.size, false)
-  for value, first in sharing.firsts(shader, stages) {
+  for value, first in firsts {
     invariant is_taken.size == stages.size and every slot, taken in is_taken {
       taken == any done in 0..value {
         sharing.first_of(shader, stages, done) == slot and is_passed(shader, stages, done)
@@ -196,7 +202,9 @@ pub fn taken(shader: Network, stages: [Stage]) -> Taken {
   claim result.corner == packed_slots(shader, stages, :corner)
   claim result.object == packed_slots(shader, stages, :object)
 
-  (passed, widths) = (passed_values(shader, stages), sharing.shared_widths(shader, stages))
+  firsts = sharing.firsts(shader, stages)
+  passed = passed_firsts(shader, stages, firsts)
+  widths = sharing.shared_widths(shader, stages, firsts)
   Taken {
     in_all: passed.size,
     corner: packing.fewest_slots(made_in(:corner, shader, stages, passed, widths).1),
@@ -228,15 +236,23 @@ fn made_in(
   (made, made_widths)
 }
 
-fn laid_out(stage: Stage, limit: Size, shader: Network, stages: [Stage], passed: [Size]) -> Slots {
-  proved require stages.size == shader.nodes.size <= sharing.max_nodes
+fn laid_out(
+  stage: Stage,
+  limit: Size,
+  shader: Network,
+  stages: [Stage],
+  firsts: [Position],
+  passed: [Size],
+) -> Slots {
+  proved require sharing.are_firsts(firsts, shader, stages)
   proved require packed_slots(shader, stages, stage) <= limit
   proved require passed.map(value => Int(value))
     == range_list(0, shader.nodes.size).filter(value => takes_slot(shader, stages, value))
   claim never panics
   claim is_laid_out(result, limit, shader, stages, stage)
 
-  (values, widths) = made_in(stage, shader, stages, passed, sharing.shared_widths(shader, stages))
+  (values, widths) =
+    made_in(stage, shader, stages, passed, sharing.shared_widths(shader, stages, firsts))
   packing.lay_out(values, widths, limit)
 }
 
@@ -335,18 +351,18 @@ pub fn Plan.checked(shader: Network, limits: Limits, stages: [Stage]) -> Plan? {
 
   if not limits.allow(taken(shader, stages)) { return none }
 
-  passed = passed_values(shader, stages)
+  firsts = sharing.firsts(shader, stages)
+  passed = passed_firsts(shader, stages, firsts)
   (corner_slots, object_slots): (Slots?, Slots?) = match limits {
     :in_all(_) => (none, none)
     :by_kind(corner, object) => (
-      laid_out(:corner, corner, shader, stages, passed),
-      laid_out(:object, object, shader, stages, passed),
+      laid_out(:corner, corner, shader, stages, firsts, passed),
+      laid_out(:object, object, shader, stages, firsts, passed),
     )
   }
 
   proof repeats_have_room(shader, stages, corner_slots, :corner)
   proof repeats_have_room(shader, stages, object_slots, :object)
-  firsts = sharing.firsts(shader, stages)
   Plan { shader, limits, stages, firsts, passed, corner_slots, object_slots }
 }
 

@@ -129,7 +129,7 @@ pub fn cheapest(
   proof nothing_else_moves(shader, earliest, can_change)
   readers = readers_of(shader, can_change)
   spans = spans_of(shader, twins, can_change)
-  widest = sharing.shared_widths(shader, earliest)
+  widest = sharing.shared_widths(shader, earliest, twins)
   is_slow = limits is :by_kind(_, _) and shader.nodes.size > large_size
   width = width_for(if is_slow { effort / 2 } else { effort }, twins, can_change)
 

@@ -46,6 +46,11 @@ pub fn firsts(shader: Network, stages: [Stage]) -> List<Position> {
   found
 }
 
+pub spec fn are_firsts(known: [Position], shader: Network, stages: [Stage]) -> Bool {
+  known.size == stages.size == shader.nodes.size
+    and every at, first in known { first == first_of(shader, stages, at) }
+}
+
 // A node's first, given those of the nodes before it, and a position that it can't be before.
 pub fn find_first(
   shader: Network,
@@ -100,14 +105,14 @@ pub spec fn shared_width(shader: Network, stages: [Stage], first: Int, end: Int)
 }
 
 // For each first, how wide its value is. That's enough for any of the nodes that share it.
-pub fn shared_widths(shader: Network, stages: [Stage]) -> List<Width> {
-  require stages.size == shader.nodes.size <= max_nodes
+pub fn shared_widths(shader: Network, stages: [Stage], known: [Position]) -> List<Width> {
+  proved require are_firsts(known, shader, stages)
   claim never panics
   claim result.size == stages.size
   claim every first, width in result { width == shared_width(shader, stages, first, stages.size) }
 
   var widths = copy shader.widths
-  for at, first in firsts(shader, stages) {
+  for at, first in known {
     invariant widths.size == stages.size
       and every other, width in widths { width == shared_width(shader, stages, other, at) }
 
