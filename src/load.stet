@@ -110,3 +110,8 @@ pub fn Load.spare(self, limits: Limits) -> (Int, Int) {
     )
   }
 }
+
+pub proof fn wider_takes_no_less(limits: Limits, stage: Stage, narrow: Width, wide: Width) {
+  require narrow <= wide
+  claim of_value(limits, stage, narrow).is_within(of_value(limits, stage, wide))
+}

@@ -174,7 +174,10 @@ fn passed_firsts(shader: Network, stages: [Stage], firsts: [Position]) -> List<S
       }
     }
 
-    if is_read_after(shader, stages, value, stages[value]) { is_taken[first] = true }
+    if is_read_after(shader, stages, value, stages[value]) {
+      prove sharing.first_of(shader, stages, value) == first and is_passed(shader, stages, value)
+      is_taken[first] = true
+    }
   }
 
   var passed = List<Size>()
@@ -376,8 +379,19 @@ proof fn repeats_have_room(shader: Network, stages: [Stage], slots: Slots?, stag
     }
   } by {
     first = sharing.first_of(shader, stages, value)
-    prove passed_from(shader, stages, stage).has(first)
+    prove stages[first] == stage and takes_slot(shader, stages, first)
+    prove shader.widths[value] <= sharing.shared_width(shader, stages, first, stages.size)
+    passed_is_listed(shader, stages, first)
   }
+}
+
+proof fn passed_is_listed(shader: Network, stages: [Stage], first: Int) {
+  require 0 <= first < stages.size == shader.nodes.size, takes_slot(shader, stages, first)
+  claim passed_from(shader, stages, stages[first]).has(first)
+
+  all = range_list(0, shader.nodes.size)
+  prove all[first] == first
+  prove all.filter(value => takes_slot(shader, stages, value)).has(first)
 }
 
 // Each node in the first stage that allows it, however many slots that takes.

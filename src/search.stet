@@ -355,6 +355,8 @@ fn Problem.placed(self, candidate: Candidate, at: Size, stage: Stage) -> Candida
   first = sharing.find_first(@shader, tried.stages, tried.firsts, at, from: @twins[at])
   tried.firsts[at] = first
   @widen(edit tried, first, @shader.widths[at])
+  proof placing_widens_one(self, candidate.stages, tried.stages, at, stage)
+  prove @are_widths(tried.widths.value, tried.stages, at + 1)
 
   tried.cost -= node.cost() * @workload.runs(node.written)
   if first == at { tried.cost += node.cost() * @workload.runs(stage) }
@@ -407,6 +409,15 @@ fn Problem.widen(self, edit candidate: Candidate, first: Size, width: Width) {
   }
 
   if width <= Int(candidate.widths.value[first]) { return }
+  proof widening_adds_the_difference(
+    self,
+    candidate.sure,
+    candidate.is_passed,
+    candidate.widths.value,
+    candidate.stages,
+    first,
+    SmallWidth(width),
+  )
   narrow = @load_of(candidate.stages, candidate.widths.value, first)
   candidate.widths.edit_value(widths => widths[first] = SmallWidth(width))
   if candidate.is_passed[first] {

@@ -224,3 +224,22 @@ pub proof fn none_is_written_twice(shader: Network, stages: [Stage], a: Int, b: 
     none_is_written_twice(shader, stages, one[i], other[i])
   }
 }
+
+// A value is at least as wide in a placement where the same nodes, and perhaps others, share it.
+pub proof fn sharing_more_is_no_narrower(
+  shader: Network,
+  first: Int,
+  fewer: [Stage],
+  fewer_end: Int,
+  more: [Stage],
+  more_end: Int,
+) {
+  require 0 <= first < shader.nodes.size
+  require every at in 0..min(fewer_end, shader.nodes.size) {
+    if at != first and first_of(shader, fewer, at) == first {
+      at < more_end and first_of(shader, more, at) == first
+    }
+  }
+
+  claim shared_width(shader, fewer, first, fewer_end) <= shared_width(shader, more, first, more_end)
+}

@@ -200,6 +200,64 @@ spec fn Problem.gained_load(
   range_list(0, whole.size).sum(first => @gained_weight(stages, whole, at, first, measure))
 }
 
+// Finishing a placement can widen an open value, up to its widest twin, and no other.
+proof fn finishing_only_widens(
+  problem: Problem,
+  stages: [Stage],
+  whole: [Stage],
+  at: Int,
+  first: Int,
+) {
+  require plan.is_allowed(problem.shader, whole), stages.size == whole.size
+  require 0 <= at <= whole.size, 0 <= first < whole.size
+  require every other in 0..at { stages[other] == whole[other] }
+
+  spec so_far = sharing.shared_width(problem.shader, stages, first, at)
+  spec final = sharing.shared_width(problem.shader, whole, first, whole.size)
+  claim so_far <= final <= problem.widest[problem.twins[first]]
+  claim problem.is_open(first, at) or so_far == final
+
+  sharing.only_earlier_nodes_matter(problem.shader, stages, whole, at)
+  firsts_are_among_twins(problem, whole)
+  sharing.sharing_more_is_no_narrower(problem.shader, first, stages, at, whole, whole.size)
+  if not problem.is_open(first, at) {
+    sharing.sharing_more_is_no_narrower(problem.shader, first, whole, whole.size, stages, at)
+  }
+}
+
+proof fn sure_weight_stays(
+  problem: Problem,
+  stages: [Stage],
+  whole: [Stage],
+  at: Int,
+  first: Int,
+  measure: Measure,
+) {
+  require problem.has_decided(whole, whole.size), stages.size == whole.size, 0 <= at <= whole.size
+  require plan.is_allowed(problem.shader, whole), 0 <= first < whole.size
+  require every other, node in problem.shader.nodes {
+    stages[other] == if other < at { whole[other] } else { node.written }
+  }
+
+  spec gained = problem.gained_weight(stages, whole, at, first, measure)
+  claim gained >= 0
+  claim problem.sure_weight(whole, whole.size, first, measure)
+    == problem.sure_weight(stages, at, first, measure) + gained
+
+  sure_slots_stay(problem, stages, whole, at)
+  prove if problem.has_slot(stages, at, first) {
+    stages[first] == whole[first] or problem.limits is :in_all(_)
+  }
+
+  finishing_only_widens(problem, stages, whole, at, first)
+  load.wider_takes_no_less(
+    problem.limits,
+    whole[first],
+    sharing.shared_width(problem.shader, stages, first, at),
+    sharing.shared_width(problem.shader, whole, first, whole.size),
+  )
+}
+
 proof fn sure_load_stays(problem: Problem, stages: [Stage], whole: [Stage], at: Int) {
   require problem.has_decided(whole, whole.size), stages.size == whole.size, 0 <= at <= whole.size
   require plan.is_allowed(problem.shader, whole)
@@ -213,18 +271,27 @@ proof fn sure_load_stays(problem: Problem, stages: [Stage], whole: [Stage], at: 
         == problem.sure_load(stages, at, measure) + problem.gained_load(stages, whole, at, measure)
   } by {
     prove every first in 0..whole.size {
-      problem.sure_weight(whole, whole.size, first, measure)
-        == problem.sure_weight(stages, at, first, measure)
-          + problem.gained_weight(stages, whole, at, first, measure)
+      problem.gained_weight(stages, whole, at, first, measure) >= 0
+        and problem.sure_weight(whole, whole.size, first, measure)
+          == problem.sure_weight(stages, at, first, measure)
+            + problem.gained_weight(stages, whole, at, first, measure)
+    } by {
+      sure_weight_stays(problem, stages, whole, at, first, measure)
     }
-  }
 
-  sure_slots_stay(problem, stages, whole, at)
-  prove every first in 0..whole.size {
-    if problem.has_slot(stages, at, first) {
-      stages[first] == whole[first] or problem.limits is :in_all(_)
-    }
+    sums_add(
+      whole.size,
+      first => problem.sure_weight(whole, whole.size, first, measure),
+      first => problem.sure_weight(stages, at, first, measure),
+      first => problem.gained_weight(stages, whole, at, first, measure),
+    )
   }
+}
+
+proof fn sums_add(size: Int, whole: fn(Int) -> Int, one: fn(Int) -> Int, other: fn(Int) -> Int) {
+  require every at in 0..size { whole(at) == one(at) + other(at) }
+  claim range_list(0, size).sum(whole)
+    == range_list(0, size).sum(one) + range_list(0, size).sum(other)
 }
 
 proof fn sure_slots_are_taken(problem: Problem, stages: [Stage], whole: [Stage], at: Int) {
@@ -407,6 +474,18 @@ proof fn open_values_agree(
   }
 }
 
+// So those are shared by the same nodes, and are as wide.
+proof fn open_widths_agree(problem: Problem, a: Candidate, b: Candidate, at: Int, first: Int) {
+  require problem.is_sound(a, at), problem.is_sound(b, at)
+  require problem.agree_where_open(a, b, at), problem.is_open(first, at)
+  claim a.widths.value[first] == b.widths.value[first]
+
+  firsts_are_among_twins(problem, a.stages)
+  firsts_are_among_twins(problem, b.stages)
+  sharing.sharing_more_is_no_narrower(problem.shader, first, a.stages, at, b.stages, at)
+  sharing.sharing_more_is_no_narrower(problem.shader, first, b.stages, at, a.stages, at)
+}
+
 // Whether two finished placements agree on each open value's stage, and on the decided ones'
 // firsts.
 spec fn Problem.are_alike(self, a: [Stage], b: [Stage], at: Int) -> Bool {
@@ -486,6 +565,53 @@ spec fn Problem.finishes(self, whole: [Stage], candidate: Candidate, at: Int) ->
     and every value in 0..at { whole[value] == candidate.stages[value] }
 }
 
+// An open value is shared by the same nodes in both, so it's as wide.
+proof fn widths_are_alike(problem: Problem, a: [Stage], b: [Stage], at: Int, first: Int, end: Int) {
+  require problem.are_alike(a, b, at), problem.is_open(first, at)
+  claim sharing.shared_width(problem.shader, a, first, end)
+    == sharing.shared_width(problem.shader, b, first, end)
+
+  shader = problem.shader
+  firsts_are_among_twins(problem, a)
+  firsts_are_among_twins(problem, b)
+  prove every value in 0..a.size {
+    if problem.is_open(value, at) {
+      sharing.first_of(shader, a, value) == sharing.first_of(shader, b, value)
+    }
+  } by {
+    firsts_are_alike(problem, a, b, at, value)
+  }
+
+  sharing.sharing_more_is_no_narrower(shader, first, a, end, b, end)
+  sharing.sharing_more_is_no_narrower(shader, first, b, end, a, end)
+}
+
+// Only an open value gains weight, and by no more than its widest twin could take.
+proof fn gains_are_bounded(
+  problem: Problem,
+  candidate: Candidate,
+  whole: [Stage],
+  at: Int,
+  first: Int,
+  measure: Measure,
+) {
+  require problem.finishes(whole, candidate, at), 0 <= first < whole.size
+  require problem.is_open(first, at) or not problem.gains_slot(whole, at, first)
+
+  spec gained = problem.gained_weight(candidate.stages, whole, at, first, measure)
+  claim gained <= problem.most_weight(at, first, measure)
+  claim problem.is_open(first, at) or gained == 0
+
+  finishing_only_widens(problem, candidate.stages, whole, at, first)
+  prove problem.is_open(first, at) or candidate.stages[first] == whole[first]
+  load.wider_takes_no_less(
+    problem.limits,
+    whole[first],
+    sharing.shared_width(problem.shader, whole, first, whole.size),
+    problem.widest[problem.twins[first]],
+  )
+}
+
 proof fn finishing_takes_the_same_slots(
   problem: Problem,
   a: Candidate,
@@ -517,6 +643,22 @@ proof fn finishing_takes_the_same_slots(
       and problem.gained_load(a.stages, whole_a, at, measure) <= problem.most_load(at, measure)
   } by {
     all = range_list(0, whole_a.size)
+    prove every first in 0..whole_a.size {
+      problem.gained_weight(a.stages, whole_a, at, first, measure)
+          == problem.gained_weight(b.stages, whole_b, at, first, measure)
+        and problem.gained_weight(a.stages, whole_a, at, first, measure)
+          <= problem.most_weight(at, first, measure)
+    } by {
+      gains_are_bounded(problem, a, whole_a, at, first, measure)
+      gains_are_bounded(problem, b, whole_b, at, first, measure)
+      if problem.is_open(first, at) {
+        widths_are_alike(problem, whole_a, whole_b, at, first, whole_a.size)
+        prove a.widths.value[first] == b.widths.value[first] by {
+          open_widths_agree(problem, a, b, at, first)
+        }
+      }
+    }
+
     sum_same(
       all,
       first => problem.gained_weight(a.stages, whole_a, at, first, measure),

@@ -209,6 +209,50 @@ proof fn marking_adds_its_weight(
   }
 }
 
+proof fn widening_adds_the_difference(
+  problem: Problem,
+  total: Load,
+  marks: [Bool],
+  widths: [SmallWidth],
+  stages: [Stage],
+  first: Int,
+  width: SmallWidth,
+) {
+  require problem.counts(total, marks, widths, stages), 0 <= first < marks.size
+  claim total.is_between(0, 16 * marks.size)
+  claim every measure: Measure {
+    range_list(0, marks.size).sum(
+      value => problem.marked_weight(
+        marks,
+        widths.with_item_at(first, width),
+        stages,
+        value,
+        measure,
+      )
+    )
+      == total.of(measure)
+        + if marks[first] {
+          problem.weight(stages, first, Int(width), measure)
+            - problem.weight(stages, first, Int(widths[first]), measure)
+        } else {
+          0
+        }
+  } by {
+    sum_differs_at(
+      range_list(0, marks.size),
+      first,
+      value => problem.marked_weight(marks, widths, stages, value, measure),
+      value => problem.marked_weight(
+        marks,
+        widths.with_item_at(first, width),
+        stages,
+        value,
+        measure,
+      ),
+    )
+  }
+}
+
 // A node that's counted before it's decided takes the same room wherever it goes.
 proof fn moving_keeps_the_count(
   problem: Problem,
@@ -292,6 +336,31 @@ proof fn placing_is_sound(
   prove every value in 0..after.size {
     problem.is_sure(after, at + 1, value)
       == (problem.is_sure(before, at, value) or problem.passes(before, at, stage, value))
+  }
+}
+
+// Deciding the node `at` can only widen the value that it comes to share.
+proof fn placing_widens_one(
+  problem: Problem,
+  before: [Stage],
+  after: [Stage],
+  at: Int,
+  stage: Stage,
+) {
+  require 0 <= at < before.size == problem.shader.nodes.size,
+    after == before.with_item_at(at, stage)
+  claim every first in 0..after.size {
+    sharing.shared_width(problem.shader, after, first, at + 1) == max(
+      sharing.shared_width(problem.shader, before, first, at),
+      if sharing.first_of(problem.shader, after, at) == first {
+        problem.shader.widths[at]
+      } else {
+        1
+      },
+    )
+  } by {
+    sharing.only_earlier_nodes_matter(problem.shader, before, after, at)
+    sharing.sharing_more_is_no_narrower(problem.shader, first, before, at, after, at + 1)
   }
 }
 
