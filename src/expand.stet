@@ -105,6 +105,9 @@ data Expansion {
 }
 
 fn Expansion.add(edit self, path: Str, take node: Node, width: Width? = none) -> Size {
+  claim @widths.size == (old @widths).size + 1 and @widths[..@widths.size - 1] == old @widths
+  claim (old node).has_width(@widths[@widths.size - 1], width, old @widths)
+
   @widths.push(node.width(width, @widths))
   @nodes.push(node)
   @paths.push(path)
@@ -186,6 +189,14 @@ fn Expansion.use_group(
 // however the author listed them, so that a value is near its readers. The fewer values are waiting
 // to be read at once, the likelier the search is to be exact.
 fn Expansion.finish(self, outputs: [Binding]) -> Expanded {
+  // Each node that's needed has room for its own width, and none is wider than all of its names.
+  claim every at, path in @paths {
+    result.unused.has(path)
+      or any id in 0..result.network.names.size { @is_held(at, result.network, id) }
+  }
+
+  claim every id in 0..result.network.names.size { @sets_width(result.network, id) }
+
   reads = graph.Graph.of(@nodes, (edges, node) => {
     for input in node.inputs { edges.add(input) }
   })
@@ -194,6 +205,9 @@ fn Expansion.finish(self, outputs: [Binding]) -> Expanded {
 
   // allow(slow-guard): it's one pass over the outputs.
   for at in @with_twins_together(reads.postorder(outputs.map(((_, node)) => Int(node)))) {
+    invariant every done, id in positions { @is_held(done, built, id) }
+    invariant every id in 0..built.names.size { @sets_width(built, id) }
+
     inputs = @nodes[at].inputs.map(input => positions[input])
 
     // allow(slow-guard): a node has at most eight inputs.
@@ -208,6 +222,20 @@ fn Expansion.finish(self, outputs: [Binding]) -> Expanded {
   }
 
   Expanded { network: built, unused }
+}
+
+// Whether the network's node `id` has the path of the one at `at`, and is at least as wide.
+spec fn Expansion.is_held(self, at: Size, built: Network, id: Size) -> Bool {
+  at < @paths.size
+    and at < @widths.size
+    and id < built.names.size
+    and built.names[id].has(@paths[at])
+    and @widths[at] <= built.widths[id]
+}
+
+// Whether the network's node `id` is just as wide as one of those whose paths it has.
+spec fn Expansion.sets_width(self, built: Network, id: Size) -> Bool {
+  any at in 0..@widths.size { @is_held(at, built, id) and @widths[at] == built.widths[id] }
 }
 
 // Moves each node up beside the first that differs from it only in stages, since the search has to
