@@ -174,10 +174,12 @@ fn passed_firsts(shader: Network, stages: [Stage], firsts: [Position]) -> List<S
       }
     }
 
-    if is_read_after(shader, stages, value, stages[value]) {
-      prove sharing.first_of(shader, stages, value) == first and is_passed(shader, stages, value)
-      is_taken[first] = true
-    }
+    is_read = is_read_after(shader, stages, value, stages[value])
+
+    // This makes the proof quick.
+    prove is_read == is_passed(shader, stages, value)
+      and first == sharing.first_of(shader, stages, value)
+    if is_read { is_taken[first] = true }
   }
 
   var passed = List<Size>()
@@ -379,9 +381,10 @@ proof fn repeats_have_room(shader: Network, stages: [Stage], slots: Slots?, stag
     }
   } by {
     first = sharing.first_of(shader, stages, value)
-    prove stages[first] == stage and takes_slot(shader, stages, first)
-    prove shader.widths[value] <= sharing.shared_width(shader, stages, first, stages.size)
     passed_is_listed(shader, stages, first)
+
+    // The first's spot is as wide as any node that shares it.
+    prove shader.widths[value] <= sharing.shared_width(shader, stages, first, stages.size)
   }
 }
 
@@ -391,7 +394,6 @@ proof fn passed_is_listed(shader: Network, stages: [Stage], first: Int) {
 
   all = range_list(0, shader.nodes.size)
   prove all[first] == first
-  prove all.filter(value => takes_slot(shader, stages, value)).has(first)
 }
 
 // Each node in the first stage that allows it, however many slots that takes.

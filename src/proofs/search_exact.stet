@@ -218,11 +218,6 @@ proof fn finishing_only_widens(
   claim problem.is_open(first, at) or so_far == final
 
   sharing.only_earlier_nodes_matter(problem.shader, stages, whole, at)
-  firsts_are_among_twins(problem, whole)
-  sharing.sharing_more_is_no_narrower(problem.shader, first, stages, at, whole, whole.size)
-  if not problem.is_open(first, at) {
-    sharing.sharing_more_is_no_narrower(problem.shader, first, whole, whole.size, stages, at)
-  }
 }
 
 proof fn sure_weight_stays(
@@ -245,9 +240,6 @@ proof fn sure_weight_stays(
     == problem.sure_weight(stages, at, first, measure) + gained
 
   sure_slots_stay(problem, stages, whole, at)
-  prove if problem.has_slot(stages, at, first) {
-    stages[first] == whole[first] or problem.limits is :in_all(_)
-  }
 
   finishing_only_widens(problem, stages, whole, at, first)
   load.wider_takes_no_less(
@@ -483,6 +475,8 @@ proof fn open_widths_agree(problem: Problem, a: Candidate, b: Candidate, at: Int
   firsts_are_among_twins(problem, a.stages)
   firsts_are_among_twins(problem, b.stages)
   sharing.sharing_more_is_no_narrower(problem.shader, first, a.stages, at, b.stages, at)
+
+  // And the other way round.
   sharing.sharing_more_is_no_narrower(problem.shader, first, b.stages, at, a.stages, at)
 }
 
@@ -583,6 +577,8 @@ proof fn widths_are_alike(problem: Problem, a: [Stage], b: [Stage], at: Int, fir
   }
 
   sharing.sharing_more_is_no_narrower(shader, first, a, end, b, end)
+
+  // And the other way round.
   sharing.sharing_more_is_no_narrower(shader, first, b, end, a, end)
 }
 

@@ -360,7 +360,6 @@ proof fn placing_widens_one(
     )
   } by {
     sharing.only_earlier_nodes_matter(problem.shader, before, after, at)
-    sharing.sharing_more_is_no_narrower(problem.shader, first, before, at, after, at + 1)
   }
 }
 
