@@ -41,3 +41,52 @@ NOTES.md allows each of these, but they could hurt a user. The operations are th
 3. **A node that no output needs can stop a saved shader from getting plans.** Write an unused node
    at the corners, and then record its operation with `"earliest": "pixel"`. The plan gets 422
    `stage_lacks_operation`, though that node would be left out of it.
+
+## 2027-01-09, at ecb444c: no bug found
+
+### What was tried
+This review looked where the last one didn't. All of it went through the server, on Postgres.
+- Upgrades: 200 drawn shaders were saved by two earlier builds (7a89d6d and c8c980b). Today's build
+  fetches them unchanged, and gives the same traces and 1,200 answers about plans as c8c980b does,
+  including searches that are cut short. Listing the nodes in another order changed no savings, and
+  under `slot_limit`, giving every node a width changed nothing but the widths reported.
+- Two copies on one database: replaced tokens, a catalog that changes during plans, 7,100 submissions
+  racing up to the quota, and paging through all 10,000. 3,000 writes were retried across a `kill -9`
+  and dropped database connections, and each was saved once.
+- Definitions of nearly 2 MiB, 2,000 different groups in one shader, a cycle of 2,000 nodes, a node
+  with 500,000 inputs, misspelled fields, operations named like `null` or `007`, callers who hang up,
+  and README.md's examples.
+- About 39,000 plans for 1,250 drawn shaders, at one limit after another, and layered materials
+  whose best plan is known. Those gave the first two points below.
+
+### For the owner to decide
+The first two are worse cases of the last review's first point. They aren't counted as bugs, since
+NOTES.md accepts a search that's cut short, and each reply says that it was. But NOTES.md only warns
+that one more slot can give "a slightly worse plan".
+
+Both use that review's operations and frame. All inputs are per object and of width 4, and all nodes
+are written at pixels. The layers take turns between two kinds, and have their own inputs, apart from
+`time`. Each gives two values, and each value is read by a `sample`. The two outputs add up the
+layers' first and second samples, in order.
+
+1. **A shader that fits can be refused, even with more slots than it just got a plan for.**
+   - The first kind of layer gives `add(mul(a, b), c)` and `add(mul(a, c), b)`. The second gives
+     `mul(v, v)`, where `v = sin(q)`, and `mul(q, q)`. 16 layers are 118 calculations.
+   - `slot_limit=25` gets a plan that saves 41,999,958. **`slot_limit=26` gets 422 `no_fit_found`,**
+     though that same plan fits it.
+   - With 8 corner slots, 24 to 28 object slots all get `no_fit_found`, as does `slot_limit=24`. Yet
+     moving just the first kind's `add`s and `mul`s to the object takes 24, and the service accepts
+     the shader when it's written that way.
+   - With 12 layers (88 calculations) and 8 corner slots, 18 and 19 object slots are refused, and 18
+     would do.
+2. **One more slot can lose two thirds of the savings, at 102 calculations and under one limit.**
+   - With `v = mul(p, time)`, the first kind of layer gives `mul(s, v)` and `transform(v, s)`. The
+     second gives `sin(q)` and `mul(q, q)`. There are 16 layers.
+   - `slot_limit=24` saves 79,999,920, and **`slot_limit=25` saves 25,999,974.** 26 and 27 save less
+     than 24 does too. At 25, moving all of the first kind and one of the second saves 88,999,911.
+3. **An older build ignores a node's width, without warning.** This matters during a rollout or after
+   a rollback. c8c980b runs on today's database, and fetches a shader without its nodes' widths. It
+   laid out `b:2 = sin(a)` with width 4. So a node that's wider than its operation would get too
+   little room.
+4. **An `ADMIN_TOKEN` that ends in a newline, as one from a file may, locks the admin out.** The
+   service starts, and the token without its newline gets 401.
