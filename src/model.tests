@@ -97,6 +97,57 @@ pub fn placements(shader: Network) -> List<List<Stage>> {
   found
 }
 
+// ## Layers
+
+// What some layers pass: which of the inputs that they share, and how many values of their own.
+type Passing = (List<Bool>, Int)
+
+// For each number of slots that a material can take, the most that it then saves. Its layers have
+// nothing in common but the named inputs, so every placement of each is tried by itself.
+pub fn savings_by_slots(
+  layers: [Network],
+  shared_names: [Text],
+  workload: Workload,
+) -> Map<Int, Int> {
+  var so_far: Map<Passing, Int> = Map.of_pairs([((shared_names.map(_ => false), 0), 0)])
+  for layer in layers {
+    var next = Map<Passing, Int>()
+    for (is_passed, own), savings in layer_savings(layer, shared_names, workload) {
+      for (was_passed, own_before), saved_before in so_far {
+        either = List.filled_by(is_passed.size, at => is_passed[at] or was_passed[at])
+        keep_most(edit next, (either, own_before + own), saved_before + savings)
+      }
+    }
+
+    so_far = next
+  }
+
+  var found = Map<Int, Int>()
+  for (is_passed, own), savings in so_far {
+    keep_most(edit found, own + is_passed.count(it => it), savings)
+  }
+
+  found
+}
+
+fn layer_savings(layer: Network, shared_names: [Text], workload: Workload) -> Map<Passing, Int> {
+  as_written = cost(layer, layer.nodes.map(node => node.written), workload)
+  var found = Map<Passing, Int>()
+  for stages in placements(layer) {
+    values = passed(layer, stages) else panic("the placement keeps the other rules")
+    is_passed = shared_names.map(name => values.any(at => layer.names[at].has(name)))
+    own = values.size - is_passed.count(it => it)
+    keep_most(edit found, (is_passed, own), as_written - cost(layer, stages, workload))
+  }
+
+  found
+}
+
+fn keep_most<K: Key + Copy + Owned>(edit found: Map<K, Int>, key: K, savings: Int) {
+  edit most = found.get_or_insert(key, savings)
+  most = max(most, savings)
+}
+
 // ## Packing
 
 // Tries each value in every slot that has room for it. Slots are told apart only by how many

@@ -1,9 +1,11 @@
 import random
-import ./definition
+import ./definition { Input }
+import ./expand { Library }
+import ./layers
 import ./model
-import ./operation { Stage }
+import ./operation { Operation, Stage }
 import ./samples {
-  add, apply, input, random_shader, repetitive_shader, swizzle, with_random_widths,
+  add, apply, input, mul, random_shader, repetitive_shader, square, swizzle, with_random_widths,
 }
 
 const frame = Workload { objects: 1, corners: 100, pixels: 10_000 }
@@ -123,6 +125,55 @@ test "the repetitive shaders often have work to share" {
   }
 
   expect sharing > 30
+}
+
+test "a material of up to 20 layers gets its cheapest plan, however many outputs it has" (
+  seed: u32,
+) {
+  set_time_limit(5m)
+  expect_cheapest_material(seed)
+}
+
+test "so do forty that are the same in every run" {
+  set_time_limit(5m)
+  expect_cheapest_material(u32(each(0..40)))
+}
+
+fn expect_cheapest_material(seed: u32) {
+  var rng = random.new(seed)
+  operations = [add, mul, square].map(applied => Operation { ..copy applied, cost: rng.below(20) })
+  sample = Operation { name: "sample", arity: 1, cost: 20, blend: :unsafe, earliest: :pixel }
+  known = Library {
+    operations: Map.of(operations + [sample], each => (copy each.name, each)),
+    groups: Map(),
+  }
+
+  common =
+    List.filled_by(rng.below(3), at => Input { name: "shared{at}", stage: Stage.all[rng.below(2)] })
+
+  kinds = List.filled_by(1 + rng.below(4), _ => layers.random_layer(edit rng, common, operations))
+  alone = kinds.map(kind => expand.shader(layers.material(common, [kind], 1), known).network)
+  count = if rng.below(4) == 0 { 1 + rng.below(20) } else { 20 }
+  best = model.savings_by_slots(
+    List.filled_by(count, at => copy alone[at % alone.size]),
+    common.map(each => Text(each.name)),
+    frame,
+  )
+
+  material =
+    layers.material(common, kinds, count, max_outputs: if rng.below(5) == 0 { 1 } else { 32 })
+  shader = expand.shader(material, known).network
+  slots = best.keys().sorted()
+  for limit in [slots[0] - 1, slots[0], slots[slots.size / 4], slots[rng.below(slots.size)]] {
+    most =
+      best.filter_map((taken, savings) => if taken <= limit { some(savings) } else { none }).max()
+    proposed = propose(shader, :in_all(limit), frame) catch _ {
+      expect most is none
+      continue
+    }
+
+    expect proposed.savings == most
+  }
 }
 
 // So no shader that's accepted is too large to plan. It can have 128 inputs beside its nodes.
