@@ -50,10 +50,10 @@
   negative.
 - Work never moves later than it was written, even to free a slot, so a shader that can't fit gets no
   plan.
-- A plan from a search that was cut short is good enough, so long as it says so. If slots are tight,
-  that's common from about 200 calculations on, or sooner if a large group is used in two stages. If
-  both kinds of slot are tight, it can happen from about 20 that could each go in either kind. One
-  more slot can then give a slightly worse plan.
+- A plan from a search that was cut short is good enough, so long as it says so. README.md says when
+  that happens, and which materials have to get their cheapest plans.
+- A shader's trace and plans give its nodes the same ids, whatever the limits and the frame. The ids
+  can change if an operation that an output needs is recorded with another `blend` or `earliest`.
 - Traces and plans aren't saved. Each uses the catalog as it is then, so a shader gets 422 if it's
   written in a stage that one of its operations has since lost.
 - Recording an operation replaces all of it, so an `earliest` that's left out goes back to `object`,

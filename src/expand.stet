@@ -3,6 +3,7 @@ import graph
 import ./definition { Group, Output, Shader, Step, max_nodes }
 import ./network { Kind, Network, Node }
 import ./operation { Name, Operation, Stage, Width, default_width }
+import ./ordering
 
 const max_nesting = 16
 
@@ -32,13 +33,13 @@ pub data Expanded {
 
 pub fn shader(defined: Shader, library: Library) -> Expanded {
   var expansion = Expansion {}
-  inputs = defined.inputs.map(input => {
-    kind: Kind = :input(input.name, input.width else default_width)
-    (copy input.name, expansion.add(input.name, Node { kind, written: input.stage }))
-  })
-
-  outputs = expansion.add_body(library, Scope {}, inputs, defined.nodes, defined.outputs)
+  outputs = expansion.add_shader(library, defined)
   expansion.finish(outputs)
+}
+
+pub fn check_shader(defined: Shader, library: Library) {
+  var expansion = Expansion {}
+  _ = expansion.add_shader(library, defined)
 }
 
 // A group has to work when it's used at pixels, on per-object inputs.
@@ -114,6 +115,15 @@ fn Expansion.add(edit self, path: Str, take node: Node, width: Width? = none) ->
   @nodes.size - 1
 }
 
+fn Expansion.add_shader(edit self, library: Library, defined: Shader) -> List<Binding> {
+  inputs = defined.inputs.map(input => {
+    kind: Kind = :input(input.name, input.width else default_width)
+    (copy input.name, @add(input.name, Node { kind, written: input.stage }))
+  })
+
+  @add_body(library, Scope {}, inputs, defined.nodes, defined.outputs)
+}
+
 // Adds the nodes of a shader or of one use of a group, and returns its outputs.
 fn Expansion.add_body(
   edit self,
@@ -186,8 +196,7 @@ fn Expansion.use_group(
 }
 
 // Builds the network from the nodes that the outputs need. They go in depth first from the outputs,
-// however the author listed them, so that a value is near its readers. The fewer values are waiting
-// to be read at once, the likelier the search is to be exact.
+// however the author listed them, unless another order suits the search better.
 fn Expansion.finish(self, outputs: [Binding]) -> Expanded {
   // Each node that's needed has room for its own width, and none is wider than all of its names.
   claim every at, path in @paths {
@@ -201,17 +210,11 @@ fn Expansion.finish(self, outputs: [Binding]) -> Expanded {
     for input in node.inputs { edges.add(input) }
   })
 
-  var built = Network(), positions = Map<Size, Size>()
-
   // allow(slow-guard): it's one pass over the outputs.
-  for at in @with_twins_together(reads.postorder(outputs.map(((_, node)) => Int(node)))) {
-    invariant every done, id in positions { @is_held(done, built, id) }
-    invariant every id in 0..built.names.size { @sets_width(built, id) }
-
-    inputs = @nodes[at].inputs.map(input => positions[input])
-
-    // allow(slow-guard): a node has at most eight inputs.
-    positions[at] = built.add(@paths[at], Node { ..copy @nodes[at], inputs }, @widths[at])
+  needed = @with_twins_together(reads.postorder(outputs.map(((_, node)) => Int(node))))
+  var (built, positions) = @merged(needed)
+  if ordering.better_ranks(built) is some(ranks) {
+    (built, positions) = @merged(needed.sorted_by(at => ranks[positions[at]]))
   }
 
   for (name, node) in outputs { built.add_output(name, positions[node]) }
@@ -222,6 +225,25 @@ fn Expansion.finish(self, outputs: [Binding]) -> Expanded {
   }
 
   Expanded { network: built, unused }
+}
+
+// A network of these nodes, in this order, and the position that each has in it.
+fn Expansion.merged(self, needed: [u32]) -> (Network, Map<Size, Size>) {
+  claim every at, id in result.1 { @is_held(at, result.0, id) }
+  claim every id in 0..result.0.names.size { @sets_width(result.0, id) }
+
+  var built = Network(), positions = Map<Size, Size>()
+  for at in needed {
+    invariant every done, id in positions { @is_held(done, built, id) }
+    invariant every id in 0..built.names.size { @sets_width(built, id) }
+
+    inputs = @nodes[at].inputs.map(input => positions[input])
+
+    // allow(slow-guard): a node has at most eight inputs.
+    positions[at] = built.add(@paths[at], Node { ..copy @nodes[at], inputs }, @widths[at])
+  }
+
+  (built, positions)
 }
 
 // Whether the network's node `id` has the path of the one at `at`, and is at least as wide.

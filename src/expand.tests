@@ -2,10 +2,11 @@ import json
 import random
 import ./drawn
 import ./estimate { Workload }
+import ./layers { Layer }
 import ./plan
 import ./reading { Reading }
 import ./search
-import ./samples { add, slope, square }
+import ./samples { add, sample, slope, square }
 
 // Group 1 squares x, and also adds y to that. Group 2 uses group 1, and passes y through.
 fn library() -> Library {
@@ -20,7 +21,7 @@ fn library() -> Library {
      "outputs":[\{"name":"sum","from":"inner.sum"},\{"name":"same","from":"y"}]}
     """)
   Library {
-    operations: Map.of([add, slope, square], each => (copy each.name, each)),
+    operations: Map.of([add, sample, slope, square], each => (copy each.name, each)),
     groups: Map.of_pairs([(1, wave), (2, outer)]),
   }
 }
@@ -94,6 +95,25 @@ test "a group of many parts is searched exactly when it's used in two stages" {
 
   frame = Workload { objects: 1, corners: 100, pixels: 10_000 }
   expect search.cheapest(expanded(uses, "c", known).network, :in_all(12), frame).is_exact
+}
+
+const time = definition.Input { name: "time", stage: :object }
+
+// Each layer uses group 1 in two stages, so it has twins, and all of them share time's square.
+const twin_layer = Layer {
+  inputs: [definition.Input { name: "p", stage: :object }],
+  nodes: [
+    use("a", 1, ["time", "p"], :corner),
+    use("b", 1, ["time", "p"]),
+    calculate("c", "square", ["p"]),
+  ],
+  gives: ["a.sum", "c", "b.sum"],
+}
+
+test "layers that feed several outputs are searched exactly, even if they share work or have twins" {
+  built = shader(layers.material([time], [twin_layer], 20), library()).network
+  frame = Workload { objects: 1, corners: 100, pixels: 10_000 }
+  expect search.cheapest(built, :in_all(each(21, 30, 39)), frame).is_exact
 }
 
 test "a calculation that's repeated inside and outside groups is merged" {
@@ -264,6 +284,22 @@ test "nested groups expand to what was written, with each repeat costed once" (s
 
 test "so they do if nodes give widths, and each repeat is as wide as its widest" (seed: u32) {
   _ = expand_drawn(seed, gives_widths: true)
+}
+
+test "so do layers, in an order that doesn't depend on their widths or how they're listed" (
+  seed: u32,
+) {
+  var rng = random.new(seed)
+  kinds = [copy twin_layer, layers.random_layer(edit rng, [time], [add, square])]
+  var defined = layers.material([time], kinds, 8)
+  plain = shader(defined, library()).network
+
+  var nodes = drawn.with_widths(edit rng, defined.nodes)
+  rng.shuffle(edit nodes)
+  defined.nodes = nodes
+  found = shader(defined, library())
+  expect_as_written(found, defined, reading.of(defined, library()))
+  expect found.network.names == plain.names
 }
 
 test "the drawn shaders have deep groups, repeats across groups, inherited stages and faults" {

@@ -19,12 +19,12 @@ pub fn material(
   for number in 0..count {
     layer = kinds[number % kinds.size]
     for input in layer.inputs {
-      inputs.push(Input { ..copy input, name: "{input.name}_{number}" })
+      inputs.push(Input { ..copy input, name: "layer{number}_{input.name}" })
     }
 
     for node in layer.nodes {
       reads = node.inputs.map(value => in_layer(number, value, shared_inputs))
-      nodes.push(Step { ..copy node, name: "{node.name}_{number}", inputs: reads })
+      nodes.push(Step { ..copy node, name: "layer{number}_{node.name}", inputs: reads })
     }
 
     for at, value in layer.gives {
@@ -46,7 +46,7 @@ pub fn material(
 }
 
 fn in_layer(number: Int, value: Reference, shared_inputs: [Input]) -> Reference {
-  if shared_inputs.any(input => input.name == value) { value } else { "{value}_{number}" }
+  if shared_inputs.any(input => input.name == value) { value } else { "layer{number}_{value}" }
 }
 
 // It has two to five calculations. Each reads one of the layer's own values, so no other layer

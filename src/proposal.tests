@@ -142,9 +142,8 @@ test "so do forty that are the same in every run" {
 fn expect_cheapest_material(seed: u32) {
   var rng = random.new(seed)
   operations = [add, mul, square].map(applied => Operation { ..copy applied, cost: rng.below(20) })
-  sample = Operation { name: "sample", arity: 1, cost: 20, blend: :unsafe, earliest: :pixel }
   known = Library {
-    operations: Map.of(operations + [sample], each => (copy each.name, each)),
+    operations: Map.of(operations + [samples.sample], each => (copy each.name, each)),
     groups: Map(),
   }
 

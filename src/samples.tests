@@ -10,6 +10,14 @@ pub const square = Operation { name: "square", arity: 1, cost: 8, blend: :unsafe
 pub const swizzle = Operation { name: "swizzle", arity: 1, cost: 0, blend: :safe }
 pub const slope = Operation { name: "slope", arity: 1, cost: 2, blend: :safe, earliest: :pixel }
 
+pub const sample = Operation {
+  name: "sample",
+  arity: 1,
+  cost: 20,
+  blend: :unsafe,
+  earliest: :pixel,
+}
+
 pub fn input(edit shader: Network, name: Str, written: Stage, width: Width = 4) -> Size {
   shader.add(name, Node { kind: :input(name, width), written }, width)
 }

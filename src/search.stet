@@ -124,8 +124,7 @@ pub fn cheapest(
 
   twins = sharing.firsts(shader, earliest)
   proof twins_are_found(shader, earliest, twins)
-  can_change =
-    List.filled_by(earliest.size, at => earliest[at] != shader.nodes[at].written or twins[at] != at)
+  can_change = changeable(shader, earliest, twins)
   proof nothing_else_moves(shader, earliest, can_change)
   readers = readers_of(shader, can_change)
   spans = spans_of(shader, twins, can_change)
@@ -171,6 +170,17 @@ pub fn cheapest(
 
   // Thinning may have dropped everything that fits.
   Outcome { stages: if earliest_fits { earliest } else { none }, is_exact }
+}
+
+// For each node, whether the search has to decide it.
+pub fn changeable(shader: Network, earliest: [Stage], twins: [Position]) -> List<Bool> {
+  require earliest.size == twins.size == shader.nodes.size
+  claim never panics
+  claim result.size == earliest.size and every at, can_change in result {
+    can_change == (earliest[at] != shader.nodes[at].written or twins[at] != at)
+  }
+
+  List.filled_by(earliest.size, at => earliest[at] != shader.nodes[at].written or twins[at] != at)
 }
 
 fn width_for(effort: Size, twins: [Position], can_change: [Bool]) -> Int {

@@ -56,7 +56,10 @@ fn add(engineer: SignedIn<Text>, edit tx: Tx, new: Shader) -> Created<Added> {
     )
   }
 
-  _ = expand_or_refuse(new, library.load(edit tx, new.nodes))
+  expand.check_shader(new, library.load(edit tx, new.nodes)) catch Invalid(invalid) {
+    fail library.refusal(invalid)
+  }
+
   Created(
     row.required(
       tx.execute_one<Added>(

@@ -178,6 +178,24 @@ def written_twice():
     return {**inner, "nodes": nodes, "outputs": [{"name": name(at), "from": each} for at, each in enumerate(outputs)]}
 
 
+def layered():
+    """Layers that each feed three outputs, and share a few inputs, so their nodes are put in a new order."""
+    inputs = [{"name": f"i{at}", "stage": "object"} for at in range(128)]
+    nodes = []
+    for layer in range(122):
+        own, shared = f"i{layer + 6}", f"i{layer % 6}"
+        for part in range(3):
+            first, value = f"a{layer}_{part}", f"b{layer}_{part}"
+            nodes.append({"name": first, "operation": "mul", "inputs": [f"b{layer}_{part - 1}" if part else shared, own]})
+            nodes.append({"name": f"c{layer}_{part}", "operation": "sin", "inputs": [first]})
+            nodes.append({"name": f"d{layer}_{part}", "operation": "sin", "inputs": [f"c{layer}_{part}"]})
+            nodes.append({"name": value, "operation": "add", "inputs": [f"d{layer}_{part}", own]})
+            last = f"t{layer - 1}_{part}" if layer else value
+            nodes.append({"name": f"t{layer}_{part}", "operation": "sample", "inputs": [last] + [value] * 7})
+    outputs = [{"name": f"o{part}", "from": f"t121_{part}"} for part in range(3)]
+    return {"name": "layered", "inputs": inputs, "nodes": nodes, "outputs": outputs}
+
+
 def with_widths(shader):
     """Each node gives a width of its own."""
     rng = random.Random(1)
@@ -278,6 +296,7 @@ try:
     check_shader(all_twins(), [2, 50, (5, 5)], DENSE_MESH)
     check_shader(independent(124), [(60, 120)])
     check_shader(independent(1700), [(8, 256), (600, 700)])
+    check_shader(layered(), [160, 250, (16, 250)])
     check_shader(with_widths(tangle(3, 2000, 128, ["sum"] * 99 + ["sample"])), [(120, 140)])
     check_shader(with_widths(written_twice()), [48, (72, 72)])
     check_shader(with_widths(all_twins()), [(5, 5)], DENSE_MESH)
