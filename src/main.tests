@@ -906,6 +906,65 @@ test "twins keep their own widths, and one joins the other only if there's room 
   })
 }
 
+// ## Nodes that no output needs
+
+test "when an operation loses a stage, a saved shader is only refused if an output needs it there" {
+  with_transform(() => {
+    noise = `{"arity":1,"cost":5,"blend":"unsafe"}`
+    expect admin().put("/operations/noise", noise).status() == 204
+    group = json.encode(definition.Group {
+      name: "grainy",
+      inputs: ["at"],
+      nodes: [
+        step("twice add at at"),
+        Step { ..step("grain noise at"), stage: each(none, some(Stage.corner)) },
+      ],
+      outputs: [Output { name: "twice", from: "twice" }, Output { name: "grain", from: "grain" }],
+    })
+
+    expect add_account("bo").post("/groups", group).int_at("id") == 1
+    var shader = definition.Shader {
+      name: "case",
+      inputs: inputs_in(:corner, "uv:2") + inputs_in(:object, "time:1"),
+      nodes: [
+        Step { name: "g", group: 1, inputs: ["uv"], stage: :corner },
+        step("wave sin time"),
+        step("moved add g.twice wave"),
+        step("texel sample moved"),
+      ],
+      outputs: [Output { name: "color", from: "texel" }],
+    }
+
+    smooth = json.encode(shader)
+    shader.outputs = shader.outputs + [Output { name: "grain", from: "g.grain" }]
+    grainy = json.encode(shader)
+    expect [smooth, grainy].map(body => admin().post("/shaders", body).int_at("id")) == [1, 2]
+
+    before = reports_on(1).map(reply => copy reply.body)
+    expect admin().put("/operations/noise", noise.replace("}", `,"earliest":"pixel"}`)).status()
+      == 204
+    expect reports_on(1).map(reply => copy reply.body) == before
+    expect admin().get("/shaders/1/trace").json_at("unused") == `["g/grain"]`
+    expect ask("slot_limit=2").int_at("savings") == 8_998_992
+
+    for reply in reports_on(2) + [smooth, grainy].map(body => admin().post("/shaders", body)) {
+      expect refuses(reply, [(:stage_lacks_operation, "g/grain")])
+    }
+
+    expect admin().post("/groups", group).status()
+      == if group.contains("corner") { 422 } else { 201 }
+  })
+}
+
+// A shader's trace, and a plan under each kind of limit.
+fn reports_on(id: Int) -> List<Reply> {
+  [
+    admin().get("/shaders/{id}/trace"),
+    ask("slot_limit=2", id),
+    ask("corner_slots=1&object_slots=1", id),
+  ]
+}
+
 // ## Layered materials
 
 fn layer(inputs: Str, nodes: [Str], gives: Str) -> Layer {
