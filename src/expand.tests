@@ -3,10 +3,11 @@ import random
 import ./drawn
 import ./estimate { Workload }
 import ./layers { Layer }
+import ./operation { Blend }
 import ./plan
 import ./reading { Reading }
 import ./search
-import ./samples { add, sample, slope, square }
+import ./samples { add, sample, slope, square, with_random_width }
 
 // Group 1 squares x, and also adds y to that. Group 2 uses group 1, and passes y through.
 fn library() -> Library {
@@ -44,7 +45,9 @@ fn expanded(nodes: [Step], from: definition.Reference, known: Library = library(
     definition.Input { name: "time", stage: :object },
     definition.Input { name: "uv", stage: :corner },
   ]
-  shader(Shader { name: "test", inputs, nodes, outputs: [Output { name: "color", from }] }, known)
+  defined = Shader { name: "test", inputs, nodes, outputs: [Output { name: "color", from }] }
+  check_shader(defined, known)
+  shader(defined, known)
 }
 
 test "the network is depth first, however the nodes are listed" {
@@ -265,12 +268,13 @@ fn expand_drawn(seed: u32, gives_widths: Bool = false) -> List<Network> {
     var defined = drawn.shader(edit rng, known)
     if gives_widths { defined.nodes = drawn.with_widths(edit rng, defined.nodes) }
     wanted = reading.of(defined, known)
-    found = shader(defined, known) catch invalid {
+    check_shader(defined, known) catch invalid {
       expect wanted.faults().has((invalid.fault, invalid.path))
       continue
     }
 
     expect wanted.faults().is_empty()
+    found = shader(defined, known)
     expect_as_written(found, defined, wanted)
     networks.push(found.network)
   }
@@ -317,6 +321,49 @@ test "the drawn shaders have deep groups, repeats across groups, inherited stage
   }
 
   expect deep > 100 and merged > 30 and inherited > 30
+}
+
+test "a change to the catalog only reaches a saved shader through the nodes that an output needs" (
+  seed: u32,
+) {
+  var rng = random.new(seed)
+  known = drawn.library(edit rng)
+  for _ in 0..20 {
+    defined = drawn.shader(edit rng, known)
+    check_shader(defined, known) catch _ { continue }
+    saved = shader(defined, known)
+    for name, applied in known.operations {
+      var changed = copy known
+      changed.operations[name] = Operation {
+        ..with_random_width(edit rng, applied),
+        cost: rng.below(20),
+        blend: Blend.all[rng.below(3)],
+        earliest: Stage.all[rng.below(3)],
+      }
+
+      // Traces and plans are made from nothing else.
+      if not saved.network.nodes.any(node => node.kind == :calculation(applied)) {
+        expect shader(defined, changed) == saved
+      }
+
+      expect_refusals(defined, changed)
+    }
+  }
+}
+
+// Any fault stops a shader from being submitted, but only one that an output needs stops it once
+// it's saved.
+fn expect_refusals(defined: Shader, known: Library) {
+  wanted = reading.of(defined, known)
+  if not wanted.faults().is_empty() { expect check_shader(defined, known) fails Invalid { .. } }
+
+  found = shader(defined, known) catch invalid {
+    expect wanted.faults_once_saved().has((invalid.fault, invalid.path))
+    return
+  }
+
+  expect wanted.faults_once_saved().is_empty()
+  expect_as_written(found, defined, wanted)
 }
 
 test "a drawn group is refused just if it can't be used at pixels on per-object inputs" (

@@ -1088,7 +1088,7 @@ fn expect_reports(
   planned = engineer.get(
     "/shaders/{id}/plan?slot_limit={slot_limit}&objects={frame.objects}&corners={frame.corners}&pixels={frame.pixels}"
   )
-  faults = reading.of(shader, known).faults()
+  faults = reading.of(shader, known).faults_once_saved()
   if not faults.is_empty() {
     expect refuses(traced, faults) and refuses(planned, faults)
     return

@@ -91,6 +91,12 @@ pub fn Reading.faults(self) -> List<(Fault, Text)> {
   faults
 }
 
+// Once a shader is saved, only the nodes that an output needs can be at fault.
+pub fn Reading.faults_once_saved(self) -> List<(Fault, Text)> {
+  needed = @needed_by(@outputs)
+  @faults().filter(((_, at)) => needed.has(at))
+}
+
 // These paths, and all that they read, directly or not.
 pub fn Reading.needed_by(self, paths: [Text]) -> Set<Text> {
   var needed = Set<Text>(), waiting = copy paths
