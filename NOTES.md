@@ -25,6 +25,8 @@
     is optimal, because of poor packing.
 11. Giving a node a width changes nothing in the catalog, or in any shader that doesn't have that
     node. A shader in which no node gives one has just its inputs' and its operations' widths.
+12. A later change to an operation that only unused nodes apply never costs a saved shader its trace
+    or its plans.
 
 ## Other rules
 - Two calculations are the same if they have the same operation, the same inputs in the same order,
@@ -54,8 +56,9 @@
   that happens, and which materials have to get their cheapest plans.
 - A shader's trace and plans give its nodes the same ids, whatever the limits and the frame. The ids
   can change if an operation that an output needs is recorded with another `blend` or `earliest`.
-- Traces and plans aren't saved. Each uses the catalog as it is then, so a shader gets 422 if it's
-  written in a stage that one of its operations has since lost.
+- Traces and plans aren't saved. Each uses the catalog as it is then, so a shader gets 422 if a
+  node that an output needs is written in a stage that its operation has since lost. Submitting a
+  shader or a group checks every node, even an unused one.
 - Recording an operation replaces all of it, so an `earliest` that's left out goes back to `object`,
   and a `width` to 4.
 - A `width` of null gets 400, as does a limit that's sent with no value. Neither counts as left out.

@@ -31,12 +31,21 @@ pub data Expanded {
   unused: List<Text>,  // The inputs and calculations that no output needs. The network omits them.
 }
 
+// Expands a saved shader. An operation may have lost a stage since it was checked, which only
+// matters in a node that an output needs.
 pub fn shader(defined: Shader, library: Library) -> Expanded {
-  var expansion = Expansion {}
+  var expansion = Expansion { is_saved: true }
   outputs = expansion.add_shader(library, defined)
-  expansion.finish(outputs)
+  expanded = expansion.finish(outputs)
+  unused = Set.of(expanded.unused)
+  if expansion.lacking_stage.first_where(path => not unused.has(path)) is some(path) {
+    fail Invalid { fault: :stage_lacks_operation, path }
+  }
+
+  expanded
 }
 
+// To be submitted, a shader has to be valid in every node, whether or not an output needs it.
 pub fn check_shader(defined: Shader, library: Library) {
   var expansion = Expansion {}
   _ = expansion.add_shader(library, defined)
@@ -103,6 +112,8 @@ data Expansion {
   paths: List<Text> = [],
   widths: List<Width> = [],
   size: Int = 0,
+  is_saved: Bool = false,
+  lacking_stage: List<Text> = [],  // If so, the nodes written where their operations can't run.
 }
 
 fn Expansion.add(edit self, path: Str, take node: Node, width: Width? = none) -> Size {
@@ -161,7 +172,11 @@ fn Expansion.apply(edit self, library: Library, scope: Scope, step: Step, inputs
   if inputs.size != applied.arity { fail scope.invalid(:wrong_arity, step.name) }
 
   written = step.stage else scope.stage
-  if Int(written) < Int(applied.earliest) { fail scope.invalid(:stage_lacks_operation, step.name) }
+  if Int(written) < Int(applied.earliest) {
+    if not @is_saved { fail scope.invalid(:stage_lacks_operation, step.name) }
+    @lacking_stage.push(scope.prefix + step.name)
+  }
+
   if inputs.any(input => Int(@nodes[input].written) > Int(written)) {
     fail scope.invalid(:reads_later_value, step.name)
   }
