@@ -906,6 +906,23 @@ test "twins keep their own widths, and one joins the other only if there's room 
   })
 }
 
+// ## Rolling back
+
+// The migrations of the last build from before nodes had widths.
+type BeforeNodeWidths {}
+BeforeNodeWidths is db.Schema { steps = database.Migrations.steps[..7] }
+
+test "the build from before nodes had widths won't start once this one has opened the database" {
+  test_db.run(main, BeforeNodeWidths.steps, () => {
+    record_operations_with_widths()
+    submit("", "a:1", [step("b:9 sin a")], "b")
+    expect plan_at(1, 8).object_slots?.used == 3
+
+    var older = test_db.of_scene()
+    expect older.migrate<BeforeNodeWidths>() fails _
+  })
+}
+
 // ## Nodes that no output needs
 
 test "when an operation loses a stage, a saved shader is only refused if an output needs it there" {
