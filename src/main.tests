@@ -923,6 +923,20 @@ test "the build from before nodes had widths won't start once this one has opene
   })
 }
 
+type OneStepBehind {}
+
+OneStepBehind is db.Schema {
+  steps = database.Migrations.steps[..database.Migrations.steps.size - 1]
+}
+
+test "nor will any build that lacks the latest migration" {
+  test_db.run(main, OneStepBehind.steps, () => {
+    var opened = test_db.of_scene()
+    expect opened.migrate<OneStepBehind>() fails _
+    expect opened.migrate<database.Migrations>() succeeds
+  })
+}
+
 // ## Nodes that no output needs
 
 test "when an operation loses a stage, a saved shader is only refused if an output needs it there" {
