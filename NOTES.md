@@ -27,6 +27,7 @@
     node. A shader in which no node gives one has just its inputs' and its operations' widths.
 12. A later change to an operation that only unused nodes apply never costs a saved shader its trace
     or its plans.
+13. No build starts on a database whose saved definitions it would misread.
 
 ## Other rules
 - Two calculations are the same if they have the same operation, the same inputs in the same order,

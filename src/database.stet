@@ -63,5 +63,7 @@ pub Migrations is db.Schema {
           check (width::text ~ '^([1-9]|1[0-6])$' or (width = '"widest"' and arity > 0))
         """,
     ),
+    // A node's width is saved inside its definition, where an earlier build would skip it.
+    db.step("allow_node_width", "select 1 as allow_node_width").block_rollback(),
   ]
 }
