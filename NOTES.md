@@ -1,10 +1,7 @@
 # Notes
 
 ## Open questions about the spec
-- Is it right that one calculation with several widths takes the widest? A node's width is "for that
-  node alone", but two nodes may be the same calculation, which is passed once (rule 4) with room
-  for its whole width (rule 9). Those rules win for now, as "Other rules" says. So a node that gives
-  2 is passed as 4 if a repeat of it gives none, and its operation says 4.
+None.
 
 ## Rules that must always hold
 1. No calculation is placed earlier than any of its inputs.
@@ -35,8 +32,9 @@
   isn't counted as a saving. Nor is leaving out what no output needs, which a trace lists as
   `unused`. Those that a plan makes the same stay separate nodes, and dropping the repeat is a saving.
 - Widths don't tell calculations apart. Nodes that are written the same are reported as one, with the
-  widest of their widths. Those that a plan makes the same each report their own, and share a place
-  in the layout that's as wide as the widest of them, even if only a narrower one is read later.
+  widest of their widths, even if a repeat is in someone else's group. Those that a plan makes the
+  same each report their own, and share a place in the layout that's as wide as the widest of them,
+  even if only a narrower one is read later.
 - A repeat that no output needs widens nothing. Nor does a repeat widen another node's readers:
   `"widest"` goes by the widths of the very nodes that were named as its inputs.
 - Moving work to the object needs no declaration about blending, since nothing is blended.
