@@ -2,7 +2,8 @@ import json
 import random
 import ./drawn
 import ./estimate { Workload }
-import ./layers { Layer }
+import ./layers { Layer, layer }
+import ./notation { group_json, shader_json }
 import ./operation { Blend }
 import ./plan
 import ./reading { Reading }
@@ -11,52 +12,28 @@ import ./samples { add, sample, slope, square, with_random_width }
 
 // Group 1 squares x, and also adds y to that. Group 2 uses group 1, and passes y through.
 fn library() -> Library {
-  wave = json.decode<Group>("""
-    \{"name":"wave","inputs":["x","y"],
-     "nodes":[\{"name":"bent","operation":"square","inputs":["x"]},
-              \{"name":"sum","operation":"add","inputs":["bent","y"]}],
-     "outputs":[\{"name":"bent","from":"bent"},\{"name":"sum","from":"sum"}]}
-    """)
-  outer = json.decode<Group>("""
-    \{"name":"outer","inputs":["x","y"],"nodes":[\{"name":"inner","group":1,"inputs":["x","y"]}],
-     "outputs":[\{"name":"sum","from":"inner.sum"},\{"name":"same","from":"y"}]}
-    """)
+  wave = group_of("x y", ["bent = square(x)", "sum = add(bent, y)"], "bent sum")
+  outer = group_of("x y", ["inner = #1(x, y)"], "sum=inner.sum same=y")
   Library {
     operations: Map.of([add, sample, slope, square], each => (copy each.name, each)),
     groups: Map.of_pairs([(1, wave), (2, outer)]),
   }
 }
 
-fn calculate(
-  name: Name,
-  applied: Name,
-  inputs: [definition.Reference],
-  stage: Stage? = none,
-) -> Step {
-  Step { name, operation: applied, inputs, stage }
+fn group_of(inputs: Str, nodes: [Text], outputs: Str) -> Group {
+  json.decode<Group>(group_json(inputs: inputs, nodes: nodes, outputs: outputs))
 }
 
-fn use(name: Name, group: Int, inputs: [definition.Reference], stage: Stage? = none) -> Step {
-  Step { name, group, inputs, stage }
-}
-
-fn expanded(nodes: [Step], from: definition.Reference, known: Library = library()) -> Expanded {
-  inputs: List<definition.Input> = [
-    definition.Input { name: "time", stage: :object },
-    definition.Input { name: "uv", stage: :corner },
-  ]
-  defined = Shader { name: "test", inputs, nodes, outputs: [Output { name: "color", from }] }
+// Submits and expands a shader that has the inputs time and uv, and the output color.
+fn expanded(nodes: [Text], from: Str, known: Library = library()) -> Expanded {
+  body = shader_json(object: "time", corner: "uv", nodes: nodes, outputs: "color={from}")
+  defined = json.decode<Shader>(body)
   check_shader(defined, known)
   shader(defined, known)
 }
 
 test "the network is depth first, however the nodes are listed" {
-  nodes = [
-    calculate("a", "square", ["time"]),
-    calculate("b", "square", ["uv"]),
-    calculate("c", "square", ["a"]),
-    calculate("d", "add", ["c", "b"]),
-  ]
+  nodes: List<Text> = ["a = square(time)", "b = square(uv)", "c = square(a)", "d = add(c, b)"]
   found = expanded(nodes, "d").network
   expect found.names == [["time"], ["a"], ["c"], ["uv"], ["b"], ["d"]]
   expect found.nodes[5].inputs == [2, 4] and found.outputs[0].node == 5
@@ -64,37 +41,23 @@ test "the network is depth first, however the nodes are listed" {
 }
 
 test "nodes that differ only in their stages are side by side" {
-  nodes = [
-    use("a", 1, ["time", "uv"], :corner),
-    use("b", 1, ["time", "uv"]),
-    calculate("c", "add", ["a.sum", "b.sum"]),
-  ]
-  expect expanded(nodes, "c").network.names
+  found = expanded(["a = #1(time, uv) @corner", "b = #1(time, uv)", "c = add(a.sum, b.sum)"], "c")
+  expect found.network.names
     == [["time"], ["a/bent"], ["b/bent"], ["uv"], ["a/sum"], ["b/sum"], ["c"]]
 }
 
 test "a group of many parts is searched exactly when it's used in two stages" {
-  var nodes = List<Step>()
+  var nodes = List<Text>()
   for at in 0..30 {
     (multiple, sum) = if at == 0 { ("x", "y") } else { ("m{at - 1}", "s{at - 1}") }
-    nodes.push(calculate("m{at}", "add", [definition.Reference(multiple), "x"]))
-    nodes.push(calculate("p{at}", "square", ["m{at}"]))
-    nodes.push(calculate("s{at}", "add", [definition.Reference(sum), "p{at}"]))
+    nodes.push("m{at} = add({multiple}, x)")
+    nodes.push("p{at} = square(m{at})")
+    nodes.push("s{at} = add({sum}, p{at})")
   }
 
   var known = library()
-  known.groups[3] = Group {
-    name: "series",
-    inputs: ["x", "y"],
-    nodes,
-    outputs: [Output { name: "y", from: "s29" }],
-  }
-
-  uses = [
-    use("a", 3, ["time", "uv"], :corner),
-    use("b", 3, ["time", "uv"]),
-    calculate("c", "add", ["a.y", "b.y"]),
-  ]
+  known.groups[3] = group_of("x y", nodes, "y=s29")
+  uses: List<Text> = ["a = #3(time, uv) @corner", "b = #3(time, uv)", "c = add(a.y, b.y)"]
 
   frame = Workload { objects: 1, corners: 100, pixels: 10_000 }
   expect search.cheapest(expanded(uses, "c", known).network, :in_all(12), frame).is_exact
@@ -103,106 +66,82 @@ test "a group of many parts is searched exactly when it's used in two stages" {
 const time = definition.Input { name: "time", stage: :object }
 
 // Each layer uses group 1 in two stages, so it has twins, and all of them share time's square.
-const twin_layer = Layer {
-  inputs: [definition.Input { name: "p", stage: :object }],
-  nodes: [
-    use("a", 1, ["time", "p"], :corner),
-    use("b", 1, ["time", "p"]),
-    calculate("c", "square", ["p"]),
-  ],
-  gives: ["a.sum", "c", "b.sum"],
+fn twin_layer() -> Layer {
+  layer("p", ["a = #1(time, p) @corner", "b = #1(time, p)", "c = square(p)"], "a.sum c b.sum")
 }
 
 test "layers that feed several outputs are searched exactly, even if they share work or have twins" {
-  built = shader(layers.material([time], [twin_layer], 20), library()).network
+  built = shader(layers.material([time], [twin_layer()], 20), library()).network
   frame = Workload { objects: 1, corners: 100, pixels: 10_000 }
   expect search.cheapest(built, :in_all(each(21, 30, 39)), frame).is_exact
 }
 
 test "a calculation that's repeated inside and outside groups is merged" {
-  nodes = [
-    use("a", 1, ["time", "uv"]),
-    use("b", 2, ["time", "a.sum"]),
-    calculate("c", "square", ["time"]),
-    calculate("d", "add", ["b.sum", "c"]),
+  nodes: List<Text> = [
+    "a = #1(time, uv)",
+    "b = #2(time, a.sum)",
+    "c = square(time)",
+    "d = add(b.sum, c)",
   ]
   expect expanded(nodes, "d").network.names
     == [["time"], ["b/inner/bent", "a/bent", "c"], ["uv"], ["a/sum"], ["b/inner/sum"], ["d"]]
 }
 
 test "what no output needs is left out" {
-  found = expanded([use("a", 2, ["time", "uv"])], "a.same")
+  found = expanded(["a = #2(time, uv)"], "a.same")
   expect found.network.names == [["uv"]] and found.unused == ["time", "a/inner/bent", "a/inner/sum"]
 }
 
 test "a group's nodes run in the stage that it's used in" {
-  found = expanded([use("a", 2, ["time", "uv"], :corner)], "a.sum")
+  found = expanded(["a = #2(time, uv) @corner"], "a.sum")
   expect found.network.nodes.map(node => node.written) == [:object, :corner, :corner, :corner]
 }
 
 test "a mistake is refused, and its node is named" {
-  cases: List<(Step, Fault, Text)> = [
-    (calculate("uv", "square", ["time"]), :duplicate_name, "uv"),
-    (calculate("a", "cube", ["time"]), :unknown_operation, "a"),
-    (use("a", 9, []), :unknown_group, "a"),
-    (calculate("a", "square", ["clock"]), :unknown_reference, "a"),
-    (calculate("a", "square", ["time.x"]), :unknown_reference, "a"),
-    (use("a", 1, ["time", "uv"]), :unknown_reference, "color"),
-    (calculate("a", "add", ["time"]), :wrong_arity, "a"),
-    (use("a", 1, ["time"]), :wrong_arity, "a"),
-    (calculate("a", "square", ["a"]), :cycle, "a"),
-    (use("a", 1, ["time", "a.sum"]), :cycle, "a"),
-    (use("a", 2, ["time", "uv"], :object), :reads_later_value, "a/inner/sum"),
-    (calculate("a", "slope", ["uv"], :corner), :stage_lacks_operation, "a"),
+  cases: List<(Text, Fault, Text)> = [
+    ("uv = square(time)", :duplicate_name, "uv"),
+    ("a = cube(time)", :unknown_operation, "a"),
+    ("a = #9()", :unknown_group, "a"),
+    ("a = square(clock)", :unknown_reference, "a"),
+    ("a = square(time.x)", :unknown_reference, "a"),
+    ("a = #1(time, uv)", :unknown_reference, "color"),
+    ("a = add(time)", :wrong_arity, "a"),
+    ("a = #1(time)", :wrong_arity, "a"),
+    ("a = square(a)", :cycle, "a"),
+    ("a = #1(time, a.sum)", :cycle, "a"),
+    ("a = #2(time, uv) @object", :reads_later_value, "a/inner/sum"),
+    ("a = slope(uv) @corner", :stage_lacks_operation, "a"),
   ]
-  for (step, fault, path) in cases { expect expanded([step], "a") fails Invalid { fault, path } }
+  for (node, fault, path) in cases { expect expanded([node], "a") fails Invalid { fault, path } }
 }
 
-// Group n uses group n - 1 the given number of times, in a chain.
+// Group n uses group n - 1 the given number of times, in a chain. Group 0 squares instead.
 fn tower(height: Int, uses: Int) -> Library {
   var known = library()
   for id in 0..height {
-    nodes = List.filled_by(uses, at => {
-      from: definition.Reference = if at == 0 {
-        "x"
-      } else if id == 0 {
-        "n{at - 1}"
-      } else {
-        "n{at - 1}.y"
-      }
-
-      if id == 0 { calculate("n{at}", "square", [from]) } else { use("n{at}", id - 1, [from]) }
-    })
-
-    last: definition.Reference = if id == 0 { "n{uses - 1}" } else { "n{uses - 1}.y" }
-    known.groups[id] = Group {
-      name: "level",
-      inputs: ["x"],
-      nodes,
-      outputs: [Output { name: "y", from: last }],
+    var nodes = List<Text>(), last = "x"
+    for at in 0..uses {
+      nodes.push(if id == 0 { "n{at} = square({last})" } else { "n{at} = #{id - 1}({last})" })
+      last = if id == 0 { "n{at}" } else { "n{at}.y" }
     }
+
+    known.groups[id] = group_of("x", nodes, "y={last}")
   }
 
   known
 }
 
+// Expands a shader that uses the top of a tower once.
+fn expanded_tower(height: Int, uses: Int) -> Expanded {
+  expanded(["a = #{height - 1}(uv)"], "a.y", tower(height, uses))
+}
+
 test "groups nest 16 deep, and can't blow up in size" {
-  expect expanded([use("a", 15, ["uv"])], "a.y", tower(16, 1)).network.nodes.size == 2
-  expect expanded([use("a", 16, ["uv"])], "a.y", tower(17, 1)) fails Invalid {
-    fault: :too_deep,
-    ..,
-  }
-
-  expect expanded([use("a", 15, ["uv"])], "a.y", tower(16, 9)) fails Invalid {
-    fault: :too_large,
-    ..,
-  }
-
-  expect expanded([use("a", 0, ["uv"])], "a.y", tower(1, 1_999)).network.nodes.size == 2_000
-  expect expanded([use("a", 0, ["uv"])], "a.y", tower(1, 2_000)) fails Invalid {
-    fault: :too_large,
-    ..,
-  }
+  expect expanded_tower(16, 1).network.nodes.size == 2
+  expect expanded_tower(17, 1) fails Invalid { fault: :too_deep, .. }
+  expect expanded_tower(16, 9) fails Invalid { fault: :too_large, .. }
+  expect expanded_tower(1, 1_999).network.nodes.size == 2_000
+  expect expanded_tower(1, 2_000) fails Invalid { fault: :too_large, .. }
 }
 
 test "a group that no shader could use is refused" {
@@ -294,7 +233,7 @@ test "so do layers, in an order that doesn't depend on their widths or how they'
   seed: u32,
 ) {
   var rng = random.new(seed)
-  kinds = [copy twin_layer, layers.random_layer(edit rng, [time], [add, square])]
+  kinds = [twin_layer(), layers.random_layer(edit rng, [time], [add, square])]
   var defined = layers.material([time], kinds, 8)
   plain = shader(defined, library()).network
 

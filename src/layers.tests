@@ -1,10 +1,20 @@
 // Writes materials that are made of layers, as an engineer would send them.
 import random
 import ./definition { Input, Output, Reference, Shader, Step }
+import ./notation { parse_inputs, parse_nodes }
 import ./operation { Operation }
 
 // Its nodes and `gives` may also name the inputs that all layers share.
 pub data Layer { inputs: List<Input>, nodes: List<Step>, gives: List<Reference> }
+
+// A layer whose own inputs are all per object.
+pub fn layer(inputs: Str, nodes: [Text], gives: Str) -> Layer {
+  Layer {
+    inputs: parse_inputs(:object, inputs),
+    nodes: parse_nodes(nodes),
+    gives: gives.words().map(word => Reference(word)),
+  }
+}
 
 // The layers take turns between the kinds. Each value that one gives is sampled. The first output
 // adds up the layers' first samples in order, the second their second samples, and so on. The last
@@ -17,17 +27,17 @@ pub fn material(
 ) -> Shader {
   var inputs = copy shared_inputs, nodes = List<Step>(), sums = List<Reference>()
   for number in 0..count {
-    layer = kinds[number % kinds.size]
-    for input in layer.inputs {
+    kind = kinds[number % kinds.size]
+    for input in kind.inputs {
       inputs.push(Input { ..copy input, name: "layer{number}_{input.name}" })
     }
 
-    for node in layer.nodes {
+    for node in kind.nodes {
       reads = node.inputs.map(value => in_layer(number, value, shared_inputs))
       nodes.push(Step { ..copy node, name: "layer{number}_{node.name}", inputs: reads })
     }
 
-    for at, value in layer.gives {
+    for at, value in kind.gives {
       (texel, sum) = ("texel{at}_{number}", "sum{at}_{number}")
       sampled = in_layer(number, value, shared_inputs)
       nodes.push(Step { name: texel, operation: "sample", inputs: [sampled] })
