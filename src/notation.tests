@@ -1,5 +1,5 @@
-// How tests write shaders and groups. It makes their JSON without the program's own writer, so it
-// can also make what the service has to refuse.
+// How tests write shaders, groups and operations. It makes their JSON without the program's own
+// writer, so it can also make what the service has to refuse.
 //
 //   uv:2 k                 Inputs. uv has the width 2, and k gives none.
 //   x:2 = dot(n, l)        A node that applies an operation, and gives a width.
@@ -10,7 +10,7 @@
 // A width can be any JSON. A node that's written as a JSON object is left as it is.
 import json
 import ./definition { Group, Input, Step }
-import ./operation { Stage }
+import ./operation { Blend, Stage }
 
 // The inputs are given by the stage that they're supplied in.
 pub fn shader_json(
@@ -28,6 +28,22 @@ pub fn shader_json(
 
 pub fn group_json(name: Str = "case", inputs: Str = "", nodes: [Text] = [], outputs: Str) -> Text {
   definition_json(name, inputs.words().map(word => json.quote(word)), nodes, outputs)
+}
+
+pub fn operation_json(
+  arity: Int,
+  cost: Int,
+  blend: Blend,
+  earliest: Stage? = none,
+  width: Str? = none,
+) -> Text {
+  object_of([
+    ("arity", "{arity}"),
+    ("cost", "{cost}"),
+    ("blend", json.quote(blend.name)),
+    ("earliest", earliest.map(stage => json.quote(stage.name))),
+    ("width", width.map(given => Text(given))),
+  ])
 }
 
 pub fn parse_inputs(stage: Stage, words: Str) -> List<Input> {

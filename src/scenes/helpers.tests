@@ -1,0 +1,88 @@
+// What the scenes share. A scene runs the real server beside an empty database, on a simulated
+// network and clock.
+import json
+import keys { FakeKeys }
+import server/db { Schema }
+import server/scenarios { Reply, TestClient, as_user }
+import server/test_db
+import ../database
+import ../main
+import ../notation { group_json, operation_json, shader_json }
+
+// ## The server and its callers
+
+const admin_token: Str = "the admin's token for tests"
+
+// The test database accepts any client, so its password is empty.
+pub fn fake_keys() -> FakeKeys {
+  FakeKeys.with_keys([("DATABASE_URL", "".bytes), ("ADMIN_TOKEN", admin_token.bytes)])
+}
+
+pub fn with_server(scene: fn()) { test_db.run(main.main, database.Migrations.steps, scene) }
+
+pub fn with_token(name: Str, token: Str) -> TestClient {
+  as_user(name).with_header("authorization", "Bearer {token}")
+}
+
+pub fn admin() -> TestClient { with_token("admin", admin_token) }
+
+pub fn add_account(name: Str, role: Str = "engineer") -> TestClient {
+  body = json.object().text("name", name).text("role", role).finish()
+  id = admin().post("/accounts", body).int_at("id")
+  with_token(name, admin().post("/accounts/{id}/token", "").text_at("token"))
+}
+
+// ## The catalog
+
+pub const widest: Str = `"widest"`
+
+// Neither an operation, an input nor a node can have one of these.
+pub const bad_widths: List<Text> = ["0", "17", "-1", "2.5", `"wide"`, `"2"`, "null", "[2]", "true"]
+
+pub fn record(name: Str, declaration: Str) {
+  expect admin().put("/operations/{name}", declaration).status() == 204
+}
+
+pub fn record_catalog() {
+  record("add", operation_json(2, cost: 1, blend: :safe, width: widest))
+  record("dot", operation_json(2, cost: 2, blend: :safe_if_one_varies, width: "1"))
+  record("mul", operation_json(2, cost: 1, blend: :safe_if_one_varies, width: widest))
+  record("noise", operation_json(1, cost: 5, blend: :unsafe, width: "4"))
+  record("one", operation_json(0, cost: 3, blend: :unsafe, width: "1"))
+  record("sample", operation_json(1, cost: 20, blend: :unsafe, earliest: :pixel))
+  record("sin", operation_json(1, cost: 8, blend: :unsafe, width: widest))
+  record("transform", operation_json(2, cost: 8, blend: :safe_if_one_varies, width: "4"))
+}
+
+pub fn with_catalog(scene: fn()) {
+  with_server(() => {
+    record_catalog()
+    scene()
+  })
+}
+
+// ## A group and a shader
+
+pub fn sway() -> Text {
+  group_json("sway", "t at", ["wave = sin(t)", "moved = add(at, wave)"], "at=moved")
+}
+
+// It uses group 1 twice on the same inputs, so both uses are one calculation.
+pub fn water(name: Str = "water") -> Text {
+  shader_json(
+    name,
+    object: "time",
+    corner: "uv",
+    pixel: "depth",
+    nodes: ["a = #1(time, uv)", "b = #1(time, uv)", "texel = sample(a.at)", "glow = dot(b.at, uv)"],
+    outputs: "color=texel glow",
+  )
+}
+
+// Ann adds sway as group 1, and water as shader 1. Returns her.
+pub fn submit_water() -> TestClient {
+  ann = add_account("ann")
+  expect ann.post("/groups", sway()).int_at("id") == 1
+  expect ann.post("/shaders", water()).int_at("id") == 1
+  ann
+}
