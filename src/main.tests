@@ -49,49 +49,6 @@ const sway: Str = `{"name":"sway","inputs":["t","at"],"nodes":[`
   + `{"name":"moved","operation":"add","inputs":["at","wave"]}],`
   + `"outputs":[{"name":"at","from":"moved"}]}`
 
-// A group with the same inputs and output as the one that it uses.
-fn wrapper_of(group: Int) -> Text {
-  `{"name":"wrapper","inputs":["t","at"],"nodes":[{"name":"inner","group":ID,"inputs":["t","at"]}],`.replace(
-    "ID",
-    "{group}",
-  ) + `"outputs":[{"name":"at","from":"inner.at"}]}`
-}
-
-test "one engineer's group can be read and used by another" {
-  with_server(() => {
-    record_operations()
-    (ann, bo) = (add_account("ann"), add_account("bo"))
-    id = ann.post("/groups", sway).int_at("id")
-    expect bo.get("/groups/{id}").body == sway and bo.get("/groups/99").status() == 404
-    expect bo.post("/groups", wrapper_of(id)).status() == 201
-    expect ann.get("/groups").json_at("items")
-      == `[{"id":1,"name":"sway","author_id":2},{"id":2,"name":"wrapper","author_id":3}]`
-  })
-}
-
-test "a faulty group is refused, and isn't saved" {
-  with_server(() => {
-    record_operations()
-    refused = admin().post("/groups", sway.replace("sin", "cos"))
-    expect refused.status() == 422 and refused.text_at("code") == "unknown_operation"
-    expect refused.text_at("field") == "wave"
-    expect admin().post("/groups", wrapper_of(1)).text_at("code") == "unknown_group"
-    expect admin().post("/groups", sway.replace(`"sin"`, `"sin","group":1`)).status() == 400
-    expect admin().get("/groups").int_at("items.size") == 0
-  })
-}
-
-// This runs many times, and loses a different reply inside `simulate` each time.
-test "a retry doesn't add a group twice, even if a reply is lost" {
-  with_server(() => {
-    record_operations()
-    ann = add_account("ann").with_header("idempotency-key", "k")
-    _ = simulate(only: [:lost_reply], () => ann.post("/groups", sway))
-    expect ann.post("/groups", sway).status() == 201
-    expect ann.get("/groups").int_at("items.size") == 1
-  })
-}
-
 // It uses group 1 twice on the same inputs, so both uses are one calculation.
 const water: Str = `{"name":"water",`
   + `"inputs":[{"name":"time","stage":"object"},{"name":"uv","stage":"corner"},`
@@ -127,122 +84,8 @@ test "a shader outlasts a kill, and only its engineer can see or delete it" {
   })
 }
 
-test "a faulty shader is refused, and isn't saved" {
-  with_server(() => {
-    ann = submit_water()
-    refused = ann.post("/shaders", water.replace(`["time","uv"]`, `["texel","uv"]`))
-    expect refused.status() == 422 and refused.text_at("code") == "cycle"
-    expect ann.post("/shaders", `{"name":"x","inputs":[],"nodes":[],"outputs":[]}`).status() == 400
-    expect ann.get("/shaders").int_at("items.size") == 1
-  })
-}
-
-test "an input's width is 1 to 16, and a shader keeps just those that it was given" {
-  with_server(() => {
-    ann = submit_water()
-    uv = `{"name":"uv","stage":"corner"}`
-    for width in bad_widths + [`"widest"`] {
-      expect ann.post("/shaders", water.replace(uv, with_width(uv, width))).status() == 400
-    }
-
-    for width in [1, 4, 16] {
-      body = water.replace(uv, with_width(uv, "{width}"))
-      id = ann.post("/shaders", body).int_at("id")
-      expect ann.get("/shaders/{id}").body == body
-      for reply in [ann.get("/shaders/{id}/trace"), plan_for(ann, 3, id)] {
-        expect reply.int_at("nodes.0.width") == width and reply.int_at("nodes.1.width") == 4
-      }
-    }
-  })
-}
-
-test "a trace says what each result depends on, and what holds it back" {
-  with_server(() => {
-    traced = submit_water().get("/shaders/1/trace")
-    expect traced.json_at("outputs.0") == `{"name":"color","node":4,"depends_on":["uv","time"]}`
-    expect traced.json_at("nodes.2")
-      == `{"id":2,"names":["a/wave","b/wave"],"operation":"sin","inputs":[1],"width":4,`
-        + `"depends_on":["time"],"written":"pixel","earliest":"object"}`
-    expect [0, 3, 4, 5].map(id => traced.text_at("nodes.{id}.earliest"))
-      == ["corner", "corner", "pixel", "pixel"]
-    expect [0, 3, 4, 5].map(id => traced.text_at("nodes.{id}.held_by"))
-      == ["is_supplied", "reads_later_value", "stage_lacks_operation", "unsafe_to_blend"]
-    expect traced.json_at("unused") == `["depth"]`
-    expect add_account("bo").get("/shaders/1/trace").status() == 404
-  })
-}
-
 fn plan_for(engineer: TestClient, slot_limit: Int, id: Int = 1) -> Reply {
   engineer.get("/shaders/{id}/plan?slot_limit={slot_limit}&corners=100&pixels=10000")
-}
-
-// The stages of wave, moved, texel and glow.
-fn placed(planned: Reply) -> List<Text> {
-  [2, 3, 4, 5].map(id => planned.text_at("nodes.{id}.placed"))
-}
-
-test "a plan moves what the slots have room for, and reports the savings" {
-  with_server(() => {
-    ann = submit_water()
-    roomy = plan_for(ann, 3)
-    expect placed(roomy) == ["object", "corner", "pixel", "pixel"]
-    expect roomy.json_at("passed") == "[0,2,3]" and roomy.json_at("is_optimal") == "true"
-    expect roomy.json_at("before")
-      == `{"per_object":0,"per_corner":0,"per_pixel":31,"total":310000}`
-    expect roomy.json_at("after") == `{"per_object":8,"per_corner":1,"per_pixel":22,"total":220108}`
-    expect roomy.int_at("savings") == 89_892
-
-    tight = plan_for(ann, 2)
-    expect placed(tight) == ["object", "pixel", "pixel", "pixel"]
-    expect tight.json_at("passed") == "[0,2]" and tight.int_at("savings") == 79_992
-
-    expect plan_for(ann, 1).status() == 422 and plan_for(ann, 1).text_at("code") == "too_few_slots"
-    expect plan_for(ann, -1).status() == 400
-    expect ann.get("/shaders/1/plan?slot_limit=3&corners=0&pixels=1").status() == 400
-    expect plan_for(add_account("bo"), 3).status() == 404
-  })
-}
-
-// It sways the mesh at the corners and the texture at pixels, so sin(time) is written in both.
-const flag: Str = `{"name":"flag",`
-  + `"inputs":[{"name":"time","stage":"object"},{"name":"position","stage":"corner"},`
-  + `{"name":"uv","stage":"corner"}],"nodes":[`
-  + `{"name":"mesh","group":1,"inputs":["time","position"],"stage":"corner"},`
-  + `{"name":"cloth","group":1,"inputs":["time","uv"]},`
-  + `{"name":"texel","operation":"sample","inputs":["cloth.at"]}],`
-  + `"outputs":[{"name":"position","from":"mesh.at"},{"name":"color","from":"texel"}]}`
-
-test "a calculation that's written in two stages and placed in one is costed and passed once" {
-  with_server(() => {
-    ann = submit_water()
-    id = ann.post("/shaders", flag).int_at("id")
-    for slot_limit in [8, 3] {
-      planned = plan_for(ann, slot_limit, id)
-      expect planned.json_at("after")
-        == `{"per_object":8,"per_corner":2,"per_pixel":20,"total":200208}`
-      expect planned.int_at("passed.size") == 3 and planned.json_at("is_optimal") == "true"
-
-      nodes = json.decode<report.Placement>(planned.body).nodes
-      repeats = nodes.filter_map(node => (copy node.names, copy nodes[try node.same_as].names))
-      expect repeats == [(["cloth/wave"], ["mesh/wave"])]
-    }
-
-    expect plan_for(ann, 2, id).text_at("code") == "too_few_slots"
-  })
-}
-
-test "a plan follows the catalog as it is now" {
-  with_server(() => {
-    ann = submit_water()
-    expect placed(plan_for(ann, 8))[1] == "corner"
-    _ = admin().put("/operations/add", `{"arity":2,"cost":5,"blend":"unsafe"}`)
-    expect placed(plan_for(ann, 8))[1] == "pixel"
-    expect plan_for(ann, 8).int_at("after.per_pixel") == 27
-
-    id = ann.post("/shaders", water.replace(`"group":1`, `"group":1,"stage":"corner"`)).int_at("id")
-    _ = admin().put("/operations/add", `{"arity":2,"cost":5,"blend":"safe","earliest":"pixel"}`)
-    expect plan_for(ann, 8, id).text_at("code") == "stage_lacks_operation"
-  })
 }
 
 // ## Two kinds of slot
@@ -629,25 +472,6 @@ test "a node's width holds in each use of its group, however deep" {
   })
 }
 
-test "a node's width is 1 to 16, and only for an operation, in a shader or a group" {
-  with_transform(() => {
-    expect admin().post("/groups", sway).int_at("id") == 1
-    (path, input) = each(("/groups", `"x"`), ("/shaders", `{"name":"x","stage":"corner"}`))
-    applies = `"operation":"sin","inputs":["x"]`
-    uses = `"group":1,"inputs":["x","x"]`
-    var cases: List<(Text, Int)> = [(uses + `,"width":2`, 400), (uses + `,"width":null`, 400)]
-    for width in bad_widths + [`"widest"`] { cases.push((applies + `,"width":` + width, 400)) }
-    for width in ["1", "16"] { cases.push((applies + `,"width":` + width, 201)) }
-
-    // A node's other fields can be null.
-    cases.push((applies + `,"group":null,"stage":null`, 201))
-    cases.push((uses + `,"operation":null`, 201))
-    for (node, status) in cases {
-      expect admin().post(path, with_one_node(input, node, "x")).status() == status
-    }
-  })
-}
-
 test "a calculation that's written twice with two widths is costed and passed once, at the wider" {
   with_transform(() => {
     (x, y) = each(("x:2", "y"), ("x", "y:2"), ("x:2", "y:4"))
@@ -714,65 +538,6 @@ test "nor will any build that lacks the latest migration" {
     expect opened.migrate<OneStepBehind>() fails _
     expect opened.migrate<database.Migrations>() succeeds
   })
-}
-
-// ## Nodes that no output needs
-
-test "when an operation loses a stage, a saved shader is only refused if an output needs it there" {
-  with_transform(() => {
-    noise = `{"arity":1,"cost":5,"blend":"unsafe"}`
-    expect admin().put("/operations/noise", noise).status() == 204
-    group = json.encode(definition.Group {
-      name: "grainy",
-      inputs: ["at"],
-      nodes: [
-        step("twice add at at"),
-        Step { ..step("grain noise at"), stage: each(none, some(Stage.corner)) },
-      ],
-      outputs: [Output { name: "twice", from: "twice" }, Output { name: "grain", from: "grain" }],
-    })
-
-    expect add_account("bo").post("/groups", group).int_at("id") == 1
-    var shader = definition.Shader {
-      name: "case",
-      inputs: inputs_in(:corner, "uv:2") + inputs_in(:object, "time:1"),
-      nodes: [
-        Step { name: "g", group: 1, inputs: ["uv"], stage: :corner },
-        step("wave sin time"),
-        step("moved add g.twice wave"),
-        step("texel sample moved"),
-      ],
-      outputs: [Output { name: "color", from: "texel" }],
-    }
-
-    smooth = json.encode(shader)
-    shader.outputs = shader.outputs + [Output { name: "grain", from: "g.grain" }]
-    grainy = json.encode(shader)
-    expect [smooth, grainy].map(body => admin().post("/shaders", body).int_at("id")) == [1, 2]
-
-    before = reports_on(1).map(reply => copy reply.body)
-    expect admin().put("/operations/noise", noise.replace("}", `,"earliest":"pixel"}`)).status()
-      == 204
-    expect reports_on(1).map(reply => copy reply.body) == before
-    expect admin().get("/shaders/1/trace").json_at("unused") == `["g/grain"]`
-    expect ask("slot_limit=2").int_at("savings") == 8_998_992
-
-    for reply in reports_on(2) + [smooth, grainy].map(body => admin().post("/shaders", body)) {
-      expect refuses(reply, [(:stage_lacks_operation, "g/grain")])
-    }
-
-    expect admin().post("/groups", group).status()
-      == if group.contains("corner") { 422 } else { 201 }
-  })
-}
-
-// A shader's trace, and a plan under each kind of limit.
-fn reports_on(id: Int) -> List<Reply> {
-  [
-    admin().get("/shaders/{id}/trace"),
-    ask("slot_limit=2", id),
-    ask("corner_slots=1&object_slots=1", id),
-  ]
 }
 
 // ## Layered materials
@@ -965,23 +730,7 @@ test "drawn groups and shaders come through the database unchanged, and follow t
   })
 }
 
-// ## Quotas and access
-
-test "when two requests race for an account's last place, one is over quota" {
-  inserts: [Sql] = [
-    "insert into node_group (author_id, name, definition) select 1, 'x', 'null' from generate_series(1, 9999)",
-    "insert into shader (owner_id, name, definition) select 1, 'x', 'null' from generate_series(1, 9999)",
-  ]
-  rest = `"nodes":[],"outputs":[{"name":"y","from":"x"}]}`
-  test_db.run(main, database.Migrations.steps, inserts: inserts, () => {
-    for (path, inputs) in [("/groups", `["x"]`), ("/shaders", `[{"name":"x","stage":"pixel"}]`)] {
-      body = `{"name":"last","inputs":` + inputs + "," + rest
-      statuses = tasks.map_index(2, _ => admin().post(path, body).status())
-      expect statuses.has(201) and statuses.has(409)
-      expect admin().post(path, body).text_at("code") == "over_quota"
-    }
-  })
-}
+// ## Access
 
 // The access test copies the inputs and outputs of the first group and shader that it sees, and
 // makes up one node, which reads nothing. So their outputs need no node, and there's an operation

@@ -6,6 +6,7 @@ import server/db { Schema }
 import server/scenarios { Reply, TestClient, as_user }
 import server/test_db
 import ../database
+import ../expand { Fault }
 import ../main
 import ../notation { group_json, operation_json, shader_json }
 
@@ -85,4 +86,21 @@ pub fn submit_water() -> TestClient {
   expect ann.post("/groups", sway()).int_at("id") == 1
   expect ann.post("/shaders", water()).int_at("id") == 1
   ann
+}
+
+// ## Reports and refusals
+
+// Unless a test gives another, a frame has 1 object, 1,000 corners and 1,000,000 pixels.
+pub fn ask_plan(
+  limits: Str,
+  id: Int = 1,
+  by: TestClient = admin(),
+  frame: Str = "corners=1000&pixels=1000000",
+) -> Reply {
+  by.get("/shaders/{id}/plan?{frame}&{limits}")
+}
+
+// Whether a reply is a 422 for this fault, in what this path names.
+pub fn refuses(reply: Reply, fault: Fault, path: Str) -> Bool {
+  reply.status() == 422 and reply.text_at("code") == fault.name and reply.text_at("field") == path
 }
