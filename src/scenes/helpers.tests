@@ -9,6 +9,9 @@ import ../database
 import ../expand { Fault }
 import ../main
 import ../notation { group_json, operation_json, shader_json }
+import ../operation { Stage }
+import ../packing { Slots }
+import ../report { Placement, Trace }
 
 // ## The server and its callers
 
@@ -62,7 +65,7 @@ pub fn with_catalog(scene: fn()) {
   })
 }
 
-// ## A group and a shader
+// ## Groups and shaders
 
 pub fn sway() -> Text {
   group_json("sway", "t at", ["wave = sin(t)", "moved = add(at, wave)"], "at=moved")
@@ -88,6 +91,19 @@ pub fn submit_water() -> TestClient {
   ann
 }
 
+// The admin adds a shader, which is the server's first unless it has another id.
+pub fn submit(shader: Str, id: Int = 1) {
+  expect admin().post("/shaders", shader).int_at("id") == id
+  expect admin().get("/shaders/{id}").body == shader
+}
+
+// The admin adds a group. Returns its id.
+pub fn submit_group(group: Str) -> Int {
+  id = admin().post("/groups", group).int_at("id")
+  expect admin().get("/groups/{id}").body == group
+  id
+}
+
 // ## Reports and refusals
 
 // Unless a test gives another, a frame has 1 object, 1,000 corners and 1,000,000 pixels.
@@ -103,4 +119,38 @@ pub fn ask_plan(
 // Whether a reply is a 422 for this fault, in what this path names.
 pub fn refuses(reply: Reply, fault: Fault, path: Str) -> Bool {
   reply.status() == 422 and reply.text_at("code") == fault.name and reply.text_at("field") == path
+}
+
+pub fn is_refused_at(corner: Int, object: Int) -> Bool {
+  reply = ask_plan("corner_slots={corner}&object_slots={object}")
+  reply.status() == 422 and reply.text_at("code") == "too_few_slots"
+}
+
+// The plan under two limits, which has to be known to be optimal.
+pub fn plan_at(corner: Int, object: Int, id: Int = 1) -> Placement {
+  reply = ask_plan("corner_slots={corner}&object_slots={object}", id)
+  expect reply.int_at("corner_slots.limit") == corner
+    and reply.int_at("object_slots.limit") == object
+  expect reply.json_at("is_optimal") == "true" and not reply.body.contains("slot_limit")
+  json.decode<Placement>(reply.body)
+}
+
+// Such as "uv 0.0, c 0.2", which has each value's slot and offset.
+pub fn spots(planned: Placement, slots: Slots?) -> Text {
+  (slots?.layout else panic("it has layouts"))
+    .map(spot => "{planned.nodes[spot.id].names[0]} {spot.slot}.{spot.offset}")
+    .join(", ")
+}
+
+pub fn moved_to(stage: Stage, planned: Placement) -> List<Text> {
+  planned.nodes
+    .filter(node => node.placed == stage and node.written != stage)
+    .map(node => copy node.names[0])
+}
+
+pub fn first_trace() -> Trace { json.decode<Trace>(admin().get("/shaders/1/trace").body) }
+
+// Such as "uv:2 x=y:4", which has each node's names and width.
+pub fn traced_widths() -> Text {
+  first_trace().nodes.map(node => "{node.names.join("=")}:{node.width}").join(" ")
 }
