@@ -71,15 +71,21 @@ pub fn sway() -> Text {
   group_json("sway", "t at", ["wave = sin(t)", "moved = add(at, wave)"], "at=moved")
 }
 
-// It uses group 1 twice on the same inputs, so both uses are one calculation.
-pub fn water(name: Str = "water") -> Text {
+// It uses sway twice on the same inputs, so both uses are one calculation. A test may give sway's
+// id, rename the node texel, or write the node glow another way.
+pub fn water(
+  name: Str = "water",
+  group: Int = 1,
+  texel: Str = "texel",
+  glow: Str = "glow = dot(b.at, uv)",
+) -> Text {
   shader_json(
     name,
     object: "time",
     corner: "uv",
     pixel: "depth",
-    nodes: ["a = #1(time, uv)", "b = #1(time, uv)", "texel = sample(a.at)", "glow = dot(b.at, uv)"],
-    outputs: "color=texel glow",
+    nodes: ["a = #{group}(time, uv)", "b = #{group}(time, uv)", "{texel} = sample(a.at)", glow],
+    outputs: "color={texel} glow",
   )
 }
 
@@ -106,12 +112,13 @@ pub fn submit_group(group: Str) -> Int {
 
 // ## Reports and refusals
 
-// Unless a test gives another, a frame has 1 object, 1,000 corners and 1,000,000 pixels.
+pub const usual_frame: Str = "corners=1000&pixels=1000000"
+
 pub fn ask_plan(
   limits: Str,
   id: Int = 1,
   by: TestClient = admin(),
-  frame: Str = "corners=1000&pixels=1000000",
+  frame: Str = usual_frame,
 ) -> Reply {
   by.get("/shaders/{id}/plan?{frame}&{limits}")
 }
