@@ -115,6 +115,17 @@ test "a mistake is refused, and its node is named" {
   for (node, fault, path) in cases { expect expanded([node], "a") fails Invalid { fault, path } }
 }
 
+test "of several mistakes, the one that's met first is named" {
+  cases: List<(List<Text>, Fault, Text)> = [
+    (["a = slope(uv) @object"], :stage_lacks_operation, "a"),
+    (["a = slope(uv) @corner", "b = cube(a)"], :stage_lacks_operation, "a"),
+    (["a = square(uv) @object", "b = slope(a) @corner"], :reads_later_value, "a"),
+    (["a = square(uv) @object", "b = square(a, a)"], :reads_later_value, "a"),
+    (["a = cube(uv)", "b = slope(a) @corner"], :unknown_operation, "a"),
+  ]
+  for (nodes, fault, path) in cases { expect expanded(nodes, "uv") fails Invalid { fault, path } }
+}
+
 // Group n uses group n - 1 the given number of times, in a chain. Group 0 squares instead.
 fn tower(height: Int, uses: Int) -> Library {
   var known = library()

@@ -46,6 +46,15 @@ pub fn operation_json(
   ])
 }
 
+// Nodes that each apply an operation to the last one's result. They're named n1, n2 and so on.
+pub fn chain(applied: Str, length: Int, from: Str) -> List<Text> {
+  List.filled_by(length, at => if at == 0 {
+    "n1 = {applied}({from})"
+  } else {
+    "n{at + 1} = {applied}(n{at})"
+  })
+}
+
 pub fn parse_inputs(stage: Stage, words: Str) -> List<Input> {
   json.decode<List<Input>>(array_of(inputs_json(stage, words)))
 }

@@ -49,6 +49,7 @@ pub fn record(name: Str, declaration: Str) {
 
 pub fn record_catalog() {
   record("add", operation_json(2, cost: 1, blend: :safe, width: widest))
+  record("dear", operation_json(1, cost: 999_999, blend: :unsafe, width: "4"))
   record("dot", operation_json(2, cost: 2, blend: :safe_if_one_varies, width: "1"))
   record("mul", operation_json(2, cost: 1, blend: :safe_if_one_varies, width: widest))
   record("noise", operation_json(1, cost: 5, blend: :unsafe, width: "4"))

@@ -2,10 +2,12 @@
 import json
 import keys
 import server/scenarios { Reply }
-import ../notation { group_json, operation_json, shader_json }
+import ../notation { chain, group_json, operation_json, shader_json }
+import ../packing { Spot }
 import ../report { Placement }
 import ./helpers {
-  add_account, admin, ask_plan, fake_keys, record, refuses, submit_water, with_catalog,
+  add_account, admin, ask_plan, fake_keys, first_trace, plan_at, record, record_catalog, refuses,
+  submit, submit_water, with_catalog,
 }
 
 with scenarios
@@ -94,6 +96,32 @@ test "a calculation that's written in two stages and placed in one is costed and
   })
 }
 
+test "work that depends on no input can be done per object, given a slot for its result" {
+  with_catalog(() => {
+    submit(shader_json(nodes: ["k = one()", "w = sin(k)", "color = sample(w)"], outputs: "color"))
+    traced = first_trace()
+    expect traced.outputs[0].depends_on.is_empty()
+    expect traced.nodes.map(node => (copy node.names[0], node.earliest))
+      == [("k", :object), ("w", :object), ("color", :pixel)]
+
+    expect ask_plan("slot_limit=0").int_at("savings") == 0 and plan_at(1, 0).savings == 0
+    expect ask_plan("slot_limit=1").int_at("savings") == 10_999_989
+    moved = plan_at(0, 1)
+    expect moved.savings == 10_999_989
+    expect moved.object_slots?.layout == [Spot { id: 1, slot: 0, offset: 0, width: 1 }]
+  })
+}
+
+test "totals are exact, even if they're too large for a JavaScript number" {
+  with_catalog(() => {
+    submit(shader_json(object: "x", nodes: chain("dear", 11, from: "x"), outputs: "n11"))
+    planned = ask_plan("slot_limit=1", frame: "corners=1&pixels=999999999")
+    expect planned.json_at("before.total") == "10999988989000011"
+    expect planned.json_at("after.total") == "10999989"
+    expect planned.json_at("savings") == "10999988978000022"
+  })
+}
+
 // ## When the catalog changes
 
 test "a plan follows the catalog as it is now" {
@@ -153,5 +181,21 @@ test "when an operation loses a stage, a saved shader is only refused if an outp
     }
 
     expect admin().post("/groups", group).status() == status_of_group
+  })
+}
+
+test "a refusal for a lost stage names the repeat that's needed, and ends once the stage is back" {
+  with_catalog(() => {
+    repeats: List<Text> = ["x = noise(uv) @corner", "y = noise(uv) @corner"]
+    submit(shader_json(corner: "uv:2", nodes: each(repeats, repeats.reversed()), outputs: "y"))
+    expect first_trace().unused == ["x"]
+    before = reports_on(1)
+    expect before.all(reply => reply.status() == 200)
+
+    confine_noise_to_pixels()
+    expect reports_on(1).all(reply => refuses(reply, :stage_lacks_operation, "y"))
+
+    record_catalog()
+    expect reports_on(1).map(reply => copy reply.body) == before.map(reply => copy reply.body)
   })
 }

@@ -117,6 +117,18 @@ test "a value that's written at the corners can give up its corner slot, and is 
   })
 }
 
+test "a shader is made to fit fewer corner slots at a loss, and is refused if it can't be" {
+  with_catalog(() => {
+    submit(shader_json(corner: "a:3 b:3", nodes: ["sum = add(a, b)"], outputs: "sum"))
+    replies = [2, 1, 0].map(
+      corner => ask_plan("corner_slots={corner}&object_slots=0", frame: "corners=3000&pixels=1000")
+    )
+    expect replies[0].int_at("savings") == 0 and replies[1].int_at("savings") == -2_000
+    expect replies[2].status() == 422 and replies[2].text_at("code") == "too_few_slots"
+    expect replies[2].contains("takes 2 corner slots and 0 object slots.")
+  })
+}
+
 test "as many of a group's 30 uses move as the corner slots have room for" {
   with_catalog(() => {
     layer: List<Text> = ["m = mul(uv, tiling)", "a = add(m, shift)", "texel = sample(a)"]

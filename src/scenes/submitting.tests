@@ -7,10 +7,10 @@ import server/scenarios
 import server/test_db
 import ../database
 import ../main
-import ../notation { group_json, shader_json }
+import ../notation { chain, group_json, shader_json }
 import ./helpers {
-  add_account, admin, ask_plan, bad_widths, fake_keys, refuses, submit_water, sway, widest,
-  with_catalog,
+  add_account, admin, ask_plan, bad_widths, fake_keys, refuses, submit, submit_group, submit_water,
+  sway, widest, with_catalog, with_server,
 }
 
 with scenarios
@@ -79,6 +79,14 @@ test "a faulty shader is refused, and isn't saved" {
   })
 }
 
+test "a shader or a group can't have two outputs with one name" {
+  with_server(() => {
+    for (path, body) in group_and_shader(outputs: "o0=x o0=x") {
+      expect refuses(admin().post(path, body), :duplicate_name, "o0")
+    }
+  })
+}
+
 // ## Widths
 
 fn shifted_by_time(uv_width: Str) -> Text {
@@ -122,6 +130,52 @@ test "a node's width is 1 to 16, and only for an operation, in a shader or a gro
 }
 
 // ## Limits
+
+// A group or a shader that has no nodes, and this many inputs, outputs and letters in its name.
+fn sized(path: Str, input_count: Int, output_count: Int, letters: Int) -> Text {
+  name = "n".repeat(letters)
+  inputs = List.filled_by(input_count, at => "i{at}").join(" ")
+  outputs = List.filled_by(output_count, at => "o{at}=i0").join(" ")
+  if path == "/groups" {
+    group_json(name, inputs, outputs: outputs)
+  } else {
+    shader_json(name, object: inputs, outputs: outputs)
+  }
+}
+
+test "a definition can have as many inputs, outputs and letters as the limits say, and no more" {
+  with_server(() => {
+    for (path, most) in [("/groups", 32), ("/shaders", 128)] {
+      expect admin().post(path, sized(path, most, 32, 40)).status() == 201
+      expect admin().post(path, sized(path, most + 1, 32, 40)).status() == 400
+      expect admin().post(path, sized(path, most, 33, 40)).status() == 400
+      expect admin().post(path, sized(path, most, 32, 41)).status() == 400
+    }
+  })
+}
+
+test "a definition can be 2 MiB long, and no longer" {
+  with_server(() => {
+    for (path, body) in group_and_shader() {
+      expect admin().post(path, body.pad_end(2_097_152)).status() == 201
+      expect admin().post(path, body.pad_end(2_097_153)).status() == 413
+    }
+  })
+}
+
+test "the nodes in a shader's groups count towards its 2,000, along with those that use them" {
+  with_catalog(() => {
+    for length in [999, 999, 1_000] {
+      _ = submit_group(group_json("chain", "x", chain("sin", length, from: "x"), "y=n{length}"))
+    }
+
+    submit(shader_json(object: "x", nodes: ["a = #1(x)", "b = #2(a.y)"], outputs: "y=b.y"))
+    expect ask_plan("slot_limit=1").int_at("savings") == 15_983_984_016
+
+    larger = shader_json(object: "x", nodes: ["a = #1(x)", "b = #3(a.y)"], outputs: "y=b.y")
+    expect refuses(admin().post("/shaders", larger), :too_large, "nodes")
+  })
+}
 
 test "when two requests race for an account's last place, one is over quota" {
   inserts: [Sql] = [

@@ -47,7 +47,7 @@ test "nodes' own widths make room in their shader alone, and count for nothing u
 
     listed = admin().get("/operations")
     expect listed.body == catalog
-    expect listed.text_at("items.7.name") == "transform" and listed.int_at("items.7.width") == 4
+    expect listed.text_at("items.8.name") == "transform" and listed.int_at("items.8.width") == 4
   })
 }
 
