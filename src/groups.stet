@@ -10,8 +10,9 @@ import server/row
 import server/verbs { Verbs }
 import ./access
 import ./definition { Group }
-import ./expand { Invalid }
+import ./expand
 import ./library
+import ./fault
 
 const max_groups_per_account = 10_000
 
@@ -41,7 +42,7 @@ fn add(engineer: SignedIn<Text>, edit tx: Tx, new: Group) -> Created<Added> {
     fail error.conflict("An account can add {max_groups_per_account} groups.", code: "over_quota")
   }
 
-  expand.check_group(new, library.load(edit tx, new.nodes)) catch Invalid(invalid) {
+  expand.check_group(new, library.load(edit tx, new.nodes)) catch fault.Invalid(invalid) {
     fail library.refusal(invalid)
   }
 

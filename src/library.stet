@@ -4,12 +4,14 @@ import json
 import server/db { Tx }
 import ./access
 import ./definition { Group, Step, max_nodes }
-import ./expand { Invalid, Library }
+import ./expand
 import ./operation { Operation }
+import ./fault
+import ./flatten
 
 // The groups and operations that these nodes use, at any depth. One that doesn't exist is left out,
 // for the expansion to report.
-pub fn load(edit tx: Tx, nodes: [Step]) -> Library {
+pub fn load(edit tx: Tx, nodes: [Step]) -> flatten.Library {
   var waiting = copy nodes, size = nodes.size
   var names = Set<Text>(), groups = Map<Int, Group>()
   while waiting.pop() is some(step) {
@@ -20,14 +22,17 @@ pub fn load(edit tx: Tx, nodes: [Step]) -> Library {
 
     // Each group is expanded at least once, so there's no need to read on past the limit.
     size += group.nodes.size
-    if size > max_nodes { fail refusal(Invalid { fault: :too_large, path: "nodes" }) }
+    if size > max_nodes {
+      fail refusal(fault.Invalid { fault: :too_large, path: "nodes" })
+    }
+
     waiting.extend(group.nodes)
     groups[id] = group
   }
 
   operations =
     tx.all<Operation>("select * from {access.operations()} where name = any({names.keys()})")
-  Library { operations: Map.of(operations, each => (copy each.name, each)), groups }
+  flatten.Library { operations: Map.of(operations, each => (copy each.name, each)), groups }
 }
 
 pub fn find_group(edit tx: Tx, id: Int) -> Group? {
@@ -35,6 +40,6 @@ pub fn find_group(edit tx: Tx, id: Int) -> Group? {
   saved.value
 }
 
-pub fn refusal(invalid: Invalid) -> error.Error {
+pub fn refusal(invalid: fault.Invalid) -> error.Error {
   error.with_field(error.new(422, "{invalid.fault.message}", code: "{invalid.fault}"), invalid.path)
 }

@@ -1,12 +1,13 @@
 import random
 import ./definition { Input }
-import ./expand { Library }
+import ./expand
 import ./layers
 import ./model
 import ./operation { Operation, Stage }
 import ./samples {
   add, apply, input, mul, random_shader, repetitive_shader, square, swizzle, with_random_widths,
 }
+import ./flatten
 
 const frame = Workload { objects: 1, corners: 100, pixels: 10_000 }
 
@@ -142,7 +143,7 @@ test "so do forty that are the same in every run" {
 fn expect_cheapest_material(seed: u32) {
   var rng = random.new(seed)
   operations = [add, mul, square].map(applied => Operation { ..copy applied, cost: rng.below(20) })
-  known = Library {
+  known = flatten.Library {
     operations: Map.of(operations + [samples.sample], each => (copy each.name, each)),
     groups: Map(),
   }

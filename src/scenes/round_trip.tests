@@ -6,7 +6,7 @@ import server/scenarios { Reply, TestClient }
 import ../definition { Shader }
 import ../drawn
 import ../estimate { Workload }
-import ../expand { Fault, Library }
+import ../expand
 import ../model
 import ../notation { operation_json }
 import ../operation { Blend, Operation, Stage }
@@ -15,6 +15,8 @@ import ../proposal
 import ../reading
 import ../report { Placement }
 import ./helpers { add_account, ask_plan, fake_keys, record, refuses, with_server }
+import ../fault
+import ../flatten
 
 with scenarios
 with Keys, keys.KeyChecks = fake_keys()
@@ -27,7 +29,7 @@ fn record_drawn(applied: Operation) {
   )
 }
 
-fn refuses_any(reply: Reply, faults: [(Fault, Text)]) -> Bool {
+fn refuses_any(reply: Reply, faults: [(fault.Fault, Text)]) -> Bool {
   faults.any(((fault, path)) => refuses(reply, fault, path))
 }
 
@@ -37,7 +39,7 @@ fn expect_reports(
   engineer: TestClient,
   id: Int,
   shader: Shader,
-  known: Library,
+  known: flatten.Library,
 ) {
   frame = Workload {
     objects: 1 + rng.below(9),
