@@ -1,17 +1,60 @@
-// Looks for a better order for a network's nodes, which is the order that the search decides them
-// in. Any order gives legal plans, so this only affects how soon the search is cut short.
-//
+// Chooses the order of a network's nodes, which gives them their ids, and is the order that the
+// search decides them in. Any order gives legal plans, so this only affects which of the cheapest
+// is found, and how soon the search is cut short.
+import graph
+import ./flatten { Flat }
+import ./merging { Merged }
+import ./network { Kind, Network }
+import ./plan
+import ./search
+import ./sharing { Position }
+
+// The network of the nodes that the outputs need, however the author listed them.
+pub fn arrange(flat: Flat) -> Merged {
+  claim merging.keeps_widths(flat, result.network, result.ids)
+
+  order = with_lookalikes_together(flat, depth_first(flat))
+
+  // The last step has to know what the search will decide, which is only known of a network. A
+  // network's order is fixed as it's built, so if a better one is found, it's built again.
+  draft = merging.merge(flat, order)
+  ranks = better_ranks(draft.network) else return draft
+  merging.merge(flat, order.sorted_by(at => ranks[draft.ids[at]]))
+}
+
+// ## First, depth first from each output in turn
+
+fn depth_first(flat: Flat) -> List<u32> {
+  reads = graph.Graph.of(flat.nodes, (edges, node) => {
+    for input in node.inputs { edges.add(input) }
+  })
+
+  // allow(slow-guard): it's one pass over the outputs.
+  reads.postorder(flat.outputs.map(((_, node)) => Int(node)))
+}
+
+// ## Then, with lookalikes together
+
+// Lookalikes differ only in the stages that they, and the nodes that they read, are written in. A
+// plan may make them one calculation, so the search has to remember one until it has decided the
+// other. This moves each up beside the first, which still leaves it after its inputs.
+fn with_lookalikes_together(flat: Flat, order: [u32]) -> List<u32> {
+  var forms = Map<(Kind, List<Int>), Int>(), ranks = Map<Int, Int>()
+  for rank, at in order {
+    node = flat.nodes[at]
+    ranks[at] = forms.get_or_insert((node.kind, node.inputs.map(input => ranks[input])), rank)
+  }
+
+  order.sorted_by(at => ranks[at])
+}
+
+// ## Last, with fewer values open at once
 // A value is open from the first decision that's about it or one of its readers, until the last.
 // Each open value multiplies the candidates that the search has to keep. Going depth first from the
 // outputs leaves few open if there's one output. But if each layer of a material feeds several, it
 // leaves every layer open until the last output. So this finishes what's open before it goes on.
 //
-// Twins stay side by side, and count as one node here, which is the first of them.
-import graph
-import ./network { Network }
-import ./plan
-import ./search
-import ./sharing { Position }
+// The search's twins stay side by side, and count as one node here, which is the first of them.
 
 // The search copes with this many open values, so such an order is left alone.
 const few_open = 4
@@ -25,7 +68,7 @@ const lookahead = 16
 
 // For each node, its rank in an order that has fewer values open at once, if one is found. Each
 // node still comes after its inputs, and twins have the same rank.
-pub fn better_ranks(shader: Network) -> List<Int>? {
+fn better_ranks(shader: Network) -> List<Int>? {
   earliest = plan.earliest_stages(shader)
   twins = sharing.firsts(shader, earliest)
   reads = graph.Graph.of(shader.nodes, (edges, node) => {
