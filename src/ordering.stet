@@ -6,7 +6,7 @@ import ./flatten { Flat }
 import ./merging { Merged }
 import ./network { Kind, Network }
 import ./plan
-import ./search
+import ./search { Decisions }
 import ./sharing { Position }
 
 // The network of the nodes that the outputs need, however the author listed them.
@@ -69,13 +69,12 @@ const lookahead = 16
 // For each node, its rank in an order that has fewer values open at once, if one is found. Each
 // node still comes after its inputs, and twins have the same rank.
 fn better_ranks(shader: Network) -> List<Int>? {
-  earliest = plan.earliest_stages(shader)
-  twins = sharing.firsts(shader, earliest)
+  Decisions { twins, can_change } = search.decisions_for(shader, plan.earliest_stages(shader))
   reads = graph.Graph.of(shader.nodes, (edges, node) => {
     for input in node.inputs { edges.add(twins[input]) }
   })
 
-  start = Progress(shader, twins, search.changeable(shader, earliest, twins))
+  start = Progress(shader, twins, can_change)
   most_open = most_open_in_order(start)
   if most_open <= few_open { return none }
   decisions = try closing_order(start, reads, min(most_open - 1, max_open))

@@ -149,7 +149,7 @@ pub spec fn is_passed(shader: Network, stages: [Stage], value: Int) -> Bool {
 
 // The values that take a slot, in order.
 pub fn passed_values(shader: Network, stages: [Stage]) -> List<Size> {
-  require stages.size == shader.nodes.size <= sharing.max_nodes
+  require stages.size == shader.nodes.size <= sharing.position_count
 
   passed_firsts(shader, stages, sharing.firsts(shader, stages))
 }
@@ -201,7 +201,7 @@ fn is_read_after(shader: Network, stages: [Stage], value: Size, stage: Stage) ->
 }
 
 pub fn taken(shader: Network, stages: [Stage]) -> Taken {
-  require stages.size == shader.nodes.size <= sharing.max_nodes
+  require stages.size == shader.nodes.size <= sharing.position_count
   claim never panics
   claim result.in_all == slots_taken(shader, stages)
   claim result.corner == packed_slots(shader, stages, :corner)
@@ -342,7 +342,7 @@ pub type Plan {
 
 // Returns none if the stages break a rule.
 pub fn Plan.checked(shader: Network, limits: Limits, stages: [Stage]) -> Plan? {
-  require stages.size == shader.nodes.size <= sharing.max_nodes
+  require stages.size == shader.nodes.size <= sharing.position_count
   claim if result is some(made) {
     identical(made.shader, shader) and made.limits == limits and made.stages == stages
   }

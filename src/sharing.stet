@@ -5,7 +5,9 @@ import ./operation { Stage, Width }
 
 // A node's position. It's small, since the search holds thousands of lists of them.
 pub type Position = u16
-pub const max_nodes = 1 << 16
+
+// How many nodes a Position can tell apart, which is far more than any shader can have.
+pub const position_count = 1 << 16
 
 // Whether two nodes apply the same operation to the same values, in the same stage.
 pub spec fn are_same(shader: Network, stages: [Stage], a: Int, b: Int) -> Bool {
@@ -30,7 +32,7 @@ pub spec fn first_of(shader: Network, stages: [Stage], at: Int) -> Int {
 }
 
 pub fn firsts(shader: Network, stages: [Stage]) -> List<Position> {
-  require stages.size == shader.nodes.size <= max_nodes
+  require stages.size == shader.nodes.size <= position_count
   claim never panics
   claim result.size == stages.size
   claim every at, first in result { first == first_of(shader, stages, at) }
@@ -59,7 +61,7 @@ pub fn find_first(
   at: Size,
   from: Size,
 ) -> Position {
-  proved require stages.size == shader.nodes.size <= max_nodes
+  proved require stages.size == shader.nodes.size <= position_count
   proved require at < stages.size and at <= known.size
   proved require every before in 0..at { known[before] == first_of(shader, stages, before) }
   proved require from <= first_of(shader, stages, at)
