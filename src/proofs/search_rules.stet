@@ -145,110 +145,51 @@ spec fn Problem.passes(self, stages: [Stage], at: Int, stage: Stage, value: Int)
     }
 }
 
-spec fn Problem.marked_weight(
-  self,
-  marks: [Bool],
-  widths: [SmallWidth],
-  stages: [Stage],
-  value: Int,
-  measure: Measure,
-) -> Int {
-  width = widths.get(value) else return 0
-  if marks.get(value) == some(true) { @weight(stages, value, Int(width), measure) } else { 0 }
+// ## A candidate's running load
+
+// What a value weighs if the candidate has marked it as passed.
+spec fn Problem.marked_weight(self, candidate: Candidate, value: Int, measure: Measure) -> Int {
+  claim 0 <= result <= 16
+
+  width = candidate.widths.value.get(value) else return 0
+  if candidate.is_passed.get(value) != some(true) { return 0 }
+  @weight(candidate.stages, value, Int(width), measure)
 }
 
-// Whether a load is that of the marked values.
-spec fn Problem.counts(
-  self,
-  total: Load,
-  marks: [Bool],
-  widths: [SmallWidth],
-  stages: [Stage],
-) -> Bool {
-  marks.size == widths.size == stages.size == @shader.nodes.size and every measure: Measure {
-    total.of(measure) == range_list(0, marks.size)
-      .sum(value => @marked_weight(marks, widths, stages, value, measure))
+spec fn Problem.marked_load(self, candidate: Candidate, measure: Measure) -> Int {
+  claim 0 <= result <= 16 * @shader.nodes.size
+
+  range_list(0, @shader.nodes.size).sum(value => @marked_weight(candidate, value, measure))
+}
+
+// Whether a candidate's sure load is that of the values that it has marked.
+spec fn Problem.is_counted(self, candidate: Candidate) -> Bool {
+  candidate.is_passed.size
+      == candidate.widths.value.size
+      == candidate.stages.size
+      == @shader.nodes.size
+    and every measure: Measure {
+      candidate.sure.of(measure) == @marked_load(candidate, measure)
+    }
+}
+
+proof fn one_weight_changes(problem: Problem, before: Candidate, after: Candidate, first: Int) {
+  require 0 <= first < problem.shader.nodes.size, before.stages == after.stages
+  require every value in 0..problem.shader.nodes.size {
+    value == first
+      or (before.is_passed.get(value) == after.is_passed.get(value)
+        and before.widths.value.get(value) == after.widths.value.get(value))
   }
-}
 
-proof fn marking_adds_its_weight(
-  problem: Problem,
-  total: Load,
-  marks: [Bool],
-  widths: [SmallWidth],
-  stages: [Stage],
-  first: Int,
-) {
-  require problem.counts(total, marks, widths, stages), 0 <= first < marks.size
-  claim total.is_between(0, 16 * marks.size)
   claim every measure: Measure {
-    range_list(0, marks.size).sum(
-      value => problem.marked_weight(
-        marks.with_item_at(first, true),
-        widths,
-        stages,
-        value,
-        measure,
-      )
-    )
-      == total.of(measure)
-        + if marks[first] { 0 } else { problem.weight(stages, first, Int(widths[first]), measure) }
+    problem.marked_load(after, measure) - problem.marked_weight(after, first, measure)
+      == problem.marked_load(before, measure) - problem.marked_weight(before, first, measure)
   } by {
     sum_differs_at(
-      range_list(0, marks.size),
+      range_list(0, problem.shader.nodes.size),
       first,
-      value => problem.marked_weight(marks, widths, stages, value, measure),
-      value => problem.marked_weight(
-        marks.with_item_at(first, true),
-        widths,
-        stages,
-        value,
-        measure,
-      ),
-    )
-  }
-}
-
-proof fn widening_adds_the_difference(
-  problem: Problem,
-  total: Load,
-  marks: [Bool],
-  widths: [SmallWidth],
-  stages: [Stage],
-  first: Int,
-  width: SmallWidth,
-) {
-  require problem.counts(total, marks, widths, stages), 0 <= first < marks.size
-  claim total.is_between(0, 16 * marks.size)
-  claim every measure: Measure {
-    range_list(0, marks.size).sum(
-      value => problem.marked_weight(
-        marks,
-        widths.with_item_at(first, width),
-        stages,
-        value,
-        measure,
-      )
-    )
-      == total.of(measure)
-        + if marks[first] {
-          problem.weight(stages, first, Int(width), measure)
-            - problem.weight(stages, first, Int(widths[first]), measure)
-        } else {
-          0
-        }
-  } by {
-    sum_differs_at(
-      range_list(0, marks.size),
-      first,
-      value => problem.marked_weight(marks, widths, stages, value, measure),
-      value => problem.marked_weight(
-        marks,
-        widths.with_item_at(first, width),
-        stages,
-        value,
-        measure,
-      ),
+      value => problem.marked_weight(before, value, measure),
+      value => problem.marked_weight(after, value, measure),
     )
   }
 }
@@ -256,52 +197,46 @@ proof fn widening_adds_the_difference(
 // A node that's counted before it's decided takes the same room wherever it goes.
 proof fn moving_keeps_the_count(
   problem: Problem,
-  candidate: Candidate,
-  after: [Stage],
+  before: Candidate,
+  after: Candidate,
   at: Int,
   stage: Stage,
 ) {
-  require 0 <= at < problem.can_change.size, problem.can_change[at], problem.is_sound(candidate, at)
-  require after == candidate.stages.with_item_at(at, stage)
-  claim problem.counts(candidate.sure, candidate.is_passed, candidate.widths.value, after)
+  require 0 <= at < problem.can_change.size, problem.can_change[at], problem.is_sound(before, at)
+  require after.stages == before.stages.with_item_at(at, stage), after.sure == before.sure
+  require after.is_passed == before.is_passed, after.widths == before.widths
+  claim problem.is_counted(after)
 
   prove every measure: Measure {
-    candidate.sure.of(measure) == range_list(0, after.size).sum(
-      value => problem.marked_weight(
-        candidate.is_passed, candidate.widths.value, after, value, measure,
-      )
-    )
+    after.sure.of(measure) == problem.marked_load(after, measure)
   } by {
     sum_same(
-      range_list(0, after.size),
-      value => problem.marked_weight(
-        candidate.is_passed, candidate.widths.value, after, value, measure,
-      ),
-      value => problem.sure_weight(candidate.stages, at, value, measure),
+      range_list(0, problem.shader.nodes.size),
+      value => problem.marked_weight(after, value, measure),
+      value => problem.sure_weight(before.stages, at, value, measure),
     )
   }
 }
 
-proof fn sure_load_is_counted(
-  problem: Problem,
-  total: Load,
-  marks: [Bool],
-  widths: [SmallWidth],
-  stages: [Stage],
-  at: Int,
-) {
-  require problem.counts(total, marks, widths, stages)
-  require problem.are_widths(widths, stages, at)
-  require every first, mark in marks { mark == problem.has_slot(stages, at, first) }
-  claim total.is_between(0, 16 * marks.size)
-  claim every measure: Measure { total.of(measure) == problem.sure_load(stages, at, measure) } by {
+proof fn sure_load_is_counted(problem: Problem, candidate: Candidate, at: Int) {
+  spec stages = candidate.stages
+
+  require problem.is_counted(candidate), problem.are_widths(candidate.widths.value, stages, at)
+  require every first, mark in candidate.is_passed { mark == problem.has_slot(stages, at, first) }
+
+  claim candidate.sure.is_between(0, 16 * stages.size)
+  claim every measure: Measure {
+    candidate.sure.of(measure) == problem.sure_load(stages, at, measure)
+  } by {
     sum_same(
-      range_list(0, marks.size),
-      value => problem.marked_weight(marks, widths, stages, value, measure),
+      range_list(0, problem.shader.nodes.size),
+      value => problem.marked_weight(candidate, value, measure),
       value => problem.sure_weight(stages, at, value, measure),
     )
   }
 }
+
+// ## Deciding a node
 
 // What deciding the node `at` does to the rules, the firsts and the slots.
 proof fn placing_is_sound(

@@ -55,7 +55,7 @@ fn Problem.placed(self, candidate: Candidate, at: Size, stage: Stage) -> Candida
   proof placing_is_sound(self, candidate.stages, tried.stages, at, stage)
   proof firsts_are_among_twins(self, tried.stages)
   proof cost_of_one_move(self, candidate.stages, tried.stages, at, stage)
-  proof moving_keeps_the_count(self, candidate, tried.stages, at, stage)
+  proof moving_keeps_the_count(self, candidate, tried, at, stage)
   first = sharing.find_first(@shader, tried.stages, tried.firsts, at, from: @twins[at])
   tried.firsts[at] = first
   @widen(edit tried, first, @shader.widths[at])
@@ -71,7 +71,7 @@ fn Problem.placed(self, candidate: Candidate, at: Size, stage: Stage) -> Candida
     invariant tried.stages == settled.stages and tried.firsts == settled.firsts
     invariant tried.widths == settled.widths
     invariant tried.cost == settled.cost and tried.waiting == settled.waiting
-    invariant @counts(tried.sure, tried.is_passed, tried.widths.value, tried.stages)
+    invariant @is_counted(tried)
     invariant every slot, is_passed in tried.is_passed {
       is_passed
         == (settled.is_passed[slot] or any value in node.inputs[..done] {
@@ -82,14 +82,7 @@ fn Problem.placed(self, candidate: Candidate, at: Size, stage: Stage) -> Candida
     if Int(stage) > Int(tried.stages[input]) { @pass(edit tried, input) }
   }
 
-  proof sure_load_is_counted(
-    self,
-    tried.sure,
-    tried.is_passed,
-    tried.widths.value,
-    tried.stages,
-    at + 1,
-  )
+  proof sure_load_is_counted(self, tried, at + 1)
   tried
 }
 
@@ -97,12 +90,9 @@ fn Problem.placed(self, candidate: Candidate, at: Size, stage: Stage) -> Candida
 
 // Makes a first's value at least this wide.
 fn Problem.widen(self, edit candidate: Candidate, first: Size, width: Width) {
-  proved require first < candidate.stages.size
-  proved require @counts(
-    candidate.sure, candidate.is_passed, candidate.widths.value, candidate.stages,
-  )
+  proved require first < candidate.stages.size and @is_counted(candidate)
   claim never panics
-  claim @counts(candidate.sure, candidate.is_passed, candidate.widths.value, candidate.stages)
+  claim @is_counted(candidate)
   claim identical(candidate, Candidate {
     ..old candidate,
     widths: candidate.widths,
@@ -115,47 +105,39 @@ fn Problem.widen(self, edit candidate: Candidate, first: Size, width: Width) {
   }
 
   if width <= Int(candidate.widths.value[first]) { return }
-  proof widening_adds_the_difference(
-    self,
-    candidate.sure,
-    candidate.is_passed,
-    candidate.widths.value,
-    candidate.stages,
-    first,
-    SmallWidth(width),
-  )
-  narrow = @load_of(candidate.stages, candidate.widths.value, first)
+
+  spec before = candidate
+  narrow = @load_of(candidate, first)
   candidate.widths.edit_value(widths => widths[first] = SmallWidth(width))
   if candidate.is_passed[first] {
-    candidate.sure =
-      candidate.sure.minus(narrow).plus(@load_of(candidate.stages, candidate.widths.value, first))
+    candidate.sure = candidate.sure.minus(narrow).plus(@load_of(candidate, first))
   }
+
+  proof one_weight_changes(self, before, candidate, first)
 }
 
+// Counts the room for a value, unless it's counted already.
 fn Problem.pass(self, edit candidate: Candidate, value: Size) {
   proved require value < candidate.firsts.size and candidate.firsts[value] < candidate.stages.size
-  proved require @counts(
-    candidate.sure, candidate.is_passed, candidate.widths.value, candidate.stages,
-  )
+  proved require @is_counted(candidate)
   claim never panics
-  claim @counts(candidate.sure, candidate.is_passed, candidate.widths.value, candidate.stages)
+  claim @is_counted(candidate)
   claim candidate.widths == old candidate.widths
   claim candidate.stages == old candidate.stages and candidate.firsts == old candidate.firsts
   claim candidate.cost == old candidate.cost and candidate.waiting == old candidate.waiting
   claim candidate.is_passed == (old candidate.is_passed).with_item_at(candidate.firsts[value], true)
 
   first = candidate.firsts[value]
-  proof marking_adds_its_weight(
-    self, candidate.sure, candidate.is_passed, candidate.widths.value, candidate.stages, first,
-  )
-  if not candidate.is_passed[first] {
-    candidate.is_passed[first] = true
-    candidate.sure = candidate.sure.plus(@load_of(candidate.stages, candidate.widths.value, first))
-  }
+  if candidate.is_passed[first] { return }
+
+  spec before = candidate
+  candidate.is_passed[first] = true
+  candidate.sure = candidate.sure.plus(@load_of(candidate, first))
+  proof one_weight_changes(self, before, candidate, first)
 }
 
-fn Problem.load_of(self, stages: [Stage], widths: [SmallWidth], first: Size) -> Load {
-  load.of_value(@limits, stages[first], Int(widths[first]))
+fn Problem.load_of(self, candidate: Candidate, first: Size) -> Load {
+  load.of_value(@limits, candidate.stages[first], Int(candidate.widths.value[first]))
 }
 
 // ## The room that may still be taken
@@ -208,7 +190,7 @@ fn Problem.waiting(
 
     first = candidate.firsts[each.value]
     if Int(read_in(each)) > Int(candidate.stages[each.value]) and not candidate.is_passed[first] {
-      total = total.plus(@load_of(candidate.stages, candidate.widths.value, first))
+      total = total.plus(@load_of(candidate, first))
     }
   }
 

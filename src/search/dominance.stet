@@ -56,8 +56,7 @@ fn without_dominated(
         Int(states[before]) == Int(candidate.stages[other]) * 2 + Int(candidate.is_passed[other])
       }
 
-      states[at] =
-        u8(Int(candidate.stages[value]) * 2 + if candidate.is_passed[value] { 1 } else { 0 })
+      states[at] = candidate.state_of(value)
     }
 
     key = (states, may_repeat.map(value => candidate.firsts[value]))
@@ -76,6 +75,12 @@ fn without_dominated(
   }
 
   kept
+}
+
+// A value's stage and whether it's passed, with a different number for each of the six pairs. A key
+// has one for every value on the frontier, and one byte apiece keeps it quick to hash and compare.
+fn Candidate.state_of(self, value: Size) -> u8 {
+  u8(Int(@stages[value]) * 2 + if @is_passed[value] { 1 } else { 0 })
 }
 
 data Score { sure: Load, cost: Int }

@@ -138,40 +138,41 @@ fn Problem.as_written(self) -> Candidate {
   claim @is_sound(result, 0)
 
   stages = plan.written_stages(@shader)
-  is_passed = List.filled_by(stages.size, at => {
-    @is_settled(at) and Int(@readers[at].last_fixed) > Int(stages[at])
-  })
-
-  widths = @shader.widths.map(width => SmallWidth(width))
-
   proof cost_as_written(self, stages)
-  var sure = Load {}, whole = Load {}
-  for value, is_sure in is_passed {
-    invariant sure.is_between(0, 16 * value)
-    invariant every measure: Measure {
-      sure.of(measure) == range_list(0, value)
-        .sum(done => @marked_weight(is_passed, widths, stages, done, measure))
-    }
-
-    if is_sure { sure = sure.plus(@load_of(stages, widths, value)) }
+  var start = Candidate {
+    stages,
+    firsts: List.filled_by(stages.size, at => Position(at)),
+    widths: Frozen.of(@shader.widths.map(width => SmallWidth(width))),
+    is_passed: List.filled(stages.size, false),
+    sure: Load {},
+    waiting: Load {},
+    cost: estimate.estimate(@shader, stages, @workload).total,
   }
 
+  spec unmarked = start
+  for value, stage in stages {
+    invariant start.stages == stages and start.firsts == unmarked.firsts
+    invariant start.widths == unmarked.widths and start.cost == unmarked.cost
+    invariant @is_counted(start)
+    invariant every other, is_passed in start.is_passed {
+      is_passed == (other < value and @is_sure(stages, 0, other))
+    }
+
+    if @is_settled(value) and Int(@readers[value].last_fixed) > Int(stage) {
+      @pass(edit start, value)
+    }
+  }
+
+  proof sure_load_is_counted(self, start, 0)
+  var whole = Load {}
   for done, value in plan.passed_values(@shader, stages) {
     invariant whole.is_between(0, 16 * done)
 
-    whole = whole.plus(@load_of(stages, widths, value))
+    whole = whole.plus(@load_of(start, value))
   }
 
-  proof sure_load_is_counted(self, sure, is_passed, widths, stages, 0)
-  Candidate {
-    firsts: List.filled_by(stages.size, at => Position(at)),
-    widths: Frozen.of(widths),
-    sure,
-    waiting: whole.minus(sure),
-    cost: estimate.estimate(@shader, stages, @workload).total,
-    stages,
-    is_passed,
-  }
+  start.waiting = whole.minus(start.sure)
+  start
 }
 
 // Whether a value takes the same room wherever it's placed, so that it can be counted before it's
