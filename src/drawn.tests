@@ -1,11 +1,11 @@
 // Draws shaders that are built from nested groups, as an engineer would send them.
 import random
 import ./definition { Group, Input, Output, Reference, Shader, Step }
+import ./fault { Fault }
+import ./flatten { Library }
 import ./operation { Name, Operation, Stage }
 import ./reading
 import ./samples { add, mul, random_width, slope, square, swizzle, with_random_width }
-import ./fault
-import ./flatten
 
 const constant = Operation { name: "constant", arity: 0, cost: 1, blend: :safe }
 
@@ -23,8 +23,8 @@ const operations: List<Operation> = [add, add, mul, square, square, swizzle, slo
 const names: List<Name> = ["a", "b", "c", "d", "e", "f", "g", "h", "i", "j"]
 
 // Five groups with the ids 1 to 5, each of which the service would accept.
-pub fn library(edit rng: random.Rng) -> flatten.Library {
-  var known = flatten.Library { operations: Map(), groups: Map() }
+pub fn library(edit rng: random.Rng) -> Library {
+  var known = Library { operations: Map(), groups: Map() }
   for applied in operations {
     known.operations[applied.name] = Operation { ..copy applied, cost: rng.below(20) }
   }
@@ -37,7 +37,7 @@ pub fn library(edit rng: random.Rng) -> flatten.Library {
   known
 }
 
-pub fn vary_widths(edit rng: random.Rng, edit known: flatten.Library) {
+pub fn vary_widths(edit rng: random.Rng, edit known: Library) {
   for _, edit applied in known.operations { applied = with_random_width(edit rng, applied) }
 }
 
@@ -51,7 +51,7 @@ pub fn with_widths(edit rng: random.Rng, steps: [Step]) -> List<Step> {
 }
 
 // Its names and arities are right, but a node may be written in a stage that can't work.
-pub fn shader(edit rng: random.Rng, known: flatten.Library) -> Shader {
+pub fn shader(edit rng: random.Rng, known: Library) -> Shader {
   (parameters, nodes, outputs) = body(edit rng, known, 1 + rng.below(3), 3 + rng.below(5))
   stages = [Stage.object, :object, :object, :corner, :corner, :pixel]
   inputs = parameters.map(name => Input {
@@ -63,13 +63,13 @@ pub fn shader(edit rng: random.Rng, known: flatten.Library) -> Shader {
   Shader { name: "drawn", inputs, nodes, outputs }
 }
 
-pub fn group(edit rng: random.Rng, known: flatten.Library) -> Group {
+pub fn group(edit rng: random.Rng, known: Library) -> Group {
   (inputs, nodes, outputs) = body(edit rng, known, 1 + rng.below(2), rng.below(8))
   Group { name: "drawn", inputs, nodes, outputs }
 }
 
 // What's wrong with a group when it's used at pixels on per-object inputs.
-pub fn faults_of_group(defined: Group, known: flatten.Library) -> List<(fault.Fault, Text)> {
+pub fn faults_of_group(defined: Group, known: Library) -> List<(Fault, Text)> {
   inputs = defined.inputs.map(name => Input { name, stage: :object })
   alone = Shader { name: defined.name, inputs, nodes: defined.nodes, outputs: defined.outputs }
   var used = reading.of(alone, known)
@@ -79,7 +79,7 @@ pub fn faults_of_group(defined: Group, known: flatten.Library) -> List<(fault.Fa
 
 fn body(
   edit rng: random.Rng,
-  known: flatten.Library,
+  known: Library,
   input_count: Int,
   size: Int,
 ) -> (List<Name>, List<Step>, List<Output>) {
@@ -118,7 +118,7 @@ fn body(
   (inputs, steps, outputs)
 }
 
-fn step(edit rng: random.Rng, known: flatten.Library, name: Name, references: [Reference]) -> Step {
+fn step(edit rng: random.Rng, known: Library, name: Name, references: [Reference]) -> Step {
   stage: Stage? = if rng.below(8) == 0 {
     [Stage.object, :corner, :corner, :pixel][rng.below(4)]
   } else {

@@ -1,7 +1,7 @@
 // Turns a shader's definition into a network, or says what's wrong with it. flatten.stet writes out
 // its groups, this judges its nodes, ordering.stet sorts them, and merging.stet merges the repeats.
 import ./definition { Group, Shader }
-import ./fault { Fault, Invalid }
+import ./fault { Invalid }
 import ./flatten { Flat, Library }
 import ./merging { is_held, sets_width }
 import ./network { Network }

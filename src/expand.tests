@@ -2,21 +2,21 @@ import json
 import random
 import ./drawn
 import ./estimate { Workload }
+import ./fault { Fault, Invalid }
+import ./flatten { Library }
 import ./layers { Layer, layer }
 import ./notation { group_json, shader_json }
 import ./operation { Blend, Operation, Stage }
-import ./plan
 import ./reading { Reading }
-import ./search
+import ./rules
 import ./samples { add, sample, slope, square, with_random_width }
-import ./fault
-import ./flatten
+import ./search
 
 // Group 1 squares x, and also adds y to that. Group 2 uses group 1, and passes y through.
-fn library() -> flatten.Library {
+fn library() -> Library {
   wave = group_of("x y", ["bent = square(x)", "sum = add(bent, y)"], "bent sum")
   outer = group_of("x y", ["inner = #1(x, y)"], "sum=inner.sum same=y")
-  flatten.Library {
+  Library {
     operations: Map.of([add, sample, slope, square], each => (copy each.name, each)),
     groups: Map.of_pairs([(1, wave), (2, outer)]),
   }
@@ -27,7 +27,7 @@ fn group_of(inputs: Str, nodes: [Text], outputs: Str) -> Group {
 }
 
 // Submits and expands a shader that has the inputs time and uv, and the output color.
-fn expanded(nodes: [Text], from: Str, known: flatten.Library = library()) -> Expanded {
+fn expanded(nodes: [Text], from: Str, known: Library = library()) -> Expanded {
   body = shader_json(object: "time", corner: "uv", nodes: nodes, outputs: "color={from}")
   defined = json.decode<Shader>(body)
   check_shader(defined, known)
@@ -100,7 +100,7 @@ test "a group's nodes run in the stage that it's used in" {
 }
 
 test "a mistake is refused, and its node is named" {
-  cases: List<(Text, fault.Fault, Text)> = [
+  cases: List<(Text, Fault, Text)> = [
     ("uv = square(time)", :duplicate_name, "uv"),
     ("a = cube(time)", :unknown_operation, "a"),
     ("a = #9()", :unknown_group, "a"),
@@ -114,26 +114,22 @@ test "a mistake is refused, and its node is named" {
     ("a = #2(time, uv) @object", :reads_later_value, "a/inner/sum"),
     ("a = slope(uv) @corner", :stage_lacks_operation, "a"),
   ]
-  for (node, fault, path) in cases {
-    expect expanded([node], "a") fails fault.Invalid { fault, path }
-  }
+  for (node, fault, path) in cases { expect expanded([node], "a") fails Invalid { fault, path } }
 }
 
 test "of several mistakes, the one that's met first is named" {
-  cases: List<(List<Text>, fault.Fault, Text)> = [
+  cases: List<(List<Text>, Fault, Text)> = [
     (["a = slope(uv) @object"], :stage_lacks_operation, "a"),
     (["a = slope(uv) @corner", "b = cube(a)"], :stage_lacks_operation, "a"),
     (["a = square(uv) @object", "b = slope(a) @corner"], :reads_later_value, "a"),
     (["a = square(uv) @object", "b = square(a, a)"], :reads_later_value, "a"),
     (["a = cube(uv)", "b = slope(a) @corner"], :unknown_operation, "a"),
   ]
-  for (nodes, fault, path) in cases {
-    expect expanded(nodes, "uv") fails fault.Invalid { fault, path }
-  }
+  for (nodes, fault, path) in cases { expect expanded(nodes, "uv") fails Invalid { fault, path } }
 }
 
 // Group n uses group n - 1 the given number of times, in a chain. Group 0 squares instead.
-fn tower(height: Int, uses: Int) -> flatten.Library {
+fn tower(height: Int, uses: Int) -> Library {
   var known = library()
   for id in 0..height {
     var nodes = List<Text>(), last = "x"
@@ -155,17 +151,17 @@ fn expanded_tower(height: Int, uses: Int) -> Expanded {
 
 test "groups nest 16 deep, and can't blow up in size" {
   expect expanded_tower(16, 1).network.nodes.size == 2
-  expect expanded_tower(17, 1) fails fault.Invalid { fault: :too_deep, .. }
-  expect expanded_tower(16, 9) fails fault.Invalid { fault: :too_large, .. }
+  expect expanded_tower(17, 1) fails Invalid { fault: :too_deep, .. }
+  expect expanded_tower(16, 9) fails Invalid { fault: :too_large, .. }
   expect expanded_tower(1, 1_999).network.nodes.size == 2_000
-  expect expanded_tower(1, 2_000) fails fault.Invalid { fault: :too_large, .. }
+  expect expanded_tower(1, 2_000) fails Invalid { fault: :too_large, .. }
 }
 
 test "a group that no shader could use is refused" {
   (deep, wide) = (tower(17, 1), tower(1, 2_000))
   check_group(deep.groups[15], deep)
-  expect check_group(deep.groups[16], deep) fails fault.Invalid { fault: :too_deep, .. }
-  expect check_group(wide.groups[0], wide) fails fault.Invalid { fault: :too_large, .. }
+  expect check_group(deep.groups[16], deep) fails Invalid { fault: :too_deep, .. }
+  expect check_group(wide.groups[0], wide) fails Invalid { fault: :too_large, .. }
 }
 
 // ## Drawn shaders
@@ -197,7 +193,7 @@ fn expect_as_written(found: Expanded, defined: Shader, wanted: Reading) {
   expect built.outputs.map(output => output.node)
     == wanted.outputs.map(path => position(built, path))
 
-  cost = estimate.estimate(built, plan.written_stages(built), Workload {
+  cost = estimate.estimate(built, rules.written_stages(built), Workload {
     objects: 1,
     corners: 1,
     pixels: 1,
@@ -309,11 +305,9 @@ test "a change to the catalog only reaches a saved shader through the nodes that
 
 // Any fault stops a shader from being submitted, but only one that an output needs stops it once
 // it's saved.
-fn expect_refusals(defined: Shader, known: flatten.Library) {
+fn expect_refusals(defined: Shader, known: Library) {
   wanted = reading.of(defined, known)
-  if not wanted.faults().is_empty() {
-    expect check_shader(defined, known) fails fault.Invalid { .. }
-  }
+  if not wanted.faults().is_empty() { expect check_shader(defined, known) fails Invalid { .. } }
 
   found = shader(defined, known) catch invalid {
     expect wanted.faults_once_saved().has((invalid.fault, invalid.path))

@@ -80,7 +80,7 @@ fn Flat.add_body(
   outputs: [Output],
 ) -> List<Binding> {
   @size += steps.size
-  if @size > max_nodes { fail fault.Invalid { fault: :too_large, path: "nodes" } }
+  if @size > max_nodes { fail Invalid { fault: :too_large, path: "nodes" } }
   scope.check_unique(inputs.map(((name, _)) => copy name) + steps.map(step => copy step.name))
   scope.check_unique(outputs.map(output => copy output.name))
 
@@ -142,8 +142,8 @@ data Scope {
   values: Map<Text, Size> = Map(),  // By reference.
 }
 
-fn Scope.invalid(self, fault: fault.Fault, name: Str) -> fault.Invalid {
-  fault.Invalid { fault, path: @prefix + name }
+fn Scope.invalid(self, fault: Fault, name: Str) -> Invalid {
+  Invalid { fault, path: @prefix + name }
 }
 
 fn Scope.look_up(self, reference: Str, reader: Str) -> Size {

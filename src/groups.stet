@@ -11,8 +11,8 @@ import server/verbs { Verbs }
 import ./access
 import ./definition { Group }
 import ./expand
+import ./fault { Invalid }
 import ./library
-import ./fault
 
 const max_groups_per_account = 10_000
 
@@ -42,7 +42,7 @@ fn add(engineer: SignedIn<Text>, edit tx: Tx, new: Group) -> Created<Added> {
     fail error.conflict("An account can add {max_groups_per_account} groups.", code: "over_quota")
   }
 
-  expand.check_group(new, library.load(edit tx, new.nodes)) catch fault.Invalid(invalid) {
+  expand.check_group(new, library.load(edit tx, new.nodes)) catch Invalid(invalid) {
     fail library.refusal(invalid)
   }
 

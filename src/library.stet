@@ -4,14 +4,13 @@ import json
 import server/db { Tx }
 import ./access
 import ./definition { Group, Step, max_nodes }
-import ./expand
+import ./fault { Invalid }
+import ./flatten { Library }
 import ./operation { Operation }
-import ./fault
-import ./flatten
 
 // The groups and operations that these nodes use, at any depth. One that doesn't exist is left out,
 // for the expansion to report.
-pub fn load(edit tx: Tx, nodes: [Step]) -> flatten.Library {
+pub fn load(edit tx: Tx, nodes: [Step]) -> Library {
   var waiting = copy nodes, size = nodes.size
   var names = Set<Text>(), groups = Map<Int, Group>()
   while waiting.pop() is some(step) {
@@ -22,9 +21,7 @@ pub fn load(edit tx: Tx, nodes: [Step]) -> flatten.Library {
 
     // Each group is expanded at least once, so there's no need to read on past the limit.
     size += group.nodes.size
-    if size > max_nodes {
-      fail refusal(fault.Invalid { fault: :too_large, path: "nodes" })
-    }
+    if size > max_nodes { fail refusal(Invalid { fault: :too_large, path: "nodes" }) }
 
     waiting.extend(group.nodes)
     groups[id] = group
@@ -32,7 +29,7 @@ pub fn load(edit tx: Tx, nodes: [Step]) -> flatten.Library {
 
   operations =
     tx.all<Operation>("select * from {access.operations()} where name = any({names.keys()})")
-  flatten.Library { operations: Map.of(operations, each => (copy each.name, each)), groups }
+  Library { operations: Map.of(operations, each => (copy each.name, each)), groups }
 }
 
 pub fn find_group(edit tx: Tx, id: Int) -> Group? {
@@ -40,6 +37,6 @@ pub fn find_group(edit tx: Tx, id: Int) -> Group? {
   saved.value
 }
 
-pub fn refusal(invalid: fault.Invalid) -> error.Error {
+pub fn refusal(invalid: Invalid) -> error.Error {
   error.with_field(error.new(422, "{invalid.fault.message}", code: "{invalid.fault}"), invalid.path)
 }

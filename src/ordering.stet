@@ -5,7 +5,7 @@ import graph
 import ./flatten { Flat }
 import ./merging { Merged }
 import ./network { Kind, Network }
-import ./plan
+import ./rules
 import ./search { Decisions }
 import ./sharing { Position }
 
@@ -69,7 +69,7 @@ const lookahead = 16
 // For each node, its rank in an order that has fewer values open at once, if one is found. Each
 // node still comes after its inputs, and twins have the same rank.
 fn better_ranks(shader: Network) -> List<Int>? {
-  Decisions { twins, can_change } = search.decisions_for(shader, plan.earliest_stages(shader))
+  Decisions { twins, can_change } = search.decisions_for(shader, rules.earliest_stages(shader))
   reads = graph.Graph.of(shader.nodes, (edges, node) => {
     for input in node.inputs { edges.add(twins[input]) }
   })

@@ -1,5 +1,7 @@
 import ./operation { Operation }
 import ./packing { Spot }
+import ./passing
+import ./rules
 import ./samples { add, apply, input, mul, slope, square }
 
 // Its nodes are time, uv and normal, and then the operation, which is the output.
@@ -41,17 +43,17 @@ test "nothing moves later, or before its operation exists, and inputs don't move
 
 test "a value takes one slot if any later stage reads it" {
   shader = applying(add, [0, 1])
-  expect passed_values(shader, [:object, :corner, :corner, :pixel]) == [0, 1]
-  expect passed_values(shader, [:object, :corner, :corner, :corner]) == [0, 3]
+  expect passing.passed_values(shader, [:object, :corner, :corner, :pixel]) == [0, 1]
+  expect passing.passed_values(shader, [:object, :corner, :corner, :corner]) == [0, 3]
   expect accepts(shader, :pixel, 2) and not accepts(shader, :pixel, 1)
   expect accepts(applying(mul, [1, 1]), :pixel, 1)
 }
 
 test "the earliest stages follow the inputs and the declarations" {
-  expect earliest_stages(applying(square, [0]))[3] == :object
-  expect earliest_stages(applying(mul, [0, 1]))[3] == :corner
-  expect earliest_stages(applying(mul, [1, 2]))[3] == :pixel
-  expect earliest_stages(applying(slope, [0]))[3] == :pixel
+  expect rules.earliest_stages(applying(square, [0]))[3] == :object
+  expect rules.earliest_stages(applying(mul, [0, 1]))[3] == :corner
+  expect rules.earliest_stages(applying(mul, [1, 2]))[3] == :pixel
+  expect rules.earliest_stages(applying(slope, [0]))[3] == :pixel
 }
 
 test "a passed value is packed with the others from its stage, once, whichever stages read it" {
@@ -62,7 +64,7 @@ test "a passed value is packed with the others from its stage, once, whichever s
   shader.add_output("uv", uv)
 
   stages = [Stage.object, :corner, :corner, :pixel]
-  expect taken(shader, stages) == Taken { in_all: 3, corner: 2, object: 1 }
+  expect passing.taken(shader, stages) == limits.Taken { in_all: 3, corner: 2, object: 1 }
   expect Plan.checked(shader, each(Limits.by_kind(1, 9), Limits.by_kind(9, 0)), stages) is none
 
   made = Plan.checked(shader, :by_kind(2, 3), stages) else panic("it fits")

@@ -3,7 +3,9 @@ import ./estimate { Estimate, Workload }
 import ./limits { Limits, Taken }
 import ./network { Network }
 import ./operation { Stage }
+import ./passing
 import ./plan { Plan }
+import ./rules
 import ./search
 
 pub data Proposal {
@@ -26,36 +28,36 @@ pub fn propose(shader: Network, limits: Limits, workload: Workload) -> Proposal 
   }
 
   claim if succeeds {
-    result.before == estimate.estimate(shader, plan.written_stages(shader), workload)
+    result.before == estimate.estimate(shader, rules.written_stages(shader), workload)
       and result.after == estimate.estimate(shader, result.plan.stages, workload)
       and result.savings == result.before.total - result.after.total
   }
 
   // A shader that already fits always gets a plan, and is only changed if that saves something.
-  claim if plan.fits(shader, limits, plan.written_stages(shader)) {
+  claim if rules.fits(shader, limits, rules.written_stages(shader)) {
     succeeds
       and result.savings >= 0
-      and (result.savings > 0 or result.plan.stages == plan.written_stages(shader))
+      and (result.savings > 0 or result.plan.stages == rules.written_stages(shader))
   }
 
   // If a plan is called optimal, no legal placement is cheaper. If a refusal is called certain, no
   // placement is legal.
   claim every rival: List<Stage> {
-    if succeeds and result.is_optimal and plan.is_legal(shader, limits, rival) {
+    if succeeds and result.is_optimal and rules.is_legal(shader, limits, rival) {
       result.after.total <= estimate.frame_cost(shader, rival, workload)
     }
   }
 
   claim every rival: List<Stage> {
-    if fails NoFit { is_certain: true, .. } { not plan.is_legal(shader, limits, rival) }
+    if fails NoFit { is_certain: true, .. } { not rules.is_legal(shader, limits, rival) }
   }
 
   // A shader always gets a plan if it fits with every node at its earliest stage.
-  claim if plan.fits(shader, limits, plan.earliest_stages(shader)) { succeeds }
+  claim if rules.fits(shader, limits, rules.earliest_stages(shader)) { succeeds }
 
-  written = plan.written_stages(shader)
+  written = rules.written_stages(shader)
   before = estimate.estimate(shader, written, workload)
-  as_written = plan.taken(shader, written)
+  as_written = passing.taken(shader, written)
   fits_as_written = limits.allow(as_written)
 
   found = search.cheapest(shader, limits, workload)
@@ -69,7 +71,7 @@ pub fn propose(shader: Network, limits: Limits, workload: Workload) -> Proposal 
   }
 
   // So the check below never refuses them.
-  prove plan.is_legal(shader, limits, stages)
+  prove rules.is_legal(shader, limits, stages)
 
   after = estimate.estimate(shader, stages, workload)
   Proposal {

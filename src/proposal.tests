@@ -1,13 +1,15 @@
 import random
 import ./definition { Input }
 import ./expand
+import ./flatten { Library }
 import ./layers
 import ./model
 import ./operation { Operation, Stage }
+import ./passing
+import ./rules
 import ./samples {
   add, apply, input, mul, random_shader, repetitive_shader, square, swizzle, with_random_widths,
 }
-import ./flatten
 
 const frame = Workload { objects: 1, corners: 100, pixels: 10_000 }
 
@@ -64,7 +66,7 @@ test "work that several nodes come to share is paid for once, and takes one slot
     expect proposed.after.total == model.cost(shader, stages, workload)
     expect proposed.plan.passed.size == model.slots(shader, stages)
     expect proposed.is_optimal and proposed.after.total == lowest
-    expect draw(shader, stages) == draw(shader, plan.written_stages(shader))
+    expect draw(shader, stages) == draw(shader, rules.written_stages(shader))
   }
 }
 
@@ -98,7 +100,7 @@ fn expect_cheapest_layouts(edit rng: random.Rng, shader: Network) {
     Workload { objects: 1 + rng.below(9), corners: 1 + rng.below(9), pixels: 1 + rng.below(9) }
   }
 
-  written = plan.written_stages(shader)
+  written = rules.written_stages(shader)
   for (corner, object), lowest in model.lowest_costs_by_kind(shader, workload) {
     proposed = propose(shader, :by_kind(corner, object), workload) catch no_fit {
       expect no_fit.is_certain and lowest is none
@@ -120,7 +122,7 @@ test "the repetitive shaders often have work to share" {
   var rng = random.new(1), sharing = 0
   for _ in 0..100 {
     shader = repetitive_shader(edit rng, 4, uses: 2)
-    if Set.of(model.work(shader, plan.earliest_stages(shader))).size < shader.nodes.size {
+    if Set.of(model.work(shader, rules.earliest_stages(shader))).size < shader.nodes.size {
       sharing += 1
     }
   }
@@ -143,7 +145,7 @@ test "so do forty that are the same in every run" {
 fn expect_cheapest_material(seed: u32) {
   var rng = random.new(seed)
   operations = [add, mul, square].map(applied => Operation { ..copy applied, cost: rng.below(20) })
-  known = flatten.Library {
+  known = Library {
     operations: Map.of(operations + [samples.sample], each => (copy each.name, each)),
     groups: Map(),
   }
@@ -222,8 +224,8 @@ test "a plan never changes the picture" {
   var rng = random.new(2), improved = 0
   for _ in 0..300 {
     shader = random_shader(edit rng, rng.below(40))
-    written = plan.written_stages(shader)
-    slot_limit = plan.passed_values(shader, written).size + rng.below(8)
+    written = rules.written_stages(shader)
+    slot_limit = passing.passed_values(shader, written).size + rng.below(8)
     proposed = propose(shader, :in_all(slot_limit), frame)
     expect draw(shader, proposed.plan.stages) == draw(shader, written)
     expect model.is_legal(shader, proposed.plan.stages, slot_limit)

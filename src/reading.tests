@@ -1,9 +1,9 @@
 // A slow, plain reading of what an engineer wrote, from the words of README.md and NOTES.md. It
 // follows each name by itself, in no order, and calls none of the code that it checks.
 import ./definition { Group, Shader, Step }
+import ./fault { Fault }
+import ./flatten { Library }
 import ./operation { Operation, Stage }
-import ./fault
-import ./flatten
 
 // An input, or one calculation in one use of a group. `reads` are the paths of other values.
 pub data Value {
@@ -20,7 +20,7 @@ pub data Reading {
 }
 
 // Every name has to exist, and nothing may depend on itself.
-pub fn of(shader: Shader, library: flatten.Library) -> Reading {
+pub fn of(shader: Shader, library: Library) -> Reading {
   var values = Map<Text, Value>(), size = 0
   for input in shader.inputs {
     values[input.name] = Value { applied: none, stage: input.stage, given_width: input.width }
@@ -54,16 +54,16 @@ pub fn of(shader: Shader, library: flatten.Library) -> Reading {
 
 fn path(chain: [Step]) -> Text { chain.map(step => copy step.name).join("/") }
 
-fn group_of(library: flatten.Library, step: Step) -> Group {
+fn group_of(library: Library, step: Step) -> Group {
   library.groups[step.group else panic("it uses a group")]
 }
 
-fn steps_in(shader: Shader, library: flatten.Library, uses: [Step]) -> List<Step> {
+fn steps_in(shader: Shader, library: Library, uses: [Step]) -> List<Step> {
   if uses.last() is some(step) { group_of(library, step).nodes } else { shader.nodes }
 }
 
 // The path of the value that a reference means, inside these uses.
-fn origin(shader: Shader, library: flatten.Library, uses: [Step], reference: Str) -> Text {
+fn origin(shader: Shader, library: Library, uses: [Step], reference: Str) -> Text {
   (name, output) = reference.cut('.')
   if steps_in(shader, library, uses).first_where(step => step.name == name) is some(step) {
     chain = uses + [copy step]
@@ -78,8 +78,8 @@ fn origin(shader: Shader, library: flatten.Library, uses: [Step], reference: Str
 }
 
 // Each value that's written in a stage where it can't be worked out, and any excess of nodes.
-pub fn Reading.faults(self) -> List<(fault.Fault, Text)> {
-  var faults = List<(fault.Fault, Text)>()
+pub fn Reading.faults(self) -> List<(Fault, Text)> {
+  var faults = List<(Fault, Text)>()
   if @size > 2_000 { faults.push((:too_large, "nodes")) }
   for at, value in @values {
     applied = value.applied else continue
@@ -93,7 +93,7 @@ pub fn Reading.faults(self) -> List<(fault.Fault, Text)> {
 }
 
 // Once a shader is saved, only the nodes that an output needs can be at fault.
-pub fn Reading.faults_once_saved(self) -> List<(fault.Fault, Text)> {
+pub fn Reading.faults_once_saved(self) -> List<(Fault, Text)> {
   needed = @needed_by(@outputs)
   @faults().filter(((_, at)) => needed.has(at))
 }

@@ -5,8 +5,8 @@ import ./expand { Expanded }
 import ./network { Network, Node }
 import ./operation { Name, Stage, Width }
 import ./packing { Slots }
-import ./plan { Obstacle }
 import ./proposal { Proposal }
+import ./rules { Obstacle }
 
 pub data Trace { outputs: List<TracedOutput>, nodes: List<TracedNode>, unused: List<Text> }
 pub Trace is Json
@@ -50,9 +50,9 @@ pub fn trace(expanded: Expanded) -> Trace {
 
   // Given slots enough, all the nodes could be at their `earliest` at once, and none could ever be
   // earlier.
-  claim plan.is_allowed(network, stages)
+  claim rules.is_allowed(network, stages)
   claim every rival: List<Stage> {
-    if plan.is_allowed(network, rival) {
+    if rules.is_allowed(network, rival) {
       every id, node in result.nodes { Int(node.earliest) <= Int(rival[id]) }
     }
   }
@@ -61,7 +61,7 @@ pub fn trace(expanded: Expanded) -> Trace {
   claim every id, node in result.nodes {
     if node.held_by is some(reason) {
       node.earliest != :object
-        and plan.stands_in_the_way(
+        and rules.stands_in_the_way(
           reason,
           network.nodes[id],
           if node.earliest == :pixel { :corner } else { :object },
@@ -73,13 +73,13 @@ pub fn trace(expanded: Expanded) -> Trace {
   }
 
   shader = expanded.network
-  earliest = plan.earliest_stages(shader)
+  earliest = rules.earliest_stages(shader)
   prove every rival: List<Stage> {
-    if plan.is_allowed(shader, rival) {
+    if rules.is_allowed(shader, rival) {
       every id, stage in earliest { Int(stage) <= Int(rival[id]) }
     }
   } by {
-    plan.nothing_is_earlier(shader, earliest, rival)
+    rules.nothing_is_earlier(shader, earliest, rival)
   }
 
   depends_on = shader.sources().map(sources => sources.map(input => name_of(shader.nodes[input])))
@@ -100,8 +100,8 @@ pub fn trace(expanded: Expanded) -> Trace {
         earliest: earliest[id],
         held_by: match earliest[id] {
           :object => none
-          :corner => plan.obstacle(node, :object, earliest)
-          :pixel => plan.obstacle(node, :corner, earliest)
+          :corner => rules.obstacle(node, :object, earliest)
+          :pixel => rules.obstacle(node, :corner, earliest)
         },
       }
     }),

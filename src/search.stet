@@ -12,10 +12,11 @@ part proofs/search_twins, proofs/search_rules, proofs/search_totals, proofs/sear
 import ./estimate { Workload }
 import ./limits { Limits }
 import ./load { Load, Measure }
-import ./network { Network, Node }
+import ./network { Network }
 import ./operation { Stage, Width }
 import ./packing
-import ./plan
+import ./passing
+import ./rules
 import ./sharing { Position }
 
 pub data Outcome {
@@ -51,11 +52,11 @@ pub fn cheapest(
 ) -> Outcome {
   require shader.nodes.size <= estimate.max_costed_nodes
   claim never panics
-  claim if result.stages is some(found) { plan.is_legal(shader, limits, found) }
+  claim if result.stages is some(found) { rules.is_legal(shader, limits, found) }
 
   // An exact search has found a placement if there is one, and no other is cheaper.
   claim every rival: List<Stage> {
-    if result.is_exact and plan.is_legal(shader, limits, rival) {
+    if result.is_exact and rules.is_legal(shader, limits, rival) {
       result.stages is some(found)
         and estimate.frame_cost(shader, found, workload)
           <= estimate.frame_cost(shader, rival, workload)
@@ -63,11 +64,11 @@ pub fn cheapest(
   }
 
   // Even one that's cut short finds a placement if the earliest stages fit.
-  claim if plan.fits(shader, limits, plan.earliest_stages(shader)) { result.stages is not none }
+  claim if rules.fits(shader, limits, rules.earliest_stages(shader)) { result.stages is not none }
 
-  earliest = plan.earliest_stages(shader)
+  earliest = rules.earliest_stages(shader)
   is_earlier_cheaper = workload.objects <= workload.corners <= workload.pixels
-  earliest_fits = limits.allow(plan.taken(shader, earliest))
+  earliest_fits = limits.allow(passing.taken(shader, earliest))
   if is_earlier_cheaper and earliest_fits {
     proof earliest_is_cheapest(shader, workload, earliest)
     return Outcome { stages: earliest, is_exact: true }

@@ -1,6 +1,8 @@
 import random
 import ./model
 import ./operation { Operation }
+import ./passing
+import ./rules
 import ./samples {
   add, apply, input, random_shader, random_width, repetitive_shader, square, with_random_widths,
   with_width,
@@ -111,7 +113,7 @@ test "under two limits, an exact search is the cheapest, and any search finds a 
   }
 
   shader = with_random_widths(edit rng, drawn)
-  as_written = model.slots_by_kind(shader, plan.written_stages(shader))
+  as_written = model.slots_by_kind(shader, rules.written_stages(shader))
   for (corner, object), lowest in model.lowest_costs_by_kind(shader, frame) {
     full = cheapest(shader, :by_kind(corner, object), frame)
     expect full.is_exact
@@ -174,7 +176,7 @@ test "a search that's cut short says so, and its answer is still legal" {
   var rng = random.new(1), inexact = 0
   for _ in 0..100 {
     shader = random_shader(edit rng, 30)
-    slot_limit = plan.passed_values(shader, plan.written_stages(shader)).size + rng.below(3)
+    slot_limit = passing.passed_values(shader, rules.written_stages(shader)).size + rng.below(3)
     hurried = cheapest(shader, :in_all(slot_limit), frame, effort: 60)
     stages = hurried.stages else panic("it fits as it's written")
     expect model.is_legal(shader, stages, slot_limit)
@@ -215,7 +217,7 @@ test "a hurried search still finds a fit for a shader with twins that fits as it
 ) {
   var rng = random.new(seed)
   shader = repetitive_shader(edit rng, 30, uses: 3)
-  slot_limit = plan.passed_values(shader, plan.written_stages(shader)).size
+  slot_limit = passing.passed_values(shader, rules.written_stages(shader)).size
   stages = cheapest(shader, :in_all(slot_limit), frame, effort: 200).stages else panic("it fits")
   expect model.is_legal(shader, stages, slot_limit)
 }

@@ -11,13 +11,13 @@ import ./access
 import ./definition { Shader }
 import ./estimate { Runs, Workload }
 import ./expand { Expanded }
+import ./fault { Invalid }
+import ./flatten { Library }
 import ./library
 import ./limits { Limits }
 import ./operation { Stage }
 import ./proposal { NoFit }
 import ./report { Placement, Trace }
-import ./fault
-import ./flatten
 
 const max_shaders_per_account = 10_000
 
@@ -58,7 +58,7 @@ fn add(engineer: SignedIn<Text>, edit tx: Tx, new: Shader) -> Created<Added> {
     )
   }
 
-  expand.check_shader(new, library.load(edit tx, new.nodes)) catch fault.Invalid(invalid) {
+  expand.check_shader(new, library.load(edit tx, new.nodes)) catch Invalid(invalid) {
     fail library.refusal(invalid)
   }
 
@@ -71,8 +71,8 @@ fn add(engineer: SignedIn<Text>, edit tx: Tx, new: Shader) -> Created<Added> {
   )
 }
 
-fn expand_or_refuse(shader: Shader, used: flatten.Library) -> Expanded {
-  expand.shader(shader, used) catch fault.Invalid(invalid) { fail library.refusal(invalid) }
+fn expand_or_refuse(shader: Shader, used: Library) -> Expanded {
+  expand.shader(shader, used) catch Invalid(invalid) { fail library.refusal(invalid) }
 }
 
 fn delete(engineer: SignedIn<Text>, edit tx: Tx, id: Int) {
@@ -160,7 +160,7 @@ fn slots(count: Size, kind: Stage) -> error.Sentence {
 
 // A shader and all that it uses, as they are at one moment. Reports aren't saved, so none can rest
 // on a declaration that a maintainer has since withdrawn.
-fn load(engineer: SignedIn<Text>, id: Int) -> (Shader, flatten.Library) {
+fn load(engineer: SignedIn<Text>, id: Int) -> (Shader, Library) {
   db.snapshot(tx => {
     shader = find(engineer, edit tx, id)
     used = library.load(edit tx, shader.nodes)

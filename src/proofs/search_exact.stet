@@ -3,6 +3,8 @@
 // that's no dearer. Only thinning can lose that candidate.
 part of search
 
+import ../rules
+
 // These stages before `at`, and the rival's from there on.
 spec fn finished(stages: [Stage], at: Int, rival: [Stage]) -> [Stage] {
   opaque
@@ -19,7 +21,7 @@ spec fn finished(stages: [Stage], at: Int, rival: [Stage]) -> [Stage] {
   )
 }
 
-spec fn Problem.is_legal(self, stages: [Stage]) -> Bool { plan.is_legal(@shader, @limits, stages) }
+spec fn Problem.is_legal(self, stages: [Stage]) -> Bool { rules.is_legal(@shader, @limits, stages) }
 
 spec fn Problem.can_match(self, stages: [Stage], at: Int, rival: [Stage]) -> Bool {
   @is_legal(finished(stages, at, rival)) and @cost(finished(stages, at, rival)) <= @cost(rival)
@@ -39,12 +41,12 @@ spec fn Problem.misses_nothing(self, candidates: [Candidate], at: Int) -> Bool {
 proof fn earliest_is_cheapest(shader: Network, workload: Workload, earliest: [Stage]) {
   require workload.objects <= workload.corners <= workload.pixels, are_earliest(shader, earliest)
   claim every rival: List<Stage> {
-    if plan.is_allowed(shader, rival) {
+    if rules.is_allowed(shader, rival) {
       estimate.frame_cost(shader, earliest, workload)
         <= estimate.frame_cost(shader, rival, workload)
     }
   } by {
-    plan.nothing_is_earlier(shader, earliest, rival)
+    rules.nothing_is_earlier(shader, earliest, rival)
     prove every at in 0..earliest.size {
       estimate.node_cost(shader, earliest, workload, at)
         <= estimate.node_cost(shader, rival, workload, at)
@@ -58,27 +60,27 @@ proof fn earliest_is_cheapest(shader: Network, workload: Workload, earliest: [St
 spec fn only_these_move(shader: Network, can_change: [Bool]) -> Bool {
   opaque
   can_change.size == shader.nodes.size and every rival: List<Stage> {
-    if plan.is_allowed(shader, rival) {
+    if rules.is_allowed(shader, rival) {
       every at, node in shader.nodes { can_change[at] or rival[at] == node.written }
     }
   }
 }
 
 proof fn nothing_else_moves(shader: Network, earliest: [Stage], can_change: [Bool]) {
-  require plan.is_allowed(shader, earliest), can_change.size == shader.nodes.size
+  require rules.is_allowed(shader, earliest), can_change.size == shader.nodes.size
   require every at, node in shader.nodes {
-    plan.is_first_stage(node, earliest[at], earliest)
+    rules.is_first_stage(node, earliest[at], earliest)
       and (can_change[at] or earliest[at] == node.written)
   }
 
   claim only_these_move(shader, can_change)
 
   prove every rival: List<Stage> {
-    if plan.is_allowed(shader, rival) {
+    if rules.is_allowed(shader, rival) {
       every at, node in shader.nodes { can_change[at] or rival[at] == node.written }
     }
   } by {
-    plan.nothing_is_earlier(shader, earliest, rival)
+    rules.nothing_is_earlier(shader, earliest, rival)
   }
 }
 
@@ -111,7 +113,7 @@ spec fn Problem.has_branch(
   if 0 <= at < @shader.nodes.size
       and at < candidate.stages.size
       and (stage == @shader.nodes[at].written
-        or plan.may_move(@shader.nodes[at], stage, candidate.stages))
+        or rules.may_move(@shader.nodes[at], stage, candidate.stages))
       and @may_fit(candidate.stages.with_item_at(at, stage), at + 1) {
     any tried in next { tried.stages == candidate.stages.with_item_at(at, stage) }
   }
@@ -154,7 +156,7 @@ spec fn Problem.gains_slot(self, whole: [Stage], at: Int, first: Int) -> Bool {
 // A finished placement has the slots that were sure, and those that it gains from `at` on.
 proof fn sure_slots_stay(problem: Problem, stages: [Stage], whole: [Stage], at: Int) {
   require problem.has_decided(whole, whole.size), stages.size == whole.size, 0 <= at <= whole.size
-  require plan.is_allowed(problem.shader, whole)
+  require rules.is_allowed(problem.shader, whole)
   require every other, node in problem.shader.nodes {
     stages[other] == if other < at { whole[other] } else { node.written }
   }
@@ -208,7 +210,7 @@ proof fn finishing_only_widens(
   at: Int,
   first: Int,
 ) {
-  require plan.is_allowed(problem.shader, whole), stages.size == whole.size
+  require rules.is_allowed(problem.shader, whole), stages.size == whole.size
   require 0 <= at <= whole.size, 0 <= first < whole.size
   require every other in 0..at { stages[other] == whole[other] }
 
@@ -229,7 +231,7 @@ proof fn sure_weight_stays(
   measure: Measure,
 ) {
   require problem.has_decided(whole, whole.size), stages.size == whole.size, 0 <= at <= whole.size
-  require plan.is_allowed(problem.shader, whole), 0 <= first < whole.size
+  require rules.is_allowed(problem.shader, whole), 0 <= first < whole.size
   require every other, node in problem.shader.nodes {
     stages[other] == if other < at { whole[other] } else { node.written }
   }
@@ -252,7 +254,7 @@ proof fn sure_weight_stays(
 
 proof fn sure_load_stays(problem: Problem, stages: [Stage], whole: [Stage], at: Int) {
   require problem.has_decided(whole, whole.size), stages.size == whole.size, 0 <= at <= whole.size
-  require plan.is_allowed(problem.shader, whole)
+  require rules.is_allowed(problem.shader, whole)
   require every other, node in problem.shader.nodes {
     stages[other] == if other < at { whole[other] } else { node.written }
   }
@@ -288,7 +290,7 @@ proof fn sums_add(size: Int, whole: fn(Int) -> Int, one: fn(Int) -> Int, other: 
 
 proof fn sure_slots_are_taken(problem: Problem, stages: [Stage], whole: [Stage], at: Int) {
   require problem.has_decided(whole, whole.size), stages.size == whole.size
-  require plan.is_allowed(problem.shader, whole)
+  require rules.is_allowed(problem.shader, whole)
   require every other, node in problem.shader.nodes {
     stages[other] == if other < at { whole[other] } else { node.written }
   }
@@ -483,7 +485,7 @@ proof fn open_widths_agree(problem: Problem, a: Candidate, b: Candidate, at: Int
 // Whether two finished placements agree on each open value's stage, and on the decided ones'
 // firsts.
 spec fn Problem.are_alike(self, a: [Stage], b: [Stage], at: Int) -> Bool {
-  plan.is_allowed(@shader, a) and plan.is_allowed(@shader, b) and every value in 0..a.size {
+  rules.is_allowed(@shader, a) and rules.is_allowed(@shader, b) and every value in 0..a.size {
     if @is_open(value, at) {
       a[value] == b[value]
         and (value >= at
@@ -554,7 +556,7 @@ proof fn gains_are_alike(problem: Problem, a: [Stage], b: [Stage], at: Int) {
 spec fn Problem.finishes(self, whole: [Stage], candidate: Candidate, at: Int) -> Bool {
   0 <= at <= whole.size
     and @is_sound(candidate, at)
-    and plan.is_allowed(@shader, whole)
+    and rules.is_allowed(@shader, whole)
     and @has_decided(whole, whole.size)
     and every value in 0..at { whole[value] == candidate.stages[value] }
 }
@@ -716,11 +718,11 @@ proof fn a_dominator_can_match(
   (whole_a, whole_b) = (finished(a.stages, at, rival), finished(b.stages, at, rival))
   open_values_agree(problem, a, b, frontier, at)
   prove every other, node in shader.nodes {
-    whole_a[other] == node.written or plan.may_move(node, whole_a[other], whole_a)
+    whole_a[other] == node.written or rules.may_move(node, whole_a[other], whole_a)
   } by {
     if other >= at and problem.can_change[other] {
       twins_read_open_values(problem, at, other, other)
-      plan.only_inputs_matter(node, whole_b, whole_a)
+      rules.only_inputs_matter(node, whole_b, whole_a)
     }
   }
 

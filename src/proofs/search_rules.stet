@@ -2,6 +2,9 @@
 // every node is decided, its sure slots are all that it takes.
 part of search
 
+import ../rules
+import ../passing
+
 // ## Who reads what
 
 spec fn are_readers(shader: Network, can_change: [Bool], readers: [Readers]) -> Bool {
@@ -95,7 +98,7 @@ spec fn Problem.may_fit(self, stages: [Stage], at: Int) -> Bool {
 
 // What's true of a candidate once the nodes before `at` are decided.
 spec fn Problem.is_sound(self, candidate: Candidate, at: Int) -> Bool {
-  plan.is_allowed(@shader, candidate.stages)
+  rules.is_allowed(@shader, candidate.stages)
     and @has_decided(candidate.stages, at)
     and candidate.firsts.size == @shader.nodes.size
     and candidate.is_passed.size == @shader.nodes.size
@@ -247,11 +250,11 @@ proof fn placing_is_sound(
   stage: Stage,
 ) {
   require 0 <= at < before.size, after == before.with_item_at(at, stage)
-  require plan.is_allowed(problem.shader, before), problem.has_decided(before, at)
+  require rules.is_allowed(problem.shader, before), problem.has_decided(before, at)
   require problem.can_change[at]
   require stage == problem.shader.nodes[at].written
-    or plan.may_move(problem.shader.nodes[at], stage, before)
-  claim plan.is_allowed(problem.shader, after) and problem.has_decided(after, at + 1)
+    or rules.may_move(problem.shader.nodes[at], stage, before)
+  claim rules.is_allowed(problem.shader, after) and problem.has_decided(after, at + 1)
   claim every value in 0..at {
     sharing.first_of(problem.shader, after, value)
       == sharing.first_of(problem.shader, before, value)
@@ -333,18 +336,19 @@ proof fn skipping_keeps_one_sound(problem: Problem, candidate: Candidate, at: In
 proof fn all_slots_are_sure(problem: Problem, stages: [Stage]) {
   require problem.has_decided(stages, stages.size)
   claim every first in 0..stages.size {
-    plan.takes_slot(problem.shader, stages, first) == problem.has_slot(stages, stages.size, first)
+    passing.takes_slot(problem.shader, stages, first)
+      == problem.has_slot(stages, stages.size, first)
   }
 
-  claim plan.fits(problem.shader, problem.limits, stages) == problem.may_fit(stages, stages.size)
+  claim rules.fits(problem.shader, problem.limits, stages) == problem.may_fit(stages, stages.size)
 
   (shader, size) = (problem.shader, stages.size)
   prove every first in 0..size {
-    plan.takes_slot(shader, stages, first) == problem.has_slot(stages, size, first)
+    passing.takes_slot(shader, stages, first) == problem.has_slot(stages, size, first)
   }
 
   if problem.limits is :in_all(_) {
-    prove problem.sure_load(stages, size, :values) == plan.slots_taken(shader, stages)
+    prove problem.sure_load(stages, size, :values) == passing.slots_taken(shader, stages)
     prove every measure: Measure {
       measure == :values or problem.sure_load(stages, size, measure) == 0
     }
@@ -367,7 +371,7 @@ proof fn widths_add_up(
   require stages.size == problem.shader.nodes.size
   require every first in 0..stages.size {
     problem.sure_weight(stages, stages.size, first, measure)
-      == if plan.takes_slot(problem.shader, stages, first) and stages[first] == stage {
+      == if passing.takes_slot(problem.shader, stages, first) and stages[first] == stage {
         amount(sharing.shared_width(problem.shader, stages, first, stages.size))
       } else {
         0
@@ -375,13 +379,13 @@ proof fn widths_add_up(
   }
 
   claim problem.sure_load(stages, stages.size, measure)
-    == plan.widths_of(problem.shader, stages, plan.passed_from(problem.shader, stages, stage))
+    == passing.widths_of(problem.shader, stages, passing.passed_from(problem.shader, stages, stage))
       .sum(amount)
 
   (shader, all) = (problem.shader, range_list(0, stages.size))
-  passed = all.filter(value => plan.takes_slot(shader, stages, value))
-  prove plan.widths_of(shader, stages, plan.passed_from(shader, stages, stage)).sum(amount)
-    == plan.passed_from(shader, stages, stage)
+  passed = all.filter(value => passing.takes_slot(shader, stages, value))
+  prove passing.widths_of(shader, stages, passing.passed_from(shader, stages, stage)).sum(amount)
+    == passing.passed_from(shader, stages, stage)
       .sum(value => amount(sharing.shared_width(shader, stages, value, stages.size)))
   filter_sum(
     passed,
@@ -390,7 +394,7 @@ proof fn widths_add_up(
   )
   filter_sum(
     all,
-    value => plan.takes_slot(shader, stages, value),
+    value => passing.takes_slot(shader, stages, value),
     value => if stages.get(value) == some(stage) {
       amount(sharing.shared_width(shader, stages, value, stages.size))
     } else {
@@ -400,7 +404,7 @@ proof fn widths_add_up(
   sum_same(
     all,
     value => problem.sure_weight(stages, stages.size, value, measure),
-    value => if plan.takes_slot(shader, stages, value) {
+    value => if passing.takes_slot(shader, stages, value) {
       if stages.get(value) == some(stage) {
         amount(sharing.shared_width(shader, stages, value, stages.size))
       } else {

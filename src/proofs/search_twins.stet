@@ -1,14 +1,16 @@
 // Why the search only has to look for a node's first among its twins.
 part of search
 
+import ../rules
+
 spec fn are_earliest(shader: Network, earliest: [Stage]) -> Bool {
-  plan.is_allowed(shader, earliest)
-    and every at, node in shader.nodes { plan.is_first_stage(node, earliest[at], earliest) }
+  rules.is_allowed(shader, earliest)
+    and every at, node in shader.nodes { rules.is_first_stage(node, earliest[at], earliest) }
 }
 
 // Two nodes that are the same in any placement are the same at their earliest stages.
 proof fn same_means_twins(shader: Network, earliest: [Stage], stages: [Stage], a: Int, b: Int) {
-  require are_earliest(shader, earliest), plan.is_allowed(shader, stages)
+  require are_earliest(shader, earliest), rules.is_allowed(shader, stages)
   require sharing.are_same(shader, stages, a, b)
   claim sharing.are_same(shader, earliest, a, b)
   decreases a
@@ -20,7 +22,7 @@ proof fn same_means_twins(shader: Network, earliest: [Stage], stages: [Stage], a
     same_means_twins(shader, earliest, stages, one.inputs[i], other.inputs[i])
   }
 
-  plan.nothing_is_earlier(shader, earliest, stages)
+  rules.nothing_is_earlier(shader, earliest, stages)
 
   // Their inputs have the same earliest stages, so neither can be earlier than the other.
   as_early_as_its_twin(shader, earliest, stages, a, b)
@@ -30,7 +32,7 @@ proof fn same_means_twins(shader: Network, earliest: [Stage], stages: [Stage], a
 }
 
 proof fn as_early_as_its_twin(shader: Network, earliest: [Stage], stages: [Stage], a: Int, b: Int) {
-  require are_earliest(shader, earliest), plan.is_allowed(shader, stages)
+  require are_earliest(shader, earliest), rules.is_allowed(shader, stages)
   require 0 <= a < stages.size, 0 <= b < stages.size, stages[a] == stages[b]
   require Int(earliest[a]) <= Int(stages[a])
   require shader.nodes[a].kind == shader.nodes[b].kind
@@ -52,7 +54,7 @@ spec fn are_twins(shader: Network, twins: [Position]) -> Bool {
 spec fn firsts_are_twins(shader: Network, twins: [Position]) -> Bool {
   opaque
   every stages: List<Stage> {
-    if plan.is_allowed(shader, stages) {
+    if rules.is_allowed(shader, stages) {
       every at in 0..stages.size {
         twins.get(sharing.first_of(shader, stages, at)) == twins.get(at)
       }
@@ -79,7 +81,7 @@ proof fn twins_are_found(shader: Network, earliest: [Stage], twins: [Position]) 
   claim are_twins(shader, twins)
 
   prove every stages: List<Stage> {
-    if plan.is_allowed(shader, stages) {
+    if rules.is_allowed(shader, stages) {
       every at in 0..stages.size {
         twins.get(sharing.first_of(shader, stages, at)) == twins.get(at)
       }
@@ -99,7 +101,7 @@ proof fn twins_are_found(shader: Network, earliest: [Stage], twins: [Position]) 
 
 // A node's first is one of its twins, so a node that has no earlier twin is its own first.
 proof fn firsts_are_among_twins(problem: Problem, stages: [Stage]) {
-  require plan.is_allowed(problem.shader, stages)
+  require rules.is_allowed(problem.shader, stages)
   claim every at, twin in problem.twins {
     twin <= sharing.first_of(problem.shader, stages, at) <= at
       and problem.twins[sharing.first_of(problem.shader, stages, at)] == twin

@@ -6,12 +6,12 @@ import server/db { Schema }
 import server/scenarios { Reply, TestClient, as_user }
 import server/test_db
 import ../database
+import ../fault { Fault }
 import ../main
 import ../notation { group_json, operation_json, shader_json }
 import ../operation { Stage }
 import ../packing { Slots }
 import ../report { Placement, Trace }
-import ../fault
 
 // ## The server and its callers
 
@@ -125,7 +125,7 @@ pub fn ask_plan(
 }
 
 // Whether a reply is a 422 for this fault, in what this path names.
-pub fn refuses(reply: Reply, fault: fault.Fault, path: Str) -> Bool {
+pub fn refuses(reply: Reply, fault: Fault, path: Str) -> Bool {
   reply.status() == 422 and reply.text_at("code") == fault.name and reply.text_at("field") == path
 }
 

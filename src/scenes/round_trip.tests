@@ -7,16 +7,16 @@ import ../definition { Shader }
 import ../drawn
 import ../estimate { Workload }
 import ../expand
+import ../fault { Fault }
+import ../flatten { Library }
 import ../model
 import ../notation { operation_json }
 import ../operation { Blend, Operation, Stage }
-import ../plan
 import ../proposal
 import ../reading
 import ../report { Placement }
+import ../rules
 import ./helpers { add_account, ask_plan, fake_keys, record, refuses, with_server }
-import ../fault
-import ../flatten
 
 with scenarios
 with Keys, keys.KeyChecks = fake_keys()
@@ -29,7 +29,7 @@ fn record_drawn(applied: Operation) {
   )
 }
 
-fn refuses_any(reply: Reply, faults: [(fault.Fault, Text)]) -> Bool {
+fn refuses_any(reply: Reply, faults: [(Fault, Text)]) -> Bool {
   faults.any(((fault, path)) => refuses(reply, fault, path))
 }
 
@@ -39,7 +39,7 @@ fn expect_reports(
   engineer: TestClient,
   id: Int,
   shader: Shader,
-  known: flatten.Library,
+  known: Library,
 ) {
   frame = Workload {
     objects: 1 + rng.below(9),
@@ -63,7 +63,7 @@ fn expect_reports(
   built = expanded.network
   if planned.status() != 200 {
     expect planned.status() == 422 and planned.text_at("code") == "too_few_slots"
-    expect model.slots(built, plan.written_stages(built)) is some(taken) and taken > slot_limit
+    expect model.slots(built, rules.written_stages(built)) is some(taken) and taken > slot_limit
     expect proposal.propose(built, :in_all(slot_limit), frame) fails proposal.NoFit { .. }
     return
   }

@@ -2,6 +2,8 @@
 // date.
 part of search
 
+import ../rules
+
 // Each candidate with the node `at` in each stage that allows it, if it could still fit.
 fn Problem.branches(self, candidates: [Candidate], at: Size) -> List<Candidate> {
   proved require at < @can_change.size and @can_change[at] and @are_sound(candidates, at)
@@ -30,7 +32,7 @@ fn Problem.branches(self, candidates: [Candidate], at: Size) -> List<Candidate> 
         if Int(other_stage) >= position { @has_branch(next, candidate, at, other_stage) }
       }
 
-      if not plan.allows(@shader.nodes[at], stage, candidate.stages) { continue }
+      if not rules.allows(@shader.nodes[at], stage, candidate.stages) { continue }
       var tried = @placed(candidate, at, stage)
       tried.waiting =
         tried.waiting.minus(waited).plus(@waiting(tried, affected, each => each.read_after))
@@ -44,7 +46,7 @@ fn Problem.branches(self, candidates: [Candidate], at: Size) -> List<Candidate> 
 fn Problem.placed(self, candidate: Candidate, at: Size, stage: Stage) -> Candidate {
   proved require at < @can_change.size and @can_change[at] and @is_sound(candidate, at)
   proved require stage == @shader.nodes[at].written
-    or plan.may_move(@shader.nodes[at], stage, candidate.stages)
+    or rules.may_move(@shader.nodes[at], stage, candidate.stages)
   claim never panics
   claim result.stages == candidate.stages.with_item_at(at, stage)
   claim result.waiting == candidate.waiting and @is_sound(result, at + 1)

@@ -1,6 +1,9 @@
 // What's worked out about a shader before the search starts, and the candidate that it starts from.
 part of search
 
+import ../rules
+import ../passing
+
 // What's asked, and what's worked out about the shader before the search starts.
 type Problem {
   shader: read Network,
@@ -137,7 +140,7 @@ fn Problem.as_written(self) -> Candidate {
   claim never panics
   claim @is_sound(result, 0)
 
-  stages = plan.written_stages(@shader)
+  stages = rules.written_stages(@shader)
   proof cost_as_written(self, stages)
   var start = Candidate {
     stages,
@@ -165,7 +168,7 @@ fn Problem.as_written(self) -> Candidate {
 
   proof sure_load_is_counted(self, start, 0)
   var whole = Load {}
-  for done, value in plan.passed_values(@shader, stages) {
+  for done, value in passing.passed_values(@shader, stages) {
     invariant whole.is_between(0, 16 * done)
 
     whole = whole.plus(@load_of(start, value))
