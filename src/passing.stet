@@ -81,14 +81,74 @@ pub spec fn has_room(slots: Slots?, first: Int, width: Int) -> Bool {
 
 // ## Working them out
 
-// The values that take a slot, in order.
-pub fn passed_values(shader: Network, stages: [Stage]) -> List<Size> {
-  require stages.size == shader.nodes.size <= sharing.position_count
+// What one placement passes. It's slow to find, so counting slots and laying them out share it.
+pub type Passed {
+  pub readonly shader: read Network,
+  pub readonly stages: [Stage],
+  pub readonly firsts: List<Position>,  // For each node, the one that does its work.
+  pub readonly values: List<Size>,      // The firsts that take a slot, in order.
+  widths: List<Width>,                  // For each first, the widest node that shares it.
+}
+  claim sharing.are_firsts(@firsts, @shader, @stages)
+  claim @values.size == slots_taken(@shader, @stages)
+  claim @values.map(value => Int(value))
+    == range_list(0, @shader.nodes.size).filter(value => takes_slot(@shader, @stages, value))
+  claim every value in @values { takes_slot(@shader, @stages, value) }
+  claim every value in 0..@stages.size {
+    if takes_slot(@shader, @stages, value) { @values.has(value) }
+  }
 
-  passed_firsts(shader, stages, sharing.firsts(shader, stages))
+  claim @widths.size == @stages.size and every first, width in @widths {
+    width == sharing.shared_width(@shader, @stages, first, @stages.size)
+  }
+
+pub fn Passed.new(shader: Network, stages: [Stage]) -> Passed {
+  require stages.size == shader.nodes.size <= sharing.position_count
+  claim never panics
+  claim identical(result.shader, shader) and result.stages == stages
+
+  firsts = sharing.firsts(shader, stages)
+  values = values_taking_slots(shader, stages, firsts)
+  widths = sharing.shared_widths(shader, stages, firsts)
+  Passed { shader, stages, firsts, values, widths }
 }
 
-pub fn passed_firsts(shader: Network, stages: [Stage], firsts: [Position]) -> List<Size> {
+pub fn Passed.taken(self) -> Taken {
+  claim never panics
+  claim result.in_all == slots_taken(@shader, @stages)
+  claim result.corner == packed_slots(@shader, @stages, :corner)
+  claim result.object == packed_slots(@shader, @stages, :object)
+
+  Taken {
+    in_all: @values.size,
+    corner: packing.fewest_slots(@made_in(:corner).widths),
+    object: packing.fewest_slots(@made_in(:object).widths),
+  }
+}
+
+pub fn Passed.laid_out(self, stage: Stage, limit: Size) -> Slots {
+  proved require packed_slots(@shader, @stages, stage) <= limit
+  claim never panics
+  claim is_laid_out(result, limit, @shader, @stages, stage)
+
+  made = @made_in(stage)
+  packing.lay_out(made.values, made.widths, limit)
+}
+
+// The values that go in one kind of slot, and the width of each.
+data ToPack { values: List<Size>, widths: List<Width> }
+
+fn Passed.made_in(self, stage: Stage) -> ToPack {
+  claim never panics
+  claim result.values.map(value => Int(value)) == passed_from(@shader, @stages, stage)
+  claim result.widths == widths_of(@shader, @stages, passed_from(@shader, @stages, stage))
+
+  values = @values.filter(value => @stages[value] == stage)
+  widths = values.map(value => @widths[value])
+  ToPack { values, widths }
+}
+
+fn values_taking_slots(shader: Network, stages: [Stage], firsts: [Position]) -> List<Size> {
   proved require sharing.are_firsts(firsts, shader, stages)
   claim every value in result { takes_slot(shader, stages, value) }
   claim every value in 0..stages.size {
@@ -132,65 +192,4 @@ fn is_read_after(shader: Network, stages: [Stage], value: Size, stage: Stage) ->
   }
 
   false
-}
-
-pub fn taken(shader: Network, stages: [Stage]) -> Taken {
-  require stages.size == shader.nodes.size <= sharing.position_count
-  claim never panics
-  claim result.in_all == slots_taken(shader, stages)
-  claim result.corner == packed_slots(shader, stages, :corner)
-  claim result.object == packed_slots(shader, stages, :object)
-
-  firsts = sharing.firsts(shader, stages)
-  passed = passed_firsts(shader, stages, firsts)
-  widths = sharing.shared_widths(shader, stages, firsts)
-  Taken {
-    in_all: passed.size,
-    corner: packing.fewest_slots(made_in(:corner, shader, stages, passed, widths).1),
-    object: packing.fewest_slots(made_in(:object, shader, stages, passed, widths).1),
-  }
-}
-
-// Those of the values that are placed in this stage, and their widths.
-fn made_in(
-  stage: Stage,
-  shader: Network,
-  stages: [Stage],
-  values: [Size],
-  widths: [Width],
-) -> (List<Size>, List<Width>) {
-  proved require stages.size == shader.nodes.size == widths.size
-  proved require every first, width in widths {
-    width == sharing.shared_width(shader, stages, first, stages.size)
-  }
-
-  proved require values.map(value => Int(value))
-    == range_list(0, shader.nodes.size).filter(value => takes_slot(shader, stages, value))
-  claim never panics
-  claim result.0.map(value => Int(value)) == passed_from(shader, stages, stage)
-  claim result.1 == widths_of(shader, stages, passed_from(shader, stages, stage))
-
-  made = values.filter(value => stages[value] == stage)
-  made_widths = made.map(value => widths[value])
-  (made, made_widths)
-}
-
-pub fn laid_out(
-  stage: Stage,
-  limit: Size,
-  shader: Network,
-  stages: [Stage],
-  firsts: [Position],
-  passed: [Size],
-) -> Slots {
-  proved require sharing.are_firsts(firsts, shader, stages)
-  proved require packed_slots(shader, stages, stage) <= limit
-  proved require passed.map(value => Int(value))
-    == range_list(0, shader.nodes.size).filter(value => takes_slot(shader, stages, value))
-  claim never panics
-  claim is_laid_out(result, limit, shader, stages, stage)
-
-  (values, widths) =
-    made_in(stage, shader, stages, passed, sharing.shared_widths(shader, stages, firsts))
-  packing.lay_out(values, widths, limit)
 }

@@ -4,7 +4,7 @@ import ./limits { Limits }
 import ./network { Network }
 import ./operation { Stage }
 import ./packing { Slots }
-import ./passing
+import ./passing { Passed }
 import ./rules
 import ./sharing { Position }
 
@@ -79,19 +79,23 @@ pub fn Plan.checked(shader: Network, limits: Limits, stages: [Stage]) -> Plan? {
     if not rules.allows(node, stages[at], stages) { return none }
   }
 
-  if not limits.allow(passing.taken(shader, stages)) { return none }
+  passed = Passed(shader, stages)
+  if not limits.allow(passed.taken()) { return none }
 
-  firsts = sharing.firsts(shader, stages)
-  passed = passing.passed_firsts(shader, stages, firsts)
   (corner_slots, object_slots): (Slots?, Slots?) = match limits {
     :in_all(_) => (none, none)
-    :by_kind(corner, object) => (
-      passing.laid_out(:corner, corner, shader, stages, firsts, passed),
-      passing.laid_out(:object, object, shader, stages, firsts, passed),
-    )
+    :by_kind(corner, object) => (passed.laid_out(:corner, corner), passed.laid_out(:object, object))
   }
 
   proof passing.repeats_have_room(shader, stages, corner_slots, :corner)
   proof passing.repeats_have_room(shader, stages, object_slots, :object)
-  Plan { shader, limits, stages, firsts, passed, corner_slots, object_slots }
+  Plan {
+    shader,
+    limits,
+    stages,
+    firsts: passed.firsts,
+    passed: passed.values,
+    corner_slots,
+    object_slots,
+  }
 }

@@ -1,6 +1,6 @@
 import ./operation { Operation }
 import ./packing { Spot }
-import ./passing
+import ./passing { Passed }
 import ./rules
 import ./samples { add, apply, input, mul, slope, square }
 
@@ -43,8 +43,8 @@ test "nothing moves later, or before its operation exists, and inputs don't move
 
 test "a value takes one slot if any later stage reads it" {
   shader = applying(add, [0, 1])
-  expect passing.passed_values(shader, [:object, :corner, :corner, :pixel]) == [0, 1]
-  expect passing.passed_values(shader, [:object, :corner, :corner, :corner]) == [0, 3]
+  expect Passed(shader, [:object, :corner, :corner, :pixel]).values == [0, 1]
+  expect Passed(shader, [:object, :corner, :corner, :corner]).values == [0, 3]
   expect accepts(shader, :pixel, 2) and not accepts(shader, :pixel, 1)
   expect accepts(applying(mul, [1, 1]), :pixel, 1)
 }
@@ -64,7 +64,7 @@ test "a passed value is packed with the others from its stage, once, whichever s
   shader.add_output("uv", uv)
 
   stages = [Stage.object, :corner, :corner, :pixel]
-  expect passing.taken(shader, stages) == limits.Taken { in_all: 3, corner: 2, object: 1 }
+  expect Passed(shader, stages).taken() == limits.Taken { in_all: 3, corner: 2, object: 1 }
   expect Plan.checked(shader, each(Limits.by_kind(1, 9), Limits.by_kind(9, 0)), stages) is none
 
   made = Plan.checked(shader, :by_kind(2, 3), stages) else panic("it fits")

@@ -3,7 +3,7 @@ import ./estimate { Estimate, Workload }
 import ./limits { Limits, Taken }
 import ./network { Network }
 import ./operation { Stage }
-import ./passing
+import ./passing { Passed }
 import ./plan { Plan }
 import ./rules
 import ./search
@@ -57,7 +57,7 @@ pub fn propose(shader: Network, limits: Limits, workload: Workload) -> Proposal 
 
   written = rules.written_stages(shader)
   before = estimate.estimate(shader, written, workload)
-  as_written = passing.taken(shader, written)
+  as_written = Passed(shader, written).taken()
   fits_as_written = limits.allow(as_written)
 
   found = search.cheapest(shader, limits, workload)

@@ -5,7 +5,7 @@ import ./flatten { Library }
 import ./layers
 import ./model
 import ./operation { Operation, Stage }
-import ./passing
+import ./passing { Passed }
 import ./rules
 import ./samples {
   add, apply, input, mul, random_shader, repetitive_shader, square, swizzle, with_random_widths,
@@ -225,7 +225,7 @@ test "a plan never changes the picture" {
   for _ in 0..300 {
     shader = random_shader(edit rng, rng.below(40))
     written = rules.written_stages(shader)
-    slot_limit = passing.passed_values(shader, written).size + rng.below(8)
+    slot_limit = Passed(shader, written).values.size + rng.below(8)
     proposed = propose(shader, :in_all(slot_limit), frame)
     expect draw(shader, proposed.plan.stages) == draw(shader, written)
     expect model.is_legal(shader, proposed.plan.stages, slot_limit)

@@ -15,7 +15,7 @@ import ./load { Load, Measure }
 import ./network { Network }
 import ./operation { Stage, Width }
 import ./packing
-import ./passing
+import ./passing { Passed }
 import ./rules
 import ./sharing { Position }
 
@@ -68,7 +68,7 @@ pub fn cheapest(
 
   earliest = rules.earliest_stages(shader)
   is_earlier_cheaper = workload.objects <= workload.corners <= workload.pixels
-  earliest_fits = limits.allow(passing.taken(shader, earliest))
+  earliest_fits = limits.allow(Passed(shader, earliest).taken())
   if is_earlier_cheaper and earliest_fits {
     proof earliest_is_cheapest(shader, workload, earliest)
     return Outcome { stages: earliest, is_exact: true }

@@ -1,7 +1,7 @@
 import random
 import ./model
 import ./operation { Operation }
-import ./passing
+import ./passing { Passed }
 import ./rules
 import ./samples {
   add, apply, input, random_shader, random_width, repetitive_shader, square, with_random_widths,
@@ -176,7 +176,7 @@ test "a search that's cut short says so, and its answer is still legal" {
   var rng = random.new(1), inexact = 0
   for _ in 0..100 {
     shader = random_shader(edit rng, 30)
-    slot_limit = passing.passed_values(shader, rules.written_stages(shader)).size + rng.below(3)
+    slot_limit = Passed(shader, rules.written_stages(shader)).values.size + rng.below(3)
     hurried = cheapest(shader, :in_all(slot_limit), frame, effort: 60)
     stages = hurried.stages else panic("it fits as it's written")
     expect model.is_legal(shader, stages, slot_limit)
@@ -217,7 +217,7 @@ test "a hurried search still finds a fit for a shader with twins that fits as it
 ) {
   var rng = random.new(seed)
   shader = repetitive_shader(edit rng, 30, uses: 3)
-  slot_limit = passing.passed_values(shader, rules.written_stages(shader)).size
+  slot_limit = Passed(shader, rules.written_stages(shader)).values.size
   stages = cheapest(shader, :in_all(slot_limit), frame, effort: 200).stages else panic("it fits")
   expect model.is_legal(shader, stages, slot_limit)
 }

@@ -168,7 +168,7 @@ fn Problem.as_written(self) -> Candidate {
 
   proof sure_load_is_counted(self, start, 0)
   var whole = Load {}
-  for done, value in passing.passed_values(@shader, stages) {
+  for done, value in Passed(@shader, stages).values {
     invariant whole.is_between(0, 16 * done)
 
     whole = whole.plus(@load_of(start, value))
