@@ -5,7 +5,7 @@ import ./fault { Fault }
 import ./flatten { Library }
 import ./operation { Name, Operation, Stage }
 import ./reading
-import ./samples { add, mul, random_width, slope, square, swizzle, with_random_width }
+import ./samples { add, mul, operation_with_random_width, random_width, slope, square, swizzle }
 
 const constant = Operation { name: "constant", arity: 0, cost: 1, blend: :safe }
 
@@ -37,12 +37,14 @@ pub fn library(edit rng: random.Rng) -> Library {
   known
 }
 
-pub fn vary_widths(edit rng: random.Rng, edit known: Library) {
-  for _, edit applied in known.operations { applied = with_random_width(edit rng, applied) }
+pub fn redraw_operation_widths(edit rng: random.Rng, edit known: Library) {
+  for _, edit applied in known.operations {
+    applied = operation_with_random_width(edit rng, applied)
+  }
 }
 
 // The same nodes, with a width on about a third of those that apply an operation.
-pub fn with_widths(edit rng: random.Rng, steps: [Step]) -> List<Step> {
+pub fn nodes_with_random_widths(edit rng: random.Rng, steps: [Step]) -> List<Step> {
   steps.map(each => if each.group is none and rng.below(3) == 0 {
     Step { ..copy each, width: some(some(random_width(edit rng))) }
   } else {

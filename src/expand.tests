@@ -9,7 +9,7 @@ import ./notation { group_json, shader_json }
 import ./operation { Blend, Operation, Stage }
 import ./reading { Reading }
 import ./rules
-import ./samples { add, sample, slope, square, with_random_width }
+import ./samples { add, frame, operation_with_random_width, sample, slope, square }
 import ./search
 
 // Group 1 squares x, and also adds y to that. Group 2 uses group 1, and passes y through.
@@ -60,8 +60,6 @@ test "a group of many parts is searched exactly when it's used in two stages" {
   var known = library()
   known.groups[3] = group_of("x y", nodes, "y=s29")
   uses: List<Text> = ["a = #3(time, uv) @corner", "b = #3(time, uv)", "c = add(a.y, b.y)"]
-
-  frame = Workload { objects: 1, corners: 100, pixels: 10_000 }
   expect search.cheapest(expanded(uses, "c", known).network, :in_all(12), frame).is_exact
 }
 
@@ -74,7 +72,6 @@ fn twin_layer() -> Layer {
 
 test "layers that feed several outputs are searched exactly, even if they share work or have twins" {
   built = shader(layers.material([time], [twin_layer()], 20), library()).network
-  frame = Workload { objects: 1, corners: 100, pixels: 10_000 }
   expect search.cheapest(built, :in_all(each(21, 30, 39)), frame).is_exact
 }
 
@@ -211,14 +208,19 @@ fn position(built: Network, path: Str) -> Size {
 fn expand_drawn(seed: u32, gives_widths: Bool = false) -> List<Network> {
   var rng = random.new(seed), networks = List<Network>()
   var known = drawn.library(edit rng)
-  drawn.vary_widths(edit rng, edit known)
+  drawn.redraw_operation_widths(edit rng, edit known)
   if gives_widths {
-    for _, edit group in known.groups { group.nodes = drawn.with_widths(edit rng, group.nodes) }
+    for _, edit group in known.groups {
+      group.nodes = drawn.nodes_with_random_widths(edit rng, group.nodes)
+    }
   }
 
   for _ in 0..20 {
     var defined = drawn.shader(edit rng, known)
-    if gives_widths { defined.nodes = drawn.with_widths(edit rng, defined.nodes) }
+    if gives_widths {
+      defined.nodes = drawn.nodes_with_random_widths(edit rng, defined.nodes)
+    }
+
     wanted = reading.of(defined, known)
     check_shader(defined, known) catch invalid {
       expect wanted.faults().has((invalid.fault, invalid.path))
@@ -238,11 +240,13 @@ test "nested groups expand to what was written, with each repeat costed once" (s
   _ = expand_drawn(seed)
 }
 
-test "so they do if nodes give widths, and each repeat is as wide as its widest" (seed: u32) {
+test "nested groups whose nodes give widths expand as written, with each repeat as wide as its widest" (
+  seed: u32,
+) {
   _ = expand_drawn(seed, gives_widths: true)
 }
 
-test "so do layers, in an order that doesn't depend on their widths or how they're listed" (
+test "layers expand as written, in an order that doesn't depend on their widths or how they're listed" (
   seed: u32,
 ) {
   var rng = random.new(seed)
@@ -250,7 +254,7 @@ test "so do layers, in an order that doesn't depend on their widths or how they'
   var defined = layers.material([time], kinds, 8)
   plain = shader(defined, library()).network
 
-  var nodes = drawn.with_widths(edit rng, defined.nodes)
+  var nodes = drawn.nodes_with_random_widths(edit rng, defined.nodes)
   rng.shuffle(edit nodes)
   defined.nodes = nodes
   found = shader(defined, library())
@@ -287,7 +291,7 @@ test "a change to the catalog only reaches a saved shader through the nodes that
     for name, applied in known.operations {
       var changed = copy known
       changed.operations[name] = Operation {
-        ..with_random_width(edit rng, applied),
+        ..operation_with_random_width(edit rng, applied),
         cost: rng.below(20),
         blend: Blend.all[rng.below(3)],
         earliest: Stage.all[rng.below(3)],

@@ -1,4 +1,4 @@
-import ./samples { add, apply, input, mul, square, with_width }
+import ./samples { add, apply, input, mul, operation_with_width, square }
 
 test "a repeated calculation is one node, with both names" {
   var shader = Network()
@@ -30,7 +30,8 @@ test "a node depends on each input that it can reach, once" {
 test "a node is as wide as it's declared to be, or as its widest input" {
   var shader = Network()
   (uv, tint) = (input(edit shader, "uv", :corner, 2), input(edit shader, "tint", :object, 3))
-  (sum, dot) = (with_width(add, :like_input(:widest)), with_width(mul, :fixed(1)))
+  (sum, dot) =
+    (operation_with_width(add, :like_input(:widest)), operation_with_width(mul, :fixed(1)))
   _ = apply(edit shader, sum, [uv, tint])
   _ = apply(edit shader, sum, [uv, apply(edit shader, dot, [tint, tint])])
   _ = apply(edit shader, square, [uv])
@@ -40,7 +41,7 @@ test "a node is as wide as it's declared to be, or as its widest input" {
 test "a width that's given takes the place of the operation's, even of its widest input's" {
   var shader = Network()
   uv = input(edit shader, "uv", :corner, 2)
-  sum = with_width(add, :like_input(:widest))
+  sum = operation_with_width(add, :like_input(:widest))
   wide = apply(edit shader, square, [uv], width: 9)
   _ = apply(edit shader, sum, [uv, wide])
   _ = apply(edit shader, sum, [wide, uv], width: 1)

@@ -8,10 +8,9 @@ import ./operation { Operation, Stage }
 import ./passing { Passed }
 import ./rules
 import ./samples {
-  add, apply, input, mul, random_shader, repetitive_shader, square, swizzle, with_random_widths,
+  add, apply, frame, input, mul, network_with_random_widths, random_shader, repetitive_shader,
+  square, swizzle, usual_or_random_frame,
 }
-
-const frame = Workload { objects: 1, corners: 100, pixels: 10_000 }
 
 fn sum_of_two_corner_inputs() -> Network {
   var shader = Network()
@@ -45,11 +44,7 @@ test "a shader is left alone if moving its work saves nothing" {
 test "work that several nodes come to share is paid for once, and takes one slot" (seed: u32) {
   var rng = random.new(seed)
   shader = repetitive_shader(edit rng, 1 + rng.below(5), uses: 2 + rng.below(2))
-  workload = if rng.below(3) > 0 {
-    frame
-  } else {
-    Workload { objects: 1 + rng.below(9), corners: 1 + rng.below(9), pixels: 1 + rng.below(9) }
-  }
+  workload = usual_or_random_frame(edit rng)
 
   rivals = model.placements(shader).map(stages => {
     (model.slots(shader, stages) else panic("it's legal"), model.cost(shader, stages, workload))
@@ -80,25 +75,21 @@ test "under two limits, a plan is the cheapest that can be packed, and has the m
     repetitive_shader(edit rng, 1 + rng.below(5), uses: 2)
   }
 
-  shader = with_random_widths(edit rng, drawn)
+  shader = network_with_random_widths(edit rng, drawn)
   expect_cheapest_layouts(edit rng, shader)
 }
 
-test "so it is if nodes give their own widths, and those that come to share a value differ" {
+test "a plan is the cheapest that can be packed, even if nodes that come to share a value differ in width" {
   var rng = random.new(each(0..8))
   for _ in 0..50 {
     drawn = repetitive_shader(edit rng, 1 + rng.below(4), uses: 2 + rng.below(2))
-    shader = with_random_widths(edit rng, drawn, may_give: true)
+    shader = network_with_random_widths(edit rng, drawn, may_give: true)
     expect_cheapest_layouts(edit rng, shader)
   }
 }
 
 fn expect_cheapest_layouts(edit rng: random.Rng, shader: Network) {
-  workload = if rng.below(3) > 0 {
-    frame
-  } else {
-    Workload { objects: 1 + rng.below(9), corners: 1 + rng.below(9), pixels: 1 + rng.below(9) }
-  }
+  workload = usual_or_random_frame(edit rng)
 
   written = rules.written_stages(shader)
   for (corner, object), lowest in model.lowest_costs_by_kind(shader, workload) {
@@ -137,7 +128,7 @@ test "a material of up to 20 layers gets its cheapest plan, however many outputs
   expect_cheapest_material(seed)
 }
 
-test "so do forty that are the same in every run" {
+test "forty fixed materials of up to 20 layers get their cheapest plans" {
   set_time_limit(5m)
   expect_cheapest_material(u32(each(0..40)))
 }

@@ -1,8 +1,11 @@
-// Operations and networks that several files' tests use.
+// Operations, frames and networks that several files' tests use.
 import json
 import random
+import ./estimate { Workload }
 import ./network { Kind, Network, Node }
 import ./operation { Operation, ResultWidth, Stage, Width }
+
+// ## Operations
 
 pub const add = Operation { name: "add", arity: 2, cost: 1, blend: :safe }
 pub const mul = Operation { name: "mul", arity: 2, cost: 3, blend: :safe_if_one_varies }
@@ -18,11 +21,7 @@ pub const sample = Operation {
   earliest: :pixel,
 }
 
-pub fn input(edit shader: Network, name: Str, written: Stage, width: Width = 4) -> Size {
-  shader.add(name, Node { kind: :input(name, width), written }, width)
-}
-
-pub fn with_width(applied: Operation, width: ResultWidth) -> Operation {
+pub fn operation_with_width(applied: Operation, width: ResultWidth) -> Operation {
   Operation { ..copy applied, width: json.AsText(width) }
 }
 
@@ -31,9 +30,41 @@ pub fn random_width(edit rng: random.Rng) -> Width {
   1 + rng.below(if rng.below(6) == 0 { 16 } else { 4 })
 }
 
-pub fn with_random_width(edit rng: random.Rng, applied: Operation) -> Operation {
-  if applied.arity > 0 and rng.below(2) == 0 { return with_width(applied, :like_input(:widest)) }
-  with_width(applied, :fixed(random_width(edit rng)))
+pub fn operation_with_random_width(edit rng: random.Rng, applied: Operation) -> Operation {
+  if applied.arity > 0 and rng.below(2) == 0 {
+    return operation_with_width(applied, :like_input(:widest))
+  }
+
+  operation_with_width(applied, :fixed(random_width(edit rng)))
+}
+
+// ## Frames
+
+pub const frame = Workload { objects: 1, corners: 100, pixels: 10_000 }
+
+// Each stage runs from once to this many times, so a later stage isn't always dearer.
+pub fn random_frame(
+  edit rng: random.Rng,
+  objects: Int = 9,
+  corners: Int = 9,
+  pixels: Int = 9,
+) -> Workload {
+  Workload {
+    objects: 1 + rng.below(objects),
+    corners: 1 + rng.below(corners),
+    pixels: 1 + rng.below(pixels),
+  }
+}
+
+// Two times in three, it's `frame`.
+pub fn usual_or_random_frame(edit rng: random.Rng, most_runs: Int = 9) -> Workload {
+  if rng.below(3) > 0 { frame } else { random_frame(edit rng, most_runs, most_runs, most_runs) }
+}
+
+// ## Networks
+
+pub fn input(edit shader: Network, name: Str, written: Stage, width: Width = 4) -> Size {
+  shader.add(name, Node { kind: :input(name, width), written }, width)
 }
 
 pub fn apply(
@@ -117,7 +148,7 @@ pub fn repetitive_shader(edit rng: random.Rng, size: Int, uses: Int) -> Network 
 
 // The same shader, with a drawn width for each input and each operation. If nodes may give their
 // own, half of them do, so that twins often differ.
-pub fn with_random_widths(
+pub fn network_with_random_widths(
   edit rng: random.Rng,
   shader: Network,
   may_give: Bool = false,
@@ -126,7 +157,7 @@ pub fn with_random_widths(
   for at, node in shader.nodes {
     kind = kinds.get_or_insert_by(node.kind, () => match node.kind {
       :input(name, _) => Kind.input(name, random_width(edit rng))
-      :calculation(applied) => Kind.calculation(with_random_width(edit rng, applied))
+      :calculation(applied) => Kind.calculation(operation_with_random_width(edit rng, applied))
     })
 
     changed = Node { ..copy node, kind }

@@ -4,11 +4,9 @@ import ./operation { Operation }
 import ./passing { Passed }
 import ./rules
 import ./samples {
-  add, apply, input, random_shader, random_width, repetitive_shader, square, with_random_widths,
-  with_width,
+  add, apply, frame, input, network_with_random_widths, operation_with_width, random_frame,
+  random_shader, random_width, repetitive_shader, square, usual_or_random_frame,
 }
-
-const frame = Workload { objects: 1, corners: 100, pixels: 10_000 }
 
 test "the last slot goes to the work that saves most" {
   var shader = Network()
@@ -46,11 +44,7 @@ test "the search finds what trying every placement does" {
   for _ in 0..100 {
     shader = random_shader(edit rng, rng.below(8))
     slot_limit = rng.below(6)
-    workload = if rng.below(3) > 0 {
-      frame
-    } else {
-      Workload { objects: 1 + rng.below(5), corners: 1 + rng.below(5), pixels: 1 + rng.below(5) }
-    }
+    workload = usual_or_random_frame(edit rng, most_runs: 5)
 
     found = cheapest(shader, :in_all(slot_limit), workload)
     expect found.is_exact
@@ -77,10 +71,7 @@ test "on shaders with twins, an exact search is the cheapest for every slot limi
 fn expect_cheapest(edit rng: random.Rng, shader: Network) {
   placements = model.placements(shader)
   slots = placements.map(stages => model.slots(shader, stages) else panic("it's legal"))
-  for workload in [
-    frame,
-    Workload { objects: 1 + rng.below(9), corners: 1 + rng.below(9), pixels: 1 + rng.below(9) },
-  ] {
+  for workload in [frame, random_frame(edit rng)] {
     costs = placements.map(stages => model.cost(shader, stages, workload))
     for slot_limit in 0..=(slots.max() else 0) {
       lowest = List
@@ -112,8 +103,30 @@ test "under two limits, an exact search is the cheapest, and any search finds a 
     repetitive_shader(edit rng, 3 + rng.below(5), uses: 2)
   }
 
-  shader = with_random_widths(edit rng, drawn)
+  shader = network_with_random_widths(edit rng, drawn)
   as_written = model.slots_by_kind(shader, rules.written_stages(shader))
+  for (corner, object) in compare_under_two_limits(edit rng, shader) {
+    expect as_written.0 > corner or as_written.1 > object
+  }
+}
+
+// Here a hurried search can lose the placement that was written, which `propose` then falls back
+// on.
+test "when twins differ in width, an exact search is the cheapest, and any search's answer fits" (
+  seed: u32,
+) {
+  set_time_limit(10m)
+
+  var rng = random.new(seed)
+  drawn = repetitive_shader(edit rng, 3 + rng.below(5), uses: 2)
+  shader = network_with_random_widths(edit rng, drawn, may_give: true)
+  _ = compare_under_two_limits(edit rng, shader)
+}
+
+// Compares a full search and a hurried one with the model. Returns the limits at which either of
+// them found nothing.
+fn compare_under_two_limits(edit rng: random.Rng, shader: Network) -> List<(Size, Size)> {
+  var refused = List<(Size, Size)>()
   for (corner, object), lowest in model.lowest_costs_by_kind(shader, frame) {
     full = cheapest(shader, :by_kind(corner, object), frame)
     expect full.is_exact
@@ -122,7 +135,7 @@ test "under two limits, an exact search is the cheapest, and any search finds a 
         taken = model.slots_by_kind(shader, stages)
         expect taken.0 <= corner and taken.1 <= object
       } else {
-        expect as_written.0 > corner or as_written.1 > object
+        refused.push((corner, object))
       }
 
       if found.is_exact {
@@ -130,30 +143,8 @@ test "under two limits, an exact search is the cheapest, and any search finds a 
       }
     }
   }
-}
 
-test "when twins differ in width, an exact search is the cheapest, and any search's answer fits" (
-  seed: u32,
-) {
-  set_time_limit(10m)
-
-  var rng = random.new(seed)
-  drawn = repetitive_shader(edit rng, 3 + rng.below(5), uses: 2)
-  shader = with_random_widths(edit rng, drawn, may_give: true)
-  for (corner, object), lowest in model.lowest_costs_by_kind(shader, frame) {
-    full = cheapest(shader, :by_kind(corner, object), frame)
-    expect full.is_exact
-    for found in [full, cheapest(shader, :by_kind(corner, object), frame, effort: rng.below(100))] {
-      if found.stages is some(stages) {
-        taken = model.slots_by_kind(shader, stages)
-        expect taken.0 <= corner and taken.1 <= object
-      }
-
-      if found.is_exact {
-        expect found.stages.map(stages => model.cost(shader, stages, frame)) == lowest
-      }
-    }
-  }
+  refused
 }
 
 // Each term can go in either kind of slot, so there's a best plan for every way to divide them.
@@ -161,8 +152,10 @@ test "a generous limit on one kind of slot doesn't cut the search short" {
   var rng = random.new(5), shader = Network()
   for at in 0..100 {
     given = input(edit shader, "in{at}", :object, 1)
-    applied =
-      with_width(Operation { ..copy add, cost: 1 + rng.below(999) }, :fixed(random_width(edit rng)))
+    applied = operation_with_width(
+      Operation { ..copy add, cost: 1 + rng.below(999) },
+      :fixed(random_width(edit rng)),
+    )
     shader.add_output("term", apply(edit shader, applied, [given, given]))
     shader.add_output("raw", given)
   }

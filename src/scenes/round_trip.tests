@@ -5,7 +5,6 @@ import random
 import server/scenarios { Reply, TestClient }
 import ../definition { Shader }
 import ../drawn
-import ../estimate { Workload }
 import ../expand
 import ../fault { Fault }
 import ../flatten { Library }
@@ -16,6 +15,7 @@ import ../proposal
 import ../reading
 import ../report { Placement }
 import ../rules
+import ../samples { random_frame }
 import ./helpers { add_account, ask_plan, fake_keys, record, refuses, with_server }
 
 with scenarios
@@ -41,12 +41,7 @@ fn expect_reports(
   shader: Shader,
   known: Library,
 ) {
-  frame = Workload {
-    objects: 1 + rng.below(9),
-    corners: 1 + rng.below(99),
-    pixels: 1 + rng.below(999),
-  }
-
+  frame = random_frame(edit rng, corners: 99, pixels: 999)
   slot_limit = rng.below(6)
   runs = "objects={frame.objects}&corners={frame.corners}&pixels={frame.pixels}"
   traced = engineer.get("/shaders/{id}/trace")
@@ -84,17 +79,23 @@ test "drawn groups and shaders come through the database unchanged, and follow t
   with_server(() => {
     var rng = random.new(seed), ann = add_account("ann")
     var known = drawn.library(edit rng)
-    drawn.vary_widths(edit rng, edit known)
+    drawn.redraw_operation_widths(edit rng, edit known)
     for _, applied in known.operations { record_drawn(applied) }
     gives_widths = rng.below(2) == 0
     for id, edit group in known.groups {
-      if gives_widths { group.nodes = drawn.with_widths(edit rng, group.nodes) }
+      if gives_widths {
+        group.nodes = drawn.nodes_with_random_widths(edit rng, group.nodes)
+      }
+
       expect ann.post("/groups", json.encode(group)).int_at("id") == id
     }
 
     for _ in 0..6 {
       var shader = drawn.shader(edit rng, known)
-      if gives_widths { shader.nodes = drawn.with_widths(edit rng, shader.nodes) }
+      if gives_widths {
+        shader.nodes = drawn.nodes_with_random_widths(edit rng, shader.nodes)
+      }
+
       faults = reading.of(shader, known).faults()
       added = ann.post("/shaders", json.encode(shader))
       if not faults.is_empty() {
@@ -105,7 +106,7 @@ test "drawn groups and shaders come through the database unchanged, and follow t
       expect_reports(edit rng, ann, added.int_at("id"), shader, known)
       expect ann.get("/shaders/{added.int_at("id")}").body == json.encode(shader)
 
-      drawn.vary_widths(edit rng, edit known)
+      drawn.redraw_operation_widths(edit rng, edit known)
       for _, edit applied in known.operations {
         applied.cost = rng.below(20)
         applied.blend = Blend.all[rng.below(3)]
