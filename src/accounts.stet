@@ -1,13 +1,13 @@
 // The holder of ADMIN_TOKEN adds accounts, and hands out their tokens.
 import error
 import json { Json }
-import sql { Row }
 import server/auth
 import server/db { Tx }
 import server/http { Created }
 import server/row
 import server/verbs { Verbs }
 import ./access { Admin, Role }
+import ./replies { Added }
 
 pub fn add_routes(edit router: http.Router<Text>) {
   claim before http.Router.adds(_, route, _) { route.entry is :staff }
@@ -21,7 +21,6 @@ pub fn add_routes(edit router: http.Router<Text>) {
 type Name = Text where 1 <= it.char_count() <= 100
 
 data NewAccount is Json { name: Name, role: Role }
-data Added is Json, Row { id: Int }
 
 fn add_account(admin: Admin, edit tx: Tx, new: NewAccount) -> Created<Added> {
   Created(row.required(tx.execute_one<Added>("""

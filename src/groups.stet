@@ -6,15 +6,13 @@ import sql { Row }
 import server/db { Page, Tx }
 import server/http { Created, SignedIn }
 import server/owned
-import server/row
 import server/verbs { Verbs }
 import ./access
 import ./definition { Group }
 import ./expand
-import ./fault { Invalid }
 import ./library
-
-const max_groups_per_account = 10_000
+import ./replies { Added, refusing_faults }
+import ./submission
 
 pub fn add_routes(edit router: http.Router<Text>) {
   router.read("GET /groups", list)
@@ -34,23 +32,9 @@ fn show(_: SignedIn<Text>, edit tx: Tx, id: Int) -> Group {
   error.found(library.find_group(edit tx, id))
 }
 
-data Added is Json, Row { id: Int }
-
 fn add(engineer: SignedIn<Text>, edit tx: Tx, new: Group) -> Created<Added> {
   own = access.own_groups(engineer)
-  if row.required(tx.one<Int>("select count(*) from {own}")) >= max_groups_per_account {
-    fail error.conflict("An account can add {max_groups_per_account} groups.", code: "over_quota")
-  }
-
-  expand.check_group(new, library.load(edit tx, new.nodes)) catch Invalid(invalid) {
-    fail library.refusal(invalid)
-  }
-
-  Created(
-    row.required(
-      tx.execute_one<Added>(
-        "insert into {own} (name, definition) values ({new.name}, {json.AsText(new)}) returning id"
-      )
-    )
-  )
+  submission.check_quota(edit tx, own, "An account can add {submission.quota} groups.")
+  refusing_faults(() => expand.check_group(new, library.load(edit tx, new.nodes)))
+  submission.save(edit tx, own, new.name, new)
 }

@@ -1,5 +1,4 @@
 // Reads what a definition uses from the database.
-import error
 import json
 import server/db { Tx }
 import ./access
@@ -21,7 +20,7 @@ pub fn load(edit tx: Tx, nodes: [Step]) -> Library {
 
     // Each group is expanded at least once, so there's no need to read on past the limit.
     size += group.nodes.size
-    if size > max_nodes { fail refusal(Invalid { fault: :too_large, path: "nodes" }) }
+    if size > max_nodes { fail Invalid { fault: :too_large, path: "nodes" } }
 
     waiting.extend(group.nodes)
     groups[id] = group
@@ -35,8 +34,4 @@ pub fn load(edit tx: Tx, nodes: [Step]) -> Library {
 pub fn find_group(edit tx: Tx, id: Int) -> Group? {
   saved = try tx.one<json.AsText<Group>>("select definition from {access.groups()} where id = {id}")
   saved.value
-}
-
-pub fn refusal(invalid: Invalid) -> error.Error {
-  error.with_field(error.new(422, "{invalid.fault.message}", code: "{invalid.fault}"), invalid.path)
 }

@@ -5,21 +5,19 @@ import sql { Row }
 import server/db { Page, Tx }
 import server/http { Created, SignedIn }
 import server/owned
-import server/row
 import server/verbs { Verbs }
 import ./access
 import ./definition { Shader }
 import ./estimate { Runs, Workload }
 import ./expand { Expanded }
-import ./fault { Invalid }
 import ./flatten { Library }
 import ./library
 import ./limits { Limits }
 import ./operation { Stage }
 import ./proposal { NoFit }
+import ./replies { Added, refusing_faults }
 import ./report { Placement, Trace }
-
-const max_shaders_per_account = 10_000
+import ./submission
 
 pub fn add_routes(edit router: http.Router<Text>) {
   router.read("GET /shaders", list)
@@ -47,32 +45,15 @@ fn find(engineer: SignedIn<Text>, edit tx: Tx, id: Int) -> Shader {
   ).value
 }
 
-data Added is Json, Row { id: Int }
-
 fn add(engineer: SignedIn<Text>, edit tx: Tx, new: Shader) -> Created<Added> {
   own = access.own_shaders(engineer)
-  if row.required(tx.one<Int>("select count(*) from {own}")) >= max_shaders_per_account {
-    fail error.conflict(
-      "An account can keep {max_shaders_per_account} shaders.",
-      code: "over_quota",
-    )
-  }
-
-  expand.check_shader(new, library.load(edit tx, new.nodes)) catch Invalid(invalid) {
-    fail library.refusal(invalid)
-  }
-
-  Created(
-    row.required(
-      tx.execute_one<Added>(
-        "insert into {own} (name, definition) values ({new.name}, {json.AsText(new)}) returning id"
-      )
-    )
-  )
+  submission.check_quota(edit tx, own, "An account can keep {submission.quota} shaders.")
+  refusing_faults(() => expand.check_shader(new, library.load(edit tx, new.nodes)))
+  submission.save(edit tx, own, new.name, new)
 }
 
 fn expand_or_refuse(shader: Shader, used: Library) -> Expanded {
-  expand.shader(shader, used) catch Invalid(invalid) { fail library.refusal(invalid) }
+  refusing_faults(() => expand.shader(shader, used))
 }
 
 fn delete(engineer: SignedIn<Text>, edit tx: Tx, id: Int) {
@@ -163,7 +144,7 @@ fn slots(count: Size, kind: Stage) -> error.Sentence {
 fn load(engineer: SignedIn<Text>, id: Int) -> (Shader, Library) {
   db.snapshot(tx => {
     shader = find(engineer, edit tx, id)
-    used = library.load(edit tx, shader.nodes)
+    used = refusing_faults(() => library.load(edit tx, shader.nodes))
     (shader, used)
   })
 }

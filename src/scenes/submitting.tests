@@ -186,7 +186,11 @@ test "when two requests race for an account's last place, one is over quota" {
     for (path, body) in group_and_shader() {
       statuses = tasks.map_index(2, _ => admin().post(path, body).status())
       expect statuses.has(201) and statuses.has(409)
-      expect admin().post(path, body).text_at("code") == "over_quota"
+      refused = admin().post(path, body)
+      expect refused.text_at("code") == "over_quota"
+      expect refused.contains(
+        if path == "/groups" { "can add 10000 groups." } else { "can keep 10000 shaders." }
+      )
     }
   })
 }
