@@ -11,8 +11,10 @@ const twins_per_step = 32
 // The most that are kept at once, which bounds its memory, since each holds a stage for every node.
 const max_candidates = 4_000
 
-// How many candidates can be kept after each decision, for this much effort in all.
-fn Problem.most_to_keep(self, effort: Size) -> Int {
+// How many candidates can be kept after each decision, for this much effort in all. It's inline
+// because its loop has `cheapest` built with vector instructions, which also move candidates
+// faster.
+inline fn Problem.most_to_keep(self, effort: Size) -> Int {
   claim never panics
   claim 0 <= result <= max_candidates
 
