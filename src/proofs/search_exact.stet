@@ -476,6 +476,8 @@ proof fn open_widths_agree(problem: Problem, a: Candidate, b: Candidate, at: Int
 
   firsts_are_among_twins(problem, a.stages)
   firsts_are_among_twins(problem, b.stages)
+
+  // It's no narrower in b than in a.
   sharing.sharing_more_is_no_narrower(problem.shader, first, a.stages, at, b.stages, at)
 
   // And the other way round.
@@ -568,6 +570,8 @@ proof fn widths_are_alike(problem: Problem, a: [Stage], b: [Stage], at: Int, fir
     == sharing.shared_width(problem.shader, b, first, end)
 
   shader = problem.shader
+
+  // In either placement, only its twins can share it, and they're open too.
   firsts_are_among_twins(problem, a)
   firsts_are_among_twins(problem, b)
   prove every value in 0..a.size {
